@@ -1,0 +1,29 @@
+# Notes
+
+## Open questions
+- **Who is a host?** The brief doesn't say. Here it's a role that an admin gives. If anyone could post, they could fill the standings with chains that they had already solved.
+- **How is credit shared?** The brief says only that it follows the steps that led to the best. Here each step on the line from the straight chain to the best shape earns a point for each contact that it added to that line. A step that added none is named as a stepping stone, and earns no points, since otherwise it would pay to publish detours.
+- **What if someone rebuilds another player's shape by hand, and then improves it?** That looks just like finding it alone, so their own line gets the points. The first player keeps their discovery and their record.
+
+## Who may see and do what
+- A visitor may join, sign in and read how to play. They see no puzzles, shapes or names.
+- A player sees every puzzle, shape and name, and may publish shapes.
+- A host may also post puzzles, and edit, close, reopen or remove the ones that they posted. They may invite and disable players, and see email addresses.
+- An admin may do that to any puzzle, and gives out the roles.
+
+## Rules that always hold
+1. The chain never breaks, and never puts two beads in one place, either while it's being folded or once it's published.
+2. A shape's count is the number of pairs of oily beads that sit side by side without being consecutive. The server counts them itself.
+3. A turned or mirrored copy of a known shape is never published, so it earns nothing. The straight chain is known from the start.
+4. Whoever publishes a shape first keeps it. Nobody can change it, remove it, or publish in another's name.
+5. Every shape comes from an earlier shape of the same puzzle.
+6. The best shape is the first to reach the highest count. A tie doesn't take its place.
+7. Only steps that led to the best shape earn points, and a puzzle's points add up to that shape's count.
+8. Nothing is published to a closed puzzle.
+9. Only a host posts a puzzle, and only that host or an admin changes it. Its chain never changes, and it can't be removed once anyone has published a shape.
+
+## Other rules
+- A chain has 4 to 48 beads, and has to be able to make a contact.
+- A chain can be posted only once, from either end, so that known shapes can't be discovered again.
+- If a chain reads the same from both ends, a shape that's folded from the other end looks the same, and counts as a copy.
+- A new shape may have fewer contacts than the one that it came from. Winning those back earns no points.
