@@ -1,0 +1,29 @@
+// A chain is a toy protein. It's written with a letter for each bead: O if that's oily, and W if
+// it's watery. The code counts beads from 0, and the page shows them from 1.
+
+pub const fewest_beads = 4
+pub const most_beads = 48
+
+pub type Chain = Text
+  where is_chain(it), "Enter 4 to 48 beads, with O for an oily one and W for a watery one."
+
+pub fn is_chain(letters: Str) -> Bool {
+  fewest_beads <= letters.size <= most_beads and letters.bytes.all(letter => letter is 'O' | 'W')
+}
+
+pub fn is_oily(chain: Str, bead: Int) -> Bool { chain.bytes.get(bead) == some('O') }
+
+// The grid is like a chessboard, and each step changes color. So two beads can only touch if one is
+// at an even position and the other is at an odd one.
+pub fn can_make_contact(chain: Str) -> Bool {
+  for first in 0..chain.size {
+    for second in first + 3..chain.size by 2 {
+      if is_oily(chain, first) and is_oily(chain, second) { return true }
+    }
+  }
+
+  false
+}
+
+// Reads the chain from its other end.
+pub fn reversed(chain: Str) -> Text { chain.bytes.reversed().utf8_lossy() }

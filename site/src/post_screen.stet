@@ -1,0 +1,28 @@
+// Where a host posts a chain.
+import router
+import ../../share/runs { Run }
+import ../../src/puzzles
+import ./layout { Field, Shell }
+
+view PostScreen() at "/post" in Shell {
+  <title>"Post a chain"</title>
+  <h1>"Post a chain"</h1>
+  <form
+    class="card"
+    on.submit={
+      _ = await Server.puzzles.post(form)
+      router.push("/")
+    }
+  >
+    <Field label="Chain" name="chain" required/>
+    <Field label="Title" name="title" required/>
+    <div><label>"Description" <textarea name="description"></textarea></label></div>
+    <label>
+      "Keep it open"
+      <select name="run">
+        for run in Run.all { <option value={run}>{run.label}</option> }
+      </select>
+    </label>
+    <footer><button class="primary">"Post"</button></footer>
+  </form>
+}

@@ -1,0 +1,65 @@
+// Posting puzzles, and listing them.
+import calls
+import server/backend { Now, Staff, Tx, User }
+import ../share/chains
+import ../share/chains { Chain }
+import ../share/runs { Run }
+import ./access
+import ./account
+import ./state { Description, Puzzle, State, Title }
+
+pub data Details { title: Title, description: Description = "" }
+
+pub data Summary {
+  key id: Text,
+  details: Details,
+  chain: Chain,
+  host: Text,
+  closes_at: Moment?,
+  is_open: Bool,
+}
+
+fn summarize(db: State, id: Str, puzzle: Puzzle, now: Moment) -> Summary {
+  Summary {
+    id,
+    details: Details { title: puzzle.title, description: puzzle.description },
+    chain: puzzle.chain,
+    host: account.name_of(db, puzzle.host_id),
+    closes_at: puzzle.closes_at,
+    is_open: puzzle.is_open(now),
+  }
+}
+
+export query list(user: User, db: State, now: Now) -> List<Summary> {
+  access.puzzles(db, user).map(((id, puzzle)) => summarize(db, id, puzzle, now))
+}
+
+// Returns the new puzzle's id.
+export mutation post(
+  _host: Staff,
+  edit db: State,
+  edit tx: Tx,
+  chain: Chain,
+  details: Details,
+  run: Run,
+) -> Text {
+  check_worth_posting(db, chain)
+  Details { title, description } = details
+  id = tx.new_id()
+  closes_at = run.end(tx.now)
+  db.puzzles.insert(id, Puzzle { host_id: tx.user_id, chain, title, description, closes_at })
+  id
+}
+
+fn check_worth_posting(db: State, chain: Str) {
+  if not chains.can_make_contact(chain) {
+    fail calls.invalid(
+      "This chain can't make a contact. It needs two oily beads that are 3, 5, 7… steps apart.",
+      field: "chain",
+    )
+  }
+
+  if db.puzzles.find(it => it.chain, state.chain_key(chain)) is some((_, earlier)) {
+    fail calls.invalid("This chain has already been posted, as “{earlier.title}”.", field: "chain")
+  }
+}

@@ -1,0 +1,52 @@
+import test_tabs { css, open_tab }
+import server/scenarios { TestClient, anonymous }
+import ./account { join_by_form, joined }
+import ./main { play }
+import ./people { invited }
+
+with scenarios
+
+pub fn new_host(name: Str = "hana") -> TestClient { invited(name, :host).0 }
+
+// Returns the puzzle's id.
+pub fn posted(
+  host: TestClient,
+  chain: Chain,
+  title: Title = "Pearl",
+  run: Run = :open_ended,
+) -> Text {
+  host.send(Server.puzzles.post(chain, Details { title }, run))
+}
+
+test "a host posts a chain, and a new player sees it" with test_tabs {
+  play(() => {
+    (office, ann) = (new_host().open_tab("/"), open_tab("/", browser: "phone"))
+    join_by_form(ann, "ann")
+    expect ann.is_visible("No chain has been posted yet.")
+    office.click("Post a chain")
+    office.type("Chain", "OWWOWO")
+    office.type("Title", "Pearl")
+    office.click("Post")
+    expect test_tabs.becomes_true(5s, () => ann.texts(css("h3")) == ["Pearl"])
+    expect not ann.is_visible("Post a chain")
+  })
+}
+
+test "a player can't post, and a visitor can't even look" {
+  play(() => {
+    expect posted(joined("ann"), "OWWO") fails e and e.kind is :forbidden
+    expect anonymous().send(Server.puzzles.list()) fails e and e.kind is :signed_out
+  })
+}
+
+test "a chain is refused if it can't make a contact, or has been posted from either end" {
+  play(() => {
+    hana = new_host()
+    expect posted(hana, "OWOWO") fails e and e.message.contains("can't make a contact")
+    _ = posted(hana, "OWWOW")
+    for again in ["OWWOW", "WOWWO"] {
+      expect posted(hana, again) fails e
+        and e.message == "This chain has already been posted, as “Pearl”."
+    }
+  })
+}
