@@ -1,0 +1,136 @@
+// A fold is one way of laying a chain on the grid. It's given by the step from each bead to the
+// next, and is spelled with a letter for each step, as in "EESW".
+import ./chains
+import ./grid { Cell, Direction }
+
+// Only this module can make a Fold, so these claims are true of every one that's drawn or saved.
+pub type Fold { pub readonly steps: List<Direction>, pub readonly cells: List<Cell> }
+  claim @cells.size == @steps.size + 1
+  claim every i in 0..@steps.size { @cells[i + 1] == @cells[i].moved(@steps[i]) }
+  // The chain never breaks.
+  claim every i in 0..@steps.size { @cells[i].touches(@cells[i + 1]) }
+  // It never puts two beads in one place.
+  claim every later in 0..@cells.size {
+    every earlier in 0..later { @cells[earlier] != @cells[later] }
+  }
+
+// Where these steps put each bead, even if some land on others.
+pub fn walk(steps: [Direction]) -> List<Cell> {
+  claim result.size == steps.size + 1
+  claim every i in 0..steps.size { result[i + 1] == result[i].moved(steps[i]) }
+
+  var cells: List<Cell> = [Cell { x: 0, y: 0 }]
+  for i, step in steps { cells.push(cells[i].moved(step)) }
+  cells
+}
+
+// Two beads, by their places along the chain.
+pub data Pair { earlier: Size, later: Size }
+
+// Finds two beads that are in one place.
+pub fn first_clash(cells: [Cell]) -> Pair? {
+  claim (result is none) == every later in 0..cells.size {
+    every earlier in 0..later { cells[earlier] != cells[later] }
+  }
+
+  for later in 0..cells.size {
+    if cells[..later].find(cells[later]) is some(earlier) { return Pair { earlier, later } }
+  }
+
+  none
+}
+
+// Returns none if two beads would be in one place.
+pub fn Fold.of(steps: [Direction]) -> Fold? {
+  claim (result is none) == (first_clash(walk(steps)) is not none)
+  claim if result is some(fold) { fold.steps == steps }
+
+  cells = walk(steps)
+  if first_clash(cells) is not none { return none }
+  Fold { steps, cells }
+}
+
+// Every puzzle starts from this.
+pub fn straight(chain: Str) -> Fold {
+  Fold.of(List.filled(chain.size - 1, Direction.east)) else panic("a line doesn't cross itself")
+}
+
+// ## Contacts
+
+// Lists the oily beads that sit side by side without being consecutive.
+pub fn Fold.contacts(self, chain: Str) -> List<Pair> {
+  claim every pair in result { @is_contact(chain, pair.earlier, pair.later) }
+  claim every later in 0..@cells.size {
+    every earlier in 0..later {
+      if @is_contact(chain, earlier, later) { result.has(Pair { earlier, later }) }
+    }
+  }
+
+  // None is counted twice.
+  claim every j in 0..result.size {
+    every i in 0..j { result[i] != result[j] }
+  }
+
+  var found = List<Pair>()
+  for later in 0..@cells.size {
+    invariant every pair in found { pair.later < later }
+    invariant every b in 0..later {
+      every a in 0..b {
+        if @is_contact(chain, a, b) { found.has(Pair { earlier: a, later: b }) }
+      }
+    }
+
+    if not chains.is_oily(chain, later) { continue }
+    spec before = found
+    for earlier in 0..later - 1 {
+      invariant every pair in found {
+        pair.later < later or (pair.later == later and pair.earlier < earlier)
+      }
+
+      invariant every pair in before { found.has(pair) }
+      invariant every a in 0..earlier {
+        if @is_contact(chain, a, later) { found.has(Pair { earlier: a, later }) }
+      }
+
+      if chains.is_oily(chain, earlier) and @cells[earlier].touches(@cells[later]) {
+        found.push(Pair { earlier, later })
+      }
+    }
+  }
+
+  found
+}
+
+spec fn Fold.is_contact(self, chain: Str, earlier: Int, later: Int) -> Bool {
+  0 <= earlier
+    and earlier + 1 < later
+    and later < @cells.size
+    and later < chain.size
+    and chain[earlier] == 'O'
+    and chain[later] == 'O'
+    and @cells[earlier].touches(@cells[later])
+}
+
+// ## Spelling
+
+pub fn Fold.path(self) -> Text { @steps.map(step => step.letter).join("") }
+
+// Returns none unless the path has a letter for each of this chain's steps.
+pub fn read_steps(chain: Str, path: Str) -> List<Direction>? {
+  claim if result is some(steps) { steps.size + 1 == chain.size }
+
+  if path.size + 1 != chain.size { return none }
+  var steps = List<Direction>()
+  for letter in path.bytes {
+    steps.push(try Direction.all.first_where(step => step.letter.bytes == [letter]))
+  }
+
+  steps
+}
+
+// Returns none unless the path is a fold of this chain.
+pub fn read(chain: Str, path: Str) -> Fold? {
+  claim if result is some(fold) { fold.cells.size == chain.size }
+
+  Fold.of(try read_steps(chain, path))
+}
