@@ -19,3 +19,18 @@ pub fn Cell.touches(self, other: Cell) -> Bool {
 
   (@x - other.x).abs() + (@y - other.y).abs() == 1
 }
+
+pub table Direction.clockwise(self) -> Direction {
+  :east => :south
+  :south => :west
+  :west => :north
+  :north => :east
+}
+
+pub fn Direction.opposite(self) -> Direction { @clockwise().clockwise() }
+pub fn Direction.counterclockwise(self) -> Direction { @opposite().clockwise() }
+
+// The direction as it's seen in a mirror that lies along `axis`.
+pub fn Direction.mirrored(self, axis: Direction) -> Direction {
+  if self == axis or self == axis.opposite() { self } else { @opposite() }
+}

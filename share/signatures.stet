@@ -1,0 +1,68 @@
+// Tells shapes apart. Two folds are the same shape if one is a turned or mirrored copy of the
+// other, and that's just when they have the same signature.
+import ./chains
+import ./grid { Direction }
+
+// A signature says which way the chain bends at each bead, which turning it doesn't change. Each
+// way of looking at the shape gives such a list, and the signature is the one that sorts first.
+pub type Signature = List<u8>
+
+pub fn signature(chain: Str, steps: [Direction]) -> Signature {
+  first_reading(bends(steps), is_palindrome: chains.reversed(chain) == chain)
+}
+
+// A chain that reads the same from both ends has no first end, so its shape can be read backward
+// too.
+fn first_reading(forward: List<u8>, is_palindrome: Bool) -> Signature {
+  as_written = min(forward, in_a_mirror(forward))
+  if not is_palindrome { return as_written }
+  backward = forward.reversed()
+  min(as_written, min(backward, in_a_mirror(backward)))
+}
+
+fn bends(steps: [Direction]) -> List<u8> {
+  List.filled_by(max(steps.size - 1, 0), i => bend(steps[i], steps[i + 1]))
+}
+
+// The letters stand for ahead, right, left and back.
+fn bend(from: Direction, to: Direction) -> u8 {
+  if to == from { return 'A' }
+  if to == from.clockwise() { return 'R' }
+  if to == from.counterclockwise() { 'L' } else { 'B' }
+}
+
+fn in_a_mirror(letters: [u8]) -> List<u8> { letters.map(other_way) }
+
+table other_way(letter: u8) -> u8 {
+  'L'  => 'R'
+  'R'  => 'L'
+  else => letter
+}
+
+// ## Proofs
+// Every turned or mirrored copy of a fold is made by repeating these two moves.
+
+pub proof fn turning_keeps_the_signature(chain: Str, steps: [Direction], turned: [Direction]) {
+  require turned == steps.map(step => step.clockwise())
+  claim signature(chain, turned) == signature(chain, steps)
+
+  prove bends(turned) == bends(steps)
+}
+
+pub proof fn mirroring_keeps_the_signature(chain: Str, steps: [Direction], mirrored: [Direction]) {
+  require mirrored == steps.map(step => step.mirrored(:east))
+  claim signature(chain, mirrored) == signature(chain, steps)
+
+  prove bends(mirrored) == in_a_mirror(bends(steps))
+
+  mirror_images_read_alike(bends(steps), bends(mirrored), chains.reversed(chain) == chain)
+}
+
+proof fn mirror_images_read_alike(one: List<u8>, other: List<u8>, is_palindrome: Bool) {
+  require other == in_a_mirror(one)
+  claim first_reading(other, is_palindrome) == first_reading(one, is_palindrome)
+
+  prove in_a_mirror(other) == one
+  prove in_a_mirror(one.reversed()) == other.reversed()
+  prove in_a_mirror(other.reversed()) == one.reversed()
+}
