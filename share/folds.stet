@@ -55,6 +55,8 @@ pub fn straight(chain: Str) -> Fold {
   Fold.of(List.filled(chain.size - 1, Direction.east)) else panic("a line doesn't cross itself")
 }
 
+pub fn Fold.is_straight(self) -> Bool { @steps.all(step => step == @steps[0]) }
+
 // ## Contacts
 
 // Lists the oily beads that sit side by side without being consecutive.

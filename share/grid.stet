@@ -4,10 +4,10 @@ pub data Cell { x: Int, y: Int }
 
 // These go clockwise.
 pub table Direction | letter: Str | dx: Int | dy: Int {
-  east | "E" | 1 | 0
-  south | "S" | 0 | 1
-  west | "W" | -1 | 0
-  north | "N" | 0 | -1
+  east              | "E"         | 1       | 0
+  south             | "S"         | 0       | 1
+  west              | "W"         | -1      | 0
+  north             | "N"         | 0       | -1
 }
 
 pub fn Cell.moved(self, step: Direction) -> Cell { Cell { x: @x + step.dx, y: @y + step.dy } }
@@ -15,15 +15,16 @@ pub fn Cell.moved(self, step: Direction) -> Cell { Cell { x: @x + step.dx, y: @y
 // Cells that meet only at a corner don't touch.
 pub fn Cell.touches(self, other: Cell) -> Bool {
   claim result
-    == ((@x == other.x and (@y - other.y).abs() == 1) or (@y == other.y and (@x - other.x).abs() == 1))
+    == ((@x == other.x and (@y - other.y).abs() == 1)
+      or (@y == other.y and (@x - other.x).abs() == 1))
 
   (@x - other.x).abs() + (@y - other.y).abs() == 1
 }
 
 pub table Direction.clockwise(self) -> Direction {
-  :east => :south
+  :east  => :south
   :south => :west
-  :west => :north
+  :west  => :north
   :north => :east
 }
 

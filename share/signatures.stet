@@ -5,15 +5,15 @@ import ./grid { Direction }
 
 // A signature says which way the chain bends at each bead, which turning it doesn't change. Each
 // way of looking at the shape gives such a list, and the signature is the one that sorts first.
-pub type Signature = List<u8>
+pub type Signature = Text
 
 pub fn signature(chain: Str, steps: [Direction]) -> Signature {
-  first_reading(bends(steps), is_palindrome: chains.reversed(chain) == chain)
+  first_reading(bends(steps), is_palindrome: chains.reversed(chain) == chain).utf8_lossy()
 }
 
 // A chain that reads the same from both ends has no first end, so its shape can be read backward
 // too.
-fn first_reading(forward: List<u8>, is_palindrome: Bool) -> Signature {
+fn first_reading(forward: List<u8>, is_palindrome: Bool) -> List<u8> {
   as_written = min(forward, in_a_mirror(forward))
   if not is_palindrome { return as_written }
   backward = forward.reversed()

@@ -1,6 +1,7 @@
 // Who may do what. Queries and mutations get their puzzles from these functions, and don't test the
 // user themselves.
 
+import calls
 import server/backend { User }
 import ./roles { Role }
 import ./state { Puzzle, State }
@@ -11,4 +12,8 @@ pub fn is_admin(user: User) -> Bool { user.role >= Role.admin.rank() }
 // Everyone who is signed in sees every puzzle. The newest comes first.
 pub fn puzzles(db: State, _user: User) -> List<(Text, Puzzle)> {
   db.puzzles.all().reversed().to_list()
+}
+
+pub fn puzzle(db: State, _user: User, id: Str) -> Puzzle {
+  db.puzzles.get(id) else fail calls.not_found("There's no such puzzle. It may have been removed.")
 }

@@ -4,6 +4,8 @@ import server/two_worlds
 import ./account { joined, signed_in }
 import ./main { play }
 import ./people { invited }
+import ./puzzles { posted }
+import ./shapes { discover }
 
 // This fails if a user can see or change what's another's, or use what's only for staff. It finds
 // each export by itself. What all the players are meant to share is listed here.
@@ -13,6 +15,7 @@ test "each route keeps users apart" with scenarios {
     :shared("/_calls/account/join"),
     :shared("/_calls/reset/*"),
     :shared("/_calls/puzzles/list"),
+    :shared("/_calls/shapes/*"),
   ])
 }
 
@@ -44,6 +47,8 @@ fn set_up_users(name: Str) -> Customer {
   expect signed_out.post("/_calls/sign_out", "").status() == 204
   ((clerk, _), (leaver, leaver_id)) =
     (invited("clerk-{name}", :host), invited("left-{name}", :host))
+  chain = if name == access_test.names[0] { "OWWOWO" } else { "OWWOOO" }
+  _ = discover(user, posted(clerk, chain), 0, "ESWWW")
   Customer {
     people: [user],
     staff: [copy admin, copy clerk],  // They may see every user's data.

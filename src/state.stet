@@ -5,6 +5,9 @@ import server/saved_state
 import server/store
 import ../share/chains
 import ../share/chains { Chain }
+import ../share/folds
+import ../share/folds { Fold }
+import ../share/signatures { Signature, signature }
 import ./roles { Role }
 
 // A form shows the message that follows each `where`.
@@ -39,11 +42,55 @@ pub PuzzleIndexes is store.Indexes<Text, Puzzle> {
 // A chain has the same key whichever end it's written from.
 pub fn chain_key(chain: Str) -> Text { min(Text(chain), chains.reversed(chain)) }
 
+// A puzzle's shapes are numbered from 1, in the order that they were published. Number 0 is the
+// straight chain, which is nobody's and isn't saved.
+pub type ShapeKey = (Text, Int)
+
+// `path` spells the fold as its finder left it. A record had more contacts than any earlier shape.
+pub data Shape {
+  parent: Int,
+  path: Text,
+  contacts: Int,
+  is_record: Bool,
+  finder_id: Text,
+  published_at: Moment,
+}
+
+// `finder` is by user and then puzzle.
+pub data ShapeIndexes { finder: store.Index<(Text, Text)> }
+
+pub ShapeIndexes is store.Indexes<ShapeKey, Shape> {
+  fn add_keys(edit self, key: ShapeKey, shape: Shape) { @finder.add((shape.finder_id, key.0)) }
+}
+
 // Every player may see all of these rows.
 pub type State {
   // By user id. Show these to others, and not email addresses.
   pub names: store.Table<Text, UserName> = store.Table(),
   pub puzzles: store.Table<Text, Puzzle, store.InMemory, PuzzleIndexes> = store.Table(),  // by id
+  pub shapes: store.Table<ShapeKey, Shape, store.InMemory, ShapeIndexes> = store.Table(),
+
+  // Each shape's number, by its puzzle and its signature.
+  pub discoveries: store.Table<(Text, Signature), Int> = store.Table(),
+
+  // The number of each puzzle's best shape, once that isn't the straight chain.
+  pub leaders: store.Table<Text, Int> = store.Table(),
+}
+
+pub fn State.best_number(self, puzzle_id: Str) -> Int { @leaders.get(puzzle_id) else 0 }
+
+pub fn State.best_contacts(self, puzzle_id: Str) -> Int {
+  @shapes.get((puzzle_id, @best_number(puzzle_id)))?.contacts else 0
+}
+
+pub fn State.has_shape(self, puzzle_id: Str, number: Int) -> Bool {
+  number == 0 or @shapes.has((puzzle_id, number))
+}
+
+// Finds the number of the known shape that this fold is, or is a turned or mirrored copy of.
+pub fn State.original_of(self, puzzle_id: Str, chain: Str, fold: Fold) -> Int? {
+  if fold.is_straight() { return 0 }
+  @discoveries.get((puzzle_id, signature(chain, fold.steps)))
 }
 
 pub State is store.Tables
@@ -68,7 +115,7 @@ pub State is saved_state.Stored {
   // This runs after every change, whichever mutation, job or sign-up made it. If a rule is broken,
   // nothing is saved. state.tests breaks each one on purpose.
   fn rules(before: State, after: State, edit tx: saved_state.Tx) {
-    State { names, puzzles } = after
+    State { names, puzzles, shapes: _, discoveries: _, leaders: _ } = after
 
     only_own_name = names.all_changes(before.names, (member_id, _, _) => member_id == tx.user_id)
     tx.guard_rule(
