@@ -1,5 +1,7 @@
-// What the server saves, and the rules that it follows. Rows are held in memory, and each change is
-// synced to a log on disk before the reply is sent.
+// What the server saves. Rows are held in memory, and each change is synced to a log on disk before
+// the reply is sent. rules.stet has the rules that every change has to follow.
+part rules
+
 import server/members
 import server/saved_state
 import server/store
@@ -105,38 +107,4 @@ pub const store_options: saved_state.Options = saved_state.Options {
     // This lets an admin who leaves be removed by another.
     top_role: Role.admin.rank(),
   },
-}
-
-pub State is saved_state.Stored {
-  keeps_members = true
-  keeps_jobs = true
-  staff_role = Role.host.rank()  // The lowest rank for an export that takes `Staff`.
-
-  // This runs after every change, whichever mutation, job or sign-up made it. If a rule is broken,
-  // nothing is saved. state.tests breaks each one on purpose.
-  fn rules(before: State, after: State, edit tx: saved_state.Tx) {
-    State { names, puzzles, shapes: _, discoveries: _, leaders: _ } = after
-
-    only_own_name = names.all_changes(before.names, (member_id, _, _) => member_id == tx.user_id)
-    tx.guard_rule(
-      "only a host can set someone else's name",
-      only_own_name or tx.role >= Role.host.rank(),
-    )
-
-    is_host = tx.role >= Role.host.rank()
-    is_admin = tx.role >= Role.admin.rank()
-    only_hosts = puzzles.all_changes(before.puzzles, (_, old_puzzle, new_puzzle) => {
-      previous = old_puzzle else return is_host and new_puzzle?.host_id == tx.user_id
-      is_admin or (is_host and previous.host_id == tx.user_id)
-    })
-
-    tx.guard_rule("only a host posts a puzzle, and only they or an admin change it", only_hosts)
-
-    chains_stay = puzzles.all_changes(before.puzzles, (_, old_puzzle, new_puzzle) => {
-      (some(previous), some(next)) = (old_puzzle, new_puzzle) else return true
-      next.chain == previous.chain and next.host_id == previous.host_id
-    })
-
-    tx.guard_rule("a puzzle keeps its chain and its host", chains_stay)
-  }
 }

@@ -1,16 +1,53 @@
 // These tests break each rule in `State.rules` on purpose. The mutations never do, so nothing else
 // would notice if a rule were weakened or removed.
 
-const pearl = Puzzle { host_id: "hana", chain: "OWWOWO", title: "Pearl" }
+const pearl = Puzzle {
+  host_id: "hana",
+  chain: "OWWOWO",
+  title: "Pearl",
+  closes_at: Moment.epoch() + 1h,
+}
 
-// Returns the rule that this edit breaks, if any. Beforehand, Hana has posted the puzzle "pearl".
-fn broken_rule(user_id: Str, role: Role, make_edit: fn(edit State)) -> Text? {
+const anns_shape = Shape {
+  parent: 0,
+  path: "ESWWW",
+  contacts: 1,
+  is_record: true,
+  finder_id: "ann",
+  published_at: Moment.epoch(),
+}
+
+const bos_shape = Shape { ..anns_shape, parent: 1, path: "ESWWN", contacts: 2, finder_id: "bo" }
+const bos_tie = Shape { ..bos_shape, path: "ESWSS", contacts: 1, is_record: false }
+
+// Returns the rule that this edit breaks, if any. Beforehand, Hana has posted the puzzle "pearl",
+// which closes an hour after the epoch, and Ann has found a shape with one contact.
+fn broken_rule(
+  user_id: Str,
+  role: Role,
+  late_by: Duration = 0s,
+  make_edit: fn(edit State),
+) -> Text? {
   var before = State {}
   before.puzzles.insert("pearl", pearl)
-  var after = copy before, tx = saved_state.fake_tx(user_id, Moment.epoch(), role.rank())
+  force_shape(edit before, 1, anns_shape)
+  var after = copy before, tx = saved_state.fake_tx(user_id, Moment.epoch() + late_by, role.rank())
   make_edit(edit after)
   saved_state.run_rules(before, after, edit tx)
   tx.broken_rule.map(rule => "{rule.text()}")
+}
+
+// Saves a shape with none of the checks that publishing makes.
+fn force_shape(edit db: State, number: Int, shape: Shape) {
+  db.shapes.put(("pearl", number), shape)
+  if shape.is_record { db.leaders.put("pearl", number) }
+  fold = folds.read(pearl.chain, shape.path) else return
+  key = (Text("pearl"), signature(pearl.chain, fold.steps))
+  if not db.discoveries.has(key) { db.discoveries.put(key, number) }
+}
+
+fn broken_by_bo(shape: Shape) -> Text? {
+  broken_rule("bo", :player, db => force_shape(edit db, 2, shape))
 }
 
 test "only a host can set someone else's name" {
@@ -34,8 +71,57 @@ test "only its host or an admin changes a puzzle" {
   expect broken_rule("hana", :player, db => db.puzzles.put("pearl", renamed)) is not none
 }
 
-test "a puzzle keeps its chain and its host" {
+test "a puzzle keeps its chain, its host and its shapes" {
+  rule = "a puzzle keeps its chain, its host and its shapes"
   changed = each(Puzzle { ..pearl, chain: "OOOOOO" }, Puzzle { ..pearl, host_id: "bo" })
-  expect broken_rule("hana", :admin, db => db.puzzles.put("pearl", changed))
-    == "a puzzle keeps its chain and its host"
+  expect broken_rule("hana", :admin, db => db.puzzles.put("pearl", changed)) == rule
+  expect broken_rule("hana", :admin, db => db.puzzles.remove("pearl")) == rule
+}
+
+test "an honest shape breaks no rule" { expect broken_by_bo(each(bos_shape, bos_tie)) is none }
+
+test "a discovery is never changed or removed, even by an admin" {
+  rule = "a discovery is never changed or removed"
+  stolen = Shape { ..anns_shape, finder_id: "bo" }
+  expect broken_rule("bo", :admin, db => db.shapes.put(("pearl", 1), stolen)) == rule
+  expect broken_rule("bo", :admin, db => db.shapes.remove(("pearl", 1))) == rule
+  expect broken_rule("bo", :admin, db => db.discoveries.remove(db.discoveries.all().keys()[0]))
+    == rule
+}
+
+test "nobody publishes in another's name" {
+  expect broken_by_bo(Shape { ..bos_shape, finder_id: "cy" })
+    == "nobody publishes in another's name"
+}
+
+test "a shape is a fold of its chain, with the right count" {
+  unsound = each(
+    Shape { ..bos_shape, contacts: 3 },
+    Shape { ..bos_shape, path: "ESWNN" },
+    Shape { ..bos_shape, path: "ESWWNN" },
+  )
+  expect broken_by_bo(unsound) == "a shape is a fold of its chain, with the right count"
+}
+
+test "a copy of a known shape is never published" {
+  rule = "a copy of a known shape is never published"
+  expect broken_by_bo(Shape { ..bos_tie, path: each("ESWWW", "SWNNN", "ENWWW") }) == rule
+  expect broken_by_bo(Shape { ..bos_tie, path: "SSSSS", contacts: 0 }) == rule
+}
+
+test "a shape comes from an earlier one" {
+  expect broken_by_bo(Shape { ..bos_shape, parent: each(-1, 2, 3) })
+    == "a shape comes from an earlier one"
+}
+
+test "nothing is published to a closed puzzle" {
+  expect broken_rule("bo", :player, late_by: 1h, db => force_shape(edit db, 2, bos_shape))
+    == "nothing is published to a closed puzzle"
+}
+
+test "the best shape is the first with the most contacts" {
+  rule = "the best shape is the first with the most contacts"
+  expect broken_by_bo(Shape { ..bos_tie, is_record: true }) == rule
+  expect broken_by_bo(Shape { ..bos_shape, is_record: false }) == rule
+  expect broken_rule("bo", :admin, db => db.leaders.remove("pearl")) == rule
 }

@@ -1,0 +1,147 @@
+// The rules that every change has to follow, whichever mutation, job or sign-up made it. If one is
+// broken, nothing is saved, and `stet prove` shows that no mutation can break one. state.tests
+// breaks each on purpose.
+part of state
+
+pub State is saved_state.Stored {
+  keeps_members = true
+  keeps_jobs = true
+  staff_role = Role.host.rank()  // The lowest rank for an export that takes `Staff`.
+
+  fn rules(before: State, after: State, edit tx: saved_state.Tx) {
+    kept_names = tx.keeps_rule(
+      "only a host can set someone else's name",
+      only_hosts_name_others(before, after, tx.user_id, tx.role),
+    )
+    proved require kept_names
+
+    kept_hosts = tx.keeps_rule(
+      "only a host posts a puzzle, and only they or an admin change it",
+      only_hosts_manage(before, after, tx.user_id, tx.role),
+    )
+    proved require kept_hosts
+
+    kept_chains = tx.keeps_rule(
+      "a puzzle keeps its chain, its host and its shapes",
+      puzzles_stay(before, after),
+    )
+    proved require kept_chains
+
+    kept_history =
+      tx.keeps_rule("a discovery is never changed or removed", discoveries_stay(before, after))
+    proved require kept_history
+
+    kept_finders = tx.keeps_rule(
+      "nobody publishes in another's name",
+      finders_are_callers(before, after, tx.user_id),
+    )
+    proved require kept_finders
+
+    kept_folds = tx.keeps_rule(
+      "a shape is a fold of its chain, with the right count",
+      shapes_are_sound(before, after),
+    )
+    proved require kept_folds
+
+    kept_originals =
+      tx.keeps_rule("a copy of a known shape is never published", shapes_are_new(before, after))
+    proved require kept_originals
+
+    kept_parents =
+      tx.keeps_rule("a shape comes from an earlier one", parents_come_first(before, after))
+    proved require kept_parents
+
+    kept_deadlines = tx.keeps_rule(
+      "nothing is published to a closed puzzle",
+      puzzles_were_open(before, after, tx.now),
+    )
+    proved require kept_deadlines
+
+    kept_best = tx.keeps_rule(
+      "the best shape is the first with the most contacts",
+      best_is_first_and_highest(before, after),
+    )
+    proved require kept_best
+  }
+}
+
+// ## People and puzzles
+
+fn only_hosts_name_others(before: State, after: State, user_id: Str, role: Int) -> Bool {
+  role >= Role.host.rank() or after.names.all_changes(before.names, (id, _, _) => id == user_id)
+}
+
+fn only_hosts_manage(before: State, after: State, user_id: Str, role: Int) -> Bool {
+  is_host = role >= Role.host.rank()
+  after.puzzles.all_changes(before.puzzles, (_, old_puzzle, new_puzzle) => {
+    previous = old_puzzle else return is_host and new_puzzle?.host_id == user_id
+    role >= Role.admin.rank() or (is_host and previous.host_id == user_id)
+  })
+}
+
+fn puzzles_stay(before: State, after: State) -> Bool {
+  after.puzzles.all_changes(before.puzzles, (id, old_puzzle, new_puzzle) => {
+    previous = old_puzzle else return true
+    next = new_puzzle else return after.shapes.count_under(id) == 0
+    next.chain == previous.chain and next.host_id == previous.host_id
+  })
+}
+
+// ## Shapes
+
+fn discoveries_stay(before: State, after: State) -> Bool {
+  after.shapes.all_old_rows(before.shapes, _ => false)
+    and after.discoveries.all_old_rows(before.discoveries, _ => false)
+}
+
+fn finders_are_callers(before: State, after: State, user_id: Str) -> Bool {
+  after.shapes.all_new_values(before.shapes, shape => shape.finder_id, id => id == user_id)
+}
+
+fn shapes_are_sound(before: State, after: State) -> Bool {
+  after.shapes.all_changes(before.shapes, (key, _, new_shape) => {
+    shape = new_shape else return true
+    chain = after.puzzles.get(key.0)?.chain else return false
+    folds.read(chain, shape.path) is some(fold) and shape.contacts == fold.contacts(chain).size
+  })
+}
+
+// Each shape has to be filed under its signature, where there's only room for one.
+fn shapes_are_new(before: State, after: State) -> Bool {
+  after.shapes.all_changes(before.shapes, (key, _, new_shape) => {
+    (puzzle_id, number) = key
+    shape = new_shape else return true
+    chain = after.puzzles.get(puzzle_id)?.chain else return false
+    fold = folds.read(chain, shape.path) else return false
+    not fold.is_straight()
+      and after.discoveries.get((puzzle_id, signature(chain, fold.steps))) == number
+  })
+}
+
+fn parents_come_first(before: State, after: State) -> Bool {
+  after.shapes.all_changes(before.shapes, (key, _, new_shape) => {
+    (puzzle_id, number) = key
+    parent = new_shape?.parent else return true
+    parent < number and (parent == 0 or before.shapes.has((puzzle_id, parent)))
+  })
+}
+
+fn puzzles_were_open(before: State, after: State, now: Moment) -> Bool {
+  after.shapes.all_changes(before.shapes, (key, _, _) => {
+    before.puzzles.get(key.0) is some(puzzle) and puzzle.is_open(now)
+  })
+}
+
+// A new shape takes the lead if it beats the best, and the lead never changes in any other way.
+fn best_is_first_and_highest(before: State, after: State) -> Bool {
+  records_lead = after.shapes.all_changes(before.shapes, (key, _, new_shape) => {
+    (puzzle_id, number) = key
+    shape = new_shape else return true
+    shape.is_record == (shape.contacts > before.best_contacts(puzzle_id))
+      and (not shape.is_record or after.best_number(puzzle_id) == number)
+  })
+
+  records_lead and after.leaders.all_changes(before.leaders, (puzzle_id, _, _) => {
+    after.best_contacts(puzzle_id) > before.best_contacts(puzzle_id)
+  })
+}
