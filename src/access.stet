@@ -10,10 +10,8 @@ pub fn is_host(user: User) -> Bool { user.role >= Role.host.rank() }
 pub fn is_admin(user: User) -> Bool { user.role >= Role.admin.rank() }
 
 // Everyone who is signed in sees every puzzle. The newest comes first.
-pub fn puzzles(db: State, _user: User) -> List<(Text, Puzzle)> {
-  db.puzzles.all().reversed().to_list()
-}
+pub fn puzzles(db: State) -> List<(Text, Puzzle)> { db.puzzles.all().reversed().to_list() }
 
-pub fn puzzle(db: State, _user: User, id: Str) -> Puzzle {
+pub fn puzzle(db: State, id: Str) -> Puzzle {
   db.puzzles.get(id) else fail calls.not_found("There's no such puzzle. It may have been removed.")
 }

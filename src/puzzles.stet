@@ -30,8 +30,8 @@ fn summarize(db: State, id: Str, puzzle: Puzzle, now: Moment) -> Summary {
   }
 }
 
-export query list(user: User, db: State, now: Now) -> List<Summary> {
-  access.puzzles(db, user).map(((id, puzzle)) => summarize(db, id, puzzle, now))
+export query list(_user: User, db: State, now: Now) -> List<Summary> {
+  access.puzzles(db).map(((id, puzzle)) => summarize(db, id, puzzle, now))
 }
 
 // Returns the new puzzle's id.
@@ -46,8 +46,16 @@ export mutation post(
   check_worth_posting(db, chain)
   Details { title, description } = details
   id = tx.new_id()
-  closes_at = run.end(tx.now)
-  db.puzzles.insert(id, Puzzle { host_id: tx.user_id, chain, title, description, closes_at })
+  puzzle = Puzzle {
+    host_id: tx.user_id,
+    chain,
+    title,
+    description,
+    posted_at: tx.now,
+    closes_at: run.end(tx.now),
+  }
+
+  db.puzzles.insert(id, puzzle)
   id
 }
 

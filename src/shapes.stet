@@ -22,7 +22,7 @@ export mutation publish(
   parent: Int,
   path: Text,
 ) -> Published {
-  puzzle = access.puzzle(db, user, puzzle_id)
+  puzzle = access.puzzle(db, puzzle_id)
   if not puzzle.is_open(tx.now) {
     fail calls.forbidden("This puzzle has closed, so it takes no more shapes.")
   }
@@ -50,7 +50,7 @@ export mutation publish(
 
 // Says why this fold would be refused as a copy, or gives none if it's new.
 export query known_as(user: User, db: State, puzzle_id: Text, path: Text) -> Text? {
-  chain = access.puzzle(db, user, puzzle_id).chain
+  chain = access.puzzle(db, puzzle_id).chain
   original = try db.original_of(puzzle_id, chain, read_fold(chain, path))
   copy_notice(db, user, puzzle_id, original)
 }

@@ -26,6 +26,7 @@ pub data Puzzle {
   chain: Chain,
   title: Title,
   description: Description = "",
+  posted_at: Moment,
   closes_at: Moment? = none,
 }
 

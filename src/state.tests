@@ -5,6 +5,7 @@ const pearl = Puzzle {
   host_id: "hana",
   chain: "OWWOWO",
   title: "Pearl",
+  posted_at: Moment.epoch(),
   closes_at: Moment.epoch() + 1h,
 }
 

@@ -1,0 +1,16 @@
+// A puzzle's shapes, as the page gets them. A shape's number is its position in the list.
+
+// The straight chain comes first. It has no parent, and goes under the host's name.
+pub data Relative {
+  key number: Size,
+  parent: Size?,
+  path: Text,
+  contacts: Int,
+  is_record: Bool = false,
+  finder: Text,
+  published_at: Moment,
+}
+
+pub fn Relative.title(self) -> Text {
+  if @number == 0 { "The start" } else { "Shape {@number}" }
+}

@@ -1,0 +1,108 @@
+// Credit follows the steps that led to the best shape.
+import fields
+import ./account
+import ./state { Shape, State }
+
+// Given the contacts of each shape along a line, this says how many points each step earns.
+pub fn points_along(contacts: [Int]) -> List<Int> {
+  claim result.size == contacts.size
+
+  // A step earns something just when it beats all that came before it. So it doesn't pay to lose
+  // contacts and win them back.
+  claim every i in 0..contacts.size {
+    result[i] >= 0
+      and (result[i] > 0) == (contacts[i] > 0 and every j in 0..i { contacts[j] < contacts[i] })
+  }
+
+  // The points so far always add up to the highest count so far. So there's one for each contact,
+  // however the work is split into steps.
+  claim every end in 0..=contacts.size { result[..end].sum() == highest(contacts[..end]) }
+
+  var points = List<Int>(), high = 0
+  for done, count in contacts {
+    invariant high == highest(contacts[..done])
+    invariant every i in 0..done { points[i] == max(contacts[i] - highest(contacts[..i]), 0) }
+
+    points.push(max(count, high) - high)
+    high = max(count, high)
+  }
+
+  points
+}
+
+spec fn highest(counts: [Int]) -> Int {
+  claim result >= 0 and every count in counts { count <= result }
+  claim result == 0 or counts.has(result)
+
+  last = counts.last() else return 0
+  max(last, highest(counts[..counts.size - 1]))
+}
+
+// A step that earns no points is a stepping stone.
+pub data Step { key number: Int, finder_id: Text, points: Int }
+
+// Lists the steps from the straight chain, which isn't one of them, to the best shape.
+pub fn steps_to_best(db: State, puzzle_id: Str) -> List<Step> {
+  var line = List<(Int, Shape)>(), number = db.best_number(puzzle_id)
+  while number > 0 {
+    shape = db.shapes.get((puzzle_id, number)) else panic("a shape's parent is never removed")
+    line.push((number, shape))
+    number = shape.parent
+  }
+
+  line.reverse()
+  points = points_along(line.map(entry => entry.1.contacts))
+  List.filled_by(line.size, i => Step {
+    number: line[i].0,
+    finder_id: line[i].1.finder_id,
+    points: points[i],
+  })
+}
+
+// What one player has to their name, in a puzzle or in all of them.
+pub data Standing {
+  key player_id: Text,
+  place: Int = 0,
+  name: Text,
+  points: Int = 0,
+  stepping_stones: Int = 0,
+  records: Int = 0,
+  shapes: Int = 0,
+}
+
+pub Standing is fields.Fields
+
+// Everyone who has published a shape in this puzzle, with the most points first.
+pub fn puzzle_standings(db: State, puzzle_id: Str, steps: [Step]) -> List<Standing> {
+  var standings = Map<Text, Standing>()
+  for row in db.shapes.all().under(puzzle_id) {
+    shape = row.value()
+    edit standing = standings.get_or_insert(shape.finder_id, newcomer(db, shape.finder_id))
+    standing.shapes += 1
+    if shape.is_record { standing.records += 1 }
+  }
+
+  ranked(standings, steps)
+}
+
+fn newcomer(db: State, player_id: Str) -> Standing {
+  Standing { player_id, name: account.name_of(db, player_id) }
+}
+
+// Hands out the steps' credit. Players who have the same points share a place.
+fn ranked(take standings: Map<Text, Standing>, steps: [Step]) -> List<Standing> {
+  for step in steps {
+    edit standing = standings[step.finder_id]
+    standing.points += step.points
+    if step.points == 0 { standing.stepping_stones += 1 }
+  }
+
+  var rows = standings.values()
+  rows.sort_by(row => (-row.points, -row.stepping_stones, -row.records))
+  for i in 0..rows.size {
+    is_tied = i > 0 and rows[i].points == rows[i - 1].points
+    rows[i].place = if is_tied { rows[i - 1].place } else { i + 1 }
+  }
+
+  rows
+}

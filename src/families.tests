@@ -1,0 +1,88 @@
+import server/scenarios { TestClient, anonymous }
+import ./account { joined }
+import ./main { play }
+import ./puzzles { new_host, posted }
+import ./shapes { discover }
+
+with scenarios
+
+pub data Story {
+  id: Text,
+  hana: TestClient,
+  ann: TestClient,
+  bo: TestClient,
+  cy: TestClient,
+  di: TestClient,
+}
+
+// Many tests start from this tree. Each shape has its number, its finder and its contacts.
+//
+//     start ── 1 ann (2) ┬─ 3 cy (1) ── 4 di (4), the best
+//                        └─ 2 bo (3) ── 5 bo (4), a tie
+pub fn story() -> Story {
+  (hana, ann, bo, cy, di) = (new_host(), joined("ann"), joined("bo"), joined("cy"), joined("di"))
+  id = posted(hana, "OOOOOOOOO")
+  _ = discover(ann, id, 0, "EESWWWWW")
+  _ = discover(bo, id, 1, "EEESWWWW")
+  _ = discover(cy, id, 1, "ESWWWWWW")
+  _ = discover(di, id, 3, "EESWWSEE")
+  _ = discover(bo, id, 2, "EESSWWNE")
+  Story { id, hana, ann, bo, cy, di }
+}
+
+fn standings_seen_by(player: TestClient, id: Str) -> List<Text> {
+  player.send(Server.families.of_puzzle(id)).standings.map(row => {
+    "{row.place}. {row.name} {row.points} {row.stepping_stones} {row.records} {row.shapes}"
+  })
+}
+
+test "a new puzzle has just the straight chain, and nobody has credit" {
+  play(() => {
+    hana = new_host()
+    family = hana.send(Server.families.of_puzzle(posted(hana, "OWWO")))
+    expect family.shapes.map(shape => shape.path) == ["EEE"] and family.best == 0
+    expect family.steps.is_empty() and family.standings.is_empty()
+  })
+}
+
+test "credit follows the line to the first best shape, through a stepping stone" {
+  play(() => {
+    Story { id, ann, .. } = story()
+    family = ann.send(Server.families.of_puzzle(id))
+    expect family.shapes.map(shape => shape.contacts) == [0, 2, 3, 1, 4, 4]
+    expect family.best == 4
+    expect family.steps.map(step => (step.number, step.points)) == [(1, 2), (3, 0), (4, 2)]
+
+    // After each name come points, stepping stones, records and shapes.
+    expect standings_seen_by(ann, id)
+      == ["1. ann 2 0 1 1", "1. di 2 0 1 1", "3. cy 0 1 0 1", "3. bo 0 0 1 2"]
+  })
+}
+
+test "credit moves to another branch when that takes the lead, and records stay" {
+  play(() => {
+    (ann, bo, id) = (joined("ann"), joined("bo"), posted(new_host(), "OWWOWO"))
+    _ = discover(ann, id, 0, "ESWWW")
+    expect standings_seen_by(ann, id) == ["1. ann 1 0 1 1"]
+    _ = discover(bo, id, 0, "ESWWN")
+    expect standings_seen_by(ann, id) == ["1. bo 2 0 1 1", "2. ann 0 0 1 1"]
+  })
+}
+
+test "a refused copy changes nothing, even if it's of the best shape" {
+  play(() => {
+    Story { id, ann, bo, .. } = story()
+    before = ann.send(Server.families.of_puzzle(id))
+    expect discover(bo, id, 2, each("EENWWNEE", "SSWNNWSS")) fails _
+    expect ann.send(Server.families.of_puzzle(id)) == before
+  })
+}
+
+test "a visitor sees no shapes, and nobody gets one that doesn't exist" {
+  play(() => {
+    Story { id, ann, .. } = story()
+    expect anonymous().send(Server.families.of_puzzle(id)) fails e and e.kind is :signed_out
+    expect anonymous().send(Server.families.shape(id, 1)) fails e and e.kind is :signed_out
+    expect ann.send(Server.families.shape(id, each(-1, 6))) fails e and e.kind is :not_found
+  })
+}
