@@ -1,12 +1,39 @@
 @import "stet/look";
 
-/* The build works out the page's colors from this one. `stet doc PAGE-PARTS.look` has the other settings, and the classes. */
+/* The build works out the page's colors from this one. */
 @palette { color: #0e6a8a; gray: warm }
 
 :root {
   --radius: 0.75rem;
   --font-heading: ui-serif, Georgia, serif;
+
+  --water: light-dark(#eaf4f7, #12252d);
+  --oily: #f2a71b;
+  --oily-edge: light-dark(#8f5600, #ffd98a);
+  --watery: light-dark(#ffffff, #1b3a48);
+  --watery-edge: light-dark(#2f8fb8, #6cc3e6);
+  --link: light-dark(#42555e, #a9bcc4);
+  --contact: light-dark(#e0356b, #ff6b9a);
+  --contact-text: light-dark(#b81d50, #ff8fb3);
 }
+
+h1 { overflow-wrap: anywhere }
+h1 .badge { font-family: var(--font-sans); vertical-align: middle }
+
+/* Drawings of chains. Their lengths are in cells of the grid. */
+.picture { display: block; width: 100%; height: 100% }
+.links { fill: none; stroke: var(--link); stroke-width: 0.11; stroke-linejoin: round }
+line.contact { stroke: var(--contact); stroke-width: 0.3; opacity: 0.85 }
+.bead { stroke-width: 0.06 }
+.bead.oily { fill: var(--oily); stroke: var(--oily-edge) }
+.bead.watery { fill: var(--watery); stroke: var(--watery-edge) }
+
+.legend { display: flex; justify-content: center; gap: 1rem; margin: 0; color: var(--muted-foreground); font-size: 0.85rem }
+.legend span { display: inline-flex; align-items: center; gap: 0.35rem }
+.swatch { width: 0.9rem; height: 0.9rem; border: 1.5px solid; border-radius: 50% }
+.swatch.oily { border-color: var(--oily-edge); background: var(--oily) }
+.swatch.watery { border-color: var(--watery-edge); background: var(--watery) }
+.swatch.contact { height: 0.45rem; border: 0; border-radius: 0; background: var(--contact) }
 
 .short-form { max-width: 30rem }
 .sign-in { width: 100%; max-width: 24rem; margin-inline: auto }

@@ -15,6 +15,7 @@ test "each route keeps users apart" with scenarios {
     :shared("/_calls/account/join"),
     :shared("/_calls/reset/*"),
     :shared("/_calls/puzzles/list"),
+    :shared("/_calls/puzzles/one"),
     :shared("/_calls/families/*"),
     :shared("/_calls/shapes/*"),
   ])

@@ -3,9 +3,11 @@ import calls
 import server/backend { Now, Staff, Tx, User }
 import ../share/chains
 import ../share/chains { Chain }
+import ../share/family { Relative }
 import ../share/runs { Run }
 import ./access
 import ./account
+import ./families
 import ./state { Description, Puzzle, State, Title }
 
 pub data Details { title: Title, description: Description = "" }
@@ -17,6 +19,8 @@ pub data Summary {
   host: Text,
   closes_at: Moment?,
   is_open: Bool,
+  best: Relative,
+  shape_count: Int,
 }
 
 fn summarize(db: State, id: Str, puzzle: Puzzle, now: Moment) -> Summary {
@@ -27,11 +31,17 @@ fn summarize(db: State, id: Str, puzzle: Puzzle, now: Moment) -> Summary {
     host: account.name_of(db, puzzle.host_id),
     closes_at: puzzle.closes_at,
     is_open: puzzle.is_open(now),
+    best: families.relative(db, id, db.best_number(id)),
+    shape_count: db.shapes.count_under(id),
   }
 }
 
 export query list(_user: User, db: State, now: Now) -> List<Summary> {
   access.puzzles(db).map(((id, puzzle)) => summarize(db, id, puzzle, now))
+}
+
+export query one(_user: User, db: State, now: Now, id: Text) -> Summary {
+  summarize(db, id, access.puzzle(db, id), now)
 }
 
 // Returns the new puzzle's id.

@@ -1,25 +1,64 @@
 // The first screen, which lists the puzzles.
-import ../../src/puzzles { Summary }
-import ./layout { Shell }
 import ../../src/account
+import ../../src/puzzles { Summary }
+import ./closing { ClosingBadge }
+import ./layout { Shell }
+import ./pictures { ShapePicture, contacts_text }
 
 view HomeScreen() at "/" in Shell {
   live everything = await Server.puzzles.list()
   live is_host = await Server.account.is_host()
+  live open = @everything.filter(puzzle => puzzle.is_open)
+  live closed = @everything.filter(puzzle => not puzzle.is_open)
 
   <header>
-    <h1>"Puzzles"</h1>
+    <hgroup>
+      <h1>"Puzzles"</h1>
+      <p>"Pick a chain, start from anyone's shape, and tuck in one more oily bead."</p>
+    </hgroup>
     if @is_host { <a class="button primary" href="/post">"Post a chain"</a> }
   </header>
-  if @everything.is_empty() { <p class="empty">"No chain has been posted yet."</p> }
-  <ul class="list">
-    for puzzle in @everything { <PuzzleCard puzzle={puzzle}/> }
+  if @open.is_empty() {
+    <p class="empty">
+      if @everything.is_empty() {
+        "No chain has been posted yet."
+      } else {
+        "No puzzle is open just now."
+      }
+    </p>
+  } else {
+    <PuzzleCards puzzles={@open} id="open"/>
+  }
+  if not @closed.is_empty() {
+    <section>
+      <h2>"Finished"</h2>
+      <PuzzleCards puzzles={@closed} id="finished"/>
+    </section>
+  }
+}
+
+view PuzzleCards(puzzles: [Summary], ...ul) {
+  <ul class="puzzle-cards" ...>
+    for puzzle in puzzles { <PuzzleCard puzzle={puzzle}/> }
   </ul>
 }
 
 view PuzzleCard(puzzle: Summary) {
-  <li>
-    <h3>{puzzle.details.title}</h3>
-    <small>"{puzzle.chain.size} beads, posted by {puzzle.host}"</small>
+  <li class="card">
+    <div class="cover">
+      <ShapePicture chain={puzzle.chain} path={puzzle.best.path}/>
+      <ClosingBadge puzzle={puzzle}/>
+    </div>
+    <h3><a href="/puzzles/{puzzle.id}">{puzzle.details.title}</a></h3>
+    <p class="best">
+      if puzzle.best.number == 0 {
+        "Nobody has made a contact yet"
+      } else {
+        <strong>{contacts_text(puzzle.best.contacts)}</strong> ", by {puzzle.best.finder}"
+      }
+    </p>
+    <small class="muted">
+      "{puzzle.chain.size} beads · {puzzle.shape_count.with_noun("shape", "shapes")} · posted by {puzzle.host}"
+    </small>
   </li>
 }

@@ -10,8 +10,8 @@ view PostScreen() at "/post" in Shell {
   <form
     class="card"
     on.submit={
-      _ = await Server.puzzles.post(form)
-      router.push("/")
+      id = await Server.puzzles.post(form)
+      router.push("/puzzles/{id}")
     }
   >
     <Field label="Chain" name="chain" required/>

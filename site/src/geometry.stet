@@ -1,0 +1,40 @@
+// Where things go in a drawing of a chain. A cell of the grid is one unit across.
+import ../../share/grid { Direction }
+
+pub data Point { x: F64, y: F64 }
+
+const quarter_turn = 1.5707963267948966
+
+// The angle of each link, in quarter turns clockwise from the east.
+pub fn angles_of(steps: [Direction]) -> List<F64> { steps.map(step => F64(Int(step))) }
+
+// Lays out the links at these angles. The middle bead is at the origin, since no pivot moves it.
+pub fn points_of(angles: [F64]) -> List<Point> {
+  var points: List<Point> = [Point { x: 0.0, y: 0.0 }]
+  for i, angle in angles {
+    radians = angle * quarter_turn
+    points.push(Point { x: points[i].x + radians.cos(), y: points[i].y + radians.sin() })
+  }
+
+  middle = points[points.size / 2]
+  points.map(point => Point { x: rounded(point.x - middle.x), y: rounded(point.y - middle.y) })
+}
+
+// Adding zero turns a negative zero into a plain one.
+fn rounded(length: F64) -> F64 { (length * 1000.0).round() / 1000.0 + 0.0 }
+
+// The `points` of an SVG polyline.
+pub fn polyline(points: [Point]) -> Text { points.map(point => "{point.x},{point.y}").join(" ") }
+
+// The `viewBox` that has these points in its middle. A small chain isn't enlarged past `least`.
+pub fn view_box(points: [Point], margin: F64, least: F64) -> Text {
+  (left, width) = span(points.map(point => point.x), margin, least)
+  (top, height) = span(points.map(point => point.y), margin, least)
+  "{left} {top} {width} {height}"
+}
+
+fn span(positions: [F64], margin: F64, least: F64) -> (F64, F64) {
+  (low, high) = (positions.min() else 0.0, positions.max() else 0.0)
+  length = max(high - low + 2.0 * margin, least)
+  ((low + high - length) / 2.0, length)
+}

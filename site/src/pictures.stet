@@ -1,0 +1,47 @@
+// Drawings of chains.
+import ../../share/chains
+import ../../share/folds
+import ../../share/folds { Fold, Pair }
+import ./geometry
+import ./geometry { Point }
+
+// The server only sends paths that it has checked.
+pub fn published_fold(chain: Str, path: Str) -> Fold {
+  folds.read(chain, path) else panic("a published shape is a fold of its chain")
+}
+
+pub fn contacts_text(count: Int) -> Text { count.with_noun("contact", "contacts") }
+
+pub fn kind_of(chain: Str, bead: Int) -> Literal {
+  if chains.is_oily(chain, bead) { "oily" } else { "watery" }
+}
+
+// A still picture of a published shape.
+pub view ShapePicture(chain: Str, path: Str, ...svg) {
+  live fold = published_fold(chain, path)
+  live points = geometry.points_of(geometry.angles_of(@fold.steps))
+
+  <svg class="picture" viewBox={geometry.view_box(@points, 0.7, 4.0)} aria-hidden="true" ...>
+    <ChainDrawing chain={chain} points={@points} contacts={@fold.contacts(chain)}/>
+  </svg>
+}
+
+// The links, the contacts and the beads, to go inside an <svg>.
+pub view ChainDrawing(chain: Str, points: [Point], contacts: [Pair]) {
+  for pair in contacts key (pair.earlier, pair.later) {
+    (from, to) = (points[pair.earlier], points[pair.later])
+    <line class="contact" x1={from.x} y1={from.y} x2={to.x} y2={to.y}/>
+  }
+  <polyline class="links" points={geometry.polyline(points)}/>
+  for bead, point in points key bead {
+    <circle class="bead {kind_of(chain, bead)}" cx={point.x} cy={point.y} r="0.31"/>
+  }
+}
+
+pub view Legend() {
+  <p class="legend">
+    <span><i class="swatch oily"></i>"Oily"</span>
+    <span><i class="swatch watery"></i>"Watery"</span>
+    <span><i class="swatch contact"></i>"Contact"</span>
+  </p>
+}

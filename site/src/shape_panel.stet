@@ -1,0 +1,47 @@
+// A large picture of one shape, and where it came from.
+import widgets/relative_time { RelativeTime }
+import ../../share/family { Relative }
+import ../../src/families { Family }
+import ../../src/puzzles { Summary }
+import ./pictures { Legend, ShapePicture, contacts_text }
+
+pub view ShapePanel(puzzle: Summary, family: Family, number: Size, on.select: Size) {
+  live shape = family.shapes[number]
+
+  <aside class="card shape-panel" aria-label="The selected shape">
+    <div class="row">
+      <h2>{@shape.title()}</h2>
+      if number > 0 and number == family.best {
+        <span class="badge primary">"Best"</span>
+      } else if @shape.is_record {
+        <span class="badge">"Former record"</span>
+      }
+      <strong class="end count">{contacts_text(@shape.contacts)}</strong>
+    </div>
+    <div class="stage"><ShapePicture chain={puzzle.chain} path={@shape.path}/></div>
+    <Legend/>
+    if @shape.parent is some(parent) {
+      <Origin shape={@shape} parent={family.shapes[parent]} on.select={on.select(value)}/>
+    } else {
+      <p class="origin">"The straight chain, as {@shape.finder} posted it."</p>
+    }
+  </aside>
+}
+
+view Origin(shape: Relative, parent: Relative, on.select: Size) {
+  live gain = shape.contacts - parent.contacts
+
+  <p class="origin">
+    "Found by " <strong>{shape.finder}</strong> " "
+    <RelativeTime at={shape.published_at} is_past={true}/>
+    if @gain > 0 {
+      ". It has {@gain} more than "
+    } else if @gain < 0 {
+      ". It has {-@gain} fewer than "
+    } else {
+      ". It has as many as "
+    }
+    <button class="link" on.click={on.select(parent.number)}>{parent.title().lower_ascii()}</button>
+    ", which it came from."
+  </p>
+}
