@@ -35,6 +35,31 @@ line.contact { stroke: var(--contact); stroke-width: 0.3; opacity: 0.85 }
 .swatch.watery { border-color: var(--watery-edge); background: var(--watery) }
 .swatch.contact { height: 0.45rem; border: 0; border-radius: 0; background: var(--contact) }
 
+/* A chain in a row, with a button for each bead. */
+.bead-strip { display: flex; flex-wrap: wrap; gap: 0.3rem }
+.bead-button {
+  display: grid;
+  place-items: center;
+  width: 1.85rem;
+  height: 1.85rem;
+  min-height: 0;
+  padding: 0;
+  border: 1.5px solid;
+  border-radius: 50%;
+  font-size: 0.75rem;
+  font-weight: 600;
+}
+.bead-button.oily { border-color: var(--oily-edge); background: var(--oily); color: #3d2500 }
+.bead-button.watery { border-color: var(--watery-edge); background: var(--watery) }
+.bead-button[aria-pressed=true] { box-shadow: 0 0 0 2px var(--card), 0 0 0 4.5px var(--primary) }
+
+.score { margin: 0; color: var(--muted-foreground) }
+.score strong { color: var(--contact-text); font: 700 3rem / 1 var(--font-heading); font-variant-numeric: lining-nums }
+
+.with-sidebar { display: grid; grid-template-columns: minmax(0, 1fr); gap: 1.25rem }
+.with-sidebar > .stack { align-content: start }
+@media (width >= 60rem) { .with-sidebar { grid-template-columns: minmax(0, 1fr) 20rem } }
+
 .short-form { max-width: 30rem }
 .sign-in { width: 100%; max-width: 24rem; margin-inline: auto }
 .signed-out { visibility: hidden }

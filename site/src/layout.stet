@@ -35,6 +35,9 @@ pub view Shell(children: view()) in Layout {
         <a href="/" aria-current={if @section == "puzzles" { "page" }}>
           <Icon name={icons.puzzle}/>"Puzzles"
         </a>
+        <a href="/how-to-play" aria-current={if @section == "how-to-play" { "page" }}>
+          <Icon name={icons.book_open}/>"How to play"
+        </a>
         if @is_host {
           <a href="/people" aria-current={if @section == "people" { "page" }}>
             <Icon name={icons.users}/>"People"

@@ -12,6 +12,10 @@ pub fn published_fold(chain: Str, path: Str) -> Fold {
 
 pub fn contacts_text(count: Int) -> Text { count.with_noun("contact", "contacts") }
 
+pub fn gain_text(gain: Int) -> Text {
+  if gain > 0 { "+{gain}" } else if gain < 0 { "−{-gain}" } else { "±0" }
+}
+
 pub fn kind_of(chain: Str, bead: Int) -> Literal {
   if chains.is_oily(chain, bead) { "oily" } else { "watery" }
 }

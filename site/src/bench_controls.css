@@ -1,0 +1,12 @@
+.folding-table { padding: 0; overflow: hidden }
+.controls { display: grid; gap: 0.75rem; padding: 1rem }
+.moves, .history { --gap: 0.5rem }
+.move .badge { justify-content: center; min-width: 3.9rem }
+.hint { margin: 0; font-size: 0.875rem }
+.hint:not(.danger) { color: var(--muted-foreground) }
+
+@media (width < 40rem) {
+  .moves { display: grid; grid-template-columns: repeat(3, 1fr); width: 100% }
+  .move { flex-direction: column; gap: 0.2rem; height: auto; padding: 0.5rem 0 }
+  .hint { min-height: 2lh }
+}

@@ -1,0 +1,56 @@
+// The rules, and a chain to practice on.
+import ../../share/folds
+import ./bench { bench }
+import ./bench_controls { FoldingTable, KeyHelp }
+import ./layout { Shell }
+import ./pictures { Legend }
+
+const practice_chain = "OWWOWWOWWO"
+const most_contacts = 4
+
+view HelpScreen() at "/how-to-play" in Shell {
+  var path = ""
+  live practice =
+    bench(practice_chain, folds.straight(practice_chain).path(), @path, on.change: @path = value)
+  live count = @practice.contacts.size
+
+  <div class="stack" on.keydown={@practice.press(event)}>
+    <title>"How to play"</title>
+    <h1>"How to play"</h1>
+    <div class="with-sidebar">
+      <FoldingTable chain={practice_chain} bench={@practice}/>
+      <div class="stack">
+        <div class="card stack">
+          <p class="score"><strong>"{@count}"</strong> " of {most_contacts} contacts"</p>
+          <p role="status">
+            if @count == most_contacts {
+              "That's as good as this chain gets. " <a href="/">"Try a real puzzle."</a>
+            } else {
+              "This chain is for practice. Pick a bead, and swing until the oily ones meet."
+            }
+          </p>
+          <Legend/>
+        </div>
+        <KeyHelp/>
+      </div>
+    </div>
+    <Rules/>
+  </div>
+}
+
+pub view Rules() {
+  <ol class="rules">
+    <li>
+      <h2>"Fold"</h2>
+      "Oily beads like to huddle. Two that sit side by side, and aren't next to each other on the chain, make a contact."
+    </li>
+    <li>
+      <h2>"Publish"</h2>
+      "Start from anyone's shape. If you reach one that's new, it's yours for good. Turned and mirrored copies don't count."
+    </li>
+    <li>
+      <h2>"Share the credit"</h2>
+      "Every step that led to the best shape earns a point for each contact that it added, whoever finishes the job."
+    </li>
+  </ol>
+}
