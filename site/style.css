@@ -60,6 +60,7 @@ line.contact { stroke: var(--contact); stroke-width: 0.3; opacity: 0.85 }
 .with-sidebar > .stack { align-content: start }
 @media (width >= 60rem) { .with-sidebar { grid-template-columns: minmax(0, 1fr) 20rem } }
 
+.back { display: inline-flex; align-items: center; gap: 0.3rem; justify-self: start; font-size: 0.875rem; text-decoration: none }
 .short-form { max-width: 30rem }
 .sign-in { width: 100%; max-width: 24rem; margin-inline: auto }
 .signed-out { visibility: hidden }

@@ -1,5 +1,4 @@
-import test_tabs { BrowserTab, css }
-import server/scenarios { TestClient, anonymous, wait }
+import server/scenarios { TestClient, anonymous }
 import ./account { joined }
 import ./main { play }
 import ./puzzles { new_host, posted }
@@ -85,65 +84,5 @@ test "a visitor sees no shapes, and nobody gets one that doesn't exist" {
     expect anonymous().send(Server.families.of_puzzle(id)) fails e and e.kind is :signed_out
     expect anonymous().send(Server.families.shape(id, 1)) fails e and e.kind is :signed_out
     expect ann.send(Server.families.shape(id, each(-1, 6))) fails e and e.kind is :not_found
-  })
-}
-
-// ## Through the page
-
-// Reads back where a drawing's links go, as in "0,0 1,0".
-pub fn drawn_links(tab: BrowserTab, within: Str) -> Text {
-  tab.attribute(css("{within} .links"), "points") else ""
-}
-
-test "the first screen shows each puzzle's best shape, and sets finished ones apart"
-    with test_tabs {
-  play(() => {
-    Story { hana, ann, .. } = story()
-    _ = posted(hana, "OWWO", title: "Seed", run: :hour)
-    tab = ann.open_tab("/")
-    expect tab.texts(css("#open h3")) == ["Seed", "Pearl"]
-    expect tab.texts(css(".best")) == ["Nobody has made a contact yet", "4 contacts, by di"]
-    expect tab.is_visible("9 beads · 5 shapes · posted by hana")
-    tab.close()
-
-    wait(1h)
-    later = ann.open_tab("/")
-    expect later.texts(css("#open h3")) == ["Pearl"]
-      and later.texts(css("#finished h3")) == ["Seed"]
-    expect later.texts(css(".badge")) == ["Open", "Closed"]
-  })
-}
-
-test "a puzzle opens at its best shape, from which a player can go back to the start"
-    with test_tabs {
-  play(() => {
-    tab = story().ann.open_tab("/")
-    tab.click("Pearl")
-    expect tab.texts(css(".stats dd")) == ["4", "5", "4"]
-    expect tab.texts(css("aside .row > *")) == ["Shape 4", "Best", "4 contacts"]
-    expect tab.has_text(css(".origin"), "Found by di")
-    expect tab.has_text(css(".origin"), "It has 3 more than shape 3")
-    expect drawn_links(tab, "aside") == "-1,-1 0,-1 1,-1 1,0 0,0 -1,0 -1,1 0,1 1,1"
-    expect tab.count(css("aside line.contact")) == 4
-
-    tab.click("shape 3")
-    expect tab.texts(css("aside .row > *")) == ["Shape 3", "1 contact"]
-    expect tab.has_text(css(".origin"), "It has 1 fewer than shape 1")
-    wait(1s)
-    tab.click("shape 1")
-    expect tab.texts(css("aside .row > *")) == ["Shape 1", "Former record", "2 contacts"]
-    wait(1s)
-    tab.click("the start")
-    expect tab.is_visible("The straight chain, as hana posted it.")
-  })
-}
-
-test "an address with no such puzzle says so, and one with no such shape shows the best"
-    with test_tabs {
-  play(() => {
-    Story { id, ann, .. } = story()
-    expect ann.open_tab("/puzzles/gone")
-      .is_visible("There's no such puzzle. It may have been removed.")
-    expect ann.open_tab("/puzzles/{id}?shape=6").texts(css("aside h2")) == ["Shape 4"]
   })
 }

@@ -25,6 +25,9 @@ pub view ShapePanel(puzzle: Summary, family: Family, number: Size, on.select: Si
     } else {
       <p class="origin">"The straight chain, as {@shape.finder} posted it."</p>
     }
+    <a class="button" class.primary={puzzle.is_open} href="/puzzles/{puzzle.id}/fold/{number}">
+      "Fold from {@shape.title().lower_ascii()}"
+    </a>
   </aside>
 }
 

@@ -1,8 +1,8 @@
 import test_tabs { BrowserTab, css }
 import server/scenarios { wait }
-import /src/account { joined }
-import /src/families { drawn_links }
-import /src/main { play }
+import ../account { joined }
+import ./browsing { drawn_links }
+import ../main { play }
 
 with scenarios, test_tabs
 
