@@ -4,8 +4,8 @@
 @palette { color: #0e6a8a; gray: warm }
 
 :root {
-  --radius: 0.75rem;
-  --font-heading: ui-serif, Georgia, serif;
+  --radius: 0.625rem;
+  --font-size: 0.9375rem;
 
   --water: light-dark(#eaf4f7, #12252d);
   --oily: #f2a71b;
@@ -18,7 +18,7 @@
 }
 
 h1 { overflow-wrap: anywhere }
-h1 .badge { font-family: var(--font-sans); vertical-align: middle }
+h1 .badge { letter-spacing: normal; vertical-align: middle }
 
 /* Drawings of chains. Their lengths are in cells of the grid. */
 .picture { display: block; width: 100%; height: 100% }
@@ -54,7 +54,7 @@ line.contact { stroke: var(--contact); stroke-width: 0.3; opacity: 0.85 }
 .bead-button[aria-pressed=true] { box-shadow: 0 0 0 2px var(--card), 0 0 0 4.5px var(--primary) }
 
 .score { margin: 0; color: var(--muted-foreground) }
-.score strong { color: var(--contact-text); font: 700 3rem / 1 var(--font-heading); font-variant-numeric: lining-nums }
+.score strong { color: var(--contact-text); font-size: 3rem; line-height: 1 }
 
 .with-sidebar { display: grid; grid-template-columns: minmax(0, 1fr); gap: 1.25rem }
 .with-sidebar > .stack { align-content: start }

@@ -1,4 +1,5 @@
-.folding-table { padding: 0; overflow: hidden }
+.folding-table { position: relative; padding: 0; overflow: hidden }
+.tally { position: absolute; top: 0.6rem; inset-inline-start: 0.6rem; background: var(--card); color: var(--contact-text) }
 .controls { display: grid; gap: 0.75rem; padding: 1rem }
 .moves, .history { --gap: 0.5rem }
 .move .badge { justify-content: center; min-width: 3.9rem }

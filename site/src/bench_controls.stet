@@ -10,8 +10,8 @@ import ./pictures
 pub view FoldingTable(chain: Str, bench: bench) {
   <div class="card folding-table">
     <Board chain={chain} bench={bench}/>
+    <span class="badge narrow-only tally">{pictures.contacts_text(bench.contacts.size)}</span>
     <div class="controls">
-      <BeadStrip chain={chain} bench={bench}/>
       <div class="row">
         <div class="row moves">
           <MoveButton chain={chain} bench={bench} move={:counterclockwise} label="Swing left">
@@ -30,9 +30,10 @@ pub view FoldingTable(chain: Str, bench: bench) {
         if bench.clash is some(pair) {
           "There's no room: beads {pair.earlier + 1} and {pair.later + 1} would be in one place."
         } else {
-          "Holding bead {bench.bead + 1}. Pick another, or move the shorter arm about this one."
+          "Holding bead {bench.bead + 1}. The shaded arm is the one that moves."
         }
       </p>
+      <BeadStrip chain={chain} bench={bench}/>
     </div>
   </div>
 }

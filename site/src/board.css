@@ -1,12 +1,25 @@
-.board { display: block; width: 100%; height: clamp(17rem, 100dvh - 25rem, 40rem); background: var(--water); user-select: none }
+.board { display: block; width: 100%; height: clamp(17rem, 100dvh - 23rem, 40rem); background: var(--water); user-select: none }
 .dot { fill: var(--link); opacity: 0.35 }
 .held { fill: var(--primary); fill-opacity: 0.2; stroke: var(--primary); stroke-width: 0.06 }
+
+.arm, .ghost-arm { fill: none; stroke: var(--primary); stroke-linecap: round; stroke-linejoin: round; pointer-events: none }
+.arm { stroke-width: 0.84; opacity: 0.14 }
+
+.ghost-arm { stroke-width: 0.14; stroke-dasharray: 0 0.25; opacity: 0; transition: opacity 0.1s }
+.swing:hover .ghost-arm { opacity: 1 }
+.handle { cursor: pointer }
+.handle rect { fill: var(--primary) }
+.handle text { fill: var(--primary-foreground); font-size: 0.25px }
+.handle.gains rect { fill: #15803d }
+.handle.gains text { fill: white }
 
 .target circle { fill: transparent; stroke-width: 0.05 }
 .target.can-pivot { cursor: pointer }
 .target.can-pivot:hover circle { stroke: var(--primary) }
 .target.clashes circle { stroke: var(--destructive); stroke-width: 0.1; stroke-dasharray: 0.16 0.08 }
 
-text { font-size: 0.28px; font-weight: 600; text-anchor: middle; dominant-baseline: central; text-rendering: geometricPrecision }
+text { font-size: 0.28px; font-weight: 600; text-anchor: middle; text-rendering: geometricPrecision }
 text.oily { fill: #3d2500 }
 text.watery { fill: var(--foreground) }
+
+@media (width < 40rem) { .board { height: clamp(15rem, 100dvh - 29rem, 24rem) } }

@@ -1,14 +1,19 @@
 // The grid on which a chain is folded.
 import ../../share/pivots
+import ../../share/folds { Fold }
+import ../../share/pivots { Move }
 import ./bench { bench }
 import ./geometry
 import ./geometry { Point }
+import ./gliding { gliding }
 import ./pictures
 import ./pictures { ChainDrawing }
 
 pub view Board(chain: Str, bench: bench) {
-  live points = geometry.points_of(geometry.angles_of(bench.fold.steps))
+  live motion = gliding(bench.fold.steps)
+  live points = @motion.points
   live held = @points[bench.bead]
+  live arm: List<Point> = arm_of(bench.fold, @points, bench.bead)
 
   <svg
     class="board"
@@ -18,11 +23,55 @@ pub view Board(chain: Str, bench: bench) {
   >
     <GridDots/>
     <circle class="held" cx={@held.x} cy={@held.y} r="0.5"/>
-    <ChainDrawing chain={chain} points={@points} contacts={bench.contacts}/>
+    <polyline class="arm" points={geometry.polyline(@arm)}/>
+    <ChainDrawing
+      chain={chain}
+      points={@points}
+      contacts={if @motion.has_arrived { bench.contacts } else { [] }}
+    />
     for bead, point in @points key bead {
       <BeadTarget chain={chain} bench={bench} bead={bead} at={point}/>
     }
+    for move in [Move.counterclockwise, Move.clockwise] {
+      if @motion.has_arrived and pivots.pivot(bench.fold, bench.bead, move) is :moved(next) {
+        <SwingHandle
+          chain={chain}
+          bench={bench}
+          next={next}
+          taken={@points}
+          on.pick={bench.pivot(move)}
+        />
+      }
+    }
   </svg>
+}
+
+// The beads that a pivot would move, starting with the one that's held.
+fn arm_of(fold: Fold, points: [Point], bead: Size) -> List<Point> {
+  if pivots.moves_tail(fold, bead) { points[bead..] } else { points[..bead + 1].reversed() }
+}
+
+// A button on the side that the arm can swing to. Under the pointer, it shows where the arm would
+// go.
+view SwingHandle(chain: Str, bench: bench, next: Fold, taken: [Point], on.pick) {
+  live arm = arm_of(next, geometry.points_of(geometry.angles_of(next.steps)), bench.bead)
+  live gain = next.contacts(chain).size - bench.contacts.size
+
+  // If a bead is in that cell now, the button goes in the gap before it.
+  live at = if taken.has(@arm[1]) { @arm[0].halfway_to(@arm[1]) } else { @arm[1] }
+
+  <g class="swing">
+    <polyline class="ghost-arm" points={geometry.polyline(@arm)}/>
+    <g
+      class="handle"
+      class.gains={@gain > 0}
+      transform="translate({@at.x} {@at.y})"
+      on.click={on.pick()}
+    >
+      <rect x="-0.27" y="-0.22" width="0.54" height="0.44" rx="0.16"/>
+      <text y="0.09">{pictures.gain_text(@gain)}</text>
+    </g>
+  </g>
 }
 
 // The rectangle is large enough to fill any window.
@@ -45,6 +94,6 @@ view BeadTarget(chain: Str, bench: bench, bead: Size, at: Point) {
     on.click={bench.choose(bead)}
   >
     <circle r="0.46"/>
-    <text class={pictures.kind_of(chain, bead)}>"{bead + 1}"</text>
+    <text y="0.1" class={pictures.kind_of(chain, bead)}>"{bead + 1}"</text>
   </g>
 }

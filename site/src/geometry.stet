@@ -3,10 +3,23 @@ import ../../share/grid { Direction }
 
 pub data Point { x: F64, y: F64 }
 
+pub fn Point.halfway_to(self, other: Point) -> Point {
+  Point { x: (@x + other.x) / 2.0, y: (@y + other.y) / 2.0 }
+}
+
 const quarter_turn = 1.5707963267948966
 
 // The angle of each link, in quarter turns clockwise from the east.
 pub fn angles_of(steps: [Direction]) -> List<F64> { steps.map(step => F64(Int(step))) }
+
+// Turns each link part of the way, by the shorter route. Half turns all go clockwise.
+pub fn angles_between(from: [F64], to: [F64], progress: F64) -> List<F64> {
+  List.filled_by(from.size, i => {
+    difference = to[i] - from[i]
+    shortest = difference - 4.0 * ((difference - 2.0) / 4.0).ceil()
+    from[i] + shortest * progress
+  })
+}
 
 // Lays out the links at these angles. The middle bead is at the origin, since no pivot moves it.
 pub fn points_of(angles: [F64]) -> List<Point> {

@@ -4,6 +4,7 @@ import ../../share/folds
 import ../../share/folds { Fold, Pair }
 import ./geometry
 import ./geometry { Point }
+import ./gliding { gliding }
 
 // The server only sends paths that it has checked.
 pub fn published_fold(chain: Str, path: Str) -> Fold {
@@ -27,6 +28,20 @@ pub view ShapePicture(chain: Str, path: Str, ...svg) {
 
   <svg class="picture" viewBox={geometry.view_box(@points, 0.7, 4.0)} aria-hidden="true" ...>
     <ChainDrawing chain={chain} points={@points} contacts={@fold.contacts(chain)}/>
+  </svg>
+}
+
+// A picture that glides from one shape to the next.
+pub view GlidingPicture(chain: Str, path: Str) {
+  live fold = published_fold(chain, path)
+  live motion = gliding(@fold.steps)
+
+  <svg class="picture" viewBox={geometry.view_box(@motion.points, 0.7, 5.0)} aria-hidden="true">
+    <ChainDrawing
+      chain={chain}
+      points={@motion.points}
+      contacts={if @motion.has_arrived { @fold.contacts(chain) } else { [] }}
+    />
   </svg>
 }
 

@@ -3,7 +3,7 @@ import widgets/relative_time { RelativeTime }
 import ../../share/family { Relative }
 import ../../src/families { Family }
 import ../../src/puzzles { Summary }
-import ./pictures { Legend, ShapePicture, contacts_text }
+import ./pictures { Legend, GlidingPicture, contacts_text }
 
 pub view ShapePanel(puzzle: Summary, family: Family, number: Size, on.select: Size) {
   live shape = family.shapes[number]
@@ -18,7 +18,7 @@ pub view ShapePanel(puzzle: Summary, family: Family, number: Size, on.select: Si
       }
       <strong class="end count">{contacts_text(@shape.contacts)}</strong>
     </div>
-    <div class="stage"><ShapePicture chain={puzzle.chain} path={@shape.path}/></div>
+    <div class="stage"><GlidingPicture chain={puzzle.chain} path={@shape.path}/></div>
     <Legend/>
     if @shape.parent is some(parent) {
       <Origin shape={@shape} parent={family.shapes[parent]} on.select={on.select(value)}/>

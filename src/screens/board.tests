@@ -66,6 +66,22 @@ test "a bead is picked on the board too, unless it's at an end" {
   })
 }
 
+test "the shorter arm is shaded, and swings to a handle that's clicked on the board" {
+  play(() => {
+    tab = practice_tab()
+    tab.click("Bead 3, watery")
+    expect tab.attribute(css(".arm"), "points") == "-3,0 -4,0 -5,0"
+    pivot_at(tab, 9, "Swing left")
+    tab.click("Bead 8, watery")
+    wait(1s)
+    expect tab.attribute(css(".arm"), "points") == "2,0 3,0 3,-1"
+    expect tab.texts(css(".handle")) == ["+1", "±0"]
+    expect tab.attribute(css(".handle.gains"), "transform") == "translate(2 -1)"
+    tab.click(css(".handle.gains"))
+    expect score(tab) == "1"
+  })
+}
+
 test "a move is undone and redone, and so is starting over" {
   play(() => {
     tab = practice_tab()
