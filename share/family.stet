@@ -14,3 +14,6 @@ pub data Relative {
 pub fn Relative.title(self) -> Text {
   if @number == 0 { "The start" } else { "Shape {@number}" }
 }
+
+// How many more contacts it has than its parent.
+pub fn Relative.gain(self, shapes: [Relative]) -> Int? { @contacts - shapes[try @parent].contacts }

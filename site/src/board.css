@@ -2,11 +2,11 @@
 .dot { fill: var(--link); opacity: 0.35 }
 .held { fill: var(--primary); fill-opacity: 0.2; stroke: var(--primary); stroke-width: 0.06 }
 
-.arm, .ghost-arm { fill: none; stroke: var(--primary); stroke-linecap: round; stroke-linejoin: round; pointer-events: none }
-.arm { stroke-width: 0.84; opacity: 0.14 }
+.arm { fill: none; stroke: var(--primary); stroke-width: 0.84; stroke-linecap: round; stroke-linejoin: round; opacity: 0.14 }
 
-.ghost-arm { stroke-width: 0.14; stroke-dasharray: 0 0.25; opacity: 0; transition: opacity 0.1s }
-.swing:hover .ghost-arm { opacity: 1 }
+.ghost-arm { fill: var(--primary); opacity: 0; transition: opacity 0.1s; pointer-events: none }
+.ghost-arm polyline { fill: none; stroke: var(--primary); stroke-width: 0.08 }
+.swing:hover .ghost-arm { opacity: 0.55 }
 .handle { cursor: pointer }
 .handle rect { fill: var(--primary) }
 .handle text { fill: var(--primary-foreground); font-size: 0.25px }

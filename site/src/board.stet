@@ -61,7 +61,10 @@ view SwingHandle(chain: Str, bench: bench, next: Fold, taken: [Point], on.pick) 
   live at = if taken.has(@arm[1]) { @arm[0].halfway_to(@arm[1]) } else { @arm[1] }
 
   <g class="swing">
-    <polyline class="ghost-arm" points={geometry.polyline(@arm)}/>
+    <g class="ghost-arm">
+      <polyline points={geometry.polyline(@arm[1..])}/>
+      for i, point in @arm[1..] key i { <circle cx={point.x} cy={point.y} r="0.2"/> }
+    </g>
     <g
       class="handle"
       class.gains={@gain > 0}

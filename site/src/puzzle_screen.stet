@@ -2,6 +2,7 @@
 import ../../src/families { Family }
 import ../../src/puzzles { Summary }
 import ./closing { ClosingBadge }
+import ./family_tree { FamilyTree }
 import ./layout { Shell }
 import ./shape_panel { ShapePanel }
 
@@ -21,9 +22,19 @@ view PuzzleScreen(id: Text, edit shape: Size? = none) at "/puzzles/{id}" in Shel
       <h1>{@puzzle.details.title} " " <ClosingBadge puzzle={@puzzle}/></h1>
       <p>"{@puzzle.chain.size} beads, posted by {@puzzle.host}. {@puzzle.details.description}"</p>
     </hgroup>
+    <Figures family={@family}/>
   </header>
-  <Figures family={@family}/>
-  <ShapePanel puzzle={@puzzle} family={@family} number={@selected} on.select={@shape = value}/>
+  <div class="with-sidebar">
+    <div class="card">
+      <FamilyTree
+        chain={@puzzle.chain}
+        family={@family}
+        selected={@selected}
+        on.select={@shape = value}
+      />
+    </div>
+    <ShapePanel puzzle={@puzzle} family={@family} number={@selected} on.select={@shape = value}/>
+  </div>
 }
 
 view Figures(family: Family) {

@@ -38,13 +38,7 @@ pub fn arrange(shapes: [Relative], drawn: Set<Size>) -> List<Place> {
   var waiting: List<(Size, Size)> = [(0, 0)]
   while waiting.pop() is some((head, first_column)) {
     branch = branch_from(head, children, drawn)
-
-    // The line that comes down from the parent takes up room in the parent's column too.
     row = first_free_row[first_column..first_column + branch.size].max() else 0
-    if first_column > 0 {
-      first_free_row[first_column - 1] = max(first_free_row[first_column - 1], row + 1)
-    }
-
     for offset, number in branch {
       column = first_column + offset
       shown = children[number].filter(child => drawn.has(child))

@@ -44,6 +44,10 @@ test "every shape has a place of its own, and no lines cross" (draws: List<(u8, 
   for shape in shapes {
     (child, parent) = (places[shape.number], places[shape.parent else continue])
     expect child.column == parent.column + 1 and child.row >= parent.row
-    expect not places.any(it => it.column == parent.column and parent.row < it.row <= child.row)
+
+    // The line down from the parent passes no shape that has lines of its own coming out.
+    for other in shapes.filter_map(it => it.parent).map(number => places[number]) {
+      expect other.column != parent.column or not (parent.row < other.row <= child.row)
+    }
   }
 }

@@ -1,0 +1,20 @@
+.tree-frame { height: clamp(22rem, 100dvh - 22rem, 36rem); border-radius: var(--radius); overflow: hidden }
+.tree-frame :global(.zoomable-frame) { background: var(--water) }
+.trimmed { margin: 0.5rem 0 0; font-size: 0.85rem }
+
+.branch { fill: none; stroke: var(--link); stroke-width: 1.5; stroke-linejoin: round }
+.branch.leads-to-best { stroke: var(--primary); stroke-width: 5 }
+
+.node { cursor: pointer; outline: none }
+.face { fill: var(--card); stroke: var(--border); stroke-width: 1.5 }
+.node:hover .face, .node.leads-to-best .face { stroke: var(--primary) }
+.node.is-best .face { fill: color-mix(in oklab, var(--oily) 18%, var(--card)) }
+.node[aria-pressed=true] .face { stroke: var(--contact); stroke-width: 4 }
+.node:focus-visible .face { stroke: var(--foreground); stroke-width: 4 }
+
+text { fill: var(--foreground); font-size: 13px }
+.shape-number, .gain, .more { fill: var(--muted-foreground) }
+.contacts { fill: var(--contact-text); font-size: 17px; font-weight: 700; text-anchor: end }
+.gain { text-anchor: end }
+.gain.up { fill: light-dark(#15803d, #5fd68b); font-weight: 700 }
+.more { font-size: 10px; text-anchor: middle }

@@ -1,0 +1,164 @@
+// The family tree of a puzzle's shapes.
+import page
+import unicode
+import extra/zoomable { Zoom, Zoomable }
+import ../../share/family { Relative }
+import ../../src/families { Family }
+import ./pictures { ShapePicture, contacts_text, gain_text }
+import ./tree_layout
+import ./tree_layout { Place }
+
+const most_shapes_drawn = 120
+
+// These are in pixels, when the tree is at its natural size.
+const card_width = 104
+const card_height = 112
+const column_width = 128
+const row_height = 126
+const margin = 16
+
+const readable_size = 0.85
+
+fn left(place: Place) -> Int { margin + place.column * column_width }
+fn top(place: Place) -> Int { margin + place.row * row_height }
+
+pub view FamilyTree(chain: Str, family: Family, selected: Size, on.select: Size) {
+  live places = tree_layout.arrange(
+    family.shapes,
+    tree_layout.worth_drawing(family.shapes, selected, most_shapes_drawn),
+  )
+  live by_number = Map.of(@places, place => (place.number, copy place))
+  live best_line = Set.of(tree_layout.line_from(family.shapes, family.best))
+
+  // A small tree gets empty room round it, so that it isn't blown up to fill the frame.
+  live width = max(@places.map(place => left(place) + card_width + margin).max() else 0, 520)
+  live height = max(@places.map(place => top(place) + card_height + margin).max() else 0, 340)
+
+  var zoom = Zoom.new()
+  var last_clicked: Size? = none
+
+  // Moves to the selected shape, unless it was picked here and so is in sight already.
+  task show_selected {
+    restart on selected
+
+    if @last_clicked.take() == selected { return }
+    await next_draw()
+    frame = page.rect(".tree-frame") else return
+    @zoom = readable_zoom(@by_number[selected], @width, @height, frame)
+  }
+
+  <div class="tree-frame">
+    <Zoomable
+      label="Family tree"
+      fills
+      zoom={edit @zoom}
+      most={max(F64(max(@width, @height)) / 200.0, 2.0)}
+    >
+      <svg class="tree" viewBox="0 0 {@width} {@height}" width={@width} height={@height}>
+        for _, place in reverse @places key place.number {
+          if family.shapes[place.number].parent is some(parent) {
+            <Branch
+              from={@by_number[parent]}
+              to={place}
+              leads_to_best={@best_line.has(place.number)}
+            />
+          }
+        }
+        for place in @places {
+          <ShapeCard
+            chain={chain}
+            shape={family.shapes[place.number]}
+            gain={family.shapes[place.number].gain(family.shapes)}
+            place={place}
+            leads_to_best={@best_line.has(place.number)}
+            is_best={place.number == family.best and family.best > 0}
+            is_selected={place.number == selected}
+            on.pick={
+              @last_clicked = place.number
+              on.select(place.number)
+            }
+          />
+        }
+      </svg>
+    </Zoomable>
+  </div>
+  if @places.size < family.shapes.size {
+    <p class="muted trimmed">
+      "{family.shapes.size - @places.size} of the weaker shapes aren't drawn. The list has them all."
+    </p>
+  }
+}
+
+// Zooms in just enough for the words to be read, and brings a card as near the middle as it can go.
+fn readable_zoom(place: Place, width: Int, height: Int, frame: page.Rect) -> Zoom {
+  shrinkage = max(F64(width) / frame.width, F64(height) / frame.height)
+  size = max(readable_size, 1.0 / shrinkage)
+  Zoom.new(
+    scale: shrinkage * size,
+    x: middle_near(left(place) + card_width / 2, width, frame.width / size),
+    y: middle_near(top(place) + card_height / 2, height, frame.height / size),
+  )
+}
+
+// Returns a share of `length`, at which a window of this size shows nothing beyond the tree's
+// edges.
+fn middle_near(position: Int, length: Int, window: F64) -> F64 {
+  half = min(window / F64(length) / 2.0, 0.5)
+  (F64(position) / F64(length)).clamp(half, 1.0 - half)
+}
+
+view Branch(from: Place, to: Place, leads_to_best: Bool) {
+  live gutter = (left(from) + card_width + left(to)) / 2
+
+  <path
+    class="branch"
+    class.leads-to-best={leads_to_best}
+    d="M{left(from) + card_width} {top(from) + card_height / 2} H{@gutter} V{top(to) + card_height / 2} H{left(to)}"
+  />
+}
+
+view ShapeCard(
+  chain: Str,
+  shape: Relative,
+  gain: Int?,
+  place: Place,
+  leads_to_best: Bool,
+  is_best: Bool,
+  is_selected: Bool,
+  on.pick,
+) {
+  live label = if gain is none {
+    shape.title()
+  } else {
+    "{shape.title()}, {contacts_text(shape.contacts)}, by {shape.finder}"
+  }
+
+  <g
+    class="node"
+    class.leads-to-best={leads_to_best}
+    class.is-best={is_best}
+    transform="translate({left(place)} {top(place)})"
+    role="button"
+    tabindex="0"
+    aria-label={@label}
+    aria-pressed={is_selected}
+    on.click={on.pick()}
+    on.keydown.enter={on.pick()}
+    on.keydown.space.prevent={on.pick()}
+  >
+    <rect class="face" width={card_width} height={card_height} rx="10"/>
+    <text class="contacts" x="96" y="18">"{shape.contacts}"</text>
+    <svg x="6" y="22" width="92" height="68"><ShapePicture chain={chain} path={shape.path}/></svg>
+    if gain is none { <text class="finder" x="8" y="104">"Start"</text> }
+    if gain is some(change) {
+      <text class="shape-number" x="8" y="17">
+        "{if is_best { "★ " } else { "" }}#{shape.number}"
+      </text>
+      <text class="finder" x="8" y="104">{unicode.truncate(shape.finder, 10)}</text>
+      <text class="gain" class.up={change > 0} x="96" y="104">{gain_text(change)}</text>
+    }
+    if place.hidden_children > 0 {
+      <text class="more" x="52" y="122">"{place.hidden_children} more from this"</text>
+    }
+  </g>
+}

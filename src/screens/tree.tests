@@ -1,0 +1,45 @@
+import test_tabs { BrowserTab, becomes_true, css }
+import server/scenarios
+import ../account { joined }
+import ../families { Story, story }
+import ../main { play }
+import ../puzzles { new_host, posted }
+import ../shapes { discover }
+
+with scenarios, test_tabs
+
+fn cards(tab: BrowserTab, only: Str = "") -> List<Text> {
+  (numbers, contacts) =
+    (tab.texts(css(".node{only} .shape-number")), tab.texts(css(".node{only} .contacts"))[1..])
+  (finders, gains) =
+    (tab.texts(css(".node{only} .finder"))[1..], tab.texts(css(".node{only} .gain")))
+  List.filled_by(gains.size, i => "{numbers[i]} {finders[i]} {contacts[i]} {gains[i]}")
+}
+
+test "the tree shows each shape's finder, count and gain, and marks the line to the best" {
+  play(() => {
+    Story { id, ann, .. } = story()
+    tab = ann.open_tab("/puzzles/{id}")
+    expect cards(tab) == ["#1 ann 2 +2", "#3 cy 1 −1", "★ #4 di 4 +3", "#2 bo 3 +1", "#5 bo 4 +1"]
+    expect cards(tab, only: ".leads-to-best") == ["#1 ann 2 +2", "#3 cy 1 −1", "★ #4 di 4 +3"]
+    expect tab.count(css(".branch")) == 5 and tab.count(css(".branch.leads-to-best")) == 3
+
+    // Bo's first shape hangs from Ann's, which is in the second column of the top row.
+    expect tab.attribute("Shape 2, 3 contacts, by bo", "transform") == "translate(272 142)"
+    expect tab.count(css(`.branch[d="M248 72 H260 V198 H272"]`)) == 1
+  })
+}
+
+test "a shape is picked from the tree, and stays picked when someone else takes the lead" {
+  play(() => {
+    (hana, ann) = (new_host(), joined("ann"))
+    id = posted(hana, "OWWOWO")
+    _ = discover(ann, id, 0, "ESWWW")
+    (picker, watcher) = (ann.open_tab("/puzzles/{id}"), hana.open_tab("/puzzles/{id}"))
+    picker.click("The start")
+    _ = discover(hana, id, 1, "ESWWN")
+    expect becomes_true(5s, () => cards(picker) == ["#1 ann 1 +1", "★ #2 hana 2 +1"])
+    expect picker.texts(css("aside h2")) == ["The start"]
+    expect becomes_true(5s, () => watcher.texts(css("aside h2")) == ["Shape 2"])
+  })
+}
