@@ -39,7 +39,7 @@ spec fn highest(counts: [Int]) -> Int {
 }
 
 // A step that earns no points is a stepping stone.
-pub data Step { key number: Int, finder_id: Text, points: Int }
+pub data Step { key number: Size, finder_id: Text, points: Int }
 
 // Lists the steps from the straight chain, which isn't one of them, to the best shape.
 pub fn steps_to_best(db: State, puzzle_id: Str) -> List<Step> {

@@ -1,10 +1,17 @@
 // One puzzle: its shapes, and who has the credit for the best.
+import widgets/tabs
 import ../../src/families { Family }
 import ../../src/puzzles { Summary }
 import ./closing { ClosingBadge }
 import ./family_tree { FamilyTree }
 import ./layout { Shell }
+import ./shape_list { ShapeList }
 import ./shape_panel { ShapePanel }
+
+table Listing | label: Str {
+  tree        | "Family tree"
+  list        | "List"
+}
 
 // `shape` is the one that's being looked at. Until one is picked, that's whichever is the best.
 view PuzzleScreen(id: Text, edit shape: Size? = none) at "/puzzles/{id}" in Shell {
@@ -16,6 +23,14 @@ view PuzzleScreen(id: Text, edit shape: Size? = none) at "/puzzles/{id}" in Shel
     @family.best
   }
 
+  var listing = Listing.tree
+
+  // On a phone, the panel is under the tree.
+  fn select(number: Size) {
+    @shape = number
+    Window.scroll_into_view("shape-panel")
+  }
+
   <title>{@puzzle.details.title}</title>
   <header>
     <hgroup>
@@ -25,15 +40,34 @@ view PuzzleScreen(id: Text, edit shape: Size? = none) at "/puzzles/{id}" in Shel
     <Figures family={@family}/>
   </header>
   <div class="with-sidebar">
-    <div class="card">
-      <FamilyTree
-        chain={@puzzle.chain}
-        family={@family}
-        selected={@selected}
-        on.select={@shape = value}
-      />
+    <div class="card stack">
+      <tabs.Tabs
+        id="shapes"
+        aria-label="Shapes"
+        items={Listing.all}
+        selected={@listing}
+        on.select={@listing = value}
+      >
+        view label(tab) { {tab.label} }
+      </tabs.Tabs>
+      <tabs.Panel id="shapes">
+        match @listing {
+          :tree => <FamilyTree
+            chain={@puzzle.chain}
+            family={@family}
+            selected={@selected}
+            on.select={select(value)}
+          />
+          :list => <ShapeList
+            chain={@puzzle.chain}
+            shapes={@family.shapes}
+            selected={@selected}
+            on.select={select(value)}
+          />
+        }
+      </tabs.Panel>
     </div>
-    <ShapePanel puzzle={@puzzle} family={@family} number={@selected} on.select={@shape = value}/>
+    <ShapePanel puzzle={@puzzle} family={@family} number={@selected} on.select={select(value)}/>
   </div>
 }
 

@@ -8,7 +8,7 @@ import ./pictures { Legend, GlidingPicture, contacts_text }
 pub view ShapePanel(puzzle: Summary, family: Family, number: Size, on.select: Size) {
   live shape = family.shapes[number]
 
-  <aside class="card shape-panel" aria-label="The selected shape">
+  <aside id="shape-panel" class="card shape-panel" aria-label="The selected shape">
     <div class="row">
       <h2>{@shape.title()}</h2>
       if number > 0 and number == family.best {

@@ -43,3 +43,17 @@ test "a shape is picked from the tree, and stays picked when someone else takes 
     expect becomes_true(5s, () => watcher.texts(css("aside h2")) == ["Shape 2"])
   })
 }
+
+test "the list has the most contacts first, and finds a player's shapes" {
+  play(() => {
+    Story { id, ann, .. } = story()
+    tab = ann.open_tab("/puzzles/{id}")
+    tab.click("List")
+    expect tab.texts(css(".pick")) == ["Shape 4", "Shape 5", "Shape 2", "Shape 1", "Shape 3"]
+    tab.type("Search by finder or number", "bo")
+    expect becomes_true(2s, () => tab.count(css(".pick")) == 2)
+    expect tab.texts(css(".shape-list tbody td"))[..4] == ["Shape 5", "4", "+1", "bo"]
+    tab.click("Shape 2")
+    expect tab.texts(css("aside .row > *")) == ["Shape 2", "Former record", "3 contacts"]
+  })
+}
