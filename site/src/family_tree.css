@@ -1,6 +1,6 @@
-.tree-frame { height: clamp(22rem, 100dvh - 22rem, 36rem); border-radius: var(--radius); overflow: hidden }
+.tree-frame { height: clamp(22rem, 100dvh - 23rem, 36rem); border-radius: var(--radius); overflow: hidden }
 .tree-frame :global(.zoomable-frame) { background: var(--water) }
-.trimmed { margin: 0.5rem 0 0; font-size: 0.85rem }
+.caption { max-width: none; margin: 0.5rem 0 0; font-size: 0.85rem }
 
 .branch { fill: none; stroke: var(--link); stroke-width: 1.5; stroke-linejoin: round }
 .branch.leads-to-best { stroke: var(--primary); stroke-width: 5 }

@@ -82,11 +82,14 @@ pub view FamilyTree(chain: Str, family: Family, selected: Size, on.select: Size)
       </svg>
     </Zoomable>
   </div>
-  if @places.size < family.shapes.size {
-    <p class="muted trimmed">
-      "{family.shapes.size - @places.size} of the weaker shapes aren't drawn. The list has them all."
-    </p>
-  }
+  <p class="muted caption">
+    "The thick line leads to the best. Drag to look around, and pick a shape to see it large."
+    if @places.size < family.shapes.size {
+      <span class="trimmed">
+        " Only the {@places.size - 1} most promising are drawn, but the list has them all."
+      </span>
+    }
+  </p>
 }
 
 // Zooms in just enough for the words to be read, and brings a card as near the middle as it can go.

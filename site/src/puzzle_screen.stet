@@ -3,6 +3,7 @@ import widgets/tabs
 import ../../src/families { Family }
 import ../../src/puzzles { Summary }
 import ./closing { ClosingBadge }
+import ./credit_section { CreditSection }
 import ./family_tree { FamilyTree }
 import ./layout { Shell }
 import ./shape_list { ShapeList }
@@ -27,8 +28,20 @@ view PuzzleScreen(id: Text, edit shape: Size? = none) at "/puzzles/{id}" in Shel
 
   // On a phone, the panel is under the tree.
   fn select(number: Size) {
+    replay.stop()
     @shape = number
     Window.scroll_into_view("shape-panel")
+  }
+
+  action replay() {
+    restart if running
+
+    @shape = 0
+    Window.scroll_into_view("shape-panel")
+    for number in @family.steps.map(step => step.number) {
+      await sleep(1s)
+      @shape = number
+    }
   }
 
   <title>{@puzzle.details.title}</title>
@@ -69,6 +82,13 @@ view PuzzleScreen(id: Text, edit shape: Size? = none) at "/puzzles/{id}" in Shel
     </div>
     <ShapePanel puzzle={@puzzle} family={@family} number={@selected} on.select={select(value)}/>
   </div>
+  <CreditSection
+    chain={@puzzle.chain}
+    family={@family}
+    selected={@selected}
+    on.select={select(value)}
+    on.replay={replay()}
+  />
 }
 
 view Figures(family: Family) {

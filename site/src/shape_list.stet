@@ -7,6 +7,7 @@ import ./pictures { ShapePicture, gain_text }
 
 data Entry {
   number: Size,
+  title: Text,
   path: Text,
   contacts: Int,
   gain: Int,
@@ -17,7 +18,7 @@ data Entry {
 Entry is fields.Fields
 
 const columns = [
-  data_table.column("number", "Shape"),
+  data_table.column("title", "Shape", sortable: false),
   data_table.column("contacts", "Contacts", numeric: true, searchable: false),
   data_table.column("gain", "Change", numeric: true, searchable: false),
   data_table.column("finder", "Found by"),
@@ -27,7 +28,15 @@ const columns = [
 pub view ShapeList(chain: Str, shapes: [Relative], selected: Size, on.select: Size) {
   live entries = shapes.filter_map(shape => {
     Relative { number, path, contacts, finder, published_at, .. } = shape
-    Entry { number, path, contacts, gain: try shape.gain(shapes), finder, published_at }
+    Entry {
+      number,
+      title: shape.title(),
+      path,
+      contacts,
+      gain: try shape.gain(shapes),
+      finder,
+      published_at,
+    }
   })
 
   live table =
@@ -38,13 +47,13 @@ pub view ShapeList(chain: Str, shapes: [Relative], selected: Size, on.select: Si
     <data_table.Table table={@table} label="Shapes" empty="No shapes to show." class="shape-list">
       view cell(entry, field) {
         match field {
-          "number" => <button
+          "title" => <button
             class="link pick"
             aria-pressed={entry.number == selected}
             on.click={on.select(entry.number)}
           >
             <span class="thumbnail"><ShapePicture chain={chain} path={entry.path}/></span>
-            "Shape {entry.number}"
+            {entry.title}
           </button>
           "gain" => "{gain_text(entry.gain)}"
           "published_at" => <RelativeTime at={entry.published_at} is_past={true}/>

@@ -1,0 +1,39 @@
+import avatar { Avatar }
+import extra/data_table
+import ../../src/credit { Standing }
+
+const columns = [
+  data_table.column("name", "Player"),
+  data_table.column("points", "Points", numeric: true),
+  data_table.column("stepping_stones", "Stepping stones", numeric: true),
+  data_table.column("records", "Records set", numeric: true),
+  data_table.column("shapes", "Shapes found", numeric: true),
+]
+
+// The rows come in order of their places.
+pub view StandingsTable(standings: List<Standing>) {
+  live table = data_table.table(standings, row => row.player_id, columns)
+
+  <data_table.Table
+    table={@table}
+    label="Standings"
+    empty="Nobody has published a shape yet."
+    class="standings"
+  >
+    view cell(row, field) {
+      if field == "name" {
+        <span class="player">
+          <span class="place">"{row.place}"</span>
+          <Avatar name={row.name} aria-hidden="true"/>
+          <span class="name">{row.name}</span>
+        </span>
+      } else {
+        <span class="figure" class.points={field == "points"}>{@table.cell_text(row, field)}</span>
+      }
+    }
+  </data_table.Table>
+  if @table.page_count > 1 { <data_table.Footer table={@table}/> }
+  <p class="muted footnote">
+    "A stepping stone led to the best without adding a contact. Points move if another branch takes the lead, but records and shapes are yours for good."
+  </p>
+}

@@ -1,0 +1,52 @@
+import test_tabs { BrowserTab, css, wait }
+import server/scenarios
+import ../families { Story, story }
+import ../main { play }
+import ../puzzles { new_host, posted }
+
+with scenarios, test_tabs
+
+// After each place and name come points, stepping stones, records and shapes.
+pub fn standings(tab: BrowserTab) -> List<Text> {
+  (places, names) = (tab.texts(css(".standings .place")), tab.texts(css(".standings .name")))
+  figures = tab.texts(css(".standings .figure"))
+  List.filled_by(names.size, i => "{places[i]}. {names[i]} {figures[4 * i..4 * i + 4].join(" ")}")
+}
+
+test "the road shows what each step earned, and the table adds that up" {
+  play(() => {
+    Story { id, ann, .. } = story()
+    tab = ann.open_tab("/puzzles/{id}")
+    expect tab.texts(css(".road strong")) == ["ann", "cy", "di"]
+    expect tab.texts(css(".road small")) == ["#1 · 2 contacts", "#3 · 1 contact", "#4 · 4 contacts"]
+    expect tab.texts(css(".road .badge")) == ["2 points", "Stepping stone", "2 points"]
+    expect standings(tab) == ["1. ann 2 0 1 1", "1. di 2 0 1 1", "3. cy 0 1 0 1", "3. bo 0 0 1 2"]
+  })
+}
+
+test "a replay goes from the start to the best, unless a shape is picked on the way" {
+  play(() => {
+    Story { id, ann, .. } = story()
+    tab = ann.open_tab("/puzzles/{id}")
+    tab.click("Replay")
+    wait(500ms)
+    for title in ["The start", "Shape 1", "Shape 3", "Shape 4", "Shape 4"] {
+      expect tab.texts(css("aside h2")) == [title]
+      wait(1s)
+    }
+
+    tab.click("Replay")
+    tab.click(css(".road li:first-child button"))
+    wait(5s)
+    expect tab.texts(css("aside h2")) == ["Shape 1"]
+  })
+}
+
+test "a new puzzle has no credit to show, and nothing to replay" {
+  play(() => {
+    hana = new_host()
+    tab = hana.open_tab("/puzzles/{posted(hana, "OWWO")}")
+    expect tab.is_visible("Nobody has made a contact yet, so all the credit is still to be won.")
+    expect tab.texts(css(".stats dd")) == ["0", "0", "0"] and not tab.is_visible("Replay")
+  })
+}
