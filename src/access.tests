@@ -18,6 +18,7 @@ test "each route keeps users apart" with scenarios {
     :shared("/_calls/puzzles/one"),
     :shared("/_calls/families/*"),
     :shared("/_calls/shapes/*"),
+    :shared("/_calls/standings/*"),
   ])
 }
 

@@ -85,6 +85,20 @@ pub fn puzzle_standings(db: State, puzzle_id: Str, steps: [Step]) -> List<Standi
   ranked(standings, steps)
 }
 
+// The same over all the puzzles. This counts by the indexes, so that it needn't read every shape.
+pub fn overall_standings(db: State, steps: [Step]) -> List<Standing> {
+  var standings = Map<Text, Standing>()
+  for player_id in db.names.all().keys() {
+    shapes = db.shapes.count_by(it => it.finder, player_id)
+    records = db.shapes.count_by(it => it.record_setter, player_id)
+    if shapes > 0 {
+      standings[player_id] = Standing { ..newcomer(db, player_id), shapes, records }
+    }
+  }
+
+  ranked(standings, steps)
+}
+
 fn newcomer(db: State, player_id: Str) -> Standing {
   Standing { player_id, name: account.name_of(db, player_id) }
 }

@@ -8,6 +8,7 @@ import ./people
 import ./puzzles
 import ./reset
 import ./shapes
+import ./standings
 import ./state { database }
 
 // To keep one user from filling the server, add `calls_per_tenant` (`stet doc OVERLOAD`).
@@ -25,6 +26,7 @@ pub fn add(edit router: backend.Router) {
   puzzles.add_routes(edit router)
   reset.add_routes(edit router)
   shapes.add_routes(edit router)
+  standings.add_routes(edit router)
   backend.add_sign_out(edit router, database)
   router.background(() => account_mail.send_codes(database))
   router.background(() => account_mail.send_links(database))

@@ -73,7 +73,7 @@ fn copy_notice(db: State, user: User, puzzle_id: Str, number: Int) -> Text {
 }
 
 fn check_room(db: State, user_id: Str, puzzle_id: Str) {
-  if db.shapes.count_by(it => it.finder, (user_id, puzzle_id)) >= most_shapes_each {
+  if db.shapes.count_by(it => it.finder_and_puzzle, (user_id, puzzle_id)) >= most_shapes_each {
     fail calls.invalid(
       "You've published {most_shapes_each} shapes here, so your next has to beat the best."
     )

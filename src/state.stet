@@ -59,11 +59,21 @@ pub data Shape {
   published_at: Moment,
 }
 
-// `finder` is by user and then puzzle.
-pub data ShapeIndexes { finder: store.Index<(Text, Text)> }
+pub data ShapeIndexes {
+  finder: store.Index<Text>,
+  finder_and_puzzle: store.Index<(Text, Text)>,
+  record_setter: store.Index<Text>,
+  record_time: store.Index<Moment>,
+}
 
 pub ShapeIndexes is store.Indexes<ShapeKey, Shape> {
-  fn add_keys(edit self, key: ShapeKey, shape: Shape) { @finder.add((shape.finder_id, key.0)) }
+  fn add_keys(edit self, key: ShapeKey, shape: Shape) {
+    @finder.add(shape.finder_id)
+    @finder_and_puzzle.add((shape.finder_id, key.0))
+    if not shape.is_record { return }
+    @record_setter.add(shape.finder_id)
+    @record_time.add(shape.published_at)
+  }
 }
 
 // Every player may see all of these rows.

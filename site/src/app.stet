@@ -12,6 +12,7 @@ import ./post_screen
 import ./puzzle_screen
 import ./reset_screens
 import ./sign_in { SignInForm }
+import ./standings_screen
 
 // The page's settings, which an ordinary app leaves as they are.
 const config = site.Config {}

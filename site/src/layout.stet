@@ -36,6 +36,9 @@ pub view Shell(children: view()) in Layout {
         <a href="/" aria-current={if @section == "puzzles" { "page" }}>
           <Icon name={icons.puzzle}/>"Puzzles"
         </a>
+        <a href="/standings" aria-current={if @section == "standings" { "page" }}>
+          <Icon name={icons.trophy}/>"Standings"
+        </a>
         <a href="/how-to-play" aria-current={if @section == "how-to-play" { "page" }}>
           <Icon name={icons.book_open}/>"How to play"
         </a>

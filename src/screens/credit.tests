@@ -1,8 +1,10 @@
 import test_tabs { BrowserTab, css, wait }
 import server/scenarios
+import ../account { joined }
 import ../families { Story, story }
 import ../main { play }
 import ../puzzles { new_host, posted }
+import ../shapes { discover }
 
 with scenarios, test_tabs
 
@@ -48,5 +50,33 @@ test "a new puzzle has no credit to show, and nothing to replay" {
     tab = hana.open_tab("/puzzles/{posted(hana, "OWWO")}")
     expect tab.is_visible("Nobody has made a contact yet, so all the credit is still to be won.")
     expect tab.texts(css(".stats dd")) == ["0", "0", "0"] and not tab.is_visible("Replay")
+  })
+}
+
+test "the standings add up every puzzle, and list the latest records" {
+  play(() => {
+    Story { hana, ann, bo, di, .. } = story()
+    opal = posted(hana, "OWWOWO", title: "Opal")
+    _ = discover(bo, opal, 0, "ESWWW")
+    _ = discover(di, opal, 1, "ESWWN")
+    tab = ann.open_tab("/standings")
+    expect standings(tab) == ["1. di 3 0 2 2", "2. ann 2 0 1 1", "3. bo 1 0 2 3", "4. cy 0 1 0 1"]
+    expect tab.texts(css(".records a")) == [
+      "2 contacts in Opal",
+      "1 contact in Opal",
+      "4 contacts in Pearl",
+      "3 contacts in Pearl",
+      "2 contacts in Pearl",
+    ]
+    tab.click("3 contacts in Pearl")
+    expect tab.texts(css("aside h2")) == ["Shape 2"]
+  })
+}
+
+test "the standings say so while they're empty" {
+  play(() => {
+    tab = joined("ann").open_tab("/standings")
+    expect tab.is_visible("Nobody has published a shape yet.")
+      and tab.is_visible("The first contact will set one.")
   })
 }

@@ -1,0 +1,2 @@
+.records li { flex-wrap: nowrap; overflow-wrap: anywhere }
+.thumbnail { flex: none; width: 3.5rem; height: 3.5rem; border-radius: 0.4rem; background: var(--water) }
