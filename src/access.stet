@@ -15,3 +15,16 @@ pub fn puzzles(db: State) -> List<(Text, Puzzle)> { db.puzzles.all().reversed().
 pub fn puzzle(db: State, id: Str) -> Puzzle {
   db.puzzles.get(id) else fail calls.not_found("There's no such puzzle. It may have been removed.")
 }
+
+pub fn may_manage(user: User, saved: Puzzle) -> Bool {
+  is_admin(user) or (is_host(user) and saved.host_id == user.id)
+}
+
+pub fn puzzle_to_manage(db: State, user: User, id: Str) -> Puzzle {
+  saved = puzzle(db, id)
+  if not may_manage(user, saved) {
+    fail calls.forbidden("Only this puzzle's host, or an admin, can manage it.")
+  }
+
+  saved
+}

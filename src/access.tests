@@ -2,6 +2,7 @@ import server/access_test { Customer }
 import server/scenarios { anonymous }
 import server/two_worlds
 import ./account { joined, signed_in }
+import ./hosting
 import ./main { play }
 import ./people { invited }
 import ./puzzles { posted }
@@ -17,6 +18,7 @@ test "each route keeps users apart" with scenarios {
     :shared("/_calls/puzzles/list"),
     :shared("/_calls/puzzles/one"),
     :shared("/_calls/families/*"),
+    :shared("/_calls/puzzles/may_manage"),
     :shared("/_calls/shapes/*"),
     :shared("/_calls/standings/*"),
   ])
@@ -34,6 +36,10 @@ test "only hosts can tell what a player's email address is" with scenarios {
       () => admin.post_call(Server.people.invite("Ann", "ann@example.com", :player)),
       () => admin.post_call(Server.people.invite("Ann", "amy@example.com", :player)),
     )
+
+    for outsider in [bo, anonymous()] {
+      expect posted(outsider, "OWWO") fails e and e.kind is :forbidden | :signed_out
+    }
   })
 }
 
@@ -48,15 +54,17 @@ const only_for_admins = """
 fn set_up_users(name: Str) -> Customer {
   (user, signed_out, admin) = (joined(name), joined("old-{name}"), signed_in("admin"))
   expect signed_out.post("/_calls/sign_out", "").status() == 204
-  ((clerk, _), (leaver, leaver_id)) =
-    (invited("clerk-{name}", :host), invited("left-{name}", :host))
+  ((host, _), (leaver, leaver_id)) = (invited("host-{name}", :host), invited("left-{name}", :host))
   chain = if name == access_test.names[0] { "OWWOWO" } else { "OWWOOO" }
-  _ = discover(user, posted(clerk, chain), 0, "ESWWW")
+  id = posted(host, chain)
+  _ = discover(user, id, 0, "ESWWW")
+  host.send(Server.hosting.remove(posted(host, "OWWO")))
+  _ = posted(host, "{chain}W")
   Customer {
     people: [user],
-    staff: [copy admin, copy clerk],  // They may see every user's data.
-    staff_only: ["/_calls/people/*", "/_calls/puzzles/post"],
-    refused: [(signed_out, "/_calls/account/my_name"), (clerk, only_for_admins)],
+    staff: [copy admin, copy host],  // They may see every user's data.
+    staff_only: ["/_calls/people/*", "/_calls/puzzles/post", "/_calls/hosting/*"],
+    refused: [(signed_out, "/_calls/account/my_name"), (host, only_for_admins)],
     leavers: [(leaver, admin.new_call(Server.people.set_disabled(leaver_id, true)))],
   }
 }

@@ -23,7 +23,7 @@ pub data Summary {
   shape_count: Int,
 }
 
-fn summarize(db: State, id: Str, puzzle: Puzzle, now: Moment) -> Summary {
+pub fn summarize(db: State, id: Str, puzzle: Puzzle, now: Moment) -> Summary {
   Summary {
     id,
     details: Details { title: puzzle.title, description: puzzle.description },
@@ -42,6 +42,10 @@ export query list(_user: User, db: State, now: Now) -> List<Summary> {
 
 export query one(_user: User, db: State, now: Now, id: Text) -> Summary {
   summarize(db, id, access.puzzle(db, id), now)
+}
+
+export query may_manage(user: User, db: State, id: Text) -> Bool {
+  access.may_manage(user, access.puzzle(db, id))
 }
 
 // Returns the new puzzle's id.

@@ -4,6 +4,7 @@ import server/http
 import ./account
 import ./account_mail
 import ./families
+import ./hosting
 import ./people
 import ./puzzles
 import ./reset
@@ -22,6 +23,7 @@ pub fn config() -> http.Config {
 pub fn add(edit router: backend.Router) {
   account.add_routes(edit router)
   families.add_routes(edit router)
+  hosting.add_routes(edit router)
   people.add_routes(edit router)
   puzzles.add_routes(edit router)
   reset.add_routes(edit router)

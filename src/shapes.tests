@@ -1,8 +1,9 @@
 import tasks
 import server/scenarios { TestClient, anonymous, kill, start, wait }
 import ../share/folds { all_folds }
-import ./account { joined }
+import ./account { joined, signed_in }
 import ./main { play }
+import ./people { invited }
 import ./puzzles { new_host, posted }
 
 with scenarios
@@ -73,6 +74,16 @@ test "a puzzle takes shapes until its time is up" {
     _ = discover(ann, id, 0, "ESWWW")
     wait(1m)
     expect discover(ann, id, 1, "ESWWN") fails e and e.message.contains("has closed")
+  })
+}
+
+test "a player who has been disabled can't publish, and keeps their discoveries" {
+  play(() => {
+    ((ann, ann_id), id) = (invited("ann"), posted(new_host(), "OWWOWO"))
+    _ = discover(ann, id, 0, "ESWWW")
+    signed_in("admin").send(Server.people.set_disabled(ann_id, true))
+    expect discover(ann, id, 1, "ESWWN") fails e and e.kind is :signed_out
+    expect discover(joined("bo"), id, 0, "ESWWW") fails e and e.message.starts_with("ann already")
   })
 }
 

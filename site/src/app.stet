@@ -7,6 +7,7 @@ import ./account_screen
 import ./fold_screen
 import ./help_screen
 import ./home_screen
+import ./manage_screen
 import ./people_screen
 import ./post_screen
 import ./puzzle_screen

@@ -1,4 +1,5 @@
 import widgets/relative_time { RelativeTime }
+import ../../share/runs { Run }
 import ../../src/puzzles { Summary }
 
 // Says whether a puzzle is open, and for how long.
@@ -10,4 +11,14 @@ pub view ClosingBadge(puzzle: Summary) {
     </span>
     some(_) => <span class="badge">"Closed"</span>
   }
+}
+
+// A form's field for how long a puzzle stays open.
+pub view RunField(label: Str) {
+  <label>
+    {label}
+    <select name="run">
+      for run in Run.all { <option value={run}>{run.label}</option> }
+    </select>
+  </label>
 }

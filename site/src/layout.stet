@@ -2,6 +2,7 @@
 import avatar { Avatar }
 import icons { Icon }
 import router
+import widgets/dialog
 import widgets/toasts
 import ../../src/account
 import ./sign_in { SignInAgain }
@@ -56,6 +57,7 @@ pub view Shell(children: view()) in Layout {
     <main class="flow">children()</main>
   </div>
   <toasts.ToastList/>
+  <dialog.ConfirmDialog/>
 }
 
 // An input and its label. If what's typed is refused, Stet puts the reason after the label, inside

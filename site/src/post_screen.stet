@@ -1,7 +1,7 @@
 // Where a host posts a chain.
 import router
-import ../../share/runs { Run }
 import ../../src/puzzles
+import ./closing { RunField }
 import ./layout { Field, Shell }
 
 view PostScreen() at "/post" in Shell {
@@ -17,12 +17,7 @@ view PostScreen() at "/post" in Shell {
     <Field label="Chain" name="chain" required/>
     <Field label="Title" name="title" required/>
     <div><label>"Description" <textarea name="description"></textarea></label></div>
-    <label>
-      "Keep it open"
-      <select name="run">
-        for run in Run.all { <option value={run}>{run.label}</option> }
-      </select>
-    </label>
+    <RunField label="Keep it open"/>
     <footer><button class="primary">"Post"</button></footer>
   </form>
 }

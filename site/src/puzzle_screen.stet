@@ -18,6 +18,7 @@ table Listing | label: Str {
 view PuzzleScreen(id: Text, edit shape: Size? = none) at "/puzzles/{id}" in Shell {
   live puzzle = await Server.puzzles.one(id)
   live family = await Server.families.of_puzzle(id)
+  live may_manage = await Server.puzzles.may_manage(id)
   live selected: Size = if @shape is some(number) and number < @family.shapes.size {
     number
   } else {
@@ -51,6 +52,9 @@ view PuzzleScreen(id: Text, edit shape: Size? = none) at "/puzzles/{id}" in Shel
       <p>"{@puzzle.chain.size} beads, posted by {@puzzle.host}. {@puzzle.details.description}"</p>
     </hgroup>
     <Figures family={@family}/>
+    if @may_manage {
+      <a class="button manage" href="/puzzles/{id}/manage">"Manage"</a>
+    }
   </header>
   <div class="with-sidebar">
     <div class="card stack">
