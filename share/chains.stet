@@ -27,3 +27,14 @@ pub fn can_make_contact(chain: Str) -> Bool {
 
 // Reads the chain from its other end.
 pub fn reversed(chain: Str) -> Text { chain.bytes.reversed().utf8_lossy() }
+
+// Keeps the letters that stand for beads. Biologists write H for oily and P for watery.
+pub fn tidied(typed: Str) -> Text {
+  letters = typed.upper_ascii().replace("H", "O").replace("P", "W")
+  letters.bytes.filter(letter => letter is 'O' | 'W').utf8_lossy()
+}
+
+// Makes an oily bead watery, or a watery one oily.
+pub fn switched(chain: Str, bead: Size) -> Text {
+  "{chain[..bead]}{if is_oily(chain, bead) { "W" } else { "O" }}{chain[bead + 1..]}"
+}

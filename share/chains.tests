@@ -9,3 +9,5 @@ test "a contact needs two oily beads that are an odd number of steps apart, and 
 }
 
 expect reversed("OOWOW") == "WOWOO"
+expect tidied(" hp-PH ow é") == "OWWOOW"
+expect switched("OWWO", 0) == "WWWO" and switched("OWWO", 2) == "OWOO"

@@ -63,7 +63,9 @@ fn set_up_users(name: Str) -> Customer {
   Customer {
     people: [user],
     staff: [copy admin, copy host],  // They may see every user's data.
-    staff_only: ["/_calls/people/*", "/_calls/puzzles/post", "/_calls/hosting/*"],
+    staff_only: [
+      "/_calls/people/*", "/_calls/puzzles/post", "/_calls/hosting/*", "/_calls/classics/*",
+    ],
     refused: [(signed_out, "/_calls/account/my_name"), (host, only_for_admins)],
     leavers: [(leaver, admin.new_call(Server.people.set_disabled(leaver_id, true)))],
   }

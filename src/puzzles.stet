@@ -76,12 +76,11 @@ export mutation post(
 fn check_worth_posting(db: State, chain: Str) {
   if not chains.can_make_contact(chain) {
     fail calls.invalid(
-      "This chain can't make a contact. It needs two oily beads that are 3, 5, 7… steps apart.",
-      field: "chain",
+      "This chain can't make a contact. It needs two oily beads that are 3, 5, 7… steps apart."
     )
   }
 
   if db.puzzles.find(it => it.chain, state.chain_key(chain)) is some((_, earlier)) {
-    fail calls.invalid("This chain has already been posted, as “{earlier.title}”.", field: "chain")
+    fail calls.invalid("This chain has already been posted, as “{earlier.title}”.")
   }
 }
