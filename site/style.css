@@ -61,8 +61,10 @@ line.contact { stroke: var(--contact); stroke-width: 0.3; opacity: 0.85 }
 @media (width >= 60rem) { .with-sidebar { grid-template-columns: minmax(0, 1fr) 20rem } }
 
 .back { display: inline-flex; align-items: center; gap: 0.3rem; justify-self: start; font-size: 0.875rem; text-decoration: none }
+.refusal { max-width: 40rem; margin-inline: auto; padding: 3rem 1rem; text-align: center }
 .short-form { max-width: 30rem }
 .sign-in { width: 100%; max-width: 24rem; margin-inline: auto }
+.sign-in button { width: 100% }
 .signed-out { visibility: hidden }
 .sign-in-again { width: 26rem; border: 0; background: none; box-shadow: none }
 .sign-in-again[open] { display: grid; gap: 1rem }

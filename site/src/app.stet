@@ -12,22 +12,21 @@ import ./people_screen
 import ./post_screen
 import ./puzzle_screen
 import ./reset_screens
-import ./sign_in { SignInForm }
 import ./standings_screen
+import ./welcome { Welcome }
 
-// The page's settings, which an ordinary app leaves as they are.
 const config = site.Config {}
 
 // This takes a screen's place if there's no such address, or if a query that the screen awaits is
 // refused.
 view ErrorPage(error: CallError) at else in Layout {
   // If a session has just ended, the layout is already offering a sign-in.
-  <main class="flow narrow">
-    if error.kind is :signed_out and not Server.session_ended {
-      <SignInForm/>
-    } else {
+  if error.kind is :signed_out and not Server.session_ended {
+    <Welcome/>
+  } else {
+    <div class="flow refusal">
       <h1>{error.message}</h1>
       <a href="/">"Go to the puzzles"</a>
-    }
-  </main>
+    </div>
+  }
 }

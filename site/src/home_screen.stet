@@ -21,10 +21,11 @@ view HomeScreen() at "/" in Shell {
   if @open.is_empty() {
     <p class="empty">
       if @everything.is_empty() {
-        "No chain has been posted yet."
+        <span>"No chain has been posted yet."</span>
       } else {
-        "No puzzle is open just now."
+        <span>"No puzzle is open just now."</span>
       }
+      <a href="/how-to-play">"Practice in the meantime"</a>
     </p>
   } else {
     <PuzzleCards puzzles={@open} id="open"/>

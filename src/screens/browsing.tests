@@ -1,5 +1,6 @@
-import test_tabs { BrowserTab, css }
+import test_tabs { BrowserTab, css, open_tab }
 import server/scenarios { wait }
+import ../account { sign_in_by_form }
 import ../families { Story, story }
 import ../main { play }
 import ../puzzles { posted }
@@ -58,5 +59,16 @@ test "an address with no such puzzle says so, and one with no such shape shows t
     expect ann.open_tab("/puzzles/gone")
       .is_visible("There's no such puzzle. It may have been removed.")
     expect ann.open_tab("/puzzles/{id}?shape=6").texts(css("aside h2")) == ["Shape 4"]
+  })
+}
+
+test "a visitor who follows a link sees the rules, and gets to the shape by signing in" {
+  play(() => {
+    tab = open_tab("/puzzles/{story().id}?shape=2")
+    expect tab.is_visible("Share the credit") and not tab.received_text().contains("Pearl")
+    test_tabs.wait(6s)
+    expect tab.texts(css(".sample strong")) == ["4 contacts"]
+    sign_in_by_form(tab, "ann", "a-password")
+    expect tab.texts(css("aside h2")) == ["Shape 2"]
   })
 }
