@@ -24,6 +24,16 @@ pub fn pivot(fold: Fold, bead: Size, move: Move) -> Outcome {
   :blocked(folds.first_clash(folds.walk(steps)) else panic("only a clash stops a fold"))
 }
 
+// The beads at which some move is possible. In a tight fold there may be only a few.
+pub fn loose_beads(fold: Fold) -> List<Size> {
+  var loose = List<Size>()
+  for bead in 1..fold.steps.size {
+    if Move.all.any(move => pivot(fold, bead, move) is :moved(_)) { loose.push(bead) }
+  }
+
+  loose
+}
+
 // The steps after a pivot, whether or not there's room for it.
 fn pivoted_steps(fold: Fold, bead: Size, move: Move) -> List<Direction> {
   is_tail = moves_tail(fold, bead)

@@ -32,6 +32,13 @@ test "a pivot that would put two beads in one place says which" {
   expect after_pivot("ESWW", 3, :clockwise) == "0 meets 4"
 }
 
+test "a bead isn't loose if every move there is blocked" {
+  expect loose_beads(fold_of("EEE")) == [1, 2]
+
+  // This spirals inward, so its last beads are walled in.
+  expect loose_beads(fold_of("EEESSSWWWNNEESW")).last() == 11
+}
+
 fn squared_distance(a: Cell, b: Cell) -> Int { (a.x - b.x).pow(2) + (a.y - b.y).pow(2) }
 
 test "both arms keep their shapes, whatever a player does" (tries: List<(u8, Move)>) {

@@ -25,15 +25,18 @@ pub helper bench(chain: Text, start: Text, path: Text, on.change: Text) {
   var history = undo.History<Text>.new()
   var listener = shortcuts.Listener()
 
-  // The bead to pivot at, and the two that would have met if the last pivot was refused.
-  pub var bead: Size = chain.size / 2
-  pub var clash: Pair? = none
-
   pub live fold: Fold = folds.read(chain, path) else pictures.published_fold(chain, start)
   pub live contacts: List<Pair> = @fold.contacts(chain)
+  pub live loose_beads: List<Size> = pivots.loose_beads(@fold)
   pub live is_at_start = @fold.path() == start
   pub live can_undo = @history.can_undo()
   pub live can_redo = @history.can_redo()
+
+  // The bead to pivot at, which is at first the loose one that's nearest the middle.
+  pub var bead: Size = @loose_beads.min_by(it => (it - chain.size / 2).abs()) else 1
+
+  // The two beads that would have met, if the last pivot was refused.
+  pub var clash: Pair? = none
 
   pub fn choose(chosen: Int) {
     if not pivots.can_pivot_at(@fold, chosen) { return }

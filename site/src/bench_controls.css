@@ -2,6 +2,7 @@
 .tally { position: absolute; top: 0.6rem; inset-inline-start: 0.6rem; background: var(--card); color: var(--contact-text) }
 .controls { display: grid; gap: 0.75rem; padding: 1rem }
 .moves, .history { --gap: 0.5rem }
+.stuck:not([aria-pressed=true]) { opacity: 0.45 }
 .move .badge { justify-content: center; min-width: 3.9rem }
 .hint { margin: 0; font-size: 0.875rem }
 .hint:not(.danger) { color: var(--muted-foreground) }

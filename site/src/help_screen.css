@@ -10,3 +10,6 @@
 
 .rules li { margin: 0; padding-top: 0.75rem; border-top: 3px solid var(--oily) }
 .rules h2 { margin-bottom: 0.25rem; color: var(--foreground) }
+
+.tips { margin: 0; color: var(--muted-foreground) }
+.tips strong { color: var(--foreground) }

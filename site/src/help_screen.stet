@@ -31,6 +31,13 @@ view HelpScreen() at "/how-to-play" in Shell {
           </p>
           <Legend/>
         </div>
+        <ul class="tips">
+          <li>
+            <strong>"Swing"</strong> " turns the shaded arm about the bead that you're holding."
+          </li>
+          <li><strong>"Flip"</strong> " mirrors that arm."</li>
+          <li><strong>"+1"</strong> " on a move means that it would gain a contact."</li>
+        </ul>
         <KeyHelp/>
       </div>
     </div>

@@ -113,3 +113,14 @@ test "a player who is still folding when time runs out is told" {
     expect verdict(tab).starts_with("This puzzle has closed.") and tab.is_disabled("Publish")
   })
 }
+
+test "a tight fold fades the beads that can't move" {
+  play(() => {
+    (ann, id) = (joined("ann"), posted(new_host(), "O".repeat(16)))
+    _ = discover(ann, id, 0, "EEESSSWWWNNEESW")
+    tab = ann.open_tab("/puzzles/{id}/fold/1")
+    expect tab.texts(css(".stuck")) == ["1", "13", "14", "15", "16"]
+    tab.click("Bead 14, oily")
+    expect tab.is_visible("Bead 14 is boxed in. Try one that isn't faded below.")
+  })
+}
