@@ -1,6 +1,6 @@
 // Joining, signing in, and a user's own account.
-import calls
-import server/backend { Password, Session, User }
+import calls { Edit }
+import server/backend { Password, Session, Tx, User }
 import ../share/joining { anyone_may_join }
 import ./access
 import ./account_mail
@@ -10,7 +10,17 @@ pub type UserName = state.UserName
 
 pub fn name_of(db: State, user_id: Str) -> Text { db.names.get(user_id) else "" }
 
-export query my_name(user: User, db: State) -> Text { name_of(db, user.id) }
+export query my_name(user: User, db: State) -> UserName {
+  db.names.get(user.id) else panic("joining saves a name")
+}
+
+// Credit goes by account, so it all moves to the new name.
+export mutation rename(edit db: State, edit tx: Tx, change: Edit<UserName>) -> UserName {
+  saved = db.names.get(tx.user_id) else panic("joining saves a name")
+  name = change.over(saved)
+  db.names.put(tx.user_id, name)
+  name
+}
 
 export query is_host(user: User) -> Bool { access.is_host(user) }
 export query is_admin(user: User) -> Bool { access.is_admin(user) }

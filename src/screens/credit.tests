@@ -80,3 +80,13 @@ test "the standings say so while they're empty" {
       and tab.is_visible("The first contact will set one.")
   })
 }
+
+test "a player's credit follows their account, even if they take someone else's name" {
+  play(() => {
+    tab = story().cy.open_tab("/account")
+    tab.type("Your name, as other players see it", "di")
+    tab.click("Change name")
+    tab.click("Standings")
+    expect standings(tab) == ["1. ann 2 0 1 1", "1. di 2 0 1 1", "3. di 0 1 0 1", "3. bo 0 0 1 2"]
+  })
+}
