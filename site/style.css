@@ -51,12 +51,13 @@ line.contact { stroke: var(--contact); stroke-width: 0.3; opacity: 0.85 }
 }
 .bead-button.oily { border-color: var(--oily-edge); background: var(--oily); color: #3d2500 }
 .bead-button.watery { border-color: var(--watery-edge); background: var(--watery) }
-.bead-button[aria-pressed=true] { box-shadow: 0 0 0 2px var(--card), 0 0 0 4.5px var(--primary) }
+.bead-button[aria-pressed=true] { box-shadow: 0 0 0 2px var(--card), 0 0 0 4.5px var(--primary-text) }
 
 .score { margin: 0; color: var(--muted-foreground) }
 .score strong { color: var(--contact-text); font-size: 3rem; line-height: 1 }
 
 .with-sidebar { display: grid; grid-template-columns: minmax(0, 1fr); gap: 1.25rem }
+.with-sidebar > form { align-self: start }
 .with-sidebar > .stack { align-content: start }
 @media (width >= 60rem) { .with-sidebar { grid-template-columns: minmax(0, 1fr) 20rem } }
 

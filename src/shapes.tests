@@ -116,7 +116,7 @@ test "a discovery is saved once, and kept, through crashes and a failing disk" {
 }
 
 // Returns paths for this many different shapes, in each of which the chain's ends are apart.
-fn loose_paths(chain: Str, count: Int) -> List<Text> {
+pub fn loose_paths(chain: Str, count: Int) -> List<Text> {
   loose =
     all_folds(chain.size - 1).filter(it => it.contacts(chain).is_empty() and not it.is_straight())
   Map.of(loose, fold => (signature(chain, fold.steps), fold.path())).values()[..count]

@@ -1,11 +1,11 @@
 .board { display: block; width: 100%; height: clamp(17rem, 100dvh - 23rem, 40rem); background: var(--water); user-select: none }
 .dot { fill: var(--link); opacity: 0.35 }
-.held { fill: var(--primary); fill-opacity: 0.2; stroke: var(--primary); stroke-width: 0.06 }
+.held { fill: var(--primary); fill-opacity: 0.2; stroke: var(--primary-text); stroke-width: 0.06 }
 
-.arm { fill: none; stroke: var(--primary); stroke-width: 0.84; stroke-linecap: round; stroke-linejoin: round; opacity: 0.14 }
+.arm { fill: none; stroke: var(--primary-text); stroke-width: 0.84; stroke-linecap: round; stroke-linejoin: round; opacity: 0.2 }
 
-.ghost-arm { fill: var(--primary); opacity: 0; transition: opacity 0.1s; pointer-events: none }
-.ghost-arm polyline { fill: none; stroke: var(--primary); stroke-width: 0.08 }
+.ghost-arm { fill: var(--primary-text); opacity: 0; transition: opacity 0.1s; pointer-events: none }
+.ghost-arm polyline { fill: none; stroke: var(--primary-text); stroke-width: 0.08 }
 .swing:hover .ghost-arm { opacity: 0.55 }
 .handle { cursor: pointer }
 .handle rect { fill: var(--primary) }
@@ -15,7 +15,7 @@
 
 .target circle { fill: transparent; stroke-width: 0.05 }
 .target.can-pivot { cursor: pointer }
-.target.can-pivot:hover circle { stroke: var(--primary) }
+.target.can-pivot:hover circle { stroke: var(--primary-text) }
 .target.clashes circle { stroke: var(--destructive); stroke-width: 0.1; stroke-dasharray: 0.16 0.08 }
 
 text { font-size: 0.28px; font-weight: 600; text-anchor: middle; text-rendering: geometricPrecision }

@@ -1,4 +1,5 @@
-// The grid on which a chain is folded.
+// The grid on which a chain is folded. What's clicked here also has a button under the board, for
+// the keyboard and for screen readers.
 import ../../share/pivots
 import ../../share/folds { Fold }
 import ../../share/pivots { Move }
@@ -67,6 +68,7 @@ view SwingHandle(chain: Str, bench: bench, next: Fold, taken: [Point], on.pick) 
     </g>
     <g
       class="handle"
+      role="presentation"
       class.gains={@gain > 0}
       transform="translate({@at.x} {@at.y})"
       on.click={on.pick()}
@@ -91,6 +93,7 @@ view GridDots() {
 view BeadTarget(chain: Str, bench: bench, bead: Size, at: Point) {
   <g
     class="target"
+    role="presentation"
     class.can-pivot={pivots.can_pivot_at(bench.fold, bead)}
     class.clashes={bench.clash is some(pair) and (pair.earlier == bead or pair.later == bead)}
     transform="translate({at.x} {at.y})"

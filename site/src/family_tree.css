@@ -1,13 +1,14 @@
 .tree-frame { height: clamp(22rem, 100dvh - 23rem, 36rem); border-radius: var(--radius); overflow: hidden }
 .tree-frame :global(.zoomable-frame) { background: var(--water) }
+.tree { width: 100%; height: 100% }
 .caption { max-width: none; margin: 0.5rem 0 0; font-size: 0.85rem }
 
 .branch { fill: none; stroke: var(--link); stroke-width: 1.5; stroke-linejoin: round }
-.branch.leads-to-best { stroke: var(--primary); stroke-width: 5 }
+.branch.leads-to-best { stroke: var(--primary-text); stroke-width: 5 }
 
 .node { cursor: pointer; outline: none }
 .face { fill: var(--card); stroke: var(--border); stroke-width: 1.5 }
-.node:hover .face, .node.leads-to-best .face { stroke: var(--primary) }
+.node:hover .face, .node.leads-to-best .face { stroke: var(--primary-text) }
 .node.is-best .face { fill: color-mix(in oklab, var(--oily) 18%, var(--card)) }
 .node[aria-pressed=true] .face { stroke: var(--contact); stroke-width: 4 }
 .node:focus-visible .face { stroke: var(--foreground); stroke-width: 4 }

@@ -30,9 +30,9 @@ pub view FamilyTree(chain: Str, family: Family, selected: Size, on.select: Size)
   live by_number = Map.of(@places, place => (place.number, copy place))
   live best_line = Set.of(tree_layout.line_from(family.shapes, family.best))
 
-  // A small tree gets empty room round it, so that it isn't blown up to fill the frame.
-  live width = max(@places.map(place => left(place) + card_width + margin).max() else 0, 520)
-  live height = max(@places.map(place => top(place) + card_height + margin).max() else 0, 340)
+  // The drawing is padded to the frame's proportions, so a small tree isn't blown up to fill it.
+  var frame = page.Rect { x: 0.0, y: 0.0, width: 750.0, height: 430.0 }
+  live shrinkage = shrinkage_to_fit(@places, @frame)
 
   var zoom = Zoom.new()
   var last_clicked: Size? = none
@@ -43,18 +43,13 @@ pub view FamilyTree(chain: Str, family: Family, selected: Size, on.select: Size)
 
     if @last_clicked.take() == selected { return }
     await next_draw()
-    frame = page.rect(".tree-frame") else return
-    @zoom = readable_zoom(@by_number[selected], @width, @height, frame)
+    @frame = page.rect(".tree-frame") else return
+    @zoom = readable_zoom(@by_number[selected], @shrinkage, @frame)
   }
 
   <div class="tree-frame">
-    <Zoomable
-      label="Family tree"
-      fills
-      zoom={edit @zoom}
-      most={max(F64(max(@width, @height)) / 200.0, 2.0)}
-    >
-      <svg class="tree" viewBox="0 0 {@width} {@height}" width={@width} height={@height}>
+    <Zoomable label="Family tree" fills zoom={edit @zoom} most={@shrinkage * 2.0}>
+      <svg class="tree" viewBox="0 0 {@frame.width * @shrinkage} {@frame.height * @shrinkage}">
         for _, place in reverse @places key place.number {
           if family.shapes[place.number].parent is some(parent) {
             <Branch
@@ -83,7 +78,11 @@ pub view FamilyTree(chain: Str, family: Family, selected: Size, on.select: Size)
     </Zoomable>
   </div>
   <p class="muted caption">
-    "The thick line leads to the best. Drag to look around, and pick a shape to see it large."
+    if family.shapes.size == 1 {
+      "Each shape that's published will branch from here. Fold the first!"
+    } else {
+      "The thick line leads to the best. Drag to look around, and pick a shape to see it large."
+    }
     if @places.size < family.shapes.size {
       <span class="trimmed">
         " Only the {@places.size - 1} most promising are drawn, but the list has them all."
@@ -92,22 +91,20 @@ pub view FamilyTree(chain: Str, family: Family, selected: Size, on.select: Size)
   </p>
 }
 
-// Zooms in just enough for the words to be read, and brings a card as near the middle as it can go.
-fn readable_zoom(place: Place, width: Int, height: Int, frame: page.Rect) -> Zoom {
-  shrinkage = max(F64(width) / frame.width, F64(height) / frame.height)
-  size = max(readable_size, 1.0 / shrinkage)
-  Zoom.new(
-    scale: shrinkage * size,
-    x: middle_near(left(place) + card_width / 2, width, frame.width / size),
-    y: middle_near(top(place) + card_height / 2, height, frame.height / size),
-  )
+// How many times smaller than its natural size the tree has to be, for all of it to show.
+fn shrinkage_to_fit(places: [Place], frame: page.Rect) -> F64 {
+  width = places.map(place => left(place) + card_width + margin).max() else 0
+  height = places.map(place => top(place) + card_height + margin).max() else 0
+  max(max(F64(width) / frame.width, F64(height) / frame.height), 1.0)
 }
 
-// Returns a share of `length`, at which a window of this size shows nothing beyond the tree's
-// edges.
-fn middle_near(position: Int, length: Int, window: F64) -> F64 {
-  half = min(window / F64(length) / 2.0, 0.5)
-  (F64(position) / F64(length)).clamp(half, 1.0 - half)
+// Zooms in just enough for the words to be read, and brings a card as near the middle as it can go.
+fn readable_zoom(place: Place, shrinkage: F64, frame: page.Rect) -> Zoom {
+  scale = max(shrinkage * readable_size, 1.0)
+  edge = 0.5 / scale
+  x = F64(left(place) + card_width / 2) / (frame.width * shrinkage)
+  y = F64(top(place) + card_height / 2) / (frame.height * shrinkage)
+  Zoom.new(scale: scale, x: x.clamp(edge, 1.0 - edge), y: y.clamp(edge, 1.0 - edge))
 }
 
 view Branch(from: Place, to: Place, leads_to_best: Bool) {

@@ -1,3 +1,4 @@
+import calls { Edit }
 import test_tabs { BrowserTab, css, open_tab }
 import server/scenarios { wait }
 import ../account { sign_in_by_form }
@@ -70,5 +71,28 @@ test "a visitor who follows a link sees the rules, and gets to the shape by sign
     expect tab.texts(css(".sample strong")) == ["4 contacts"]
     sign_in_by_form(tab, "ann", "a-password")
     expect tab.texts(css("aside h2")) == ["Shape 2"]
+  })
+}
+
+test "no screen is wider than a phone" {
+  set_time_limit(2m)
+  play(() => {
+    Story { id, hana, ann, .. } = story()
+    _ = ann.send(Server.account.rename(Edit.of("ann", "A".repeat(100))))
+    tab = hana.open_tab("/")
+    tab.resize(360, 740)
+    for address in [
+      "/",
+      "/puzzles/{id}?shape=1",
+      "/puzzles/{id}/fold/1",
+      "/puzzles/{id}/manage",
+      "/post",
+      "/standings",
+      "/how-to-play",
+      "/people",
+    ] {
+      tab.visit(address)
+      expect not tab.overflows_horizontally(css("html"))
+    }
   })
 }

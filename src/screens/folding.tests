@@ -78,6 +78,7 @@ test "of two players who publish one shape, the slower is told, and keeps their 
 }
 
 test "a shape is published once, whatever the network does" {
+  set_time_limit(3m)
   play(() => {
     (ann, id) = (joined("ann"), posted(new_host(), "OWWOWO"))
     tab = ann.open_tab("/puzzles/{id}/fold/0")

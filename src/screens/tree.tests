@@ -4,7 +4,7 @@ import ../account { joined }
 import ../families { Story, story }
 import ../main { play }
 import ../puzzles { new_host, posted }
-import ../shapes { discover }
+import ../shapes { discover, loose_paths }
 
 with scenarios, test_tabs
 
@@ -55,5 +55,40 @@ test "the list has the most contacts first, and finds a player's shapes" {
     expect tab.texts(css(".shape-list tbody td"))[..4] == ["Shape 5", "4", "+1", "bo"]
     tab.click("Shape 2")
     expect tab.texts(css("aside .row > *")) == ["Shape 2", "Former record", "3 contacts"]
+  })
+}
+
+fn is_selected_in_sight(tab: BrowserTab) -> Bool {
+  (card, frame) =
+    (tab.bounding_box(css(".node[aria-pressed=true]")), tab.bounding_box(css(".tree-frame")))
+  card.width > 80.0
+    and frame.x <= card.x <= frame.x + frame.width - card.width
+    and frame.y <= card.y <= frame.y + frame.height - card.height
+}
+
+test "a tall family is trimmed, and opens with its selected shape in sight" {
+  set_time_limit(2m)
+  play(() => {
+    (ann, id) = (joined("ann"), posted(new_host(), "OWWWWOWW"))
+    for i, path in loose_paths("OWWWWOWW", 150) { _ = discover(ann, id, i / 3, path) }
+    tab = ann.open_tab("/puzzles/{id}?shape=150")
+    expect tab.texts(css(".trimmed"))
+      == ["Only the 120 most promising are drawn, but the list has them all."]
+    expect tab.count(css(".node")) == 121
+    expect becomes_true(1s, () => is_selected_in_sight(tab))
+  })
+}
+
+test "a wide family moves to a shape that's picked from outside it" {
+  set_time_limit(2m)
+  play(() => {
+    (ann, id) = (joined("ann"), posted(new_host(), "OWWWWOWW"))
+    for i, path in loose_paths("OWWWWOWW", 20) { _ = discover(ann, id, i, path) }
+    _ = discover(ann, id, 20, "EESWWWW")
+    tab = ann.open_tab("/puzzles/{id}")
+    expect becomes_true(1s, () => is_selected_in_sight(tab))
+    tab.click(css(".road li:first-child button"))
+    expect tab.texts(css("aside h2")) == ["Shape 1"]
+      and becomes_true(1s, () => is_selected_in_sight(tab))
   })
 }
