@@ -1,0 +1,160 @@
+#!/usr/bin/env python3
+"""Runs the built server with the longest chain. Eight players publish at once, about as many shapes
+as they're allowed, and the family is then compared with a plain model that works from coordinates.
+"""
+import json
+import os
+import random
+import re
+import subprocess
+import tempfile
+import time
+import urllib.error
+import urllib.request
+from collections import Counter
+from concurrent.futures import ThreadPoolExecutor
+from pathlib import Path
+
+CHAIN = "WWOWWOOWWOOWWWWWOOOOOOOOOOWWWWWWOOWWOOWWOWWOOOOO"
+PLAYERS = [f"player{number}" for number in range(8)]
+SHAPES_EACH = 200
+PASSWORD = "a-long-password"
+COMPASS = "ESWN"
+
+
+def cells_of(path):
+    cells = [0j]
+    for letter in path:
+        cells.append(cells[-1] + 1j ** COMPASS.index(letter))
+    return cells
+
+
+def contacts_of(path):
+    oily = [(i, cell) for i, cell in enumerate(cells_of(path)) if CHAIN[i] == "O"]
+    return sum(j > i + 1 and abs(a - b) == 1 for i, a in oily for j, b in oily)
+
+
+def copies_of(path):
+    cells = cells_of(path)
+    sides = [cells, [cell.conjugate() for cell in cells]]
+    return frozenset(tuple(cell * 1j**turns for cell in side) for side in sides for turns in range(4))
+
+
+def turned(path, turns):
+    return "".join(COMPASS[(COMPASS.index(letter) + turns) % 4] for letter in path)
+
+
+def pivoted(path, rng):
+    while True:
+        bead = rng.randrange(1, len(path))
+        attempt = path[:bead] + turned(path[bead:], rng.choice([1, 3]))
+        if len(set(cells_of(attempt))) == len(CHAIN):
+            return attempt
+
+
+class Client:
+    def __init__(self):
+        self.opener = urllib.request.build_opener(urllib.request.HTTPCookieProcessor())
+
+    def call(self, export, **arguments):
+        request = urllib.request.Request(
+            f"{os.environ['URL']}/_calls/{export}",
+            json.dumps(arguments).encode(),
+            {"content-type": "application/json"},
+        )
+        return json.load(self.opener.open(request, timeout=30))
+
+    def publish(self, puzzle_id, parent, path):
+        """Returns the new shape's number, or None if it's refused as a copy."""
+        try:
+            return self.call("shapes/publish", puzzle_id=puzzle_id, parent=parent, path=path)["number"]
+        except urllib.error.HTTPError as refusal:
+            message = json.load(refusal)["message"]
+            assert "already found this" in message or "straight chain" in message, message
+
+
+def wait_for(pattern, log):
+    for _ in range(600):
+        if found := re.search(pattern, log.read_text()):
+            return found
+        time.sleep(0.05)
+    raise TimeoutError(f"the log never had {pattern}")
+
+
+def joined(name, log):
+    player, email = Client(), f"{name}@example.com"
+    player.call("account/join", name=name, email=email, password=PASSWORD)
+    code = wait_for(f'to "{email}".*\n.*mail: +(\\S+)', log)[1]
+    player.call("account/join", name=name, email=email, password=PASSWORD, code=code)
+    return player
+
+
+def play(player, seed, puzzle_id, known):
+    """Builds on recent shapes of anyone's. Returns the shapes that this player was awarded."""
+    rng, awarded = random.Random(seed), []
+    while len(awarded) < SHAPES_EACH:
+        _, parent, parent_path = max(rng.choices(known[-100:], k=4))
+        path = pivoted(parent_path, rng)
+        if number := player.publish(puzzle_id, parent, path):
+            known.append((contacts_of(path), number, path))
+            awarded.append((number, parent, path))
+            mirrored = path.translate(str.maketrans("NS", "SN"))
+            assert player.publish(puzzle_id, parent, turned(mirrored, rng.randrange(4))) is None
+    return awarded
+
+
+def expected_points(shapes, best):
+    """Each contact's point goes to the first on the line to the best who had that many."""
+    line = [shapes[best]]
+    while "parent" in line[0]:
+        line.insert(0, shapes[line[0]["parent"]])
+    levels = range(1, shapes[best]["contacts"] + 1)
+    return Counter(next(s["finder"] for s in line if s["contacts"] >= level) for level in levels)
+
+
+def check(family, awarded):
+    shapes = family["shapes"]
+    assert len(shapes) == 1 + len(PLAYERS) * SHAPES_EACH
+    for name, found in zip(PLAYERS, awarded):
+        for number, parent, path in found:
+            shape = shapes[number]
+            assert (shape["finder"], shape["parent"], shape["path"]) == (name, parent, path)
+
+    counts = [contacts_of(shape["path"]) for shape in shapes]
+    assert [shape["contacts"] for shape in shapes] == counts
+    assert len({copies_of(shape["path"]) for shape in shapes}) == len(shapes)
+    assert family["best"] == counts.index(max(counts))
+    points = {row["name"]: row["points"] for row in family["standings"] if row["points"]}
+    assert points == expected_points(shapes, family["best"])
+
+
+def run(log):
+    wait_for("listening on", log)
+    admin = Client()
+    admin.call("account/sign_in", email="admin@example.com", password=PASSWORD)
+    puzzle_id = admin.call("puzzles/post", chain=CHAIN, details={"title": "Long"}, run="open_ended")
+    players = [joined(name, log) for name in PLAYERS]
+    known = [(0, 0, "E" * (len(CHAIN) - 1))]
+    with ThreadPoolExecutor(len(players)) as pool:
+        awarded = list(pool.map(lambda i: play(players[i], i, puzzle_id, known), range(len(players))))
+
+    began = time.monotonic()
+    family = admin.call("families/of_puzzle", puzzle_id=puzzle_id)
+    print(f"read {len(family['shapes'])} shapes in {time.monotonic() - began:.3f} s")
+    check(family, awarded)
+
+
+with tempfile.TemporaryDirectory() as folder:
+    log = Path(folder, "log")
+    settings = {
+        "DATA": f"{folder}/data",
+        "SMTP": "log",
+        "ADMIN_EMAIL": "admin@example.com",
+        "ADMIN_PASSWORD": PASSWORD,
+    }
+    server = subprocess.Popen([os.environ["PROGRAM"]], env=os.environ | settings, stderr=log.open("w"))
+    try:
+        run(log)
+    finally:
+        server.terminate()
+        server.wait()
