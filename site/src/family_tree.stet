@@ -17,6 +17,7 @@ const column_width = 128
 const row_height = 126
 const margin = 16
 
+// The tree opens no smaller than this share of its natural size.
 const readable_size = 0.85
 
 fn left(place: Place) -> Int { margin + place.column * column_width }

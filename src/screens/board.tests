@@ -1,3 +1,4 @@
+import random
 import test_tabs { BrowserTab, css }
 import server/scenarios { wait }
 import ../account { joined }
@@ -107,5 +108,16 @@ test "the practice chain can be solved with the keys alone" {
     for key in "right right right right a left a left d left a".words() { tab.press(key) }
     for key in "left left left left left d right d right a right d".words() { tab.press(key) }
     expect score(tab) == "4" and tab.is_visible("Try a real puzzle.")
+  })
+}
+
+test "the board keeps ten beads in ten places through a flurry of keys" {
+  set_time_limit(2m)
+  play(() => {
+    tab = practice_tab()
+    keys = ["left", "left", "right", "a", "d", "f", "ctrl+z"]
+    var rng = random.new(1)
+    for _ in 0..150 { tab.press(keys[rng.below(keys.size)]) }
+    expect Set.of(board(tab).words().list()).size == 10
   })
 }
