@@ -3,7 +3,7 @@
 ## Open questions
 - **Who is a host?** The brief doesn't say. Here it's a role that an admin gives. If anyone could post, they could fill the standings with chains that they had already solved.
 - **How is credit shared?** The brief says only that it follows the steps that led to the best. Here each step on the line from the straight chain to the best shape earns a point for each contact that it added to that line. A step that added none is named as a stepping stone, and earns no points, since otherwise it would pay to publish detours.
-- **What if someone rebuilds another player's shape by hand, and then improves it?** That looks just like finding it alone, so their own line gets the points. The first player keeps their discovery and their record.
+- **What if someone rebuilds another player's shape by hand, and then improves it?** Pivots can lead from any shape to any other, so the server takes a player's word for where they started. It looks just like finding it alone, and their own line gets the points. The first player keeps their discovery and their record.
 
 ## Who may see and do what
 - A visitor may join, sign in and read how to play. They see no puzzles, shapes or names.
@@ -27,3 +27,10 @@
 - A chain can be posted only once, from either end, so that known shapes can't be discovered again.
 - If a chain reads the same from both ends, a shape that's folded from the other end looks the same, and counts as a copy.
 - A new shape may have fewer contacts than the one that it came from. Winning those back earns no points.
+- A player may publish 200 shapes in a puzzle. After that, each has to beat the best.
+- Players are ranked by points alone, and those who tie share a place. A record is a shape that was the best when it was published.
+- A puzzle stays open for as long as its host chooses, and can be reopened. Its shapes can still be folded once it has closed.
+- Hosts may play their own puzzles.
+- Two players may have the same name, and anyone may change theirs. Credit goes by account, and stays if that's disabled.
+- A pivot moves the shorter arm. One that would put two beads in one place is refused.
+- The tree draws about 120 of a large family's shapes, which are those with the most contacts, their ancestors and the one that's selected. The list has them all.
