@@ -73,6 +73,7 @@ pub view FamilyTree(chain: Str, family: Family, selected: Size, on.select: Size)
               @last_clicked = place.number
               on.select(place.number)
             }
+            on.tab_to={@zoom = readable_zoom(place, @shrinkage, @frame)}
           />
         }
       </svg>
@@ -127,6 +128,7 @@ view ShapeCard(
   is_best: Bool,
   is_selected: Bool,
   on.pick,
+  on.tab_to,
 ) {
   live label = if gain is none {
     shape.title()
@@ -144,6 +146,7 @@ view ShapeCard(
     aria-label={@label}
     aria-pressed={is_selected}
     on.click={on.pick()}
+    on.keyup={if event.key == "Tab" { on.tab_to() }}
     on.keydown.enter={on.pick()}
     on.keydown.space.prevent={on.pick()}
   >

@@ -79,7 +79,7 @@ test "a tall family is trimmed, and opens with its selected shape in sight" {
   })
 }
 
-test "a wide family moves to a shape that's picked from outside it" {
+test "a wide family moves to a shape that's picked from outside it, or by the keys" {
   set_time_limit(2m)
   play(() => {
     (ann, id) = (joined("ann"), posted(new_host(), "OWWWWOWW"))
@@ -89,6 +89,11 @@ test "a wide family moves to a shape that's picked from outside it" {
     expect becomes_true(1s, () => is_selected_in_sight(tab))
     tab.click(css(".road li:first-child button"))
     expect tab.texts(css("aside h2")) == ["Shape 1"]
+      and becomes_true(1s, () => is_selected_in_sight(tab))
+
+    tab.focus("Shape 20, 0 contacts, by ann")
+    for key in ["tab", "enter"] { tab.press(key) }
+    expect tab.texts(css("aside h2")) == ["Shape 21"]
       and becomes_true(1s, () => is_selected_in_sight(tab))
   })
 }
