@@ -96,3 +96,21 @@ test "no screen is wider than a phone" {
     }
   })
 }
+
+test "each small picture is of the shape that it stands for" {
+  set_time_limit(2m)
+  play(() => {
+    (best, third) =
+      ("-1,-1 0,-1 1,-1 1,0 0,0 -1,0 -1,1 0,1 1,1", "1,-1 2,-1 2,0 1,0 0,0 -1,0 -2,0 -3,0 -4,0")
+    tab = story().ann.open_tab("/")
+    expect drawn_links(tab, ".cover") == best
+    tab.click("Pearl")
+    expect drawn_links(tab, ".node.is-best") == best
+    expect drawn_links(tab, ".node[aria-label^='Shape 3']") == third
+    expect drawn_links(tab, ".road li:nth-child(2)") == third
+    tab.click("List")
+    expect drawn_links(tab, ".pick[aria-pressed=true]") == best
+    tab.click("Standings")
+    expect drawn_links(tab, ".records li:first-child") == best
+  })
+}

@@ -125,3 +125,15 @@ test "a tight fold fades the beads that can't move" {
     expect tab.is_visible("Bead 14 is boxed in. Try one that isn't faded below.")
   })
 }
+
+test "a shape descends from the one that its player started from, and not from the best" {
+  play(() => {
+    (ann, id) = (joined("ann"), posted(new_host(), "OWWOWO"))
+    _ = discover(ann, id, 0, "EEEES")
+    _ = discover(ann, id, 0, "ESWWN")
+    tab = joined("bo").open_tab("/puzzles/{id}/fold/1")
+    pivot_at(tab, 2, "Swing left")
+    tab.click("Publish")
+    expect ann.send(Server.families.shape(id, 3)).parent == 1
+  })
+}
