@@ -27,7 +27,7 @@ pub helper bench(chain: Text, start: Text, path: Text, on.change: Text) {
 
   pub live fold: Fold = folds.read(chain, path) else pictures.published_fold(chain, start)
   pub live contacts: List<Pair> = @fold.contacts(chain)
-  pub live loose_beads: List<Size> = pivots.loose_beads(@fold)
+  live loose_beads: List<Size> = pivots.loose_beads(@fold)
   pub live is_at_start = @fold.path() == start
   pub live can_undo = @history.can_undo()
   pub live can_redo = @history.can_redo()
@@ -37,6 +37,8 @@ pub helper bench(chain: Text, start: Text, path: Text, on.change: Text) {
 
   // The two beads that would have met, if the last pivot was refused.
   pub var clash: Pair? = none
+
+  pub fn is_loose(position: Int) -> Bool { @loose_beads.any(it => it == position) }
 
   pub fn choose(chosen: Int) {
     if not pivots.can_pivot_at(@fold, chosen) { return }

@@ -29,7 +29,7 @@ pub view FoldingTable(chain: Str, bench: bench) {
       <p role="status" class="hint" class.danger={bench.clash is not none}>
         if bench.clash is some(pair) {
           "There's no room: beads {pair.earlier + 1} and {pair.later + 1} would be in one place."
-        } else if not bench.loose_beads.has(bench.bead) {
+        } else if not bench.is_loose(bench.bead) {
           "Bead {bench.bead + 1} is boxed in. Try one that isn't faded below."
         } else {
           "Holding bead {bench.bead + 1}. The shaded arm is the one that moves."
@@ -47,7 +47,7 @@ view BeadStrip(chain: Str, bench: bench) {
       kind = pictures.kind_of(chain, bead)
       <button
         class="plain bead-button {kind}"
-        class.stuck={not bench.loose_beads.has(bead)}
+        class.stuck={not bench.is_loose(bead)}
         aria-label="Bead {bead + 1}, {kind}"
         aria-pressed={bead == bench.bead}
         disabled={not pivots.can_pivot_at(bench.fold, bead)}
