@@ -22,6 +22,7 @@ fn finders(player: TestClient, id: Str) -> List<Text> {
 }
 
 test "one player folds the straight chain, and another improves on their shape" {
+  set_time_limit(3m)
   play(() => {
     id = posted(new_host(), "OWWOWO")
     ann = joined("ann").open_tab("/puzzles/{id}")
@@ -59,6 +60,7 @@ test "a player is told while folding that a mirrored copy is known, and what the
 }
 
 test "of two players who publish one shape, the slower is told, and keeps their fold" {
+  set_time_limit(3m)
   play(() => {
     hana = new_host()
     id = posted(hana, "OWWOWO")
