@@ -6,6 +6,7 @@ import ./grid { Cell, Direction }
 // Only this module can make a Fold, so these claims are true of every one that's drawn or saved.
 pub type Fold { pub readonly steps: List<Direction>, pub readonly cells: List<Cell> }
   claim @cells.size == @steps.size + 1
+  claim @cells[0] == Cell { x: 0, y: 0 }
   claim every i in 0..@steps.size { @cells[i + 1] == @cells[i].moved(@steps[i]) }
   // The chain never breaks.
   claim every i in 0..@steps.size { @cells[i].touches(@cells[i + 1]) }
@@ -16,7 +17,7 @@ pub type Fold { pub readonly steps: List<Direction>, pub readonly cells: List<Ce
 
 // Where these steps put each bead, even if some land on others.
 pub fn walk(steps: [Direction]) -> List<Cell> {
-  claim result.size == steps.size + 1
+  claim result.size == steps.size + 1 and result[0] == Cell { x: 0, y: 0 }
   claim every i in 0..steps.size { result[i + 1] == result[i].moved(steps[i]) }
 
   var cells: List<Cell> = [Cell { x: 0, y: 0 }]
@@ -115,11 +116,23 @@ spec fn Fold.is_contact(self, chain: Str, earlier: Int, later: Int) -> Bool {
 
 // ## Spelling
 
-pub fn Fold.path(self) -> Text { @steps.map(step => step.letter).join("") }
+pub fn Fold.path(self) -> Text {
+  claim spells(result, @steps)
+
+  var letters = ""
+  for done, step in @steps {
+    invariant spells(letters, @steps[..done])
+
+    letters.add(step.letter)
+  }
+
+  letters
+}
 
 // Returns none unless the path has a letter for each of this chain's steps.
-pub fn read_steps(chain: Str, path: Str) -> List<Direction>? {
-  claim if result is some(steps) { steps.size + 1 == chain.size }
+fn read_steps(chain: Str, path: Str) -> List<Direction>? {
+  claim (result is not none) == has_a_letter_per_step(chain, path)
+  claim if result is some(steps) { spells(path, steps) }
 
   if path.size + 1 != chain.size { return none }
   var steps = List<Direction>()
@@ -132,7 +145,83 @@ pub fn read_steps(chain: Str, path: Str) -> List<Direction>? {
 
 // Returns none unless the path is a fold of this chain.
 pub fn read(chain: Str, path: Str) -> Fold? {
-  claim if result is some(fold) { fold.cells.size == chain.size }
+  claim (result is not none) == is_sound(chain, path)
+  claim if result is some(fold) { fold.cells.size == chain.size and spells(path, fold.steps) }
+  claim if result is some(fold) { lies_along(path, fold.cells) }
 
-  Fold.of(try read_steps(chain, path))
+  steps = try read_steps(chain, path)
+  proof walks_follow_their_letters(path, steps)
+  Fold.of(steps)
+}
+
+// ## What a path means
+// These go by the letters alone, and not by Direction's table, so that a slip there is caught.
+
+// Whether the path lays out this chain with each bead in a place of its own.
+pub spec fn is_sound(chain: Str, path: Str) -> Bool {
+  has_a_letter_per_step(chain, path) and every later in 0..chain.size {
+    every earlier in 0..later { place(path, earlier) != place(path, later) }
+  }
+}
+
+spec fn has_a_letter_per_step(chain: Str, path: Str) -> Bool {
+  path.size + 1 == chain.size and every letter in path.bytes { letter is 'E' | 'S' | 'W' | 'N' }
+}
+
+// How far east and south of the first bead this one is.
+pub spec fn place(path: Str, bead: Int) -> (Int, Int) {
+  if bead <= 0 or bead > path.size { return (0, 0) }
+  (east, south) = place(path, bead - 1)
+  match path[bead - 1] {
+    'E' => (east + 1, south)
+    'W' => (east - 1, south)
+    'S' => (east, south + 1)
+    else => (east, south - 1)
+  }
+}
+
+pub spec fn lies_along(path: Str, cells: [Cell]) -> Bool {
+  every bead in 0..cells.size { place(path, bead) == (cells[bead].x, cells[bead].y) }
+}
+
+pub spec fn spells(path: Str, steps: [Direction]) -> Bool {
+  path.size == steps.size and every i in 0..steps.size { path[i] == compass_letter(steps[i]) }
+}
+
+spec fn compass_letter(step: Direction) -> u8 {
+  match step {
+    :east => 'E'
+    :south => 'S'
+    :west => 'W'
+    :north => 'N'
+  }
+}
+
+// ## Proofs
+
+// So the shape that a player publishes is the one that's on their board.
+pub proof fn a_path_reads_back(chain: Str, fold: Fold) {
+  require fold.cells.size == chain.size
+  claim read(chain, fold.path()) == fold
+
+  path = fold.path()
+  cells_follow_their_letters(path, fold.steps, fold.cells)
+  prove is_sound(chain, path)
+  if read(chain, path) is some(again) {
+    prove again.steps == fold.steps
+    prove again.cells == fold.cells
+  }
+}
+
+proof fn walks_follow_their_letters(path: Str, steps: [Direction]) {
+  require spells(path, steps)
+  claim lies_along(path, walk(steps))
+
+  cells_follow_their_letters(path, steps, walk(steps))
+}
+
+proof fn cells_follow_their_letters(path: Str, steps: [Direction], cells: [Cell]) {
+  require spells(path, steps), cells.size == steps.size + 1, cells[0] == Cell { x: 0, y: 0 }
+  require every i in 0..steps.size { cells[i + 1] == cells[i].moved(steps[i]) }
+  claim lies_along(path, cells)
 }

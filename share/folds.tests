@@ -28,6 +28,11 @@ test "a path is refused if it doubles back, closes a loop or doesn't fit the cha
   expect read("OWWOW", "ESWW")?.path() == "ESWW"
 }
 
+test "each letter is a step toward its point of the compass" {
+  expect fold_of("ESSWNWNN").cells.map(cell => (cell.x, cell.y))
+    == [(0, 0), (1, 0), (1, 1), (1, 2), (0, 2), (0, 1), (-1, 1), (-1, 0), (-1, -1)]
+}
+
 test "a contact is two oily beads that are side by side and not consecutive" {
   expect contacts_of("OWWO", "ESW") == [(0, 3)]
   expect contacts_of("OOOO", "ESW") == [(0, 3)]
