@@ -26,7 +26,15 @@ pub fn can_make_contact(chain: Str) -> Bool {
 }
 
 // Reads the chain from its other end.
-pub fn reversed(chain: Str) -> Text { chain.bytes.reversed().utf8_lossy() }
+pub fn reversed(chain: Str) -> Text {
+  claim if is_chain(chain) { result.bytes == chain.bytes.reversed() }
+
+  chain.bytes.reversed().utf8_lossy()
+}
+
+pub spec fn is_palindrome(chain: Str) -> Bool {
+  every bead in 0..chain.size { chain[bead] == chain[chain.size - 1 - bead] }
+}
 
 // Keeps the letters that stand for beads. Biologists write H for oily and P for watery.
 pub fn tidied(typed: Str) -> Text {

@@ -1,6 +1,10 @@
 // Tells shapes apart. Two folds are the same shape if one is a turned or mirrored copy of the
 // other, and that's just when they have the same signature.
+part signature_proofs
+
 import ./chains
+import ./folds { place, spells }
+import ./likeness { View, is_same_shape }
 import ./grid { Direction }
 
 // A signature says which way the chain bends at each bead, which turning it doesn't change. Each
@@ -37,32 +41,4 @@ table other_way(letter: u8) -> u8 {
   'L'  => 'R'
   'R'  => 'L'
   else => letter
-}
-
-// ## Proofs
-// Every turned or mirrored copy of a fold is made by repeating these two moves.
-
-pub proof fn turning_keeps_the_signature(chain: Str, steps: [Direction], turned: [Direction]) {
-  require turned == steps.map(step => step.clockwise())
-  claim signature(chain, turned) == signature(chain, steps)
-
-  prove bends(turned) == bends(steps)
-}
-
-pub proof fn mirroring_keeps_the_signature(chain: Str, steps: [Direction], mirrored: [Direction]) {
-  require mirrored == steps.map(step => step.mirrored(:east))
-  claim signature(chain, mirrored) == signature(chain, steps)
-
-  prove bends(mirrored) == in_a_mirror(bends(steps))
-
-  mirror_images_read_alike(bends(steps), bends(mirrored), chains.reversed(chain) == chain)
-}
-
-proof fn mirror_images_read_alike(one: List<u8>, other: List<u8>, is_palindrome: Bool) {
-  require other == in_a_mirror(one)
-  claim first_reading(other, is_palindrome) == first_reading(one, is_palindrome)
-
-  prove in_a_mirror(other) == one
-  prove in_a_mirror(one.reversed()) == other.reversed()
-  prove in_a_mirror(other.reversed()) == one.reversed()
 }

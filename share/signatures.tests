@@ -53,3 +53,10 @@ test "a hook at the other end is a copy only if the chain reads the same from bo
   expect of_path("OWWWO", "EEES") == of_path("OWWWO", "SEEE")
   expect of_path("OOWWO", "EEES") != of_path("OOWWO", "SEEE")
 }
+
+// The proofs would pass a new spelling, under which no saved signature would be found again.
+test "a signature is spelled as it is in saved data" {
+  expect of_path("OWWOWO", "ESWWN") == "LLAL"
+  expect of_path("OWWOWO", "EEENE") == "AALR"
+  expect of_path("OWWWWO", "ESWWW") == "AALL"
+}
