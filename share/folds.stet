@@ -53,6 +53,9 @@ pub fn Fold.of(steps: [Direction]) -> Fold? {
 
 // Every puzzle starts from this.
 pub fn straight(chain: Str) -> Fold {
+  claim result.cells.size == chain.size and every step in result.steps { step == :east }
+  claim result.contacts(chain).is_empty()
+
   Fold.of(List.filled(chain.size - 1, Direction.east)) else panic("a line doesn't cross itself")
 }
 
@@ -104,7 +107,7 @@ pub fn Fold.contacts(self, chain: Str) -> List<Pair> {
   found
 }
 
-spec fn Fold.is_contact(self, chain: Str, earlier: Int, later: Int) -> Bool {
+pub spec fn Fold.is_contact(self, chain: Str, earlier: Int, later: Int) -> Bool {
   0 <= earlier
     and earlier + 1 < later
     and later < @cells.size
