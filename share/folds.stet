@@ -191,6 +191,15 @@ pub spec fn spells(path: Str, steps: [Direction]) -> Bool {
   path.size == steps.size and every i in 0..steps.size { path[i] == compass_letter(steps[i]) }
 }
 
+pub spec fn steps_of(path: Str) -> [Direction] {
+  path.bytes.map(letter => match letter {
+    'E' => Direction.east
+    'S' => Direction.south
+    'W' => Direction.west
+    else => Direction.north
+  })
+}
+
 spec fn compass_letter(step: Direction) -> u8 {
   match step {
     :east => 'E'

@@ -1,81 +1,78 @@
 // Proves that two folds have one signature just when they're the same shape.
 part of signatures
 
-// Each path comes with the steps that it spells.
-pub proof fn copies_share_a_signature(
-  chain: Str,
-  one: Str,
-  steps: [Direction],
-  other: Str,
-  other_steps: [Direction],
-  view: View,
-) {
-  require chains.is_chain(chain), spells(one, steps), spells(other, other_steps)
-  require view.suits(chain), view.shows(one, other)
-  claim signature(chain, other_steps) == signature(chain, steps)
+// So no copy gets through, and no discovery is taken from its finder.
+pub proof fn signatures_tell_shapes_apart(chain: Str, one: Str, other: Str) {
+  require chains.is_chain(chain), is_sound(chain, one), is_sound(chain, other)
+  claim (signature_of(chain, one) == signature_of(chain, other)) == is_same_shape(chain, one, other)
 
-  places_give_steps(view, one, steps, other, other_steps)
-  steps_give_bends(view, steps, other_steps)
-  palindromes_are_found(chain)
-  readings_share_their_first(
-    bends(steps),
-    bends(other_steps),
-    is_mirror(view) != view.is_backward,
-    view.is_backward,
-    chains.is_palindrome(chain),
-  )
+  prove spells(one, steps_of(one)) and spells(other, steps_of(other))
+
+  if signature_of(chain, one) == signature_of(chain, other) {
+    only_copies_share_a_signature(chain, one, other)
+  }
+
+  prove every view: View {
+    if view.suits(chain) and view.shows(one, other) {
+      signature_of(chain, one) == signature_of(chain, other)
+    }
+  } by {
+    places_give_steps(view, one, steps_of(one), other, steps_of(other))
+    matching_steps_read_alike(chain, view, steps_of(one), steps_of(other))
+  }
 }
 
-// So a signature never takes a discovery from its finder.
-pub proof fn only_copies_share_a_signature(
-  chain: Str,
-  one: Str,
-  steps: [Direction],
-  other: Str,
-  other_steps: [Direction],
-) {
-  require chains.is_chain(chain), spells(one, steps), spells(other, other_steps)
-  require steps.size + 1 == chain.size, other_steps.size == steps.size
-  require signature(chain, other_steps) == signature(chain, steps)
+// The code works out the signature that the claims are about.
+pub proof fn signatures_follow_paths(chain: Str, path: Str, steps: [Direction]) {
+  require chains.is_chain(chain), spells(path, steps)
+  claim signature(chain, steps).bytes == signature_of(chain, path)
+
+  prove steps_of(path) == steps
+
+  signatures_are_least_readings(chain, steps)
+}
+
+proof fn signatures_are_least_readings(chain: Str, steps: [Direction]) {
+  require chains.is_chain(chain)
+  claim signature(chain, steps).bytes == least_reading(bends_of(steps), chains.is_palindrome(chain))
+
+  prove (chain.bytes.reversed() == chain.bytes) == chains.is_palindrome(chain)
+  prove bends(steps) == bends_of(steps)
+
+  least = least_reading(bends_of(steps), chains.is_palindrome(chain))
+  prove first_reading(bends(steps), chains.is_palindrome(chain)) == least
+  prove every letter in least { letter < 128 }
+  utf8_ascii(least)
+}
+
+proof fn matching_steps_read_alike(chain: Str, view: View, steps: [Direction], seen: [Direction]) {
+  require view.suits(chain), steps_match(view, steps, seen)
+
+  spec is_palindrome = chains.is_palindrome(chain)
+  claim least_reading(bends_of(seen), is_palindrome)
+    == least_reading(bends_of(steps), is_palindrome)
+
+  steps_give_bends(view, steps, seen)
+  readings_share_their_least(bends_of(steps), bends_of(seen), reading_from(view), is_palindrome)
+}
+
+proof fn only_copies_share_a_signature(chain: Str, one: Str, other: Str) {
+  require spells(one, steps_of(one)),
+    spells(other, steps_of(other)),
+    one.size == other.size,
+    one.size > 0
+  require signature_of(chain, one) == signature_of(chain, other)
   claim is_same_shape(chain, one, other)
 
-  palindromes_are_found(chain)
-  is_palindrome = chains.is_palindrome(chain)
-  signatures_are_readings(chain, steps)
-  signatures_are_readings(chain, other_steps)
-  (mirrors_one, reverses_one) = reading_of(bends(steps), is_palindrome)
-  (mirrors_other, reverses_other) = reading_of(bends(other_steps), is_palindrome)
-  readings_combine(
-    bends(steps),
-    bends(other_steps),
-    first_reading(bends(steps), is_palindrome),
-    mirrors_one,
-    reverses_one,
-    mirrors_other,
-    reverses_other,
-  )
-  is_backward = reverses_one != reverses_other
-  view = view_between(
-    steps[nth(steps.size, 0, is_backward)],
-    other_steps[0],
-    (mirrors_one != mirrors_other) != is_backward,
-    is_backward,
-  )
-  bends_give_steps(view, steps, other_steps, steps.size)
-  steps_give_places(view, one, steps, other, other_steps, steps.size)
+  (steps, seen) = (steps_of(one), steps_of(other))
+  how = reading_between(bends_of(steps), bends_of(seen), chains.is_palindrome(chain))
+  view = view_between(steps[nth(steps.size, 0, how.is_backward)], seen[0], how)
+  bends_give_steps(view, steps, seen, steps.size)
+  steps_give_places(view, one, steps, other, seen, steps.size)
   prove view.suits(chain) and view.shows(one, other)
 }
 
-proof fn palindromes_are_found(chain: Str) {
-  require chains.is_chain(chain)
-  claim (chains.reversed(chain) == chain) == chains.is_palindrome(chain)
-
-  prove (chain.bytes.reversed() == chain.bytes) == chains.is_palindrome(chain)
-}
-
 // ## From places to steps
-
-spec fn is_mirror(view: View) -> Bool { view.swaps_axes != (view.flips_x != view.flips_y) }
 
 // Whether `step` is seen as `seen`. Going backward, each step is taken the opposite way.
 spec fn is_seen_as(view: View, step: Direction, seen: Direction) -> Bool {
@@ -87,10 +84,14 @@ spec fn nth(size: Int, i: Int, is_backward: Bool) -> Int {
   if is_backward { size - 1 - i } else { i }
 }
 
+spec fn step_matches(view: View, steps: [Direction], seen: [Direction], i: Int) -> Bool {
+  require 0 <= i < steps.size, seen.size == steps.size
+
+  is_seen_as(view, steps[nth(steps.size, i, view.is_backward)], seen[i])
+}
+
 spec fn steps_match(view: View, steps: [Direction], seen: [Direction]) -> Bool {
-  steps.size == seen.size and every i in 0..steps.size {
-    is_seen_as(view, steps[nth(steps.size, i, view.is_backward)], seen[i])
-  }
+  steps.size == seen.size and every i in 0..steps.size { step_matches(view, steps, seen, i) }
 }
 
 proof fn places_give_steps(
@@ -98,16 +99,14 @@ proof fn places_give_steps(
   one: Str,
   steps: [Direction],
   other: Str,
-  other_steps: [Direction],
+  seen: [Direction],
 ) {
-  require spells(one, steps), spells(other, other_steps), view.shows(one, other)
-  claim steps_match(view, steps, other_steps)
+  require spells(one, steps), spells(other, seen), view.shows(one, other)
+  claim steps_match(view, steps, seen)
 
-  prove every i in 0..steps.size {
-    is_seen_as(view, steps[nth(steps.size, i, view.is_backward)], other_steps[i])
-  } by {
+  prove every i in 0..steps.size { step_matches(view, steps, seen, i) } by {
     takes_a_step(one, steps, nth(steps.size, i, view.is_backward))
-    takes_a_step(other, other_steps, i)
+    takes_a_step(other, seen, i)
     prove place(other, i) == view.place(one, i)
     prove place(other, i + 1) == view.place(one, i + 1)
   }
@@ -118,17 +117,17 @@ proof fn steps_give_places(
   one: Str,
   steps: [Direction],
   other: Str,
-  other_steps: [Direction],
+  seen: [Direction],
   last: Int,
 ) {
-  require spells(one, steps), spells(other, other_steps), steps_match(view, steps, other_steps)
+  require spells(one, steps), spells(other, seen), steps_match(view, steps, seen)
   require 0 <= last <= steps.size
   claim every bead in 0..=last { place(other, bead) == view.place(one, bead) }
 
   if last > 0 {
-    steps_give_places(view, one, steps, other, other_steps, last - 1)
+    steps_give_places(view, one, steps, other, seen, last - 1)
     takes_a_step(one, steps, nth(steps.size, last - 1, view.is_backward))
-    takes_a_step(other, other_steps, last - 1)
+    takes_a_step(other, seen, last - 1)
     prove place(other, last - 1) == view.place(one, last - 1)
     prove place(other, last) == view.place(one, last)
   }
@@ -141,165 +140,106 @@ proof fn takes_a_step(path: Str, steps: [Direction], i: Int) {
 
 // ## From steps to bends
 
-// Whether `other` has the same bends as `one`, in a mirror or from the other end.
-spec fn is_reading(one: [u8], other: [u8], is_mirrored: Bool, is_backward: Bool) -> Bool {
-  one.size == other.size and every i in 0..one.size {
-    other[i] == seen_bend(one[nth(one.size, i, is_backward)], is_mirrored)
-  }
+// A way to read a list of bends.
+data Reading { swaps_sides: Bool, is_backward: Bool }
+
+// A mirror swaps left and right, and so does going backward.
+spec fn reading_from(view: View) -> Reading {
+  is_mirror = view.swaps_axes != (view.flips_x != view.flips_y)
+  Reading { swaps_sides: is_mirror != view.is_backward, is_backward: view.is_backward }
 }
 
-spec fn seen_bend(letter: u8, is_mirrored: Bool) -> u8 {
-  if is_mirrored { other_way(letter) } else { letter }
+spec fn Reading.of(self, letter: u8) -> u8 {
+  if @swaps_sides { other_way(letter) } else { letter }
+}
+
+spec fn Reading.at(self, letters: [u8], i: Int) -> u8 {
+  require 0 <= i < letters.size
+
+  @of(letters[nth(letters.size, i, @is_backward)])
+}
+
+spec fn Reading.gives(self, one: [u8], other: [u8]) -> Bool {
+  one.size == other.size and every i in 0..one.size { other[i] == @at(one, i) }
 }
 
 proof fn steps_give_bends(view: View, steps: [Direction], seen: [Direction]) {
   require steps_match(view, steps, seen)
-  claim is_reading(bends(steps), bends(seen), is_mirror(view) != view.is_backward, view.is_backward)
+  claim reading_from(view).gives(bends_of(steps), bends_of(seen))
 
   prove every i in 0..steps.size - 1 {
-    bends(seen)[i] == seen_bend(
-      bends(steps)[nth(steps.size - 1, i, view.is_backward)],
-      is_mirror(view) != view.is_backward,
-    )
+    bends_of(seen)[i] == reading_from(view).at(bends_of(steps), i)
   } by {
-    one_bend(
-      view,
-      steps[nth(steps.size, i, view.is_backward)],
-      steps[nth(steps.size, i + 1, view.is_backward)],
-      seen[i],
-      seen[i + 1],
-    )
+    one_bend(view, steps, seen, i)
   }
 }
 
 proof fn bends_give_steps(view: View, steps: [Direction], seen: [Direction], count: Int) {
-  require 1 <= count <= steps.size, seen.size == steps.size
-  require is_seen_as(view, steps[nth(steps.size, 0, view.is_backward)], seen[0])
-  require is_reading(
-    bends(steps),
-    bends(seen),
-    is_mirror(view) != view.is_backward,
-    view.is_backward,
-  )
-  claim every i in 0..count {
-    is_seen_as(view, steps[nth(steps.size, i, view.is_backward)], seen[i])
-  }
+  require 1 <= count <= steps.size, seen.size == steps.size, step_matches(view, steps, seen, 0)
+  require reading_from(view).gives(bends_of(steps), bends_of(seen))
+  claim every i in 0..count { step_matches(view, steps, seen, i) }
 
   if count > 1 {
-    i = count - 2
     bends_give_steps(view, steps, seen, count - 1)
-    prove bends(seen)[i] == seen_bend(
-      bends(steps)[nth(steps.size - 1, i, view.is_backward)],
-      is_mirror(view) != view.is_backward,
-    )
-    one_bend(
-      view,
-      steps[nth(steps.size, i, view.is_backward)],
-      steps[nth(steps.size, i + 1, view.is_backward)],
-      seen[i],
-      seen[i + 1],
-    )
+    one_bend(view, steps, seen, count - 2)
   }
-}
-
-// Any step can be turned to match any other, with or without a mirror.
-spec fn view_between(step: Direction, seen: Direction, in_mirror: Bool, is_backward: Bool) -> View {
-  claim is_seen_as(result, step, seen)
-    and is_mirror(result) == in_mirror
-    and result.is_backward == is_backward
-
-  swaps_axes = (step.dx == 0) != (seen.dx == 0)
-  is_flipped = (step.dx + step.dy != seen.dx + seen.dy) != is_backward
-  is_other_flipped = (in_mirror != swaps_axes) != is_flipped
-  (flips_x, flips_y) = if seen.dy == 0 {
-    (is_flipped, is_other_flipped)
-  } else {
-    (is_other_flipped, is_flipped)
-  }
-
-  View { swaps_axes, flips_x, flips_y, is_backward }
 }
 
 // Once a step has been matched, the next one matches just when the bend between them does.
-proof fn one_bend(
-  view: View,
-  step: Direction,
-  next: Direction,
-  seen: Direction,
-  next_seen: Direction,
-) {
-  require is_seen_as(view, step, seen)
-  claim is_seen_as(view, next, next_seen)
-    == (bend(seen, next_seen) == seen_bend(
-      if view.is_backward { bend(next, step) } else { bend(step, next) },
-      is_mirror(view) != view.is_backward,
-    ))
+proof fn one_bend(view: View, steps: [Direction], seen: [Direction], i: Int) {
+  require 0 <= i < steps.size - 1, seen.size == steps.size, step_matches(view, steps, seen, i)
+  claim step_matches(view, steps, seen, i + 1)
+    == (bends_of(seen)[i] == reading_from(view).at(bends_of(steps), i))
+}
+
+// Any step can be turned to match any other, with or without a mirror.
+spec fn view_between(step: Direction, seen: Direction, how: Reading) -> View {
+  claim is_seen_as(result, step, seen) and reading_from(result) == how
+
+  swaps_axes = (step.dx == 0) != (seen.dx == 0)
+  along = (step.dx + step.dy != seen.dx + seen.dy) != how.is_backward
+  across = (how.swaps_sides != how.is_backward) != (swaps_axes != along)
+  (flips_x, flips_y) = if seen.dy == 0 { (along, across) } else { (across, along) }
+  View { swaps_axes, flips_x, flips_y, is_backward: how.is_backward }
 }
 
 // ## From bends to the signature
 
-// Says whether the first reading is in a mirror, and whether it's backward.
-spec fn reading_of(forward: List<u8>, is_palindrome: Bool) -> (Bool, Bool) {
-  first = first_reading(forward, is_palindrome)
-  if first == forward { return (false, false) }
-  if first == in_a_mirror(forward) { return (true, false) }
-  (first != forward.reversed(), true)
+proof fn readings_share_their_least(one: [u8], other: [u8], how: Reading, is_palindrome: Bool) {
+  require how.gives(one, other), is_palindrome or not how.is_backward
+  claim least_reading(other, is_palindrome) == least_reading(one, is_palindrome)
+
+  forward = if how.swaps_sides { one.map(other_way) } else { one }
+  prove other == if how.is_backward { forward.reversed() } else { forward }
+  prove forward.reversed().reversed() == forward
+  prove one.map(other_way).map(other_way) == one
+  prove one.map(other_way).reversed() == one.reversed().map(other_way)
+  prove one.reversed().map(other_way).map(other_way) == one.reversed()
+  prove least_reading(forward, is_palindrome) == least_reading(one, is_palindrome)
 }
 
-proof fn signatures_are_readings(chain: Str, steps: [Direction]) {
-  require chains.is_chain(chain)
+spec fn way_to_least(forward: [u8], is_palindrome: Bool) -> Reading {
+  claim result.gives(forward, least_reading(forward, is_palindrome))
+  claim is_palindrome or not result.is_backward
 
-  spec is_palindrome = chains.is_palindrome(chain)
-  spec first = first_reading(bends(steps), is_palindrome)
-  spec how = reading_of(bends(steps), is_palindrome)
-  claim signature(chain, steps).bytes == first
-  claim is_reading(bends(steps), first, how.0, how.1) and (is_palindrome or not how.1)
-
-  palindromes_are_found(chain)
-  prove is_reading(bends(steps), first, how.0, how.1)
-  prove every letter in first { letter < 128 }
-  utf8_ascii(first)
-}
-
-proof fn readings_combine(
-  one: [u8],
-  other: [u8],
-  both: [u8],
-  mirrors_one: Bool,
-  reverses_one: Bool,
-  mirrors_other: Bool,
-  reverses_other: Bool,
-) {
-  require is_reading(one, both, mirrors_one, reverses_one),
-    is_reading(other, both, mirrors_other, reverses_other)
-  claim is_reading(one, other, mirrors_one != mirrors_other, reverses_one != reverses_other)
-
-  prove every i in 0..one.size {
-    other[i] == seen_bend(both[nth(one.size, i, reverses_other)], mirrors_other)
+  least = least_reading(forward, is_palindrome)
+  is_backward = least != forward and least != forward.map(other_way)
+  Reading {
+    swaps_sides: least != if is_backward { forward.reversed() } else { forward },
+    is_backward,
   }
 }
 
-proof fn readings_share_their_first(
-  one: List<u8>,
-  other: List<u8>,
-  is_mirrored: Bool,
-  is_backward: Bool,
-  is_palindrome: Bool,
-) {
-  require is_reading(one, other, is_mirrored, is_backward), is_palindrome or not is_backward
-  claim first_reading(other, is_palindrome) == first_reading(one, is_palindrome)
+// Goes from one list to the least reading that they share, and back from there to the other.
+spec fn reading_between(one: [u8], other: [u8], is_palindrome: Bool) -> Reading {
+  require least_reading(one, is_palindrome) == least_reading(other, is_palindrome)
+  claim result.gives(one, other) and (is_palindrome or not result.is_backward)
 
-  if is_backward {
-    prove other.reversed() == if is_mirrored { in_a_mirror(one) } else { one }
-    if is_mirrored { mirror_images_read_alike(one, in_a_mirror(one), true) }
-    prove other.reversed().reversed() == other
-    prove first_reading(other, true)
-      == first_reading(if is_mirrored { in_a_mirror(one) } else { one }, true)
-  } else if is_mirrored {
-    prove other == in_a_mirror(one)
-    mirror_images_read_alike(one, other, is_palindrome)
-  } else {
-    prove other == one
+  (there, back) = (way_to_least(one, is_palindrome), way_to_least(other, is_palindrome))
+  prove every i in 0..other.size { other[i] == back.at(least_reading(other, is_palindrome), i) }
+  Reading {
+    swaps_sides: there.swaps_sides != back.swaps_sides,
+    is_backward: there.is_backward != back.is_backward,
   }
 }
 
@@ -316,9 +256,9 @@ pub proof fn folding_from_the_other_end_keeps_the_signature(
   claim signature(chain, backward) == signature(chain, steps)
 
   view = View { swaps_axes: false, flips_x: false, flips_y: false, is_backward: true }
-  steps_give_bends(view, steps, backward)
-  palindromes_are_found(chain)
-  readings_share_their_first(bends(steps), bends(backward), true, true, true)
+  matching_steps_read_alike(chain, view, steps, backward)
+  signatures_are_least_readings(chain, steps)
+  signatures_are_least_readings(chain, backward)
 }
 
 pub proof fn turning_keeps_the_signature(chain: Str, steps: [Direction], turned: [Direction]) {

@@ -3,7 +3,7 @@
 part signature_proofs
 
 import ./chains
-import ./folds { place, spells }
+import ./folds { is_sound, place, spells, steps_of }
 import ./likeness { View, is_same_shape }
 import ./grid { Direction }
 
@@ -41,4 +41,22 @@ table other_way(letter: u8) -> u8 {
   'L'  => 'R'
   'R'  => 'L'
   else => letter
+}
+
+// ## For claims
+// A claim about every saved row can't call code that builds a list, so it uses these.
+
+pub spec fn signature_of(chain: Str, path: Str) -> [u8] {
+  opaque
+
+  least_reading(bends_of(steps_of(path)), chains.is_palindrome(chain))
+}
+
+spec fn bends_of(steps: [Direction]) -> [u8] {
+  range_list(0, steps.size - 1).map(i => bend(steps[i], steps[i + 1]))
+}
+
+spec fn least_reading(forward: [u8], is_palindrome: Bool) -> [u8] {
+  backward = if is_palindrome { forward.reversed() } else { forward }
+  min(min(forward, forward.map(other_way)), min(backward, backward.map(other_way)))
 }
