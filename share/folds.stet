@@ -162,6 +162,8 @@ pub fn read(chain: Str, path: Str) -> Fold? {
 
 // Whether the path lays out this chain with each bead in a place of its own.
 pub spec fn is_sound(chain: Str, path: Str) -> Bool {
+  opaque
+
   has_a_letter_per_step(chain, path) and every later in 0..chain.size {
     every earlier in 0..later { place(path, earlier) != place(path, later) }
   }

@@ -62,6 +62,32 @@ pub State is saved_state.Stored {
       best_is_first_and_highest(before, after),
     )
     proved require kept_best
+
+    kept_numbers =
+      tx.keeps_rule("a puzzle's shapes are numbered with no holes", numbers_run_on(before, after))
+    proved require kept_numbers
+
+    kept_signatures = tx.keeps_rule(
+      "a signature is only filed with its shape",
+      signatures_have_shapes(before, after),
+    )
+    proved require kept_signatures
+
+    // Only a test skips the proof, to break a rule on purpose.
+    if not tx.skips_proof {
+      proved require if before.is_valid() { after.is_valid() }
+    }
+  }
+
+  // A new release also tests these on the rows that it starts with.
+  fn invariants(before: State, after: State, edit checks: saved_state.Checks) {
+    // At a start, `before` is empty. Later changes are proved, so they needn't test every row.
+    if before.shapes.size() == 0 {
+      checks.guard_rule("every saved count is right", shapes_are_sound(before, after))
+      checks.guard_rule("the saved rows agree with one another", after.has_valid_rows())
+    }
+
+    proved require if before.is_valid() and checks.have_passed() { after.is_valid() }
   }
 }
 
@@ -115,6 +141,25 @@ fn shapes_are_new(before: State, after: State) -> Bool {
     fold = folds.read(chain, shape.path) else return false
     not fold.is_straight()
       and after.discoveries.get((puzzle_id, signature(chain, fold.steps))) == number
+  })
+}
+
+// No shape is removed, so a number that's within their count is the next one.
+fn numbers_run_on(before: State, after: State) -> Bool {
+  after.shapes.all_changes(before.shapes, (key, _, _) => {
+    (puzzle_id, number) = key
+    1 <= number <= after.shapes.count_under(puzzle_id)
+  })
+}
+
+// A stray signature would block its shape for good.
+fn signatures_have_shapes(before: State, after: State) -> Bool {
+  after.discoveries.all_changes(before.discoveries, (key, _, new_number) => {
+    (puzzle_id, filed) = key
+    number = new_number else return true
+    chain = after.puzzles.get(puzzle_id)?.chain else return false
+    shape = after.shapes.get((puzzle_id, number)) else return false
+    folds.read(chain, shape.path) is some(fold) and signature(chain, fold.steps) == filed
   })
 }
 

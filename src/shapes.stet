@@ -3,6 +3,7 @@ import calls
 import server/backend { Tx, User }
 import ../share/folds
 import ../share/folds { Fold }
+import ../share/signatures
 import ../share/signatures { signature }
 import ./access
 import ./account
@@ -33,6 +34,7 @@ export mutation publish(
   }
 
   fold = read_fold(puzzle.chain, path)
+  proof signatures.signatures_follow_paths(puzzle.chain, path, fold.steps)
   if db.original_of(puzzle_id, puzzle.chain, fold) is some(original) {
     fail calls.invalid(copy_notice(db, user, puzzle_id, original))
   }

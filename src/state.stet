@@ -1,6 +1,7 @@
 // What the server saves. Rows are held in memory, and each change is synced to a log on disk before
 // the reply is sent. rules.stet has the rules that every change has to follow.
 part rules
+part invariants
 
 import server/members
 import server/saved_state
@@ -9,7 +10,8 @@ import ../share/chains
 import ../share/chains { Chain }
 import ../share/folds
 import ../share/folds { Fold }
-import ../share/signatures { Signature, signature }
+import ../share/signatures
+import ../share/signatures { Signature, signature, signature_of }
 import ./roles { Role }
 
 // A form shows the message that follows each `where`.

@@ -21,17 +21,23 @@ const anns_shape = Shape {
 const bos_shape = Shape { ..anns_shape, parent: 1, path: "ESWWN", contacts: 2, finder_id: "bo" }
 const bos_tie = Shape { ..bos_shape, path: "ESWSS", contacts: 1, is_record: false }
 
-// Returns the rule that this edit breaks, if any. Beforehand, Hana has posted the puzzle "pearl",
-// which closes an hour after the epoch, and Ann has found a shape with one contact.
+// Hana has posted the puzzle "pearl", which closes an hour after the epoch, and Ann has found a
+// shape with one contact.
+fn after_anns_shape() -> State {
+  var db = State {}
+  db.puzzles.insert("pearl", pearl)
+  force_shape(edit db, 1, anns_shape)
+  db
+}
+
+// Returns the rule that this edit breaks, if any.
 fn broken_rule(
   user_id: Str,
   role: Role,
   late_by: Duration = 0s,
   make_edit: fn(edit State),
 ) -> Text? {
-  var before = State {}
-  before.puzzles.insert("pearl", pearl)
-  force_shape(edit before, 1, anns_shape)
+  before = after_anns_shape()
   var after = copy before, tx = saved_state.fake_tx(user_id, Moment.epoch() + late_by, role.rank())
   make_edit(edit after)
   saved_state.run_rules(before, after, edit tx)
@@ -125,4 +131,50 @@ test "the best shape is the first with the most contacts" {
   expect broken_by_bo(Shape { ..bos_tie, is_record: true }) == rule
   expect broken_by_bo(Shape { ..bos_shape, is_record: false }) == rule
   expect broken_rule("bo", :admin, db => db.leaders.remove("pearl")) == rule
+}
+
+test "a puzzle's shapes are numbered with no holes" {
+  expect broken_rule("bo", :player, db => force_shape(edit db, 3, bos_shape))
+    == "a puzzle's shapes are numbered with no holes"
+}
+
+test "a signature is only filed with its shape" {
+  (puzzle_id, number) = each(("pearl", 2), ("pearl", 1), ("pearl", 0), ("nothing", 1))
+  expect broken_rule("bo", :admin, db => db.discoveries.put((puzzle_id, "LLAL"), number))
+    == "a signature is only filed with its shape"
+}
+
+// ## The rows that a release starts with
+
+fn is_valid_after(make_edit: fn(edit State)) -> Bool {
+  var db = after_anns_shape()
+  make_edit(edit db)
+  db.has_valid_rows()
+}
+
+test "honest rows are valid" {
+  expect State {}.has_valid_rows()
+  expect is_valid_after(db => force_shape(edit db, 2, each(bos_shape, bos_tie)))
+}
+
+test "rows aren't valid with a hole, a missing parent or a missing puzzle" {
+  expect not is_valid_after(db => force_shape(edit db, each(-1, 0, 3), bos_tie))
+  expect not is_valid_after(db => force_shape(edit db, 2, Shape { ..bos_tie, parent: each(-1, 2) }))
+  expect not is_valid_after(db => db.puzzles.remove("pearl"))
+}
+
+test "rows aren't valid unless each shape has a signature of its own, and no other is filed" {
+  expect not is_valid_after(db => force_shape(edit db, 2, Shape {
+    ..bos_tie,
+    path: each("SWNNN", "ESWNN"),
+  }))
+
+  expect not is_valid_after(db => db.discoveries.clear())
+  expect not is_valid_after(db => db.discoveries.put(("pearl", "LLAL"), each(1, 2)))
+}
+
+test "rows aren't valid unless the first shape with the most contacts leads" {
+  expect not is_valid_after(db => force_shape(edit db, 2, Shape { ..bos_shape, is_record: false }))
+  expect not is_valid_after(db => force_shape(edit db, 2, Shape { ..bos_tie, is_record: true }))
+  expect not is_valid_after(db => db.leaders.put(each("pearl", "nothing"), 2))
 }
