@@ -1,13 +1,16 @@
 // Publishing a shape.
+part shape_claims
+
 import calls
 import server/backend { Tx, User }
 import ../share/folds
 import ../share/folds { Fold }
+import ../share/likeness { is_same_shape }
 import ../share/signatures
-import ../share/signatures { signature }
+import ../share/signatures { signature, signature_of }
 import ./access
 import ./account
-import ./state { Shape, State }
+import ./state { Shape, ShapeKey, State }
 
 // This keeps one player from burying a family tree. A record is welcome however many they have.
 const most_shapes_each = 200
@@ -23,6 +26,26 @@ export mutation publish(
   parent: Int,
   path: Text,
 ) -> Published {
+  // A new, sound shape is accepted. The limit is written out, so that a slip in it is caught.
+  spec was = old db
+  claim if was.is_valid() {
+    succeeds
+      == (was.puzzles.get(puzzle_id) is some(puzzle)
+        and puzzle.is_open(old tx.now)
+        and 0 <= parent <= was.shapes.count_under(puzzle_id)
+        and folds.read(puzzle.chain, path) is some(fold)
+        and is_new(was, puzzle_id, path)
+        and (fold.contacts(puzzle.chain).size > was.best_contacts(puzzle_id)
+          or was.shapes.rows_with(it => it.finder_and_puzzle, (old tx.user_id, puzzle_id)).size()
+            < 200))
+  }
+
+  // What's saved is what was sent.
+  claim if succeeds {
+    db.shapes.get((puzzle_id, result.number)) is some(saved)
+      and (saved.parent, saved.path, saved.is_record) == (parent, path, result.is_record)
+  }
+
   puzzle = access.puzzle(db, puzzle_id)
   if not puzzle.is_open(tx.now) {
     fail calls.forbidden("This puzzle has closed, so it takes no more shapes.")
@@ -34,8 +57,7 @@ export mutation publish(
   }
 
   fold = read_fold(puzzle.chain, path)
-  proof signatures.signatures_follow_paths(puzzle.chain, path, fold.steps)
-  if db.original_of(puzzle_id, puzzle.chain, fold) is some(original) {
+  if find_original(db, puzzle_id, puzzle.chain, path, fold) is some(original) {
     fail calls.invalid(copy_notice(db, user, puzzle_id, original))
   }
 
@@ -43,7 +65,12 @@ export mutation publish(
   is_record = contacts > db.best_contacts(puzzle_id)
   if not is_record { check_room(db, tx.user_id, puzzle_id) }
 
+  proof signatures.signatures_follow_paths(puzzle.chain, path, fold.steps)
   shape = Shape { parent, path, contacts, is_record, finder_id: tx.user_id, published_at: tx.now }
+
+  // The claims are about calls that return, so this rules out a panic at a number that's taken.
+  prove if db.is_valid() { not db.shapes.has((puzzle_id, number)) }
+
   db.shapes.insert((puzzle_id, number), shape)
   db.discoveries.insert((puzzle_id, signature(puzzle.chain, fold.steps)), number)
   if is_record { db.leaders.put(puzzle_id, number) }
@@ -53,8 +80,28 @@ export mutation publish(
 // Says why this fold would be refused as a copy, or gives none if it's new.
 export query known_as(user: User, db: State, puzzle_id: Text, path: Text) -> Text? {
   chain = access.puzzle(db, puzzle_id).chain
-  original = try db.original_of(puzzle_id, chain, read_fold(chain, path))
+  original = try find_original(db, puzzle_id, chain, path, read_fold(chain, path))
   copy_notice(db, user, puzzle_id, original)
+}
+
+// Finds the number of the known shape that this fold is, or is a turned or mirrored copy of.
+fn find_original(db: State, puzzle_id: Text, chain: Str, path: Str, fold: Fold) -> Int? {
+  proved require db.puzzles.row(puzzle_id)?.chain == chain
+  proved require folds.is_sound(chain, path) and folds.spells(path, fold.steps)
+
+  // So a refusal names the true finder.
+  claim if db.is_valid() {
+    match result {
+      none => is_new(db, puzzle_id, path)
+      some(0) => is_line(path)
+      some(number) => looks_like(db, (puzzle_id, number), path)
+    }
+  }
+
+  proof signatures.signatures_follow_paths(chain, path, fold.steps)
+  proof signatures_find_likenesses(db, puzzle_id, chain, path)
+  if fold.is_straight() { return 0 }
+  db.discoveries.get((puzzle_id, signature(chain, fold.steps)))
 }
 
 fn read_fold(chain: Str, path: Str) -> Fold {

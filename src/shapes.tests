@@ -125,11 +125,15 @@ pub fn loose_paths(chain: Str, count: Int) -> List<Text> {
 test "after 200 shapes, a player can only publish a record" {
   set_time_limit(2m)
   play(() => {
-    (ann, bo, id) = (joined("ann"), joined("bo"), posted(new_host(), "OWWWWOWW"))
+    (hana, ann, bo) = (new_host(), joined("ann"), joined("bo"))
+    id = posted(hana, "OWWWWOWW")
     paths = loose_paths("OWWWWOWW", 201)
     for path in paths[..200] { _ = discover(ann, id, 0, path) }
     expect discover(ann, id, 0, paths[200]) fails e and e.message.contains("has to beat the best")
     expect discover(bo, id, 0, paths[200]) == 201
     expect discover(ann, id, 0, "EESWWWW") == 202
+
+    // The limit is for each puzzle.
+    expect discover(ann, posted(hana, "OWWO"), 0, "EES") == 1
   })
 }

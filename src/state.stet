@@ -102,12 +102,6 @@ pub fn State.has_shape(self, puzzle_id: Str, number: Int) -> Bool {
   number == 0 or @shapes.has((puzzle_id, number))
 }
 
-// Finds the number of the known shape that this fold is, or is a turned or mirrored copy of.
-pub fn State.original_of(self, puzzle_id: Str, chain: Str, fold: Fold) -> Int? {
-  if fold.is_straight() { return 0 }
-  @discoveries.get((puzzle_id, signature(chain, fold.steps)))
-}
-
 pub State is store.Tables
 
 pub const database = saved_state.Database<State>.new()
