@@ -1,11 +1,12 @@
 // Credit follows the steps that led to the best shape.
 import fields
 import ./account
-import ./state { Shape, State }
+import ./state { Shape, ShapeKey, State }
 
 // Given the contacts of each shape along a line, this says how many points each step earns.
 pub fn points_along(contacts: [Int]) -> List<Int> {
   claim result.size == contacts.size
+  claim every i in 0..contacts.size { result[i] == max(contacts[i] - highest(contacts[..i]), 0) }
 
   // A step earns something just when it beats all that came before it. So it doesn't pay to lose
   // contacts and win them back.
@@ -43,21 +44,57 @@ pub data Step { key number: Size, finder_id: Text, points: Int }
 
 // Lists the steps from the straight chain, which isn't one of them, to the best shape.
 pub fn steps_to_best(db: State, puzzle_id: Str) -> List<Step> {
+  claim if db.is_valid() { lead_to_the_best(db, puzzle_id, result) }
+  claim if db.is_valid() { result.sum(step => step.points) == db.best_contacts(puzzle_id) }
+
   var line = List<(Int, Shape)>(), number = db.best_number(puzzle_id)
   while number > 0 {
+    invariant every entry in line { entry.0 > 0 and db.shapes.row((puzzle_id, entry.0)) == entry.1 }
+    invariant every i in 0..line.size { line[i].0 == if i == 0 { db.best_number(puzzle_id) } else { line[i - 1].1.parent } }
+    invariant number == if line.size == 0 { db.best_number(puzzle_id) } else { line[line.size - 1].1.parent }
+    invariant if db.is_valid() { number >= 0 }
+
+    // The claims are about calls that return, so this rules out a panic, or going round in a circle.
+    prove if db.is_valid() { db.shapes.row((puzzle_id, number)) is some(next) and next.parent < number }
+
     shape = db.shapes.get((puzzle_id, number)) else panic("a shape's parent is never removed")
     line.push((number, shape))
     number = shape.parent
   }
 
   line.reverse()
-  points = points_along(line.map(entry => entry.1.contacts))
-  List.filled_by(line.size, i => Step {
+  contacts = line.map(entry => entry.1.contacts)
+  points = points_along(contacts)
+  steps = List.filled_by(line.size, i => Step {
     number: line[i].0,
     finder_id: line[i].1.finder_id,
     points: points[i],
   })
+
+  prove steps.map(step => step.points) == points
+  prove steps.map(step => contacts_at(db, (puzzle_id, step.number))) == contacts
+  prove if db.is_valid() { every entry in line { entry.1.contacts <= db.best_contacts(puzzle_id) } } by {
+    prove every entry in line { db.is_sound((puzzle_id, entry.0)) }
+  }
+  prove if db.is_valid() { highest(contacts) == db.best_contacts(puzzle_id) }
+  prove points[..points.size].sum() == highest(contacts[..points.size])
+  steps
 }
+
+// Whether each step comes from the one before, the first from the straight chain, and the last is
+// the best shape. Each goes to its finder, with a point for each contact that it added to the line.
+pub spec fn lead_to_the_best(db: State, puzzle_id: Text, steps: [Step]) -> Bool {
+  require puzzle_id.size <= Size.max_items()
+  contacts = steps.map(step => contacts_at(db, (puzzle_id, step.number)))
+  (steps.last()?.number else 0) == db.best_number(puzzle_id) and every i, step in steps {
+    db.shapes.row((puzzle_id, step.number)) is some(shape)
+      and shape.parent == (if i == 0 { 0 } else { steps[i - 1].number })
+      and step.finder_id == shape.finder_id
+      and step.points == max(shape.contacts - highest(contacts[..i]), 0)
+  }
+}
+
+spec fn contacts_at(db: State, key: ShapeKey) -> Int { db.shapes.row(key)?.contacts else 0 }
 
 // What one player has to their name, in a puzzle or in all of them.
 pub data Standing {
