@@ -33,13 +33,21 @@ pub spec fn is_same_shape(chain: Str, one: Str, other: Str) -> Bool {
 // ## Proofs
 
 // So a fold that beats every known shape can't be a copy of one.
-pub proof fn copies_have_as_many_contacts(chain: Str, one: Str, fold: Fold, other: Str, other_fold: Fold) {
+pub proof fn copies_have_as_many_contacts(
+  chain: Str,
+  one: Str,
+  fold: Fold,
+  other: Str,
+  other_fold: Fold,
+) {
   require folds.read(chain, one) == fold, folds.read(chain, other) == other_fold
   require is_same_shape(chain, one, other)
   claim other_fold.contacts(chain).size == fold.contacts(chain).size
 
   prove every view: View {
-    if view.suits(chain) and view.shows(one, other) { other_fold.contacts(chain).size == fold.contacts(chain).size }
+    if view.suits(chain) and view.shows(one, other) {
+      other_fold.contacts(chain).size == fold.contacts(chain).size
+    }
   } by {
     contacts_carry_over(chain, view, one, fold, other, other_fold)
     contacts_correspond(chain, view, fold, other_fold)
@@ -61,11 +69,21 @@ spec fn has_contacts_of(chain: Str, view: View, fold: Fold, other: Fold) -> Bool
   }
 }
 
-proof fn contacts_carry_over(chain: Str, view: View, one: Str, fold: Fold, other: Str, other_fold: Fold) {
-  require fold.cells.size == chain.size, other_fold.cells.size == chain.size, one.size + 1 == chain.size
+proof fn contacts_carry_over(
+  chain: Str,
+  view: View,
+  one: Str,
+  fold: Fold,
+  other: Str,
+  other_fold: Fold,
+) {
+  require fold.cells.size == chain.size,
+    other_fold.cells.size == chain.size,
+    one.size + 1 == chain.size
   require lies_along(one, fold.cells), lies_along(other, other_fold.cells)
   require view.suits(chain), view.shows(one, other)
-  claim has_contacts_of(chain, view, fold, other_fold) and has_contacts_of(chain, view, other_fold, fold)
+  claim has_contacts_of(chain, view, fold, other_fold)
+    and has_contacts_of(chain, view, other_fold, fold)
 }
 
 proof fn contacts_correspond(chain: Str, view: View, fold: Fold, other: Fold) {
@@ -83,7 +101,13 @@ pub proof fn only_straight_folds_copy_the_start(chain: Str, start: Str, path: St
 
   if fold.is_straight() {
     step = fold.steps.first() else :east
-    view = View { swaps_axes: step.dx == 0, flips_x: step.dx < 0, flips_y: step.dy < 0, is_backward: false }
+    view = View {
+      swaps_axes: step.dx == 0,
+      flips_x: step.dx < 0,
+      flips_y: step.dy < 0,
+      is_backward: false,
+    }
+
     prove every bead in 0..=start.size { place(start, bead) == (bead, 0) }
     prove every bead in 0..=start.size { place(path, bead) == view.of(bead, 0) }
     prove view.suits(chain) and view.shows(start, path)

@@ -10,7 +10,14 @@ pub fn is_host(user: User) -> Bool { user.role >= Role.host.rank() }
 pub fn is_admin(user: User) -> Bool { user.role >= Role.admin.rank() }
 
 // Everyone who is signed in sees every puzzle. The newest comes first.
-pub fn puzzles(db: State) -> List<(Text, Puzzle)> { db.puzzles.all().reversed().to_list() }
+pub fn puzzles(db: State) -> List<(Text, Puzzle)> {
+  claim result.size == db.puzzles.size()
+  claim every id: Text {
+    db.puzzles.has(id) == any entry in result { entry.0 == id }
+  }
+
+  db.puzzles.all().reversed().to_list()
+}
 
 pub fn puzzle(db: State, id: Str) -> Puzzle {
   db.puzzles.get(id) else fail calls.not_found("There's no such puzzle. It may have been removed.")

@@ -14,12 +14,89 @@ import ./state { Puzzle, Shape, State }
 pub data Family { shapes: List<Relative>, best: Size, steps: List<Step>, standings: List<Standing> }
 
 export query of_puzzle(_user: User, db: State, puzzle_id: Text) -> Family {
-  var shapes: List<Relative> = [start_of(db, access.puzzle(db, puzzle_id))]
-  for row in db.shapes.all().under(puzzle_id) { shapes.push(shown(db, row.key().1, row.value())) }
+  // The page finds a shape by its number, and follows parents back to the straight chain.
+  claim if succeeds and db.is_valid() {
+    result.shapes.size == db.shapes.count_under(puzzle_id) + 1 and every i, shape in result.shapes {
+      shape.number == i and if shape.parent is some(parent) { parent < i } else { i == 0 }
+    }
+  }
 
+  claim if succeeds and db.is_valid() {
+    every i in 1..result.shapes.size {
+      db.shapes.get((puzzle_id, i)) is some(saved) and shows(db, result.shapes[i], saved)
+    }
+  }
+
+  // The best shape is the first with the most contacts.
+  claim if succeeds and db.is_valid() {
+    result.best < result.shapes.size and every i, shape in result.shapes {
+      most = result.shapes[result.best].contacts
+      shape.contacts < most or (shape.contacts == most and i >= result.best)
+    }
+  }
+
+  // Only the steps that led to it earn points, and the players' points add up to its count.
+  claim if succeeds and db.is_valid() {
+    credit.lead_to_the_best(db, puzzle_id, result.steps)
+      and credit.share_out(result.standings, result.steps)
+      and result.standings.sum(row => row.points) == result.shapes[result.best].contacts
+  }
+
+  shapes = relatives(db, puzzle_id)
   steps = credit.steps_to_best(db, puzzle_id)
   standings = credit.puzzle_standings(db, puzzle_id, steps)
   Family { shapes, best: db.best_number(puzzle_id), steps, standings }
+}
+
+fn relatives(db: State, puzzle_id: Text) -> List<Relative> {
+  claim if succeeds and db.is_valid() {
+    result.size == db.shapes.count_in(:under(puzzle_id)) + 1
+      and (result[0].number, result[0].parent, result[0].contacts) == (0, none, 0)
+      and every i in 1..result.size {
+        result[i].number == i
+          and db.shapes.row((puzzle_id, i)) is some(saved)
+          and shows(db, result[i], saved)
+      }
+  }
+
+  var shapes: List<Relative> = [start_of(db, access.puzzle(db, puzzle_id))]
+  rows = db.shapes.all().under(puzzle_id).to_list()
+  prove rows.size == db.shapes.count_in(:under(puzzle_id))
+  prove every row in rows { row.0.0 == puzzle_id and db.shapes.row(row.0) == row.1 }
+  prove every i in 1..rows.size { rows[i - 1].0.1 < rows[i].0.1 }
+  prove if db.is_valid() {
+    every row in rows { 1 <= row.0.1 <= rows.size }
+  }
+
+  proof rising_numbers_count_up(rows.map(row => row.0.1))
+  prove if db.is_valid() {
+    every i, row in rows { row.0.1 == i + 1 }
+  }
+
+  for done, (key, saved) in rows {
+    invariant shapes.size == done + 1
+      and shapes[0].number == 0
+      and shapes[0].parent is none
+      and shapes[0].contacts == 0
+    invariant every i in 1..=done {
+      shapes[i].number == rows[i - 1].0.1 and shows(db, shapes[i], rows[i - 1].1)
+    }
+
+    shapes.push(shown(db, key.1, saved))
+  }
+
+  shapes
+}
+
+proof fn rising_numbers_count_up(numbers: [Int]) {
+  require every i in 1..numbers.size { numbers[i - 1] < numbers[i] }
+  claim if every number in numbers { 1 <= number <= numbers.size } {
+    every i, number in numbers { number == i + 1 }
+  }
+
+  prove every j in 0..numbers.size {
+    every i in 0..=j { numbers[j] - numbers[i] >= j - i }
+  }
 }
 
 export query shape(_user: User, db: State, puzzle_id: Text, number: Int) -> Relative {
@@ -55,4 +132,11 @@ fn shown(db: State, number: Size, saved: Shape) -> Relative {
     finder: account.name_of(db, saved.finder_id),
     published_at: saved.published_at,
   }
+}
+
+spec fn shows(db: State, seen: Relative, saved: Shape) -> Bool {
+  seen.parent is some(parent)
+    and parent == saved.parent
+    and (seen.path, seen.contacts, seen.is_record) == (saved.path, saved.contacts, saved.is_record)
+    and seen.finder == (db.names.row(saved.finder_id) else "")
 }

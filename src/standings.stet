@@ -3,7 +3,7 @@ import server/backend { User }
 import ../share/family { Relative }
 import ./access
 import ./credit
-import ./credit { Standing }
+import ./credit { Standing, Step }
 import ./families
 import ./state { State }
 
@@ -12,7 +12,27 @@ const records_listed = 6
 pub data Record { puzzle_id: Text, title: Text, chain: Text, shape: Relative }
 
 export query overall(_user: User, db: State) -> List<Standing> {
-  steps = access.puzzles(db).flat_map(((id, _)) => credit.steps_to_best(db, id))
+  // Each player has the credit of their own steps, and there's a point for each contact of each
+  // best.
+  claim if succeeds and db.is_valid() {
+    credit.share_out(result, access.puzzles(db).flat_map(((id, _)) => credit.steps_to_best(db, id)))
+  }
+
+  claim if succeeds and db.is_valid() {
+    result.sum(row => row.points) == access.puzzles(db).sum(((id, _)) => db.best_contacts(id))
+  }
+
+  var steps = List<Step>()
+  puzzles = access.puzzles(db)
+  for done, (id, _) in puzzles {
+    invariant steps == puzzles[..done].flat_map(it => credit.steps_to_best(db, it.0))
+    invariant if db.is_valid() {
+      steps.sum(step => step.points) == puzzles[..done].sum(it => db.best_contacts(it.0))
+    }
+
+    steps.append(credit.steps_to_best(db, id))
+  }
+
   credit.overall_standings(db, steps)
 }
 
