@@ -16,6 +16,12 @@ pub fn is_oily(chain: Str, bead: Int) -> Bool { chain.bytes.get(bead) == some('O
 // The grid is like a chessboard, and each step changes color. So two beads can only touch if one is
 // at an even position and the other is at an odd one.
 pub fn can_make_contact(chain: Str) -> Bool {
+  claim result == any first in 0..chain.size {
+    any second in first + 3..chain.size {
+      (second - first) % 2 == 1 and chain[first] == 'O' and chain[second] == 'O'
+    }
+  }
+
   for first in 0..chain.size {
     for second in first + 3..chain.size by 2 {
       if is_oily(chain, first) and is_oily(chain, second) { return true }

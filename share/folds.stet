@@ -227,6 +227,15 @@ pub proof fn a_path_reads_back(chain: Str, fold: Fold) {
   }
 }
 
+// So a chain isn't refused if any fold of it has a contact.
+pub proof fn a_contact_needs_an_odd_gap(chain: Str, fold: Fold, earlier: Int, later: Int) {
+  require fold.is_contact(chain, earlier, later)
+  claim chains.can_make_contact(chain)
+
+  prove every i, cell in fold.cells { (cell.x + cell.y - i).floor_mod(2) == 0 }
+  prove (later - earlier) % 2 == 1
+}
+
 proof fn walks_follow_their_letters(path: Str, steps: [Direction]) {
   require spells(path, steps)
   claim lies_along(path, walk(steps))

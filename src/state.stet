@@ -47,6 +47,14 @@ pub PuzzleIndexes is store.Indexes<Text, Puzzle> {
 // A chain has the same key whichever end it's written from.
 pub fn chain_key(chain: Str) -> Text { min(Text(chain), chains.reversed(chain)) }
 
+pub proof fn keys_tell_chains_apart(one: Chain, other: Chain) {
+  claim (chain_key(one) == chain_key(other))
+    == (other == one or other.bytes == one.bytes.reversed())
+
+  reversed_twice(one.bytes)
+  reversed_twice(other.bytes)
+}
+
 // A puzzle's shapes are numbered from 1, in the order that they were published. Number 0 is the
 // straight chain, which is nobody's and isn't saved.
 pub type ShapeKey = (Text, Int)
