@@ -23,7 +23,7 @@ fn picture(chain: Str, places: [(Int, Int)]) -> List<(Int, Int, u8)> {
 }
 
 // The slow way to tell shapes apart, which draws all eight copies and keeps the first.
-fn plainest_picture(chain: Str, fold: Fold) -> List<(Int, Int, u8)> {
+pub fn plainest_picture(chain: Str, fold: Fold) -> List<(Int, Int, u8)> {
   var pictures = List<List<(Int, Int, u8)>>()
   for (across, down) in [(1, 1), (1, -1), (-1, 1), (-1, -1)] {
     pictures.push(picture(chain, fold.cells.map(cell => (cell.x * across, cell.y * down))))

@@ -8,7 +8,7 @@ import ./shapes { discover }
 
 with scenarios
 
-fn schedule(host: TestClient, id: Str) -> Seen<Schedule> {
+pub fn schedule(host: TestClient, id: Str) -> Seen<Schedule> {
   Seen.of(Schedule { id, closes_at: host.send(Server.puzzles.one(id)).closes_at })
 }
 

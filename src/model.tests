@@ -1,0 +1,191 @@
+// Plays generated games on the server and on plain lists, and compares all that a player is told.
+// The model works from NOTES.md, and shares no signature, index or score with the server.
+import server/scenarios { TestClient, kill, start }
+import ../share/chains { Chain }
+import ../share/folds { all_folds, fold_of }
+import ../share/signatures { plainest_picture }
+import ./account { joined }
+import ./credit { Standing }
+import ./hosting { schedule }
+import ./main { play }
+import ./puzzles { new_host, posted }
+import ./families
+import ./shapes
+import ./standings
+
+with scenarios
+
+type Player = ann | bo | cy
+type Contacts = Size where it <= 3
+
+// `back` counts from the newest shape to the parent.
+data Attempt { player: Player, back: u8, contacts: Contacts, pick: u8 }
+
+type Action =
+  | publish(Attempt)
+  | publish_lopsided(Attempt)
+  | build_on_newest(Attempt)
+  | close_or_reopen
+  | crash
+
+type Actions = List<Action> where it.size <= 24
+
+data Found { finder: Player, parent: Size, path: Text, contacts: Int }
+
+// `paths` has every fold of the chain, by its contacts.
+data Game {
+  chain: Chain,
+  id: Text,
+  paths: Frozen<List<List<Text>>>,
+  is_open: Bool = true,
+  found: List<Found> = [],
+}
+
+fn new_game(host: TestClient, chain: Chain) -> Game {
+  Game { chain, id: posted(host, chain), paths: Frozen.of(paths_by_contacts(chain)) }
+}
+
+fn paths_by_contacts(chain: Str) -> List<List<Text>> {
+  paths = all_folds(chain.size - 1).map(fold => fold.path())
+  List.filled_by(4, count => paths.filter(path => contacts_of(chain, path) == count))
+}
+
+fn contacts_of(chain: Str, path: Str) -> Int {
+  cells = fold_of(path).cells
+  var count = 0
+  for i, a in cells {
+    for j, b in cells {
+      are_beside = (a.x - b.x).pow(2) + (a.y - b.y).pow(2) == 1
+      if j > i + 1 and are_beside and chain[i] == 'O' and chain[j] == 'O' { count += 1 }
+    }
+  }
+
+  count
+}
+
+// Shape n is found[n - 1].
+fn Game.best(self) -> Size {
+  var best: Size = 0
+  for i, shape in @found {
+    if shape.contacts > 0 and @found[..i].all(it => it.contacts < shape.contacts) { best = i + 1 }
+  }
+
+  best
+}
+
+fn Game.line(self, number: Size) -> List<Found> {
+  if number == 0 { [] } else { @line(@found[number - 1].parent) + [copy @found[number - 1]] }
+}
+
+// Gives how a refusal of this path would begin, if it's a copy.
+fn Game.copy_notice(self, player: Player, path: Str) -> Text? {
+  picture = plainest_picture(@chain, fold_of(path))
+  if picture == plainest_picture(@chain, fold_of("EEEEEEE")) { return "That's the straight chain" }
+  at = try @found.find_where(it => plainest_picture(@chain, fold_of(it.path)) == picture)
+  finder = if @found[at].finder == player { "You" } else { @found[at].finder.name }
+  "{finder} already found this, as shape {at + 1}."
+}
+
+// A player's points, stepping stones, records and shapes. Each contact's point goes to the first on
+// the line to the best who had that many.
+fn Game.figures(self, player: Player) -> List<Int> {
+  var figures: List<Int> = [0, 0, 0, 0]
+  line = @line(@best())
+  earners = [1, 2, 3].filter_map(count => line.find_where(it => it.contacts >= count))
+  for i, shape in line {
+    if shape.finder != player { continue }
+    figures[0] += earners.count(earner => earner == i)
+    if not earners.has(i) { figures[1] += 1 }
+  }
+
+  for i, shape in @found {
+    if shape.finder != player { continue }
+    if shape.contacts > 0 and @found[..i].all(it => it.contacts < shape.contacts) {
+      figures[2] += 1
+    }
+
+    figures[3] += 1
+  }
+
+  figures
+}
+
+fn check_standings(standings: [Standing], games: [Game]) {
+  totals = Player.all.map(player => {
+    List.filled_by(4, column => games.sum(game => game.figures(player)[column]))
+  })
+
+  expected = Player.all.filter(player => totals[Int(player)][3] > 0).map(player => {
+    figures = copy totals[Int(player)]
+    (Text(player.name), 1 + totals.count(other => other[0] > figures[0]), figures)
+  })
+
+  seen = standings.map(row => {
+    figures: List<Int> = [row.points, row.stepping_stones, row.records, row.shapes]
+    (copy row.name, row.place, figures)
+  })
+
+  expect seen.sorted() == expected
+}
+
+fn check_family(viewer: TestClient, game: Game) {
+  family = viewer.send(Server.families.of_puzzle(game.id))
+  expect family.shapes[1..].map(it => (copy it.finder, it.parent, copy it.path, it.contacts))
+    == game.found.map(it => (Text(it.finder.name), some(it.parent), copy it.path, it.contacts))
+  expect family.best == game.best()
+  expect family.steps.map(step => copy family.shapes[step.number].path)
+    == game.line(game.best()).map(it => copy it.path)
+  check_standings(family.standings, [copy game])
+}
+
+fn Game.try_shape(edit self, clients: [TestClient], attempt: Attempt) {
+  (player, client) = (attempt.player, clients[Int(attempt.player)])
+  choices = @paths[attempt.contacts]
+  path = choices[Int(attempt.pick) * 37 % choices.size]
+  parent = Size(@found.size - Int(attempt.back) % (@found.size + 1))
+  (expected, told) = (@copy_notice(player, path), client.send(Server.shapes.known_as(@id, path)))
+  publishing = Server.shapes.publish(@id, parent, path)
+  expect (told is none) == (expected is none)
+  if not @is_open {
+    expect client.send(publishing) fails e and e.message.contains("has closed")
+  } else if expected is some(notice) {
+    expect client.send(publishing) fails e and e.message.starts_with(notice) and e.message == told
+  } else {
+    published = client.send(publishing)
+    @found.push(Found { finder: player, parent, path, contacts: attempt.contacts })
+    expect (published.number, published.is_record) == (@found.size, @best() == @found.size)
+  }
+}
+
+test "the server agrees with plain lists of shapes" (actions: Actions) {
+  set_time_limit(2m)
+  play(() => {
+    (hana, clients) = (new_host(), Player.all.map(player => joined(player.name)))
+    var games = [new_game(hana, "OOOOOOOO"), new_game(hana, "OWOOOOOO")]
+    for action in actions {
+      match action {
+        :publish(attempt) => games[0].try_shape(clients, attempt)
+        :build_on_newest(attempt) => games[0].try_shape(clients, Attempt { ..attempt, back: 0 })
+        :publish_lopsided(attempt) => games[1].try_shape(clients, attempt)
+        :close_or_reopen => {
+          edit game = games[1]
+          seen = schedule(hana, game.id)
+          if game.is_open {
+            hana.send(Server.hosting.close(seen))
+          } else {
+            hana.send(Server.hosting.keep_open(seen, :open_ended))
+          }
+
+          game.is_open = not game.is_open
+        }
+        :crash => {
+          kill()
+          start([])
+        }
+      }
+
+      for game in games { check_family(hana, game) }
+      check_standings(hana.send(Server.standings.overall()), games)
+    }
+  })
+}
