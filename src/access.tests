@@ -1,3 +1,4 @@
+import calls { Edit }
 import server/access_test { Customer }
 import server/scenarios { anonymous }
 import server/two_worlds
@@ -40,6 +41,20 @@ test "only hosts can tell what a player's email address is" with scenarios {
     for outsider in [bo, anonymous()] {
       expect posted(outsider, "OWWO") fails e and e.kind is :forbidden | :signed_out
     }
+  })
+}
+
+// This tries every route, so it would also catch one that's opened to visitors later.
+test "a visitor can't tell anything about puzzles, shapes or names" with scenarios {
+  set_time_limit(5m)
+  two_worlds.run(play, worlds => {
+    (admin, (ann, _)) = (signed_in("admin"), invited("ann"))
+    id = posted(admin, "OWWOWO")
+    _ = worlds.secretly(owner: ann, outsiders: [anonymous()], () => {
+      _ = posted(admin, "OWOWWOOWOWWOWOOWWOWO", title: "Opal")
+      _ = ann.send(Server.account.rename(Edit.of("ann", "Annie")))
+      ann.post_call(Server.shapes.publish(id, 0, "ESWWW"))
+    })
   })
 }
 

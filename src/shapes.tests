@@ -5,6 +5,7 @@ import ./account { joined, signed_in }
 import ./main { play }
 import ./people { invited }
 import ./puzzles { new_host, posted }
+import ./standings
 
 with scenarios
 
@@ -84,6 +85,19 @@ test "a player who has been disabled can't publish, and keeps their discoveries"
     signed_in("admin").send(Server.people.set_disabled(ann_id, true))
     expect discover(ann, id, 1, "ESWWN") fails e and e.kind is :signed_out
     expect discover(joined("bo"), id, 0, "ESWWW") fails e and e.message.starts_with("ann already")
+  })
+}
+
+// The overall standings find players by their names, so a finder's mustn't be removed or replaced.
+test "a host can't withdraw or invite again a player who has accepted" {
+  play(() => {
+    ((ann, ann_id), hana) = (invited("ann"), new_host())
+    _ = discover(ann, posted(hana, "OWWO"), 0, "ESW")
+    expect hana.send(Server.people.withdraw(ann_id)) fails e and e.code == "in_use"
+    expect hana.send(Server.people.invite("Other", "ann@example.com", :player)) fails e
+      and e.code == "taken"
+    expect hana.send(Server.standings.overall()).map(row => (copy row.name, row.points))
+      == [("ann", 1)]
   })
 }
 

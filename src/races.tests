@@ -1,0 +1,95 @@
+// Pairs of calls that touch one puzzle at the same time. Whichever goes first, each caller's answer
+// has to agree with what's saved.
+import tasks
+import server/scenarios
+import ./account { joined }
+import ./families
+import ./hosting { schedule }
+import ./main { play }
+import ./puzzles { Details, new_host, posted }
+import ./shapes
+import ./standings
+import ../share/chains { Chain }
+
+with scenarios
+
+test "of two different shapes that tie for the best at once, the one that's numbered first leads" {
+  play(() => {
+    (players, id) = ([joined("ann"), joined("bo")], posted(new_host(), "OWWOWO"))
+    paths = ["ESWWW", "ESWSS"]
+    simulate(only: [], () => {
+      replies = tasks.map_index(2, i => players[i].send(Server.shapes.publish(id, 0, paths[i])))
+      expect replies.map(it => (it.number, it.is_record)).sorted() == [(1, true), (2, false)]
+      family = players[0].send(Server.families.of_puzzle(id))
+      expect family.best == 1
+      expect family.standings.map(row => (copy row.name, row.points))
+        == if replies[0].is_record { [("ann", 1), ("bo", 0)] } else { [("bo", 1), ("ann", 0)] }
+    })
+  })
+}
+
+test "a shape that's published as its puzzle is removed is either kept with it, or refused" {
+  play(() => {
+    (hana, ann) = (new_host(), joined("ann"))
+    id = posted(hana, "OWWO")
+    simulate(only: [], () => {
+      replies = tasks.map_index(2, i => {
+        if i == 0 {
+          ann.post_call(Server.shapes.publish(id, 0, "ESW"))
+        } else {
+          hana.post_call(Server.hosting.remove(id))
+        }
+      })
+
+      points = ann.send(Server.standings.overall()).map(row => row.points)
+      if replies[0].status() == 200 {
+        expect replies[1].contains("this puzzle stays") and points == [1]
+      } else {
+        expect replies[0].contains("no such puzzle") and points.is_empty()
+        expect ann.send(Server.puzzles.list()).is_empty()
+      }
+    })
+  })
+}
+
+test "a shape that's published as its puzzle is closed is either in time, or refused" {
+  play(() => {
+    (hana, ann) = (new_host(), joined("ann"))
+    id = posted(hana, "OWWO")
+    seen = schedule(hana, id)
+    simulate(only: [], () => {
+      replies = tasks.map_index(2, i => {
+        if i == 0 {
+          ann.post_call(Server.shapes.publish(id, 0, "ESW"))
+        } else {
+          hana.post_call(Server.hosting.close(seen))
+        }
+      })
+
+      puzzle = ann.send(Server.puzzles.one(id))
+      expect not puzzle.is_open
+      if replies[0].status() == 200 {
+        expect puzzle.shape_count == 1 and puzzle.best.published_at <= (puzzle.closes_at else never)
+      } else {
+        expect replies[0].contains("has closed") and puzzle.shape_count == 0
+      }
+    })
+  })
+}
+
+test "when two hosts post one chain from its two ends at once, it's posted once" {
+  play(() => {
+    (hosts, spellings) = ([new_host(), new_host("hugo")], [Chain("OWWOW"), Chain("WOWWO")])
+    simulate(only: [], () => {
+      replies = tasks.map_index(2, i => {
+        hosts[i].post_call(
+          Server.puzzles.post(spellings[i], Details { title: "Pearl" }, :open_ended)
+        )
+      })
+
+      expect replies.count(reply => reply.status() == 200) == 1
+      expect replies.count(reply => reply.contains("has already been posted")) == 1
+      expect hosts[0].send(Server.puzzles.list()).size == 1
+    })
+  })
+}
