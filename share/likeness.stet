@@ -51,6 +51,8 @@ pub proof fn copies_have_as_many_contacts(
   } by {
     contacts_carry_over(chain, view, one, fold, other, other_fold)
     contacts_correspond(chain, view, fold, other_fold)
+
+    // Neither has more than the other.
     contacts_correspond(chain, view, other_fold, fold)
   }
 }
@@ -108,8 +110,6 @@ pub proof fn only_straight_folds_copy_the_start(chain: Str, start: Str, path: St
       is_backward: false,
     }
 
-    prove every bead in 0..=start.size { place(start, bead) == (bead, 0) }
-    prove every bead in 0..=start.size { place(path, bead) == view.of(bead, 0) }
     prove view.suits(chain) and view.shows(start, path)
   }
 }

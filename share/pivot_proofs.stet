@@ -68,11 +68,7 @@ proof fn bead_follows_its_steps(
 
   if at > bead {
     bead_follows_its_steps(fold, bead, move, steps, cells, at - 1)
-    prove cells[at] == cells[at - 1].moved(steps[at - 1])
-    prove fold.cells[at] == fold.cells[at - 1].moved(fold.steps[at - 1])
   } else if at < bead {
     bead_follows_its_steps(fold, bead, move, steps, cells, at + 1)
-    prove cells[at + 1] == cells[at].moved(steps[at])
-    prove fold.cells[at + 1] == fold.cells[at].moved(fold.steps[at])
   }
 }

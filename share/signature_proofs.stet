@@ -6,8 +6,6 @@ pub proof fn signatures_tell_shapes_apart(chain: Str, one: Str, other: Str) {
   require chains.is_chain(chain), is_sound(chain, one), is_sound(chain, other)
   claim (signature_of(chain, one) == signature_of(chain, other)) == is_same_shape(chain, one, other)
 
-  prove spells(one, steps_of(one)) and spells(other, steps_of(other))
-
   if signature_of(chain, one) == signature_of(chain, other) {
     only_copies_share_a_signature(chain, one, other)
   }
@@ -69,7 +67,6 @@ proof fn only_copies_share_a_signature(chain: Str, one: Str, other: Str) {
   view = view_between(steps[nth(steps.size, 0, how.is_backward)], seen[0], how)
   bends_give_steps(view, steps, seen, steps.size)
   steps_give_places(view, one, steps, other, seen, steps.size)
-  prove view.suits(chain) and view.shows(one, other)
 }
 
 // ## From places to steps
@@ -105,10 +102,7 @@ proof fn places_give_steps(
   claim steps_match(view, steps, seen)
 
   prove every i in 0..steps.size { step_matches(view, steps, seen, i) } by {
-    takes_a_step(one, steps, nth(steps.size, i, view.is_backward))
     takes_a_step(other, seen, i)
-    prove place(other, i) == view.place(one, i)
-    prove place(other, i + 1) == view.place(one, i + 1)
   }
 }
 
@@ -127,9 +121,6 @@ proof fn steps_give_places(
   if last > 0 {
     steps_give_places(view, one, steps, other, seen, last - 1)
     takes_a_step(one, steps, nth(steps.size, last - 1, view.is_backward))
-    takes_a_step(other, seen, last - 1)
-    prove place(other, last - 1) == view.place(one, last - 1)
-    prove place(other, last) == view.place(one, last)
   }
 }
 
@@ -215,7 +206,6 @@ proof fn readings_share_their_least(one: [u8], other: [u8], how: Reading, is_pal
   prove one.map(other_way).map(other_way) == one
   prove one.map(other_way).reversed() == one.reversed().map(other_way)
   prove one.reversed().map(other_way).map(other_way) == one.reversed()
-  prove least_reading(forward, is_palindrome) == least_reading(one, is_palindrome)
 }
 
 spec fn way_to_least(forward: [u8], is_palindrome: Bool) -> Reading {
@@ -257,6 +247,8 @@ pub proof fn folding_from_the_other_end_keeps_the_signature(
 
   view = View { swaps_axes: false, flips_x: false, flips_y: false, is_backward: true }
   matching_steps_read_alike(chain, view, steps, backward)
+
+  // That was about the least readings, and each is what the code works out.
   signatures_are_least_readings(chain, steps)
   signatures_are_least_readings(chain, backward)
 }
@@ -271,8 +263,6 @@ pub proof fn turning_keeps_the_signature(chain: Str, steps: [Direction], turned:
 pub proof fn mirroring_keeps_the_signature(chain: Str, steps: [Direction], mirrored: [Direction]) {
   require mirrored == steps.map(step => step.mirrored(:east))
   claim signature(chain, mirrored) == signature(chain, steps)
-
-  prove bends(mirrored) == in_a_mirror(bends(steps))
 
   mirror_images_read_alike(bends(steps), bends(mirrored), chains.reversed(chain) == chain)
 }

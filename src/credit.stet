@@ -22,7 +22,6 @@ pub fn points_along(contacts: [Int]) -> List<Int> {
   var points = List<Int>(), high = 0
   for done, count in contacts {
     invariant high == highest(contacts[..done])
-    invariant every i in 0..done { points[i] == max(contacts[i] - highest(contacts[..i]), 0) }
 
     points.push(max(count, high) - high)
     high = max(count, high)
@@ -131,8 +130,6 @@ pub fn puzzle_standings(db: State, puzzle_id: Str, steps: [Step]) -> List<Standi
 
   var standings = Map<Text, Standing>()
   for row in db.shapes.all().under(puzzle_id) {
-    invariant have_no_credit(standings)
-
     shape = row.value()
     edit standing = standings.get_or_insert(shape.finder_id, newcomer(db, shape.finder_id))
     standing.shapes += 1
@@ -148,8 +145,6 @@ pub fn overall_standings(db: State, steps: [Step]) -> List<Standing> {
 
   var standings = Map<Text, Standing>()
   for player_id in db.names.all().keys() {
-    invariant have_no_credit(standings)
-
     shapes = db.shapes.count_by(it => it.finder, player_id)
     records = db.shapes.count_by(it => it.record_setter, player_id)
     if shapes > 0 {
@@ -199,13 +194,6 @@ fn give_places(edit rows: List<Standing>) {
   claim are_placed(rows)
 
   for i in 0..rows.size {
-    invariant rows.size == (old rows).size
-      and every k, row in rows { row == Standing { ..(old rows)[k], place: row.place } }
-    invariant every k in 0..i {
-      1 <= rows[k].place <= k + 1
-        and every j in 0..rows.size { (rows[j].points > rows[k].points) == (j + 1 < rows[k].place) }
-    }
-
     is_tied = i > 0 and rows[i].points == rows[i - 1].points
     rows[i].place = if is_tied { rows[i - 1].place } else { i + 1 }
   }

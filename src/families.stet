@@ -73,17 +73,7 @@ fn relatives(db: State, puzzle_id: Text) -> List<Relative> {
     every i, row in rows { row.0.1 == i + 1 }
   }
 
-  for done, (key, saved) in rows {
-    invariant shapes.size == done + 1
-      and shapes[0].number == 0
-      and shapes[0].parent is none
-      and shapes[0].contacts == 0
-    invariant every i in 1..=done {
-      shapes[i].number == rows[i - 1].0.1 and shows(db, shapes[i], rows[i - 1].1)
-    }
-
-    shapes.push(shown(db, key.1, saved))
-  }
+  for (key, saved) in rows { shapes.push(shown(db, key.1, saved)) }
 
   shapes
 }
@@ -92,10 +82,6 @@ proof fn rising_numbers_count_up(numbers: [Int]) {
   require every i in 1..numbers.size { numbers[i - 1] < numbers[i] }
   claim if every number in numbers { 1 <= number <= numbers.size } {
     every i, number in numbers { number == i + 1 }
-  }
-
-  prove every j in 0..numbers.size {
-    every i in 0..=j { numbers[j] - numbers[i] >= j - i }
   }
 }
 

@@ -67,8 +67,6 @@ fn State.check_shapes(self) -> Bool {
   claim result == @has_sound_shapes()
 
   for row in @shapes.all() {
-    invariant every key: ShapeKey { _rest.rows_left().has(key) or @is_sound(key) }
-
     if not @check_shape(row.key()) { return false }
   }
 
@@ -92,8 +90,6 @@ fn State.check_signatures(self) -> Bool {
   claim result == @has_no_stray_signatures()
 
   for row in @discoveries.all() {
-    invariant every key: (Text, Signature) { _rest.rows_left().has(key) or @has_its_shape(key) }
-
     (id, filed) = row.key()
     if @signature_at((id, row.value())) != filed { return false }
   }

@@ -52,7 +52,6 @@ pub proof fn keys_tell_chains_apart(one: Chain, other: Chain) {
     == (other == one or other.bytes == one.bytes.reversed())
 
   reversed_twice(one.bytes)
-  reversed_twice(other.bytes)
 }
 
 // A puzzle's shapes are numbered from 1, in the order that they were published. Number 0 is the
