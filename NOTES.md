@@ -15,8 +15,8 @@
 1. The chain never breaks, and never puts two beads in one place, either while it's being folded or once it's published.
 2. A shape's count is the number of pairs of oily beads that sit side by side without being consecutive. The server counts them itself.
 3. A turned or mirrored copy of a known shape is never published, so it earns nothing. The straight chain is known from the start.
-4. Whoever publishes a shape first keeps it. Nobody can change it, remove it, or publish in another's name.
-5. Every shape comes from an earlier shape of the same puzzle.
+4. A shape that's new is never taken for a copy, and whoever publishes it first keeps it. Nobody can change it, remove it, or publish in another's name.
+5. A puzzle's shapes are numbered from 1 with no holes, and each comes from an earlier shape of the same puzzle.
 6. The best shape is the first to reach the highest count. A tie doesn't take its place.
 7. Only steps that led to the best shape earn points, and a puzzle's points add up to that shape's count.
 8. Nothing is published to a closed puzzle.
