@@ -38,6 +38,19 @@ test "a chain can be pasted as biologists write it, but not if it's too short or
   })
 }
 
+test "a pasted chain that has counts or a mistyped letter isn't posted as some other chain" {
+  play(() => {
+    hana = new_host()
+    tab = hana.open_tab("/post")
+    tab.type("Title", "Seed")
+    tab.type("Chain", each("(HP)2PH2PHP2HPH2P2HPH", "OWW0WOWWO", "OWWÖWOWWO"))
+    tab.click("Post")
+    expect hana.send(Server.puzzles.list()).is_empty()
+    expect tab.has_text(css("form"), "Write out every bead as O or W, or as H or P.")
+    expect tab.count(css(".bead-button")) == 0
+  })
+}
+
 test "a classic is offered until it has been posted" {
   play(() => {
     tab = new_host().open_tab("/post")
