@@ -11,3 +11,31 @@ test "a contact needs two oily beads that are an odd number of steps apart, and 
 expect reversed("OOWOW") == "WOWOO"
 expect tidied(" hp-PH ow é") == "OWWOOW"
 expect switched("OWWO", 0) == "WWWO" and switched("OWWO", 2) == "OWOO"
+
+// What a host might paste. Each piece stands for one bead, or is only spacing.
+table Piece   | text: Str | bead: Str {
+  space       | " "       | ""
+  hyphen      | "-"       | ""
+  oily        | "O"       | "O"
+  watery      | "w"       | "W"
+  hydrophobic | "h"       | "O"
+  polar       | "P"       | "W"
+}
+
+test "typing is read as a chain just when all of it is beads and spacing" (
+  before: List<Piece>,
+  other: Char?,
+  after: List<Piece>,
+) {
+  pieces = [Piece.oily, :watery, :polar, :hydrophobic] + before[..min(before.size, 20)]
+  ending = after[..min(after.size, 20)]
+  stray = if other is some(it) and not it.is_space() and not "OWHPowhp-,".contains("{it}") {
+    "{it}"
+  } else {
+    ""
+  }
+
+  typed = pieces.map(it => it.text).join("") + stray + ending.map(it => it.text).join("")
+  beads = (pieces + ending).map(it => it.bead).join("")
+  expect Chain.of(tidied(typed)) == if stray.is_empty() { Chain.of(beads) } else { none }
+}
