@@ -42,11 +42,18 @@ pub spec fn is_palindrome(chain: Str) -> Bool {
   every bead in 0..chain.size { chain[bead] == chain[chain.size - 1 - bead] }
 }
 
-// Keeps the letters that stand for beads. Biologists write H for oily and P for watery.
+// Spells what a host typed as a chain, without its spacing. Biologists write H for oily and P for
+// watery. Anything else stays, so that it's refused, since it may have stood for beads.
 pub fn tidied(typed: Str) -> Text {
-  letters = typed.upper_ascii().replace("H", "O").replace("P", "W")
-  letters.bytes.filter(letter => letter is 'O' | 'W').utf8_lossy()
+  var letters = ""
+  for letter in typed.upper_ascii().replace("H", "O").replace("P", "W").chars {
+    if not letter.is_space() and letter is not '-' | ',' { letters.push_char(letter) }
+  }
+
+  letters
 }
+
+pub fn are_beads(letters: Str) -> Bool { letters.bytes.all(letter => letter is 'O' | 'W') }
 
 // Makes an oily bead watery, or a watery one oily.
 pub fn switched(chain: Str, bead: Size) -> Text {

@@ -9,7 +9,7 @@ test "a contact needs two oily beads that are an odd number of steps apart, and 
 }
 
 expect reversed("OOWOW") == "WOWOO"
-expect tidied(" hp-PH ow é") == "OWWOOW"
+expect tidied(" hp-PH, ow é") == "OWWOOWé"
 expect switched("OWWO", 0) == "WWWO" and switched("OWWO", 2) == "OWOO"
 
 // What a host might paste. Each piece stands for one bead, or is only spacing.

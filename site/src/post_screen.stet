@@ -9,6 +9,8 @@ import ./closing { RunField }
 import ./layout { Field, Shell }
 import ./pictures
 
+const only_beads = "Write out every bead as O or W, or as H or P."
+
 view PostScreen() at "/post" in Shell {
   live unposted = await Server.classics.unposted()
   var typed_chain = ""
@@ -65,6 +67,7 @@ view PostScreen() at "/post" in Shell {
 
 fn checked_chain(typed: Str) -> Chain {
   letters = chains.tidied(typed)
+  if not chains.are_beads(letters) { fail calls.invalid(only_beads) }
   Chain.of(letters) else fail calls.invalid(
     "A chain needs {chains.fewest_beads} to {chains.most_beads} beads, and this has {letters.size}."
   )
@@ -72,12 +75,15 @@ fn checked_chain(typed: Str) -> Chain {
 
 // The chain can be typed, or built and changed by its beads.
 view ChainField(edit typed: Text) {
-  live chain = chains.tidied(@typed)
-  live is_full = @chain.size >= chains.most_beads
+  live letters = chains.tidied(@typed)
+  live is_readable = chains.are_beads(@letters)
+  live chain: Text = if @is_readable { @letters } else { "" }
+  live can_add = @is_readable and @chain.size < chains.most_beads
 
   <Field label="Chain" class="letters" autocomplete="off" spellcheck="false" value={edit @typed}/>
   <div class="stringing">
     <div class="bead-strip" role="group" aria-label="The chain's beads">
+      if not @is_readable { <span class="danger">{only_beads}</span> }
       for bead in 0..min(@chain.size, chains.most_beads) {
         kind = pictures.kind_of(@chain, bead)
         <button
@@ -91,10 +97,10 @@ view ChainField(edit typed: Text) {
       }
     </div>
     <div class="row">
-      <button type="button" disabled={@is_full} on.click={@typed = "{@chain}O"}>
+      <button type="button" disabled={not @can_add} on.click={@typed = "{@chain}O"}>
         <i class="swatch oily"></i>"Add oily"
       </button>
-      <button type="button" disabled={@is_full} on.click={@typed = "{@chain}W"}>
+      <button type="button" disabled={not @can_add} on.click={@typed = "{@chain}W"}>
         <i class="swatch watery"></i>"Add watery"
       </button>
       <button
