@@ -1,4 +1,4 @@
-import test_tabs { css }
+import test_tabs { css, wait }
 import server/scenarios
 import ../account { joined }
 import ../main { play }
@@ -48,6 +48,18 @@ test "a pasted chain that has counts or a mistyped letter isn't posted as some o
     expect hana.send(Server.puzzles.list()).is_empty()
     expect tab.has_text(css("form"), "Write out every bead as O or W, or as H or P.")
     expect tab.count(css(".bead-button")) == 0
+  })
+}
+
+test "a chain that's strung by the buttons lasts through a reload" {
+  play(() => {
+    tab = new_host().open_tab("/post")
+    tab.type("Title", "Seed")
+    for button in ["Add oily", "Add watery", "Add watery", "Add oily"] { tab.click(button) }
+    wait(2s)
+    tab.reload()
+    wait(2s)
+    expect (tab.value("Chain"), tab.value("Title")) == ("OWWO", "Seed")
   })
 }
 
