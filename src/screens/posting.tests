@@ -1,4 +1,4 @@
-import test_tabs { css, wait }
+import test_tabs { BrowserTab, css, wait }
 import server/scenarios
 import ../account { joined }
 import ../main { play }
@@ -78,5 +78,60 @@ test "a player who opens the form is turned away" {
   play(() => {
     expect joined("ann").open_tab("/post").texts(css("h1"))
       == ["You don't have permission to do that."]
+  })
+}
+
+type Change =
+  | type_chain
+  | add_bead
+  | switch_bead
+  | remove_bead
+  | type_title
+  | describe
+  | choose_run
+  | use_classic
+
+type Changes = List<Change> where it.size <= 5
+type Absence = reload | link_and_back
+
+fn entries(tab: BrowserTab) -> List<Text> {
+  ["Chain", "Title", "Description", "Keep it open"].map(label => tab.value(label))
+}
+
+test "the form is as a host left it when they come back, however they filled it in" (
+  changes: Changes,
+  absence: Absence,
+) {
+  set_time_limit(3m)
+  play(() => {
+    tab = new_host().open_tab("/post")
+    tab.click("Add oily")
+    for change in changes {
+      match change {
+        :type_chain => tab.type("Chain", "hp ph")
+        :add_bead => tab.click("Add watery")
+        :switch_bead => if tab.is_enabled("Remove last") {
+          tab.click(css(".bead-button", text: "1"))
+        }
+        :remove_bead => if tab.is_enabled("Remove last") { tab.click("Remove last") }
+        :type_title => tab.type("Title", "Seed")
+        :describe => tab.type("Description", "A small one.")
+        :choose_run => tab.type("Keep it open", "week")
+        :use_classic => tab.click("Use First twist")
+      }
+    }
+
+    left = entries(tab)
+    wait(2s)
+    match absence {
+      :reload => tab.reload()
+      :link_and_back => {
+        tab.click("How to play")
+        tab.back()
+      }
+    }
+
+    wait(2s)
+    expect entries(tab) == left
   })
 }
