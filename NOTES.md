@@ -25,6 +25,7 @@
 ## Other rules
 - A chain has 4 to 48 beads, and has to be able to make a contact.
 - A typed chain may have spaces, hyphens and commas. Any other mark that isn't a bead, such as the 2 in HP2H, gets it refused.
+- A chain that hasn't been posted yet is kept on its host's device. A fold is kept in the page's address.
 - A chain can be posted only once, from either end, so that known shapes can't be discovered again.
 - If a chain reads the same from both ends, a shape that's folded from the other end looks the same, and counts as a copy.
 - A new shape may have fewer contacts than the one that it came from. Winning those back earns no points.

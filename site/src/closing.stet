@@ -14,10 +14,10 @@ pub view ClosingBadge(puzzle: Summary) {
 }
 
 // A form's field for how long a puzzle stays open.
-pub view RunField(label: Str) {
+pub view RunField(label: Str, ...select) {
   <label>
     {label}
-    <select name="run">
+    <select ...>
       for run in Run.all { <option value={run}>{run.label}</option> }
     </select>
   </label>

@@ -8,8 +8,7 @@ import ./pictures { Legend }
 const practice_chain = "OWWOWWOWWO"
 const most_contacts = 4
 
-view HelpScreen() at "/how-to-play" in Shell {
-  var path = ""
+view HelpScreen(edit path: Text = "") at "/how-to-play" in Shell {
   live practice =
     bench(practice_chain, folds.straight(practice_chain).path(), @path, on.change: @path = value)
   live count = @practice.contacts.size

@@ -61,7 +61,7 @@ view ScheduleForm(puzzle: Summary) {
         some(end) => "It closed on {locale.date_time(end)}."
       }
     </p>
-    <RunField label="From now, keep it open"/>
+    <RunField label="From now, keep it open" name="run"/>
     <footer>
       <button>
         if puzzle.is_open { "Set" } else { "Reopen" }

@@ -1,26 +1,32 @@
 // Where a host strings a chain together, and posts it.
 import calls
+import drafts
+import editing { Draft }
 import router
 import ../../share/chains
 import ../../share/chains { Chain }
+import ../../share/runs { Run }
 import ../../src/classics { Classic }
-import ../../src/puzzles
+import ../../src/puzzles { Details }
 import ./closing { RunField }
 import ./layout { Field, Shell }
 import ./pictures
 
 const only_beads = "Write out every bead as O or W, or as H or P."
 
+// All that the form holds, so that what the buttons enter is kept as well as what's typed.
+data Posting { typed_chain: Text = "", details: Details, run: Run = :open_ended }
+
 view PostScreen() at "/post" in Shell {
   live unposted = await Server.classics.unposted()
-  var typed_chain = ""
-  var title = ""
-  var description = ""
+  var draft = Draft<Posting>.blank()
 
   fn fill_in(classic: Classic) {
-    @typed_chain = classic.chain
-    @title = classic.title
-    @description = "A classic from the study of protein folding. The best known shape has {classic.best_known} contacts."
+    @draft.typed_chain.set(classic.chain)
+    @draft.details.title.set(classic.title)
+    @draft.details.description.set(
+      "A classic from the study of protein folding. The best known shape has {classic.best_known} contacts."
+    )
   }
 
   <title>"Post a chain"</title>
@@ -28,19 +34,23 @@ view PostScreen() at "/post" in Shell {
   <div class="with-sidebar">
     <form
       class="card"
+      edits={edit @draft}
+      key={1}
       on.submit={
-        id = await Server.puzzles.post(checked_chain(@typed_chain), form)
+        id = await post(form)
+        form.reset()
         router.push("/puzzles/{id}")
       }
     >
-      <ChainField typed={edit @typed_chain}/>
-      <Field label="Title" name="title" value={edit @title} required/>
+      <ChainField typed={edit @draft.typed_chain}/>
+      <Field label="Title" value={edit @draft.details.title} required/>
       <div>
         <label>
-          "Description" <textarea name="description" rows="2" value={edit @description}></textarea>
+          "Description" <textarea rows="2" value={edit @draft.details.description}></textarea>
         </label>
       </div>
-      <RunField label="Keep it open"/>
+      <RunField label="Keep it open" value={edit @draft.run}/>
+      <drafts.Autosave name="post"/>
       <footer><button class="primary">"Post"</button></footer>
     </form>
     if not @unposted.is_empty() {
@@ -65,6 +75,10 @@ view PostScreen() at "/post" in Shell {
   </div>
 }
 
+fn post(posting: Posting) -> Text {
+  await Server.puzzles.post(checked_chain(posting.typed_chain), posting.details, posting.run)
+}
+
 fn checked_chain(typed: Str) -> Chain {
   letters = chains.tidied(typed)
   if not chains.are_beads(letters) { fail calls.invalid(only_beads) }
@@ -74,8 +88,8 @@ fn checked_chain(typed: Str) -> Chain {
 }
 
 // The chain can be typed, or built and changed by its beads.
-view ChainField(edit typed: Text) {
-  live letters = chains.tidied(@typed)
+view ChainField(edit typed: Draft<Text>) {
+  live letters = chains.tidied(@typed.text())
   live is_readable = chains.are_beads(@letters)
   live chain: Text = if @is_readable { @letters } else { "" }
   live can_add = @is_readable and @chain.size < chains.most_beads
@@ -90,24 +104,24 @@ view ChainField(edit typed: Text) {
           type="button"
           class="plain bead-button {kind}"
           aria-label="Switch bead {bead + 1}, {kind}"
-          on.click={@typed = chains.switched(@chain, bead)}
+          on.click={@typed.set(chains.switched(@chain, bead))}
         >
           "{bead + 1}"
         </button>
       }
     </div>
     <div class="row">
-      <button type="button" disabled={not @can_add} on.click={@typed = "{@chain}O"}>
+      <button type="button" disabled={not @can_add} on.click={@typed.set("{@chain}O")}>
         <i class="swatch oily"></i>"Add oily"
       </button>
-      <button type="button" disabled={not @can_add} on.click={@typed = "{@chain}W"}>
+      <button type="button" disabled={not @can_add} on.click={@typed.set("{@chain}W")}>
         <i class="swatch watery"></i>"Add watery"
       </button>
       <button
         type="button"
         class="ghost"
         disabled={@chain.is_empty()}
-        on.click={@typed = @chain[..@chain.size - 1]}
+        on.click={@typed.set(@chain[..@chain.size - 1])}
       >
         "Remove last"
       </button>

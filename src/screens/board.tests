@@ -102,6 +102,16 @@ test "a move is undone and redone, and so is starting over" {
   })
 }
 
+test "a practice fold lasts through a reload" {
+  play(() => {
+    tab = practice_tab()
+    pivot_at(tab, 3, "Swing right")
+    bent = board(tab)
+    tab.reload()
+    expect bent != straight_line and board(tab) == bent
+  })
+}
+
 test "the practice chain can be solved with the keys alone" {
   play(() => {
     tab = practice_tab()

@@ -2,7 +2,7 @@ import test_tabs { BrowserTab, css, wait }
 import server/scenarios
 import ../account { joined }
 import ../main { play }
-import ../puzzles { new_host }
+import ../puzzles { Details, new_host }
 
 with scenarios, test_tabs
 
@@ -78,6 +78,30 @@ test "a player who opens the form is turned away" {
   play(() => {
     expect joined("ann").open_tab("/post").texts(css("h1"))
       == ["You don't have permission to do that."]
+  })
+}
+
+test "a chain is posted as it was entered, even if the reply is lost, and the form then starts afresh" {
+  set_time_limit(2m)
+  play(() => {
+    hana = new_host()
+    tab = hana.open_tab("/post")
+    tab.type("Chain", "OWWO")
+    tab.type("Title", "S".repeat(61))
+    tab.type("Description", "A small one.")
+    tab.type("Keep it open", "hour")
+    tab.click("Post")
+    expect tab.has_text(css("form"), "Enter a title of up to 60 characters.")
+    tab.type("Title", "Seed")
+    tab.set_network(:lost_reply(1))
+    wait(1s)
+    tab.click("Post")
+    wait(45s)
+    [puzzle] = hana.send(Server.puzzles.list()) else panic("it's posted once")
+    expect puzzle.details == Details { title: "Seed", description: "A small one." }
+    expect puzzle.closes_at == puzzle.best.published_at + 1h and tab.title() == "Seed"
+    tab.visit("/post")
+    expect entries(tab) == ["", "", "", "open_ended"]
   })
 }
 
