@@ -56,6 +56,16 @@ test "a puzzle can't be removed once it has a shape" {
   })
 }
 
+test "a puzzle isn't given a title that can't be seen" {
+  play(() => {
+    hana = new_host()
+    expect posted(hana, "OWWO", title: "\u{3164}") fails e and e.kind is :invalid
+    blanking = Edit.of(Details { title: "Pearl" }, Details { title: "\u{3164}" })
+    expect hana.send(Server.hosting.update(posted(hana, "OWWO"), blanking)) fails e
+      and e.kind is :invalid
+  })
+}
+
 // ## Through the page
 
 test "a host renames a puzzle, closes it and reopens it" with test_tabs {
