@@ -15,6 +15,9 @@ pub State is saved_state.Stored {
     )
     proved require kept_names
 
+    kept_words = tx.keeps_rule("a new name or title can be read", words_are_legible(before, after))
+    proved require kept_words
+
     kept_hosts = tx.keeps_rule(
       "only a host posts a puzzle, and only they or an admin change it",
       only_hosts_manage(before, after, tx.user_id, tx.role),
@@ -95,6 +98,15 @@ pub State is saved_state.Stored {
 
 fn only_hosts_name_others(before: State, after: State, user_id: Str, role: Int) -> Bool {
   role >= Role.host.rank() or after.names.all_changes(before.names, (id, _, _) => id == user_id)
+}
+
+fn words_are_legible(before: State, after: State) -> Bool {
+  after.names.all_new_values(before.names, name => name, name => is_legible(name))
+    and after.puzzles.all_new_values(
+      before.puzzles,
+      puzzle => puzzle.title,
+      title => is_legible(title),
+    )
 }
 
 fn only_hosts_manage(before: State, after: State, user_id: Str, role: Int) -> Bool {

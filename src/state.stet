@@ -12,6 +12,7 @@ import ../share/folds
 import ../share/folds { Fold }
 import ../share/signatures
 import ../share/signatures { Signature, signature, signature_of }
+import ./legible { is_legible }
 import ./roles { Role }
 
 // A form shows the message that follows each `where`.

@@ -63,6 +63,12 @@ test "only a host can set someone else's name" {
   expect broken_rule("bo", :host, db => db.names.put("ann", "Ann")) is none
 }
 
+test "a new name or title can be read" {
+  (rule, untitled) = ("a new name or title can be read", Puzzle { ..pearl, title: "\u{3164}" })
+  expect broken_rule("ann", :player, db => db.names.put("ann", "\u{3164}")) == rule
+  expect broken_rule("hana", :host, db => db.puzzles.put("pearl", untitled)) == rule
+}
+
 test "only a host posts a puzzle, and only in their own name" {
   another = Puzzle { ..pearl, chain: "OWWO" }
   expect broken_rule("hana", :host, db => db.puzzles.put("new", another)) is none
