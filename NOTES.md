@@ -33,6 +33,7 @@
 - Players are ranked by points alone, and those who tie share a place. A record is a shape that was the best when it was published.
 - A puzzle stays open for as long as its host chooses, and can be reopened. Its shapes can still be folded once it has closed.
 - Hosts may play their own puzzles.
+- A new name or title has to show as something, with no line breaks, control characters or marks that reverse the words after it.
 - Two players may have the same name, and anyone may change theirs. Credit goes by account, and stays if that's disabled.
 - A pivot moves the shorter arm. One that would put two beads in one place is refused.
 - The tree draws about 120 of a large family's shapes, which are those with the most contacts, their ancestors and the one that's selected. The list has them all.

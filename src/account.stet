@@ -4,6 +4,7 @@ import server/backend { Password, Session, Tx, User }
 import ../share/joining { anyone_may_join }
 import ./access
 import ./account_mail
+import ./legible { check_legible }
 import ./state { database, State }
 
 pub type UserName = state.UserName
@@ -18,6 +19,7 @@ export query my_name(user: User, db: State) -> UserName {
 export mutation rename(edit db: State, edit tx: Tx, change: Edit<UserName>) -> UserName {
   saved = db.names.get(tx.user_id) else panic("joining saves a name")
   name = change.over(saved)
+  check_legible(name, "name")
   db.names.put(tx.user_id, name)
   name
 }
@@ -39,6 +41,7 @@ export mutation join(
   safe to repeat
 
   if not anyone_may_join { fail calls.forbidden("You need an invitation to join.") }
+  check_legible(name, "name")
   account_mail.check_can_send()
   backend.sign_up_with_code(edit session, email, password, code, database, (draft, user) => {
     draft.state.names.insert(user.id, name)

@@ -3,6 +3,7 @@ import calls { Edit, Seen }
 import server/backend { Now, Tx, User }
 import ../share/runs { Run }
 import ./access
+import ./legible { check_legible }
 import ./puzzles
 import ./puzzles { Details, Summary }
 import ./state { Puzzle, State }
@@ -18,6 +19,7 @@ export query managed(user: User, db: State, now: Now, id: Text) -> Summary {
 export mutation update(user: User, edit db: State, id: Text, change: Edit<Details>) -> Details {
   saved = access.puzzle_to_manage(db, user, id)
   details = change.over(Details { title: saved.title, description: saved.description })
+  check_legible(details.title, "title")
   db.puzzles.put(id, Puzzle { ..saved, title: details.title, description: details.description })
   details
 }

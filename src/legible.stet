@@ -1,6 +1,16 @@
 // Names and titles are shown to other people, in the middle of sentences. The saved types don't ask
 // for this, so that rows which were saved without it still load.
+import calls
 import unicode
+
+// `what` is "name" or "title".
+pub fn check_legible(text: Str, what: Str) {
+  claim succeeds == is_legible(text)
+
+  if not is_legible(text) {
+    fail calls.invalid("Enter a {what} that can be seen, with no control characters.")
+  }
+}
 
 // Whether the text shows as something, and leaves the words around it alone.
 pub fn is_legible(text: Str) -> Bool {

@@ -10,6 +10,7 @@ import server/password_reset
 import ./account
 import ./account { UserName }
 import ./account_mail
+import ./legible { check_legible, is_legible }
 import ./roles
 import ./roles { Role }
 import ./state { database, State }
@@ -22,7 +23,11 @@ pub fn add_first_admin() {
     "ADMIN_PASSWORD",
     database,
     Role.admin.rank(),
-    (draft, admin) => { draft.state.names.insert(admin.id, "Admin") },
+    (draft, admin) => {
+      name = "Admin"
+      if not is_legible(name) { panic("the first admin's name can be read") }
+      draft.state.names.insert(admin.id, name)
+    },
   )
 }
 
@@ -62,6 +67,7 @@ data Invitation { name: UserName, email: Text, role: Role }
 Invitation is backend.Change {
   fn save(self, staff: Staff, edit db: State, edit tx: Tx) {
     if @role is not :player { roles.check_at_least(staff.role, :admin) }
+    check_legible(@name, "name")
     member = password_reset.invite(edit tx, @email, members.as_staff(staff), database)
     members.set_role(edit tx, member.id, @role.rank(), members.as_staff(staff), database)
     db.names.put(member.id, @name)

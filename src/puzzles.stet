@@ -8,6 +8,7 @@ import ../share/runs { Run }
 import ./access
 import ./account
 import ./families
+import ./legible { check_legible }
 import ./state { Description, Puzzle, State, Title }
 
 pub data Details { title: Title, description: Description = "" }
@@ -59,6 +60,7 @@ export mutation post(
 ) -> Text {
   check_worth_posting(db, chain)
   Details { title, description } = details
+  check_legible(title, "title")
   id = tx.new_id()
   puzzle = Puzzle {
     host_id: tx.user_id,
