@@ -97,3 +97,19 @@ test "a wide family moves to a shape that's picked from outside it, or by the ke
       and becomes_true(1s, () => is_selected_in_sight(tab))
   })
 }
+
+test "one player's long line doesn't fill the page, or push another's equal shape out of the tree" {
+  set_time_limit(3m)
+  play(() => {
+    (ann, id) = (joined("ann"), posted(new_host(), "OWWWWOWW"))
+    for i, path in loose_paths("OWWWWOWW", 150) { _ = discover(ann, id, i, path) }
+    _ = discover(ann, id, 150, "EESWWWW")
+    _ = discover(joined("bo"), id, 0, "EESWWSS")
+    tab = ann.open_tab("/puzzles/{id}")
+    expect tab.count(css(".node[aria-label='Shape 152, 1 contact, by bo']")) == 1
+    expect tab.count(css(".node")) == 120 and tab.count(css(".branch.skips.leads-to-best")) == 1
+    expect tab.texts(css(".road small")) == ["#151 · 1 contact"]
+    tab.click("Show the 150 stepping stones too")
+    expect tab.count(css(".road li")) == 151
+  })
+}
