@@ -51,3 +51,42 @@ test "every shape has a place of its own, and no lines cross" (draws: List<(u8, 
     }
   }
 }
+
+// A run of shapes that each come from the one before, and have this many contacts.
+data Run { from: u16, length: u8, contacts: u8 }
+type Runs = List<Run> where it.size <= 12
+
+fn family_in(runs: [Run]) -> List<Relative> {
+  var descendants = List<(Size, Int)>()
+  for run in runs {
+    back = Int(run.from) % (descendants.size + 1)
+    for i in 0..=Int(run.length) {
+      parent = Size(descendants.size - if i == 0 { back } else { 0 })
+      descendants.push((parent, if i == run.length { Int(run.contacts) % 36 } else { 0 }))
+    }
+  }
+
+  family_of(descendants)
+}
+
+test "a tree of any depth is small, and has the leading shapes and the steps that earned points" (
+  runs: Runs,
+  pick: u16,
+) {
+  shapes = family_in(runs)
+  selected = Size(Int(pick) % shapes.size)
+  places = arrange(shapes, worth_drawing(shapes, selected, 120))
+  drawn = Set.of(places.map(place => place.number))
+  expect min(shapes.size, 120) <= places.size <= 240
+  expect Set.of(places.map(place => (place.column, place.row))).size == places.size
+
+  leading = shapes.sorted_by(shape => -shape.contacts)[..min(shapes.size, 3)]
+  expect drawn.has(selected) and leading.all(shape => drawn.has(shape.number))
+
+  line = line_from(shapes, leading[0].number).map(number => copy shapes[number])
+  for i, step in line {
+    if line[i + 1..].all(earlier => earlier.contacts < step.contacts) {
+      expect places.any(place => place.number == step.number and place.row == 0)
+    }
+  }
+}
