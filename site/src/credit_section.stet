@@ -5,7 +5,15 @@ import ../../src/families { Family }
 import ./pictures { ShapePicture, contacts_text }
 import ./standings_table { StandingsTable }
 
+// A longer road opens with just the steps that earned points.
+const longest_whole_road = 40
+
 pub view CreditSection(chain: Str, family: Family, selected: Size, on.select: Size, on.replay) {
+  var shows_stones = false
+  live is_long = family.steps.size > longest_whole_road
+  live steps = family.steps.filter(step => step.points > 0 or @shows_stones or not @is_long)
+  live stones = family.steps.count(step => step.points == 0)
+
   <section>
     <header>
       <hgroup>
@@ -20,7 +28,7 @@ pub view CreditSection(chain: Str, family: Family, selected: Size, on.select: Si
       <p class="empty">"Nobody has made a contact yet, so all the credit is still to be won."</p>
     }
     <ol class="road">
-      for step in family.steps {
+      for step in @steps {
         <RoadStep
           chain={chain}
           family={family}
@@ -30,6 +38,17 @@ pub view CreditSection(chain: Str, family: Family, selected: Size, on.select: Si
         />
       }
     </ol>
+    if @is_long {
+      <p>
+        <button on.click={@shows_stones = not @shows_stones}>
+          if @shows_stones {
+            "Hide the stepping stones"
+          } else {
+            "Show the {@stones.with_commas()} stepping stones too"
+          }
+        </button>
+      </p>
+    }
   </section>
   if not family.standings.is_empty() {
     <section>

@@ -5,6 +5,7 @@
 
 .branch { fill: none; stroke: var(--link); stroke-width: 1.5; stroke-linejoin: round }
 .branch.leads-to-best { stroke: var(--primary-text); stroke-width: 5 }
+.branch.skips { stroke-dasharray: 4 3 }
 
 .node { cursor: pointer; outline: none }
 .face { fill: var(--card); stroke: var(--border); stroke-width: 1.5 }

@@ -52,10 +52,11 @@ pub view FamilyTree(chain: Str, family: Family, selected: Size, on.select: Size)
     <Zoomable label="Family tree" fills zoom={edit @zoom} most={@shrinkage * 2.0}>
       <svg class="tree" viewBox="0 0 {@frame.width * @shrinkage} {@frame.height * @shrinkage}">
         for _, place in reverse @places key place.number {
-          if family.shapes[place.number].parent is some(parent) {
+          if place.hangs_from is some(ancestor) {
             <Branch
-              from={@by_number[parent]}
+              from={@by_number[ancestor]}
               to={place}
+              skips={skips_steps(family, place)}
               leads_to_best={@best_line.has(place.number)}
             />
           }
@@ -90,7 +91,12 @@ pub view FamilyTree(chain: Str, family: Family, selected: Size, on.select: Size)
         " Only the {@places.size - 1} most promising are drawn, but the list has them all."
       </span>
     }
+    if @places.any(place => skips_steps(family, place)) { " A dashed line skips some steps." }
   </p>
+}
+
+fn skips_steps(family: Family, place: Place) -> Bool {
+  place.hangs_from != family.shapes[place.number].parent
 }
 
 // How many times smaller than its natural size the tree has to be, for all of it to show.
@@ -109,11 +115,12 @@ fn readable_zoom(place: Place, shrinkage: F64, frame: page.Rect) -> Zoom {
   Zoom.new(scale: scale, x: x.clamp(edge, 1.0 - edge), y: y.clamp(edge, 1.0 - edge))
 }
 
-view Branch(from: Place, to: Place, leads_to_best: Bool) {
+view Branch(from: Place, to: Place, skips: Bool, leads_to_best: Bool) {
   live gutter = (left(from) + card_width + left(to)) / 2
 
   <path
     class="branch"
+    class.skips={skips}
     class.leads-to-best={leads_to_best}
     d="M{left(from) + card_width} {top(from) + card_height / 2} H{@gutter} V{top(to) + card_height / 2} H{left(to)}"
   />
