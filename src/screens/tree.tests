@@ -1,4 +1,4 @@
-import test_tabs { BrowserTab, becomes_true, css }
+import test_tabs { BrowserTab, becomes_true, css, wait }
 import server/scenarios
 import ../account { joined }
 import ../families { Story, story }
@@ -111,5 +111,34 @@ test "one player's long line doesn't fill the page, or push another's equal shap
     expect tab.texts(css(".road small")) == ["#151 · 1 contact"]
     tab.click("Show the 150 stepping stones too")
     expect tab.count(css(".road li")) == 151
+  })
+}
+
+test "a shape that's picked in a trimmed tree stays in sight, though its siblings go" {
+  set_time_limit(3m)
+  play(() => {
+    (ann, id) = (joined("ann"), posted(new_host(), "OWWWWOWW"))
+    for i, path in loose_paths("OWWWWOWW", 160) {
+      _ = discover(ann, id, if i < 130 { 0 } else { 2 }, path)
+    }
+
+    tab = ann.open_tab("/puzzles/{id}?shape=2")
+    tab.focus("Shape 158, 0 contacts, by ann")
+    for key in ["tab", "enter"] { tab.press(key) }
+    wait(1s)
+    expect tab.texts(css("aside h2")) == ["Shape 159"] and is_selected_in_sight(tab)
+  })
+}
+
+test "a tree that grows while it's watched can still be read" {
+  set_time_limit(2m)
+  play(() => {
+    (ann, id) = (joined("ann"), posted(new_host(), "OWWWWOWW"))
+    tab = ann.open_tab("/puzzles/{id}")
+    expect becomes_true(1s, () => is_selected_in_sight(tab))
+    for path in loose_paths("OWWWWOWW", 20) { _ = discover(ann, id, 0, path) }
+    expect becomes_true(5s, () => tab.count(css(".node")) == 21)
+    wait(1s)
+    expect is_selected_in_sight(tab)
   })
 }
