@@ -37,4 +37,5 @@
 - Two players may have the same name, and anyone may change theirs. Credit goes by account, and stays if that's disabled.
 - A pivot moves the shorter arm. One that would put two beads in one place is refused.
 - The tree draws about 120 of a large family's shapes, which are those with the most contacts, their ancestors and the one that's selected. A line of over 40 shapes may be cut down to its last 10 and those that added a contact, with dashes where it skips. The list has them all.
+- As the tree grows, its cards keep their size, and the view follows the selected shape.
 - A road to the best of over 40 steps opens with just those that earned points. A button shows the rest.

@@ -23,6 +23,8 @@ const readable_size = 0.85
 fn left(place: Place) -> Int { margin + place.column * column_width }
 fn top(place: Place) -> Int { margin + place.row * row_height }
 
+data Drawing { selected: Size, places: Map<Size, Place>, shrinkage: F64 }
+
 pub view FamilyTree(chain: Str, family: Family, selected: Size, on.select: Size) {
   live places = tree_layout.arrange(
     family.shapes,
@@ -37,15 +39,25 @@ pub view FamilyTree(chain: Str, family: Family, selected: Size, on.select: Size)
 
   var zoom = Zoom.new()
   var last_clicked: Size? = none
+  var last_drawn: Drawing? = none
 
-  // Moves to the selected shape, unless it was picked here and so is in sight already.
+  // Moves to a shape that was picked from outside the tree. Otherwise the view follows the selected
+  // shape as the tree changes around it.
   task show_selected {
-    restart on selected
+    restart on selected, @places
 
-    if @last_clicked.take() == selected { return }
-    await next_draw()
-    @frame = page.rect(".tree-frame") else return
-    @zoom = readable_zoom(@by_number[selected], @shrinkage, @frame)
+    was_clicked = @last_clicked.take() == selected
+    if @last_drawn is some(before)
+        and (was_clicked or before.selected == selected)
+        and before.places.get(selected) is some(from) {
+      @zoom = steadied(@zoom, from, before.shrinkage, @by_number[selected], @shrinkage, @frame)
+    } else {
+      await next_draw()
+      @frame = page.rect(".tree-frame") else return
+      @zoom = readable_zoom(@by_number[selected], @shrinkage, @frame)
+    }
+
+    @last_drawn = Drawing { selected, places: @by_number, shrinkage: @shrinkage }
   }
 
   <div class="tree-frame">
@@ -108,10 +120,29 @@ fn shrinkage_to_fit(places: [Place], frame: page.Rect) -> F64 {
 
 // Zooms in just enough for the words to be read, and brings a card as near the middle as it can go.
 fn readable_zoom(place: Place, shrinkage: F64, frame: page.Rect) -> Zoom {
-  scale = max(shrinkage * readable_size, 1.0)
-  edge = 0.5 / scale
   x = F64(left(place) + card_width / 2) / (frame.width * shrinkage)
   y = F64(top(place) + card_height / 2) / (frame.height * shrinkage)
+  zoom_within_drawing(shrinkage * readable_size, x, y)
+}
+
+// A Zoom is a share of the whole drawing. This gives the one that keeps a card where it is on the
+// screen, and as large, when the card moves or the drawing changes size.
+fn steadied(
+  zoom: Zoom,
+  from: Place,
+  old_shrinkage: F64,
+  to: Place,
+  shrinkage: F64,
+  frame: page.Rect,
+) -> Zoom {
+  x = (zoom.x * old_shrinkage + F64(left(to) - left(from)) / frame.width) / shrinkage
+  y = (zoom.y * old_shrinkage + F64(top(to) - top(from)) / frame.height) / shrinkage
+  zoom_within_drawing(zoom.scale / old_shrinkage * shrinkage, x, y)
+}
+
+fn zoom_within_drawing(wanted_scale: F64, x: F64, y: F64) -> Zoom {
+  scale = max(wanted_scale, 1.0)
+  edge = 0.5 / scale
   Zoom.new(scale: scale, x: x.clamp(edge, 1.0 - edge), y: y.clamp(edge, 1.0 - edge))
 }
 

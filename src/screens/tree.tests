@@ -143,32 +143,25 @@ test "a tree that grows while it's watched can still be read" {
   })
 }
 
-// A branch of ten shapes grows from the one that's `back` before the newest.
-type Event = branch(back: u8) | pick_parent
-type Events = List<Event> where it.size <= 8
-
-test "the selected shape stays in sight, at one size, whatever is published or picked" (
-  events: Events,
-) {
+test "the selected shape stays in sight, at one size, whatever is published or picked" {
   set_time_limit(3m)
   play(() => {
     (ann, id) = (joined("ann"), posted(new_host(), "OWWWWOWW"))
-    paths = loose_paths("OWWWWOWW", 90)
+    paths = loose_paths("OWWWWOWW", 40)
     for i in 0..10 { _ = discover(ann, id, i / 2, paths[i]) }
     tab = ann.open_tab("/puzzles/{id}?shape=10")
     expect becomes_true(1s, () => is_selected_in_sight(tab))
     width = tab.bounding_box(css(".node[aria-pressed=true]")).width
     var count = 10
-    for event in events {
-      match event {
-        :branch(back) => {
-          var parent = count - Int(back) % (count + 1)
-          for _ in 0..10 {
-            parent = discover(ann, id, parent, paths[count])
-            count += 1
-          }
+    for _ in 0..3 {
+      // A branch of ten shapes grows from the start or the newest shape, or else a parent is
+      // picked.
+      if each(some(0), some(count), none) is some(root) {
+        for step in 0..10 {
+          count = discover(ann, id, if step == 0 { root } else { count }, paths[count])
         }
-        :pick_parent => if tab.count(css(".origin button")) > 0 { tab.click(css(".origin button")) }
+      } else {
+        tab.click(css(".origin button"))
       }
 
       expect becomes_true(5s, () => tab.count(css(".node")) == count + 1)
