@@ -14,6 +14,8 @@ import ./state { Puzzle, Shape, State }
 pub data Family { shapes: List<Relative>, best: Size, steps: List<Step>, standings: List<Standing> }
 
 export query of_puzzle(_user: User, db: State, puzzle_id: Text) -> Family {
+  claim succeeds == db.puzzles.has(puzzle_id)
+
   // The page finds a shape by its number, and follows parents back to the straight chain.
   claim if succeeds and db.is_valid() {
     result.shapes.size == db.shapes.count_under(puzzle_id) + 1 and every i, shape in result.shapes {
@@ -49,6 +51,7 @@ export query of_puzzle(_user: User, db: State, puzzle_id: Text) -> Family {
 }
 
 fn relatives(db: State, puzzle_id: Text) -> List<Relative> {
+  claim succeeds == db.puzzles.has(puzzle_id)
   claim if succeeds and db.is_valid() {
     result.size == db.shapes.count_in(:under(puzzle_id)) + 1
       and (result[0].number, result[0].parent, result[0].contacts) == (0, none, 0)
@@ -86,6 +89,15 @@ proof fn rising_numbers_count_up(numbers: [Int]) {
 }
 
 export query shape(_user: User, db: State, puzzle_id: Text, number: Int) -> Relative {
+  // A player can start from any published shape, and gets the one that they asked for.
+  claim succeeds
+    == (db.puzzles.has(puzzle_id) and (number == 0 or db.shapes.has((puzzle_id, number))))
+  claim if succeeds and number != 0 {
+    result.number == number
+      and db.shapes.get((puzzle_id, number)) is some(saved)
+      and shows(db, result, saved)
+  }
+
   relative(db, puzzle_id, number)
 }
 

@@ -12,6 +12,8 @@ const records_listed = 6
 pub data Record { puzzle_id: Text, title: Text, chain: Text, shape: Relative }
 
 export query overall(_user: User, db: State) -> List<Standing> {
+  claim succeeds
+
   // Each player has the credit of their own steps, and there's a point for each contact of each
   // best.
   claim if succeeds and db.is_valid() {
