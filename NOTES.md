@@ -3,7 +3,11 @@
 ## Open questions
 - **Who is a host?** The brief doesn't say. Here it's a role that an admin gives. If anyone could post, they could fill the standings with chains that they had already solved.
 - **How is credit shared?** The brief says only that it follows the steps that led to the best. Here each step on the line from the straight chain to the best shape earns a point for each contact that it added to that line. A step that added none is named as a stepping stone, and earns no points, since otherwise it would pay to publish detours.
-- **What if someone rebuilds another player's shape by hand, and then improves it?** Pivots can lead from any shape to any other, so the server takes a player's word for where they started. It looks just like finding it alone, and their own line gets the points. The first player keeps their discovery and their record.
+- **May a player take the points for someone else's work?** Today they can, and this needs an answer before strangers play. The server takes a player's word for where they started. So anyone can open the best shape, change its number in the address to 0, add one contact and publish. They get every point in the puzzle, and those who did the work keep only their discoveries and records. Checking the pivots wouldn't stop it, since pivots lead from any shape to any other, and a rebuilt shape looks just like one that was found alone. These would, but each changes what a point means:
+  - Give each contact's point for good to whoever first reached that count, on any branch. Lying then gains nothing and costs others nothing, but a record that led nowhere keeps its points.
+  - Keep points on the line to the best, but only for contacts that beat the record at the time. Lying then gains nothing, but can still wipe out others' points, and the points no longer add up to the best count.
+- **Should hosts earn points in their own puzzles?** They do. A host can post a chain that they've solved, publish its best shape at once, and do it again with one more watery bead. They can also close a puzzle while they lead, and disable their rivals. The alternative is to leave a host's own puzzles out of their overall standing.
+- **May two players have one name?** They may, and the tree and the standings then can't tell them apart. Nobody else can change a misleading or offensive name, even once its account is disabled. The alternative is unique names, which an admin can reset.
 
 ## Who may see and do what
 - A visitor may join, sign in and read how to play. They see no puzzles, shapes or names.
@@ -15,7 +19,7 @@
 1. The chain never breaks, and never puts two beads in one place, either while it's being folded or once it's published.
 2. A shape's count is the number of pairs of oily beads that sit side by side without being consecutive. The server counts them itself.
 3. A turned or mirrored copy of a known shape is never published, so it earns nothing. The straight chain is known from the start.
-4. A shape that's new is never taken for a copy, and whoever publishes it first keeps it. Nobody can change it, remove it, or publish in another's name.
+4. A shape that's new is never taken for a copy, and whoever publishes it first keeps it. Nobody can change it, remove it, or publish under another's account.
 5. A puzzle's shapes are numbered from 1 with no holes, and each comes from an earlier shape of the same puzzle.
 6. The best shape is the first to reach the highest count. A tie doesn't take its place.
 7. Only steps that led to the best shape earn points, and a puzzle's points add up to that shape's count.
