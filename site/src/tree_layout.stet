@@ -36,8 +36,8 @@ fn landmarks(shapes: [Relative], number: Size) -> List<Size> {
 }
 
 // A large family is cut down to about `limit` shapes, by leaving out those with the fewest
-// contacts. The selected shape is added afterward, with its best children, so that choosing it
-// removes nothing.
+// contacts. The selected shape is added afterward, with its best children, so that it takes the
+// place of none of those.
 pub fn worth_drawing(shapes: [Relative], selected: Size, limit: Int) -> Set<Size> {
   ranked = shapes.sorted_by(shape => -shape.contacts)
   var drawn = Set<Size>()
