@@ -69,6 +69,15 @@ test "credit moves to another branch when that takes the lead, and records stay"
   })
 }
 
+test "a player who beats the best gets just the contacts that they added, wherever they started" {
+  play(() => {
+    (ann, bo, id) = (joined("ann"), joined("bo"), posted(new_host(), "OOOOOOOOO"))
+    _ = discover(ann, id, 0, "EEEEESWW")
+    _ = discover(bo, id, each(0, 1), "EESSWWNE")
+    expect standings_seen_by(ann, id) == ["1. ann 2 0 1 1", "1. bo 2 0 1 1"]
+  })
+}
+
 test "a refused copy changes nothing, even if it's of the best shape" {
   play(() => {
     Story { id, ann, bo, .. } = story()
