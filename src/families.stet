@@ -8,6 +8,7 @@ import ./access
 import ./account
 import ./credit
 import ./credit { Standing, Step }
+import ./points
 import ./state { Puzzle, Shape, State }
 
 // `steps` lead to the best shape, whose number is `best`.
@@ -42,6 +43,13 @@ export query of_puzzle(_user: User, db: State, puzzle_id: Text) -> Family {
     credit.lead_to_the_best(db, puzzle_id, result.steps)
       and credit.share_out(result.standings, result.steps)
       and result.standings.sum(row => row.points) == result.shapes[result.best].contacts
+  }
+
+  // A player has the points that their shapes earned as they were published.
+  claim if succeeds and db.is_valid() {
+    every row in result.standings {
+      row.points == points.won_after(db, puzzle_id, row.player_id, db.shapes.count_under(puzzle_id))
+    }
   }
 
   shapes = relatives(db, puzzle_id)

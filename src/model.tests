@@ -86,20 +86,16 @@ fn Game.copy_notice(self, player: Player, path: Str) -> Text? {
   "{finder} already found this, as shape {at + 1}."
 }
 
-// A player's points, stepping stones, records and shapes. Each contact's point goes to the first on
-// the line to the best who had that many.
+// A player's points, stepping stones, records and shapes. Each contact's point goes to the first
+// shape that had that many.
 fn Game.figures(self, player: Player) -> List<Int> {
   var figures: List<Int> = [0, 0, 0, 0]
   line = @line(@best())
-  earners = [1, 2, 3].filter_map(count => line.find_where(it => it.contacts >= count))
-  for i, shape in line {
-    if shape.finder != player { continue }
-    figures[0] += earners.count(earner => earner == i)
-    if not earners.has(i) { figures[1] += 1 }
-  }
-
+  earners = [1, 2, 3].filter_map(count => @found.find_where(it => it.contacts >= count))
   for i, shape in @found {
     if shape.finder != player { continue }
+    figures[0] += earners.count(earner => earner == i)
+    if line.has(shape) and not earners.has(i) { figures[1] += 1 }
     if shape.contacts > 0 and @found[..i].all(it => it.contacts < shape.contacts) {
       figures[2] += 1
     }
