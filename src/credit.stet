@@ -1,52 +1,124 @@
-// Credit follows the steps that led to the best shape.
+// A shape earns a point for each contact by which it beat its puzzle's best, and keeps those for
+// good.
+part credit_proofs
+
 import fields
 import ./account
-import ./state { Shape, ShapeKey, State }
+import ./points
+import ./state { Shape, State }
 
-// Given the contacts of each shape along a line, this says how many points each step earns.
-pub fn points_along(contacts: [Int]) -> List<Int> {
-  claim result.size == contacts.size
-  claim every i in 0..contacts.size { result[i] == max(contacts[i] - highest(contacts[..i]), 0) }
-
-  // A step earns something just when it beats all that came before it. So it doesn't pay to lose
-  // contacts and win them back.
-  claim every i in 0..contacts.size {
-    result[i] >= 0
-      and (result[i] > 0) == (contacts[i] > 0 and every j in 0..i { contacts[j] < contacts[i] })
-  }
-
-  // The points so far always add up to the highest count so far. So there's one for each contact,
-  // however the work is split into steps.
-  claim every end in 0..=contacts.size { result[..end].sum() == highest(contacts[..end]) }
-
-  var points = List<Int>(), high = 0
-  for done, count in contacts {
-    invariant high == highest(contacts[..done])
-
-    points.push(max(count, high) - high)
-    high = max(count, high)
-  }
-
-  points
-}
-
-spec fn highest(counts: [Int]) -> Int {
-  claim result >= 0 and every count in counts { count <= result }
-  claim result == 0 or counts.has(result)
-
-  last = counts.last() else return 0
-  max(last, highest(counts[..counts.size - 1]))
-}
-
-// A step that earns no points is a stepping stone.
+// A shape that has credit. One that earned no points is a stepping stone.
 pub data Step { key number: Size, finder_id: Text, points: Int }
 
-// Lists the steps from the straight chain, which isn't one of them, to the best shape.
-pub fn steps_to_best(db: State, puzzle_id: Str) -> List<Step> {
-  claim if db.is_valid() { lead_to_the_best(db, puzzle_id, result) }
+// The road goes from the straight chain, which isn't one of its steps, to the best shape. The
+// records that it doesn't pass through are off it.
+pub data Credit { road: List<Step>, off_road: List<Step> }
+
+pub fn Credit.steps(self) -> List<Step> { @road + @off_road }
+
+pub fn in_puzzle(db: State, puzzle_id: Str) -> Credit {
+  claim if db.is_valid() { lead_to_the_best(db, puzzle_id, result.road) }
+  claim if db.is_valid() { account_for_every_point(db, puzzle_id, result.steps()) }
   claim if db.is_valid() {
-    result.sum(step => step.points) == db.best_contacts(puzzle_id)
+    every step in result.off_road { step.points > 0 }
   }
+
+  claim if db.is_valid() {
+    result.steps().sum(step => step.points) == db.best_contacts(puzzle_id)
+  }
+
+  claim every player_id: Text {
+    if db.is_valid() {
+      points_of(result.steps(), player_id)
+        == points.won_after(db, puzzle_id, player_id, db.shapes.count_in(:under(puzzle_id)))
+    }
+  }
+
+  records = records_in(db, puzzle_id)
+  road = line_to_best(db, puzzle_id).map(((number, shape)) => Step {
+    number,
+    finder_id: shape.finder_id,
+    points: records.first_where(record => record.number == number)?.points else 0,
+  })
+
+  off_road = records.filter(record => not road.any(step => step.number == record.number))
+  credit = Credit { road, off_road }
+  prove if db.is_valid() { account_for_every_point(db, puzzle_id, credit.steps()) }
+  prove every player_id: Text {
+    if db.is_valid() {
+      points_of(credit.steps(), player_id)
+        == points.won_after(db, puzzle_id, player_id, db.shapes.count_in(:under(puzzle_id)))
+    }
+  } by {
+    if db.is_valid() { nothing_is_lost(db, puzzle_id, credit.steps(), player_id) }
+  }
+
+  proof if db.is_valid() { nothing_is_lost(db, puzzle_id, credit.steps(), "") }
+  credit
+}
+
+// The oldest comes first. This goes by an index, so that it needn't read every shape.
+fn records_in(db: State, puzzle_id: Str) -> List<Step> {
+  claim if db.is_valid() { account_for_every_point(db, puzzle_id, result) }
+  claim if db.is_valid() {
+    every step in result { step.points > 0 }
+  }
+
+  var records = List<Step>(), best = 0
+  rows = db.shapes.all_with_key(it => it.record_puzzle, puzzle_id).to_list()
+  prove every row in rows {
+    row.0.0 == puzzle_id and db.shapes.row(row.0) == row.1 and row.1.is_record
+  }
+
+  prove every j in 0..rows.size {
+    every i in 0..j { rows[i].0.1 < rows[j].0.1 }
+  }
+
+  prove every number: Int {
+    if db.is_valid() {
+      (points.earned_by(db, puzzle_id, number) > 0) == any row in rows { row.0.1 == number }
+    }
+  } by {
+    if db.is_valid() { records_earn_points(db, puzzle_id, number) }
+    if db.is_valid() and points.earned_by(db, puzzle_id, number) > 0 {
+      prove db.shapes.rows_with(it => it.record_puzzle, puzzle_id).has((puzzle_id, number))
+      prove rows.map(row => row.0).has((puzzle_id, number))
+    }
+  }
+
+  for done, (key, shape) in rows {
+    invariant best == if done == 0 { 0 } else { rows[done - 1].1.contacts }
+    invariant records.size == done and every i, record in records {
+      record.number == rows[i].0.1
+        and record.finder_id == rows[i].1.finder_id
+        and if db.is_valid() {
+          record.points == points.earned_by(db, puzzle_id, record.number)
+        }
+    }
+
+    proof if db.is_valid() {
+      the_best_waits_for_a_record(db, puzzle_id, records.last()?.number else 0, key.1 - 1)
+    }
+
+    records.push(Step { number: key.1, finder_id: shape.finder_id, points: shape.contacts - best })
+    best = shape.contacts
+  }
+
+  records
+}
+
+fn line_to_best(db: State, puzzle_id: Str) -> List<(Int, Shape)> {
+  claim every entry in result {
+    entry.0 > 0 and db.shapes.row((puzzle_id, entry.0)) == entry.1
+  }
+
+  claim if db.is_valid() {
+    (result.last()?.0 else 0) == db.best_number(puzzle_id) and every i, entry in result {
+      entry.1.parent == if i == 0 { 0 } else { result[i - 1].0 }
+    }
+  }
+
+  claim if db.is_valid() { result.all_distinct(entry => entry.0) }
 
   var line = List<(Int, Shape)>(), number = db.best_number(puzzle_id)
   while number > 0 {
@@ -60,7 +132,9 @@ pub fn steps_to_best(db: State, puzzle_id: Str) -> List<Step> {
 
     invariant number
       == if line.size == 0 { db.best_number(puzzle_id) } else { line[line.size - 1].1.parent }
-    invariant if db.is_valid() { number >= 0 }
+    invariant if db.is_valid() {
+      number >= 0 and line.all(entry => entry.0 > number) and line.all_distinct(entry => entry.0)
+    }
 
     // The claims are about calls that return, so this rules out a panic, or going round in a
     // circle.
@@ -74,42 +148,34 @@ pub fn steps_to_best(db: State, puzzle_id: Str) -> List<Step> {
   }
 
   line.reverse()
-  contacts = line.map(entry => entry.1.contacts)
-  points = points_along(contacts)
-  steps = List.filled_by(line.size, i => Step {
-    number: line[i].0,
-    finder_id: line[i].1.finder_id,
-    points: points[i],
-  })
-
-  prove steps.map(step => step.points) == points
-  prove steps.map(step => contacts_at(db, (puzzle_id, step.number))) == contacts
-  prove if db.is_valid() {
-    every entry in line { entry.1.contacts <= db.best_contacts(puzzle_id) }
-  } by {
-    prove every entry in line { db.is_sound((puzzle_id, entry.0)) }
-  }
-
-  prove if db.is_valid() { highest(contacts) == db.best_contacts(puzzle_id) }
-  prove points[..points.size].sum() == highest(contacts[..points.size])
-  steps
+  line
 }
 
 // Whether each step comes from the one before, the first from the straight chain, and the last is
-// the best shape. Each goes to its finder, with a point for each contact that it added to the line.
+// the best shape.
 pub spec fn lead_to_the_best(db: State, puzzle_id: Text, steps: [Step]) -> Bool {
   require puzzle_id.size <= Size.max_items()
 
-  contacts = steps.map(step => contacts_at(db, (puzzle_id, step.number)))
   (steps.last()?.number else 0) == db.best_number(puzzle_id) and every i, step in steps {
     db.shapes.row((puzzle_id, step.number)) is some(shape)
       and shape.parent == (if i == 0 { 0 } else { steps[i - 1].number })
-      and step.finder_id == shape.finder_id
-      and step.points == max(shape.contacts - highest(contacts[..i]), 0)
   }
 }
 
-spec fn contacts_at(db: State, key: ShapeKey) -> Int { db.shapes.row(key)?.contacts else 0 }
+// Whether each step has its shape's finder and points, and each shape that earned any is there
+// once.
+pub spec fn account_for_every_point(db: State, puzzle_id: Text, steps: [Step]) -> Bool {
+  steps.all_distinct(step => step.number)
+    and (every step in steps {
+      points.finder_of(db, puzzle_id, step.number) == step.finder_id
+        and step.points == points.earned_by(db, puzzle_id, step.number)
+    })
+    and every number: Int {
+      if points.earned_by(db, puzzle_id, number) > 0 {
+        any step in steps { step.number == number }
+      }
+    }
+}
 
 // What one player has to their name, in a puzzle or in all of them.
 pub data Standing {
@@ -216,9 +282,13 @@ spec fn are_credited(rows: [Standing], steps: [Step]) -> Bool {
 }
 
 spec fn has_own_credit(row: Standing, steps: [Step]) -> Bool {
-  row.points == steps.sum(step => if step.finder_id == row.player_id { step.points } else { 0 })
+  row.points == points_of(steps, row.player_id)
     and row.stepping_stones
       == steps.count(step => step.finder_id == row.player_id and step.points == 0)
+}
+
+pub spec fn points_of(steps: [Step], player_id: Text) -> Int {
+  steps.sum(step => if step.finder_id == player_id { step.points } else { 0 })
 }
 
 // The rows that come before a player's place are just those that have more points.

@@ -11,8 +11,14 @@ import ./credit { Standing, Step }
 import ./points
 import ./state { Puzzle, Shape, State }
 
-// `steps` lead to the best shape, whose number is `best`.
-pub data Family { shapes: List<Relative>, best: Size, steps: List<Step>, standings: List<Standing> }
+// `steps` lead to the best shape, whose number is `best`. `off_road` has the other records.
+pub data Family {
+  shapes: List<Relative>,
+  best: Size,
+  steps: List<Step>,
+  off_road: List<Step>,
+  standings: List<Standing>,
+}
 
 export query of_puzzle(_user: User, db: State, puzzle_id: Text) -> Family {
   claim succeeds == db.puzzles.has(puzzle_id)
@@ -38,10 +44,12 @@ export query of_puzzle(_user: User, db: State, puzzle_id: Text) -> Family {
     }
   }
 
-  // Only the steps that led to it earn points, and the players' points add up to its count.
+  // The road and the records beside it have every point, and the players' add up to its count.
   claim if succeeds and db.is_valid() {
     credit.lead_to_the_best(db, puzzle_id, result.steps)
-      and credit.share_out(result.standings, result.steps)
+      and credit.account_for_every_point(db, puzzle_id, result.steps + result.off_road)
+      and (every record in result.off_road { record.points > 0 })
+      and credit.share_out(result.standings, result.steps + result.off_road)
       and result.standings.sum(row => row.points) == result.shapes[result.best].contacts
   }
 
@@ -53,9 +61,14 @@ export query of_puzzle(_user: User, db: State, puzzle_id: Text) -> Family {
   }
 
   shapes = relatives(db, puzzle_id)
-  steps = credit.steps_to_best(db, puzzle_id)
-  standings = credit.puzzle_standings(db, puzzle_id, steps)
-  Family { shapes, best: db.best_number(puzzle_id), steps, standings }
+  earned = credit.in_puzzle(db, puzzle_id)
+  Family {
+    shapes,
+    best: db.best_number(puzzle_id),
+    steps: earned.road,
+    off_road: earned.off_road,
+    standings: credit.puzzle_standings(db, puzzle_id, earned.steps()),
+  }
 }
 
 fn relatives(db: State, puzzle_id: Text) -> List<Relative> {

@@ -45,27 +45,28 @@ test "a new puzzle has just the straight chain, and nobody has credit" {
   })
 }
 
-test "credit follows the line to the first best shape, through a stepping stone" {
+test "the road goes to the first best shape through a stepping stone, and a record is off it" {
   play(() => {
     Story { id, ann, .. } = story()
     family = ann.send(Server.families.of_puzzle(id))
     expect family.shapes.map(shape => shape.contacts) == [0, 2, 3, 1, 4, 4]
     expect family.best == 4
-    expect family.steps.map(step => (step.number, step.points)) == [(1, 2), (3, 0), (4, 2)]
+    expect family.steps.map(step => (step.number, step.points)) == [(1, 2), (3, 0), (4, 1)]
+    expect family.off_road.map(step => (step.number, step.points)) == [(2, 1)]
 
     // After each name come points, stepping stones, records and shapes.
     expect standings_seen_by(ann, id)
-      == ["1. ann 2 0 1 1", "1. di 2 0 1 1", "3. cy 0 1 0 1", "3. bo 0 0 1 2"]
+      == ["1. ann 2 0 1 1", "2. bo 1 0 1 2", "2. di 1 0 1 1", "4. cy 0 1 0 1"]
   })
 }
 
-test "credit moves to another branch when that takes the lead, and records stay" {
+test "points and records stay when another branch takes the lead" {
   play(() => {
     (ann, bo, id) = (joined("ann"), joined("bo"), posted(new_host(), "OWWOWO"))
     _ = discover(ann, id, 0, "ESWWW")
     expect standings_seen_by(ann, id) == ["1. ann 1 0 1 1"]
     _ = discover(bo, id, 0, "ESWWN")
-    expect standings_seen_by(ann, id) == ["1. bo 2 0 1 1", "2. ann 0 0 1 1"]
+    expect standings_seen_by(ann, id) == ["1. ann 1 0 1 1", "1. bo 1 0 1 1"]
   })
 }
 
@@ -75,6 +76,19 @@ test "a player who beats the best gets just the contacts that they added, wherev
     _ = discover(ann, id, 0, "EEEEESWW")
     _ = discover(bo, id, each(0, 1), "EESSWWNE")
     expect standings_seen_by(ann, id) == ["1. ann 2 0 1 1", "1. bo 2 0 1 1"]
+  })
+}
+
+test "a step that adds to its own line, but doesn't beat the best, is a stepping stone" {
+  play(() => {
+    (ann, bo, cy) = (joined("ann"), joined("bo"), joined("cy"))
+    id = posted(new_host(), "OOOOOOOOO")
+    _ = discover(ann, id, 0, "EEEEESWW")
+    _ = discover(cy, id, 0, "EEEEEESW")
+    _ = discover(cy, id, 2, "EEEESSWN")
+    _ = discover(bo, id, 3, "EEEESWWW")
+    expect standings_seen_by(ann, id) == ["1. ann 2 0 1 1", "2. bo 1 0 1 1", "3. cy 0 2 0 2"]
+    expect ann.send(Server.families.of_puzzle(id)).steps.map(step => step.number) == [2, 3, 4]
   })
 }
 

@@ -3,7 +3,11 @@
 part of state
 
 pub spec fn State.is_valid(self) -> Bool {
-  @has_no_holes() and @has_sound_shapes() and @has_no_stray_signatures() and @has_true_leaders()
+  @has_no_holes()
+    and @has_sound_shapes()
+    and @has_no_stray_signatures()
+    and @has_true_leaders()
+    and @has_true_records()
 }
 
 pub proof fn a_new_state_is_valid() { claim State {}.is_valid() }
@@ -55,12 +59,32 @@ pub spec fn State.has_true_leaders(self) -> Bool {
   }
 }
 
+// A shape is marked as a record just when it has a contact, and more than each earlier shape.
+pub spec fn State.has_true_records(self) -> Bool {
+  every key: ShapeKey { @is_truly_marked(key) }
+}
+
+pub spec fn State.is_truly_marked(self, key: ShapeKey) -> Bool {
+  (id, number) = key
+  shape = @shapes.row(key) else return true
+  shape.is_record
+    == (shape.contacts > 0 and every earlier: Int {
+      if earlier < number and @shapes.row((id, earlier)) is some(other) {
+        other.contacts < shape.contacts
+      }
+    })
+}
+
 // ## Testing every row
 
 fn State.has_valid_rows(self) -> Bool {
   claim result == @is_valid()
 
-  @check_shapes() and @check_signatures() and @check_leaders() and @check_numbers()
+  @check_shapes()
+    and @check_signatures()
+    and @check_leaders()
+    and @check_numbers()
+    and @check_records()
 }
 
 fn State.check_shapes(self) -> Bool {
@@ -121,6 +145,35 @@ fn State.check_numbers(self) -> Bool {
 
     // No two shapes have one number, so that leaves no room for a hole.
     proof pigeonhole_in_range(keys, key => key.1, 1, keys.size + 1)
+  }
+
+  true
+}
+
+fn State.check_records(self) -> Bool {
+  proved require @has_sound_shapes() and @has_no_holes()
+  claim result == @has_true_records()
+
+  @puzzles.all().keys().all(id => @check_records_in(id))
+}
+
+fn State.check_records_in(self, id: Text) -> Bool {
+  proved require @has_no_holes()
+  claim result == every number: Int { @is_truly_marked((id, number)) }
+
+  var best = 0
+  for number in 1..=@shapes.count_under(id) {
+    invariant every earlier in 1..number { @is_truly_marked((id, earlier)) }
+    invariant best >= 0 and every earlier in 1..number {
+      @shapes.row((id, earlier)) is some(it) and it.contacts <= best
+    }
+
+    invariant best == 0 or any earlier in 1..number { @shapes.row((id, earlier))?.contacts == best }
+
+    shape = @shapes.get((id, number)) else panic("the numbers have no holes")
+    prove @is_truly_marked((id, number)) == (shape.is_record == (shape.contacts > best))
+    if shape.is_record != (shape.contacts > best) { return false }
+    best = max(best, shape.contacts)
   }
 
   true

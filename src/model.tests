@@ -131,6 +131,11 @@ fn check_family(viewer: TestClient, game: Game) {
   expect family.best == game.best()
   expect family.steps.map(step => copy family.shapes[step.number].path)
     == game.line(game.best()).map(it => copy it.path)
+  expect (family.steps + family.off_road)
+      .filter(step => step.points > 0)
+      .map(step => Int(step.number))
+      .sorted()
+    == family.shapes.filter(it => it.is_record).map(it => Int(it.number))
   check_standings(family.standings, [copy game])
 }
 

@@ -18,6 +18,9 @@ pub spec fn finder_of(db: State, puzzle_id: Text, number: Int) -> Text? {
 
 // The puzzle's best count when it had this many shapes.
 pub spec fn best_after(db: State, puzzle_id: Text, count: Int) -> Int {
+  claim result >= 0 and every number in 1..=count { contacts_of(db, puzzle_id, number) <= result }
+  claim result == 0 or any number in 1..=count { contacts_of(db, puzzle_id, number) == result }
+
   if count <= 0 { return 0 }
   max(best_after(db, puzzle_id, count - 1), contacts_of(db, puzzle_id, count))
 }

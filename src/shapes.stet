@@ -74,6 +74,22 @@ export mutation publish(
   db.shapes.insert((puzzle_id, number), shape)
   db.discoveries.insert((puzzle_id, signature(puzzle.chain, fold.steps)), number)
   if is_record { db.leaders.put(puzzle_id, number) }
+  prove if was.is_valid() { db.is_truly_marked((puzzle_id, number)) } by {
+    if was.is_valid() {
+      prove every key: ShapeKey { was.is_sound(key) }
+      prove was.best_contacts(puzzle_id) == 0
+        or (0 < was.best_number(puzzle_id) < number
+          and db.shapes.row((puzzle_id, was.best_number(puzzle_id)))?.contacts
+            == was.best_contacts(puzzle_id))
+    }
+  }
+
+  prove every key: ShapeKey {
+    if was.is_valid() { db.is_truly_marked(key) }
+  } by {
+    if was.is_valid() { prove was.is_truly_marked(key) }
+  }
+
   Published { number, is_record }
 }
 

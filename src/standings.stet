@@ -17,7 +17,10 @@ export query overall(_user: User, db: State) -> List<Standing> {
   // Each player has the credit of their own steps, and there's a point for each contact of each
   // best.
   claim if succeeds and db.is_valid() {
-    credit.share_out(result, access.puzzles(db).flat_map(((id, _)) => credit.steps_to_best(db, id)))
+    credit.share_out(
+      result,
+      access.puzzles(db).flat_map(((id, _)) => credit.in_puzzle(db, id).steps()),
+    )
   }
 
   claim if succeeds and db.is_valid() {
@@ -27,12 +30,12 @@ export query overall(_user: User, db: State) -> List<Standing> {
   var steps = List<Step>()
   puzzles = access.puzzles(db)
   for done, (id, _) in puzzles {
-    invariant steps == puzzles[..done].flat_map(it => credit.steps_to_best(db, it.0))
+    invariant steps == puzzles[..done].flat_map(it => credit.in_puzzle(db, it.0).steps())
     invariant if db.is_valid() {
       steps.sum(step => step.points) == puzzles[..done].sum(it => db.best_contacts(it.0))
     }
 
-    steps.append(credit.steps_to_best(db, id))
+    steps.append(credit.in_puzzle(db, id).steps())
   }
 
   credit.overall_standings(db, steps)

@@ -184,3 +184,14 @@ test "rows aren't valid unless the first shape with the most contacts leads" {
   expect not is_valid_after(db => force_shape(edit db, 2, Shape { ..bos_tie, is_record: true }))
   expect not is_valid_after(db => db.leaders.put(each("pearl", "nothing"), 2))
 }
+
+test "rows aren't valid unless just the shapes that beat all before them are marked as records" {
+  (unmarked, marked) =
+    (Shape { ..anns_shape, is_record: false }, Shape { ..bos_tie, is_record: true })
+  (number, shape) = each((1, unmarked), (2, marked))
+  expect not is_valid_after(db => {
+    force_shape(edit db, 2, bos_tie)
+    force_shape(edit db, 3, bos_shape)
+    db.shapes.put(("pearl", number), shape)
+  })
+}

@@ -104,12 +104,9 @@ def play(player, seed, puzzle_id, known):
 
 
 def expected_points(shapes, best):
-    """Each contact's point goes to the first on the line to the best who had that many."""
-    line = [shapes[best]]
-    while "parent" in line[0]:
-        line.insert(0, shapes[line[0]["parent"]])
+    """Each contact's point goes to the first shape that had that many."""
     levels = range(1, shapes[best]["contacts"] + 1)
-    return Counter(next(s["finder"] for s in line if s["contacts"] >= level) for level in levels)
+    return Counter(next(s["finder"] for s in shapes if s["contacts"] >= level) for level in levels)
 
 
 def check(family, awarded):

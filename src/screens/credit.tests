@@ -21,8 +21,8 @@ test "the road shows what each step earned, and the table adds that up" {
     tab = ann.open_tab("/puzzles/{id}")
     expect tab.texts(css(".road strong")) == ["ann", "cy", "di"]
     expect tab.texts(css(".road small")) == ["#1 · 2 contacts", "#3 · 1 contact", "#4 · 4 contacts"]
-    expect tab.texts(css(".road .badge")) == ["2 points", "Stepping stone", "2 points"]
-    expect standings(tab) == ["1. ann 2 0 1 1", "1. di 2 0 1 1", "3. cy 0 1 0 1", "3. bo 0 0 1 2"]
+    expect tab.texts(css(".road .badge")) == ["2 points", "Stepping stone", "1 point"]
+    expect standings(tab) == ["1. ann 2 0 1 1", "2. bo 1 0 1 2", "2. di 1 0 1 1", "4. cy 0 1 0 1"]
   })
 }
 
@@ -60,7 +60,7 @@ test "the standings add up every puzzle, and list the latest records" {
     _ = discover(bo, opal, 0, "ESWWW")
     _ = discover(di, opal, 1, "ESWWN")
     tab = ann.open_tab("/standings")
-    expect standings(tab) == ["1. di 3 0 2 2", "2. ann 2 0 1 1", "3. bo 1 0 2 3", "4. cy 0 1 0 1"]
+    expect standings(tab) == ["1. bo 2 0 2 3", "1. di 2 0 2 2", "1. ann 2 0 1 1", "4. cy 0 1 0 1"]
     expect tab.texts(css(".records a")) == [
       "2 contacts in Opal",
       "1 contact in Opal",
@@ -87,6 +87,6 @@ test "a player's credit follows their account, even if they take someone else's 
     tab.type("Your name, as other players see it", "di")
     tab.click("Change name")
     tab.click("Standings")
-    expect standings(tab) == ["1. ann 2 0 1 1", "1. di 2 0 1 1", "3. di 0 1 0 1", "3. bo 0 0 1 2"]
+    expect standings(tab) == ["1. ann 2 0 1 1", "2. bo 1 0 1 2", "2. di 1 0 1 1", "4. di 0 1 0 1"]
   })
 }
