@@ -1,4 +1,4 @@
-// The steps that led to a puzzle's best shape, and the credit that they earn.
+// The steps that led to a puzzle's best shape, the records off that road, and the credit for both.
 import icons { Icon }
 import ../../src/credit { Step }
 import ../../src/families { Family }
@@ -18,7 +18,7 @@ pub view CreditSection(chain: Str, family: Family, selected: Size, on.select: Si
     <header>
       <hgroup>
         <h2>"The road to the best"</h2>
-        <p>"Each step earns a point for every contact that it added to this line."</p>
+        <p>"A shape earns a point for each contact by which it beat the best when it was published."</p>
       </hgroup>
       if not family.steps.is_empty() {
         <button on.click={on.replay()}><Icon name={icons.play}/>"Replay"</button>
@@ -29,7 +29,7 @@ pub view CreditSection(chain: Str, family: Family, selected: Size, on.select: Si
     }
     <ol class="road">
       for step in @steps {
-        <RoadStep
+        <StepCard
           chain={chain}
           family={family}
           step={step}
@@ -50,6 +50,25 @@ pub view CreditSection(chain: Str, family: Family, selected: Size, on.select: Si
       </p>
     }
   </section>
+  if not family.off_road.is_empty() {
+    <section>
+      <hgroup>
+        <h2>"Records off the road"</h2>
+        <p>"Another branch has taken the lead, but their finders keep these points for good."</p>
+      </hgroup>
+      <ul class="off-road">
+        for record in family.off_road {
+          <StepCard
+            chain={chain}
+            family={family}
+            step={record}
+            is_selected={record.number == selected}
+            on.pick={on.select(record.number)}
+          />
+        }
+      </ul>
+    </section>
+  }
   if not family.standings.is_empty() {
     <section>
       <h2>"Credit"</h2>
@@ -58,7 +77,7 @@ pub view CreditSection(chain: Str, family: Family, selected: Size, on.select: Si
   }
 }
 
-view RoadStep(chain: Str, family: Family, step: Step, is_selected: Bool, on.pick) {
+view StepCard(chain: Str, family: Family, step: Step, is_selected: Bool, on.pick) {
   live shape = family.shapes[step.number]
 
   <li>

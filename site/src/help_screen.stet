@@ -56,7 +56,7 @@ pub view Rules() {
     </li>
     <li>
       <h2>"Share the credit"</h2>
-      "Every step that led to the best shape earns a point for each contact that it added, whoever finishes the job."
+      "Publish a shape that beats the best, and earn a point for each contact that it's ahead by. You keep those for good, whichever branch leads later."
     </li>
   </ol>
 }

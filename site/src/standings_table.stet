@@ -34,6 +34,6 @@ pub view StandingsTable(standings: List<Standing>) {
   </data_table.Table>
   if @table.page_count > 1 { <data_table.Footer table={@table}/> }
   <p class="muted footnote">
-    "A stepping stone led to the best without adding a contact. Points move if another branch takes the lead, but records and shapes are yours for good."
+    "A record earns a point for each contact by which it beat the best. Points, records and shapes are yours for good, whichever branch leads later. A stepping stone is a step on the road to the best that earned no points."
   </p>
 }

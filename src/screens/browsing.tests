@@ -108,6 +108,7 @@ test "each small picture is of the shape that it stands for" {
     expect drawn_links(tab, ".node.is-best") == best
     expect drawn_links(tab, ".node[aria-label^='Shape 3']") == third
     expect drawn_links(tab, ".road li:nth-child(2)") == third
+    expect drawn_links(tab, ".off-road") == drawn_links(tab, ".node[aria-label^='Shape 2']")
     tab.click("List")
     expect drawn_links(tab, ".pick[aria-pressed=true]") == best
     tab.click("Standings")

@@ -1,4 +1,4 @@
-import test_tabs { BrowserTab, css, wait }
+import test_tabs { BrowserTab, css, open_tab, wait }
 import server/scenarios
 import ../account { joined }
 import ../families { Story, story }
@@ -15,6 +15,48 @@ pub fn standings(tab: BrowserTab) -> List<Text> {
   List.filled_by(names.size, i => "{places[i]}. {names[i]} {figures[4 * i..4 * i + 4].join(" ")}")
 }
 
+// Gives the finder, the shape and the points on each card.
+fn cards(tab: BrowserTab, list: Literal) -> List<Text> {
+  (finders, shapes) = (tab.texts(css("{list} strong")), tab.texts(css("{list} small")))
+  points = tab.texts(css("{list} .badge"))
+  List.filled_by(finders.size, i => "{finders[i]}, {shapes[i]}, {points[i]}")
+}
+
+test "a record is shown on the road or beside it, with the same points either way" {
+  play(() => {
+    (ann, bo, id) = (joined("ann"), joined("bo"), posted(new_host(), "OOOOOOOOO"))
+    (anns, bos) = ("ann, #1 · 2 contacts, 2 points", "bo, #2 · 4 contacts, 2 points")
+    parent = each(0, 1)
+    _ = discover(ann, id, 0, "EEEEESWW")
+    _ = discover(bo, id, parent, "EESSWWNE")
+    tab = ann.open_tab("/puzzles/{id}")
+    expect standings(tab) == ["1. ann 2 0 1 1", "1. bo 2 0 1 1"]
+    if parent == 0 {
+      expect cards(tab, ".road") == [bos] and cards(tab, ".off-road") == [anns]
+      tab.click(css(".off-road button"))
+      expect tab.texts(css("aside h2")) == ["Shape 1"]
+    } else {
+      expect cards(tab, ".road") == [anns, bos] and not tab.is_visible("Records off the road")
+    }
+  })
+}
+
+test "each screen that explains points says that they're for beating the best, and for good" {
+  play(() => {
+    Story { id, ann, .. } = story()
+    for tab in [
+      open_tab("/"),
+      ann.open_tab("/how-to-play"),
+      ann.open_tab("/standings"),
+      ann.open_tab("/puzzles/{id}"),
+    ] {
+      words = tab.screen()
+      expect words.contains("a point for each contact")
+        and words.contains("for good, whichever branch leads later")
+    }
+  })
+}
+
 test "the road shows what each step earned, and the table adds that up" {
   play(() => {
     Story { id, ann, .. } = story()
@@ -22,6 +64,7 @@ test "the road shows what each step earned, and the table adds that up" {
     expect tab.texts(css(".road strong")) == ["ann", "cy", "di"]
     expect tab.texts(css(".road small")) == ["#1 · 2 contacts", "#3 · 1 contact", "#4 · 4 contacts"]
     expect tab.texts(css(".road .badge")) == ["2 points", "Stepping stone", "1 point"]
+    expect cards(tab, ".off-road") == ["bo, #2 · 3 contacts, 1 point"]
     expect standings(tab) == ["1. ann 2 0 1 1", "2. bo 1 0 1 2", "2. di 1 0 1 1", "4. cy 0 1 0 1"]
   })
 }
