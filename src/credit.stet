@@ -3,6 +3,7 @@
 part credit_proofs
 
 import fields
+import ./access
 import ./account
 import ./points
 import ./state { Shape, State }
@@ -29,8 +30,7 @@ pub fn in_puzzle(db: State, puzzle_id: Str) -> Credit {
 
   claim every player_id: Text {
     if db.is_valid() {
-      points_of(result.steps(), player_id)
-        == points.won_after(db, puzzle_id, player_id, db.shapes.count_in(:under(puzzle_id)))
+      points_of(result.steps(), player_id) == points.won(db, puzzle_id, player_id)
     }
   }
 
@@ -46,8 +46,7 @@ pub fn in_puzzle(db: State, puzzle_id: Str) -> Credit {
   prove if db.is_valid() { account_for_every_point(db, puzzle_id, credit.steps()) }
   prove every player_id: Text {
     if db.is_valid() {
-      points_of(credit.steps(), player_id)
-        == points.won_after(db, puzzle_id, player_id, db.shapes.count_in(:under(puzzle_id)))
+      points_of(credit.steps(), player_id) == points.won(db, puzzle_id, player_id)
     }
   } by {
     if db.is_valid() { nothing_is_lost(db, puzzle_id, credit.steps(), player_id) }
@@ -177,11 +176,13 @@ pub spec fn account_for_every_point(db: State, puzzle_id: Text, steps: [Step]) -
     }
 }
 
-// What one player has to their name, in a puzzle or in all of them.
+// What one player has to their name, in a puzzle or in all of them. `is_host` marks whoever posted
+// that one puzzle.
 pub data Standing {
   key player_id: Text,
   place: Int = 0,
   name: Text,
+  is_host: Bool = false,
   points: Int = 0,
   stepping_stones: Int = 0,
   records: Int = 0,
@@ -194,27 +195,36 @@ pub Standing is fields.Fields
 pub fn puzzle_standings(db: State, puzzle_id: Str, steps: [Step]) -> List<Standing> {
   claim share_out(result, steps)
 
+  host_id = db.puzzles.get(puzzle_id)?.host_id
   var standings = Map<Text, Standing>()
   for row in db.shapes.all().under(puzzle_id) {
     shape = row.value()
     edit standing = standings.get_or_insert(shape.finder_id, newcomer(db, shape.finder_id))
     standing.shapes += 1
-    if shape.is_record { standing.records += 1 }
+    standing.is_host = shape.finder_id == host_id
   }
 
   ranked(standings, steps)
 }
 
-// The same over all the puzzles. This counts by the indexes, so that it needn't read every shape.
+// The same over all the puzzles, apart from the ones that each player posted. This counts by the
+// indexes, so that it needn't read every shape.
 pub fn overall_standings(db: State, steps: [Step]) -> List<Standing> {
   claim share_out(result, steps)
 
+  var in_own_puzzles = Map<Text, Int>()
+  for (id, puzzle) in access.puzzles(db) {
+    in_own_puzzles.get_or_insert(puzzle.host_id, 0) += db.shapes.count_by(
+      it => it.finder_and_puzzle,
+      (puzzle.host_id, id),
+    )
+  }
+
   var standings = Map<Text, Standing>()
   for player_id in db.names.all().keys() {
-    shapes = db.shapes.count_by(it => it.finder, player_id)
-    records = db.shapes.count_by(it => it.record_setter, player_id)
+    shapes = db.shapes.count_by(it => it.finder, player_id) - (in_own_puzzles.get(player_id) else 0)
     if shapes > 0 {
-      standings[player_id] = Standing { ..newcomer(db, player_id), shapes, records }
+      standings[player_id] = Standing { ..newcomer(db, player_id), shapes }
     }
   }
 
@@ -240,7 +250,7 @@ fn ranked(take standings: Map<Text, Standing>, steps: [Step]) -> List<Standing> 
 
     edit standing = standings[step.finder_id]
     standing.points += step.points
-    if step.points == 0 { standing.stepping_stones += 1 }
+    if step.points == 0 { standing.stepping_stones += 1 } else { standing.records += 1 }
   }
 
   var rows = standings.values()
@@ -285,6 +295,7 @@ spec fn has_own_credit(row: Standing, steps: [Step]) -> Bool {
   row.points == points_of(steps, row.player_id)
     and row.stepping_stones
       == steps.count(step => step.finder_id == row.player_id and step.points == 0)
+    and row.records == steps.count(step => step.finder_id == row.player_id and step.points != 0)
 }
 
 pub spec fn points_of(steps: [Step], player_id: Text) -> Int {
@@ -301,6 +312,6 @@ spec fn are_placed(rows: [Standing]) -> Bool {
 
 spec fn have_no_credit(standings: Map<Text, Standing>) -> Bool {
   every id, row in standings {
-    row.player_id == id and row.points == 0 and row.stepping_stones == 0
+    row.player_id == id and row.points == 0 and row.stepping_stones == 0 and row.records == 0
   }
 }

@@ -23,8 +23,7 @@ proof fn the_best_waits_for_a_record(db: State, id: Text, from: Int, to: Int) {
 proof fn nothing_is_lost(db: State, id: Text, steps: [Step], player_id: Text) {
   require db.is_valid(), id.size <= Size.max_items(), account_for_every_point(db, id, steps)
   claim steps.sum(step => step.points) == db.best_contacts(id)
-  claim points_of(steps, player_id)
-    == points.won_after(db, id, player_id, db.shapes.count_in(:under(id)))
+  claim points_of(steps, player_id) == points.won(db, id, player_id)
 
   count = db.shapes.count_in(:under(id))
   steps_add_up(db, id, steps, player_id, count)

@@ -55,9 +55,7 @@ export query of_puzzle(_user: User, db: State, puzzle_id: Text) -> Family {
 
   // A player has the points that their shapes earned as they were published.
   claim if succeeds and db.is_valid() {
-    every row in result.standings {
-      row.points == points.won_after(db, puzzle_id, row.player_id, db.shapes.count_under(puzzle_id))
-    }
+    every row in result.standings { row.points == points.won(db, puzzle_id, row.player_id) }
   }
 
   shapes = relatives(db, puzzle_id)

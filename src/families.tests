@@ -3,6 +3,7 @@ import ./account { joined }
 import ./main { play }
 import ./puzzles { new_host, posted }
 import ./shapes { discover }
+import ./standings
 
 with scenarios
 
@@ -107,5 +108,19 @@ test "a visitor sees no shapes, and nobody gets one that doesn't exist" {
     expect anonymous().send(Server.families.of_puzzle(id)) fails e and e.kind is :signed_out
     expect anonymous().send(Server.families.shape(id, 1)) fails e and e.kind is :signed_out
     expect ann.send(Server.families.shape(id, each(-1, 6))) fails e and e.kind is :not_found
+  })
+}
+
+test "nothing in any of a host's own puzzles puts them in the overall standings" {
+  play(() => {
+    hana = new_host()
+    for chain in ["OWWOWO", "OWWOOO"] {
+      id = posted(hana, chain)
+      _ = discover(hana, id, 0, "EEEES")
+      _ = discover(hana, id, 1, "ESWWW")
+      expect standings_seen_by(hana, id) == ["1. hana 1 1 1 2"]
+    }
+
+    expect hana.send(Server.standings.overall()).is_empty()
   })
 }

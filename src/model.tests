@@ -15,6 +15,7 @@ import ./standings
 
 with scenarios
 
+// Bo and Cy are hosts, and each posts one of the two puzzles.
 type Player = ann | bo | cy
 type Contacts = Size where it <= 3
 
@@ -34,6 +35,7 @@ data Found { finder: Player, parent: Size, path: Text, contacts: Int }
 
 // `paths` has every fold of the chain, by its contacts.
 data Game {
+  host: Player,
   chain: Chain,
   id: Text,
   paths: Frozen<List<List<Text>>>,
@@ -41,8 +43,13 @@ data Game {
   found: List<Found> = [],
 }
 
-fn new_game(host: TestClient, chain: Chain) -> Game {
-  Game { chain, id: posted(host, chain), paths: Frozen.of(paths_by_contacts(chain)) }
+fn new_game(clients: [TestClient], host: Player, chain: Chain) -> Game {
+  Game {
+    host,
+    chain,
+    id: posted(clients[Int(host)], chain),
+    paths: Frozen.of(paths_by_contacts(chain)),
+  }
 }
 
 fn paths_by_contacts(chain: Str) -> List<List<Text>> {
@@ -106,9 +113,10 @@ fn Game.figures(self, player: Player) -> List<Int> {
   figures
 }
 
-fn check_standings(standings: [Standing], games: [Game]) {
+fn check_standings(standings: [Standing], games: [Game], is_overall: Bool) {
   totals = Player.all.map(player => {
-    List.filled_by(4, column => games.sum(game => game.figures(player)[column]))
+    counted = games.filter(game => not is_overall or game.host != player)
+    List.filled_by(4, column => counted.sum(game => game.figures(player)[column]))
   })
 
   expected = Player.all.filter(player => totals[Int(player)][3] > 0).map(player => {
@@ -136,7 +144,8 @@ fn check_family(viewer: TestClient, game: Game) {
       .map(step => Int(step.number))
       .sorted()
     == family.shapes.filter(it => it.is_record).map(it => Int(it.number))
-  check_standings(family.standings, [copy game])
+  check_standings(family.standings, [copy game], false)
+  for row in family.standings { expect row.is_host == (row.name == game.host.name) }
 }
 
 fn Game.try_shape(edit self, clients: [TestClient], attempt: Attempt) {
@@ -161,8 +170,8 @@ fn Game.try_shape(edit self, clients: [TestClient], attempt: Attempt) {
 test "the server agrees with plain lists of shapes" (actions: Actions) {
   set_time_limit(2m)
   play(() => {
-    (hana, clients) = (new_host(), Player.all.map(player => joined(player.name)))
-    var games = [new_game(hana, "OOOOOOOO"), new_game(hana, "OWOOOOOO")]
+    clients = [joined("ann"), new_host("bo"), new_host("cy")]
+    var games = [new_game(clients, :bo, "OOOOOOOO"), new_game(clients, :cy, "OWOOOOOO")]
     for action in actions {
       match action {
         :publish(attempt) => games[0].try_shape(clients, attempt)
@@ -170,11 +179,12 @@ test "the server agrees with plain lists of shapes" (actions: Actions) {
         :publish_lopsided(attempt) => games[1].try_shape(clients, attempt)
         :close_or_reopen => {
           edit game = games[1]
-          seen = schedule(hana, game.id)
+          host = clients[Int(game.host)]
+          seen = schedule(host, game.id)
           if game.is_open {
-            hana.send(Server.hosting.close(seen))
+            host.send(Server.hosting.close(seen))
           } else {
-            hana.send(Server.hosting.keep_open(seen, :open_ended))
+            host.send(Server.hosting.keep_open(seen, :open_ended))
           }
 
           game.is_open = not game.is_open
@@ -185,8 +195,8 @@ test "the server agrees with plain lists of shapes" (actions: Actions) {
         }
       }
 
-      for game in games { check_family(hana, game) }
-      check_standings(hana.send(Server.standings.overall()), games)
+      for game in games { check_family(clients[0], game) }
+      check_standings(clients[0].send(Server.standings.overall()), games, true)
     }
   })
 }

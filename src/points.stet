@@ -38,6 +38,12 @@ pub spec fn won_after(db: State, puzzle_id: Text, player_id: Text, count: Int) -
     + if is_theirs { earned_by(db, puzzle_id, count) } else { 0 }
 }
 
+pub spec fn won(db: State, puzzle_id: Text, player_id: Text) -> Int {
+  require puzzle_id.size <= Size.max_items()
+
+  won_after(db, puzzle_id, player_id, db.shapes.count_in(:under(puzzle_id)))
+}
+
 // Take a game, give its shapes any other parents, and publish any more. Each player had just as
 // many points at that stage of the new game, and never has fewer later on.
 pub proof fn points_stay(

@@ -72,7 +72,6 @@ pub data Shape {
 pub data ShapeIndexes {
   finder: store.Index<Text>,
   finder_and_puzzle: store.Index<(Text, Text)>,
-  record_setter: store.Index<Text>,
   record_puzzle: store.Index<Text>,
   record_time: store.Index<Moment>,
 }
@@ -82,7 +81,6 @@ pub ShapeIndexes is store.Indexes<ShapeKey, Shape> {
     @finder.add(shape.finder_id)
     @finder_and_puzzle.add((shape.finder_id, key.0))
     if not shape.is_record { return }
-    @record_setter.add(shape.finder_id)
     @record_puzzle.add(key.0)
     @record_time.add(shape.published_at)
   }

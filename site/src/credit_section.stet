@@ -18,7 +18,9 @@ pub view CreditSection(chain: Str, family: Family, selected: Size, on.select: Si
     <header>
       <hgroup>
         <h2>"The road to the best"</h2>
-        <p>"A shape earns a point for each contact by which it beat the best when it was published."</p>
+        <p>
+          "A shape earns a point for each contact by which it beat the best when it was published."
+        </p>
       </hgroup>
       if not family.steps.is_empty() {
         <button on.click={on.replay()}><Icon name={icons.play}/>"Replay"</button>

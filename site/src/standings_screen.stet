@@ -12,7 +12,9 @@ view StandingsScreen() at "/standings" in Shell {
   <title>"Standings"</title>
   <hgroup>
     <h1>"Standings"</h1>
-    <p>"Everyone's credit, added up over all the puzzles."</p>
+    <p>
+      "Everyone's credit, added up over all the puzzles. What you publish in a puzzle that you posted counts only in that puzzle, and adds nothing here."
+    </p>
   </hgroup>
   <div class="with-sidebar">
     <div class="card stack"><StandingsTable standings={@everyone}/></div>

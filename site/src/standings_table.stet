@@ -17,7 +17,7 @@ pub view StandingsTable(standings: List<Standing>) {
   <data_table.Table
     table={@table}
     label="Standings"
-    empty="Nobody has published a shape yet."
+    empty="Nobody has published a shape in someone else's puzzle yet."
     class="standings"
   >
     view cell(row, field) {
@@ -26,6 +26,7 @@ pub view StandingsTable(standings: List<Standing>) {
           <span class="place">"{row.place}"</span>
           <Avatar name={row.name} aria-hidden="true"/>
           <span class="name">{row.name}</span>
+          if row.is_host { <span class="badge">"Host"</span> }
         </span>
       } else {
         <span class="figure" class.points={field == "points"}>{@table.cell_text(row, field)}</span>

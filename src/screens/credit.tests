@@ -1,9 +1,11 @@
 import test_tabs { BrowserTab, css, open_tab, wait }
 import server/scenarios
-import ../account { joined }
+import ../account { joined, signed_in }
 import ../families { Story, story }
 import ../main { play }
+import ../people { invited }
 import ../puzzles { new_host, posted }
+import ../roles { Role }
 import ../shapes { discover }
 
 with scenarios, test_tabs
@@ -116,10 +118,34 @@ test "the standings add up every puzzle, and list the latest records" {
   })
 }
 
+test "a host's shapes count in their own puzzle, but overall only in other people's" {
+  play(() => {
+    ((hana, hana_id), ann, admin) = (invited("hana", :host), joined("ann"), signed_in("admin"))
+    id = posted(hana, "OOOOOOOOO")
+    _ = discover(hana, id, 0, "EEEESWWW")
+    _ = discover(ann, id, 1, "EESSWWNE")
+    for role in [Role.host, Role.player] {
+      admin.send(Server.people.set_role(hana_id, role))
+      tab = ann.open_tab("/puzzles/{id}")
+      expect standings(tab) == ["1. hana 3 0 1 1", "2. ann 1 0 1 1"]
+      expect tab.texts(css(".standings .badge")) == ["Host"]
+        and tab.texts(css(".standings tbody tr:first-child .badge")) == ["Host"]
+      tab.click("Standings")
+      expect standings(tab) == ["1. ann 1 0 1 1"]
+      expect tab.screen().contains("a puzzle that you posted counts only in that puzzle")
+    }
+
+    _ = discover(hana, posted(admin, "OWWOWO"), 0, "ESWWW")
+    tab = ann.open_tab("/standings")
+    expect standings(tab).sorted() == ["1. ann 1 0 1 1", "1. hana 1 0 1 1"]
+    expect tab.count(css(".standings .badge")) == 0
+  })
+}
+
 test "the standings say so while they're empty" {
   play(() => {
     tab = joined("ann").open_tab("/standings")
-    expect tab.is_visible("Nobody has published a shape yet.")
+    expect tab.is_visible("Nobody has published a shape in someone else's puzzle yet.")
       and tab.is_visible("The first contact will set one.")
   })
 }
