@@ -1,0 +1,1 @@
+// Each account has a name of its own.
