@@ -29,10 +29,12 @@ fn disturbs_its_line(character: Char) -> Bool {
     or character is '\u{202a}'..='\u{202e}' | '\u{2066}'..='\u{2069}'
 }
 
-fn leaves_a_mark(character: Char) -> Bool {
-  blank_braille = '\u{2800}'
+pub fn leaves_a_mark(character: Char) -> Bool {
+  // Unicode calls these symbols, but they're drawn blank: empty Braille, the placeholder for an
+  // object, and the null notehead.
+  is_blank_symbol = character is '\u{2800}' | '\u{fffc}' | '\u{1d159}'
   unicode.is_printable(character)
     and not unicode.is_default_ignorable(character)
     and character != ' '
-    and character != blank_braille
+    and not is_blank_symbol
 }

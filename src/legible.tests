@@ -1,5 +1,5 @@
 expect is_legible(each("Ann", " a ", "7", "?", "山田", "🦊"))
 
 expect not is_legible(
-  each("", " ", "\u{ad}", "\u{115f}", "\u{fe0f}", "a\t", "a\u{2028}", "\u{2067}a")
+  each("", " ", "\u{ad}", "\u{115f}", "\u{fe0f}", "\u{fffc}", "a\t", "a\u{2028}", "\u{2067}a")
 )

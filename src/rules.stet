@@ -15,6 +15,12 @@ pub State is saved_state.Stored {
     )
     proved require kept_names
 
+    kept_own_names = tx.keeps_rule(
+      "nobody takes a name that another account has",
+      names_are_not_taken(before, after),
+    )
+    proved require kept_own_names
+
     kept_words = tx.keeps_rule("a new name or title can be read", words_are_legible(before, after))
     proved require kept_words
 
@@ -98,6 +104,15 @@ pub State is saved_state.Stored {
 
 fn only_hosts_name_others(before: State, after: State, user_id: Str, role: Int) -> Bool {
   role >= Role.host.rank() or after.names.all_changes(before.names, (id, _, _) => id == user_id)
+}
+
+// An account that respells its name isn't taking one.
+fn names_are_not_taken(before: State, after: State) -> Bool {
+  after.names.all_changes(before.names, (_, old_name, new_name) => {
+    key = key_of(new_name else return true)
+    (old_name is some(previous) and key_of(previous) == key)
+      or after.names.count_by(it => it.name_key, key) <= 1
+  })
 }
 
 fn words_are_legible(before: State, after: State) -> Bool {

@@ -13,11 +13,19 @@ import ../share/folds { Fold }
 import ../share/signatures
 import ../share/signatures { Signature, signature, signature_of }
 import ./legible { is_legible }
+import ./names { key_of }
 import ./roles { Role }
 
 // A form shows the message that follows each `where`.
 pub type UserName = Text
   where not it.is_blank() and it.char_count() <= 100, "Enter a name of up to 100 characters."
+
+// This isn't a unique index, since accounts that were saved with one name still have to load.
+pub data NameIndexes { name_key: store.Index<Text> }
+
+pub NameIndexes is store.Indexes<Text, UserName> {
+  fn add_keys(edit self, _id: Text, name: UserName) { @name_key.add(key_of(name)) }
+}
 
 pub type Title = Text
   where not it.is_blank() and it.char_count() <= 60, "Enter a title of up to 60 characters."
@@ -89,7 +97,7 @@ pub ShapeIndexes is store.Indexes<ShapeKey, Shape> {
 // Every player may see all of these rows.
 pub type State {
   // By user id. Show these to others, and not email addresses.
-  pub names: store.Table<Text, UserName> = store.Table(),
+  pub names: store.Table<Text, UserName, store.InMemory, NameIndexes> = store.Table(),
   pub puzzles: store.Table<Text, Puzzle, store.InMemory, PuzzleIndexes> = store.Table(),  // by id
   pub shapes: store.Table<ShapeKey, Shape, store.InMemory, ShapeIndexes> = store.Table(),
 

@@ -63,6 +63,13 @@ test "only a host can set someone else's name" {
   expect broken_rule("bo", :host, db => db.names.put("ann", "Ann")) is none
 }
 
+test "nobody takes a name that another account has, even an admin" {
+  expect broken_rule("bo", :admin, db => {
+    db.names.put("ann", "Ann Lee")
+    db.names.put("bo", each("Ann Lee", "annlee"))
+  }) == "nobody takes a name that another account has"
+}
+
 test "a new name or title can be read" {
   (rule, untitled) = ("a new name or title can be read", Puzzle { ..pearl, title: "\u{3164}" })
   expect broken_rule("ann", :player, db => db.names.put("ann", "\u{3164}")) == rule
