@@ -5,6 +5,7 @@ import ../share/joining { anyone_may_join }
 import ./access
 import ./account_mail
 import ./legible { check_legible }
+import ./names
 import ./state { database, State }
 
 pub type UserName = state.UserName
@@ -20,7 +21,7 @@ export mutation rename(edit db: State, edit tx: Tx, change: Edit<UserName>) -> U
   saved = db.names.get(tx.user_id) else panic("joining saves a name")
   name = change.over(saved)
   check_legible(name, "name")
-  db.names.put(tx.user_id, name)
+  names.give(edit db, tx.user_id, name)
   name
 }
 
@@ -29,8 +30,9 @@ export query is_admin(user: User) -> Bool { access.is_admin(user) }
 
 // The page calls this twice: the first call mails a code, and the second brings it. Without that, a
 // stranger could take someone's address, and be given their records by staff who go by it. The
-// function that's passed last runs in the transaction that adds the user. It can refuse them or
-// save rows.
+// function that's passed last runs in the transaction that adds the user. Only that says
+// whether the name is taken, so a visitor who has no code can't look for names. If it refuses them,
+// their code still works.
 export mutation join(
   edit session: Session,
   name: UserName,
@@ -44,7 +46,7 @@ export mutation join(
   check_legible(name, "name")
   account_mail.check_can_send()
   backend.sign_up_with_code(edit session, email, password, code, database, (draft, user) => {
-    draft.state.names.insert(user.id, name)
+    names.give(edit draft.state, user.id, name)
   })
 }
 

@@ -1,10 +1,20 @@
-import server/scenarios { anonymous, checkpoint }
+import calls { Edit }
+import tasks
+import test_tabs { open_tab }
+import server/scenarios { TestClient, anonymous, checkpoint, kill, start }
 import ./account { joined, mailed_code, signed_in }
 import ./main { play }
-import ./people
+import ./people { id_of, invited }
+import ./puzzles { new_host }
 
 fn everyones_names() -> List<Text> {
   signed_in("admin").send(Server.people.list()).map(person => copy person.name)
+}
+
+const taken = "That name is taken. Choose another."
+
+pub fn rename(player: TestClient, name: UserName) {
+  _ = player.send(Server.account.rename(Edit.of(player.send(Server.account.my_name()), name)))
 }
 
 table Unseen         | text: Str {
@@ -61,5 +71,139 @@ test "a visitor can't join under the admin's name" with scenarios {
     expect anonymous().send(Server.account.join("Admin", email, "a-password", code)) fails e
       and e.kind is :invalid
     expect everyones_names() == ["Admin"]
+  })
+}
+
+test "a visitor learns that a name is taken only with the right code, and can then choose another"
+    with scenarios, test_tabs {
+  play(() => {
+    (tab, since) = (open_tab("/"), checkpoint())
+    tab.click("Create an account")
+    tab.type("Email", "di@example.com")
+    tab.type("Name", "admin")
+    tab.type("Password", "a-password")
+    tab.click("Join")
+    code = mailed_code("di", since)
+    tab.type("Code", "aaaa-bbbb-cccc")
+    tab.click("Join")
+    expect tab.screen().contains("That code is wrong") and not tab.received_text().contains(taken)
+    tab.type("Code", code)
+    tab.click("Join")
+    expect tab.is_visible(taken) and everyones_names() == ["Admin"]
+    tab.type("Name", "Di")
+    tab.click("Join")
+    expect tab.is_visible("Sign out") and everyones_names() == ["Admin", "Di"]
+  })
+}
+
+test "without the right code, a taken name gets the same reply as a free one" with scenarios {
+  play(() => {
+    code = each(none, some(Text("aaaa-bbbb-cccc")))
+    replies = [UserName("admin"), UserName("Di")].map(name => {
+      reply = anonymous().post_call(Server.account.join(name, "di@example.com", "a-password", code))
+      (reply.status(), copy reply.body)
+    })
+
+    expect replies[0] == replies[1]
+  })
+}
+
+test "a player can respell their name, and nobody else can have it until it's given up"
+    with scenarios, test_tabs {
+  play(() => {
+    (ann, bo) = (joined("ann"), joined("bo"))
+    rename(ann, "Ann Lee")
+    tab = bo.open_tab("/account")
+    for name in ["ann lee", "AnnLee", "Ann Lee\u{200b}"] {
+      tab.type("Your name, as other players see it", name)
+      tab.click("Change name")
+      expect tab.is_visible(taken) and everyones_names() == ["Admin", "Ann Lee", "bo"]
+    }
+
+    rename(ann, "ANN LEE")
+    expect everyones_names() == ["Admin", "ANN LEE", "bo"]
+    rename(ann, "Annie")
+    rename(bo, "Ann Lee")
+    expect everyones_names() == ["Admin", "Annie", "Ann Lee"]
+  })
+}
+
+test "an invitation needs a free name, and holds it until it's withdrawn" with scenarios {
+  play(() => {
+    (hana, bo, since) = (new_host(), joined("bo"), checkpoint())
+    expect hana.send(Server.people.invite("B O", "di@example.com", :player)) fails e
+      and e.message == taken
+    expect everyones_names() == ["Admin", "hana", "bo"]
+    expect scenarios.consistently(20s, () => since.outgoing_calls("MAIL").is_empty())
+
+    // A second invitation to the address may keep its name, but can't take another's.
+    for _ in 0..2 {
+      hana.send(Server.people.invite("Di", "di@example.com", :player))
+    }
+
+    expect hana.send(Server.people.invite("Bo", "di@example.com", :player)) fails e
+      and e.message == taken
+    expect rename(bo, "di") fails e and e.message == taken
+    hana.send(Server.people.withdraw(id_of(hana, "di")))
+    rename(bo, "di")
+    expect everyones_names() == ["Admin", "hana", "di"]
+  })
+}
+
+test "the longest name is compared whole, even after a restart" with scenarios {
+  play(() => {
+    (ann, bo, stem) = (joined("ann"), joined("bo"), each("\u{1d160}", "\u{1fb7}").repeat(99))
+    rename(ann, "{stem}a")
+    kill()
+    start([])
+    expect rename(bo, "{stem}A") fails e and e.message == taken
+    rename(bo, "{stem}b")
+  })
+}
+
+test "an admin who's added from the settings takes the first free name" with scenarios {
+  play(() => {
+    rename(joined("ann"), "admin2")
+    start(["ADMIN_EMAIL=second@example.com"])
+    expect everyones_names() == ["Admin", "admin2", "Admin 3"]
+    rename(signed_in("admin"), "Olga")
+    start(["ADMIN_EMAIL=third@example.com"])
+    expect everyones_names() == ["Olga", "admin2", "Admin 3", "Admin"]
+  })
+}
+
+test "of two players who ask for one name at once, one gets it and the other keeps theirs"
+    with scenarios {
+  play(() => {
+    (players, old_names) = ([joined("bo"), joined("cy")], [UserName("bo"), UserName("cy")])
+    simulate(only: [], () => {
+      replies = tasks.map_index(
+        2,
+        i => players[i].post_call(Server.account.rename(Edit.of(old_names[i], "Fox"))),
+      )
+      expect replies.count(reply => reply.contains(taken)) == 1
+      expect players.map(player => Text(player.send(Server.account.my_name())))
+        == if replies[0].status() == 200 { ["Fox", "cy"] } else { ["bo", "Fox"] }
+    })
+  })
+}
+
+test "when a name is asked for at once by joining, inviting and renaming, just one gets it"
+    with scenarios {
+  play(() => {
+    (admin, bo, since) = (signed_in("admin"), joined("bo"), checkpoint())
+    anonymous().send(Server.account.join("Fox", "cy@example.com", "a-password", none))
+    requests = [
+      anonymous().new_call(
+        Server.account.join("Fox", "cy@example.com", "a-password", mailed_code("cy", since))
+      ),
+      admin.new_call(Server.people.invite("fox", "di@example.com", :player)),
+      bo.new_call(Server.account.rename(Edit.of("bo", "FOX"))),
+    ]
+    simulate(only: [], () => {
+      replies = tasks.map_index(3, i => requests[i].send())
+      expect replies.count(reply => reply.contains(taken)) == 2
+      expect admin.send(Server.people.list()).count(it => it.name.lower_ascii() == "fox") == 1
+    })
   })
 }

@@ -11,6 +11,7 @@ import ./account
 import ./account { UserName }
 import ./account_mail
 import ./legible { check_legible, is_legible }
+import ./names
 import ./roles
 import ./roles { Role }
 import ./state { database, State }
@@ -24,9 +25,9 @@ pub fn add_first_admin() {
     database,
     Role.admin.rank(),
     (draft, admin) => {
-      name = "Admin"
-      if not is_legible(name) { panic("the first admin's name can be read") }
-      draft.state.names.insert(admin.id, name)
+      name = names.for_new_admin(draft.state)
+      if not is_legible(name) { panic("an added admin's name can be read") }
+      names.give(edit draft.state, admin.id, name)
     },
   )
 }
@@ -70,7 +71,7 @@ Invitation is backend.Change {
     check_legible(@name, "name")
     member = password_reset.invite(edit tx, @email, members.as_staff(staff), database)
     members.set_role(edit tx, member.id, @role.rank(), members.as_staff(staff), database)
-    db.names.put(member.id, @name)
+    names.give(edit db, member.id, @name)
   }
 }
 

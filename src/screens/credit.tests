@@ -1,3 +1,4 @@
+import calls { Edit }
 import test_tabs { BrowserTab, css, open_tab, wait }
 import server/scenarios
 import ../account { joined, signed_in }
@@ -150,12 +151,15 @@ test "the standings say so while they're empty" {
   })
 }
 
-test "a player's credit follows their account, even if they take someone else's name" {
+test "a player's credit follows their account, even if they take a name that another gave up" {
   play(() => {
-    tab = story().cy.open_tab("/account")
+    Story { cy, di, .. } = story()
+    _ = di.send(Server.account.rename(Edit.of("di", "Diana")))
+    tab = cy.open_tab("/account")
     tab.type("Your name, as other players see it", "di")
     tab.click("Change name")
     tab.click("Standings")
-    expect standings(tab) == ["1. ann 2 0 1 1", "2. bo 1 0 1 2", "2. di 1 0 1 1", "4. di 0 1 0 1"]
+    expect standings(tab)
+      == ["1. ann 2 0 1 1", "2. bo 1 0 1 2", "2. Diana 1 0 1 1", "4. di 0 1 0 1"]
   })
 }
