@@ -7,13 +7,13 @@ import ./main { play }
 import ./people { id_of, invited }
 import ./puzzles { new_host }
 
-fn everyones_names() -> List<Text> {
+pub fn everyones_names() -> List<Text> {
   signed_in("admin").send(Server.people.list()).map(person => copy person.name)
 }
 
-const taken = "That name is taken. Choose another."
+pub const taken = "That name is taken. Choose another."
 
-pub fn rename(player: TestClient, name: UserName) {
+fn go_by(player: TestClient, name: UserName) {
   _ = player.send(Server.account.rename(Edit.of(player.send(Server.account.my_name()), name)))
 }
 
@@ -112,7 +112,7 @@ test "a player can respell their name, and nobody else can have it until it's gi
     with scenarios, test_tabs {
   play(() => {
     (ann, bo) = (joined("ann"), joined("bo"))
-    rename(ann, "Ann Lee")
+    go_by(ann, "Ann Lee")
     tab = bo.open_tab("/account")
     for name in ["ann lee", "AnnLee", "Ann Lee\u{200b}"] {
       tab.type("Your name, as other players see it", name)
@@ -120,10 +120,10 @@ test "a player can respell their name, and nobody else can have it until it's gi
       expect tab.is_visible(taken) and everyones_names() == ["Admin", "Ann Lee", "bo"]
     }
 
-    rename(ann, "ANN LEE")
+    go_by(ann, "ANN LEE")
     expect everyones_names() == ["Admin", "ANN LEE", "bo"]
-    rename(ann, "Annie")
-    rename(bo, "Ann Lee")
+    go_by(ann, "Annie")
+    go_by(bo, "Ann Lee")
     expect everyones_names() == ["Admin", "Annie", "Ann Lee"]
   })
 }
@@ -136,16 +136,16 @@ test "an invitation needs a free name, and holds it until it's withdrawn" with s
     expect everyones_names() == ["Admin", "hana", "bo"]
     expect scenarios.consistently(20s, () => since.outgoing_calls("MAIL").is_empty())
 
-    // A second invitation to the address may keep its name, but can't take another's.
-    for _ in 0..2 {
-      hana.send(Server.people.invite("Di", "di@example.com", :player))
+    // Another invitation to the address may change or keep its name, but can't take another's.
+    for name in [UserName("Dee"), UserName("Di"), UserName("Di")] {
+      hana.send(Server.people.invite(name, "di@example.com", :player))
     }
 
     expect hana.send(Server.people.invite("Bo", "di@example.com", :player)) fails e
       and e.message == taken
-    expect rename(bo, "di") fails e and e.message == taken
+    expect go_by(bo, "di") fails e and e.message == taken
     hana.send(Server.people.withdraw(id_of(hana, "di")))
-    rename(bo, "di")
+    go_by(bo, "di")
     expect everyones_names() == ["Admin", "hana", "di"]
   })
 }
@@ -153,20 +153,20 @@ test "an invitation needs a free name, and holds it until it's withdrawn" with s
 test "the longest name is compared whole, even after a restart" with scenarios {
   play(() => {
     (ann, bo, stem) = (joined("ann"), joined("bo"), each("\u{1d160}", "\u{1fb7}").repeat(99))
-    rename(ann, "{stem}a")
+    go_by(ann, "{stem}a")
     kill()
     start([])
-    expect rename(bo, "{stem}A") fails e and e.message == taken
-    rename(bo, "{stem}b")
+    expect go_by(bo, "{stem}A") fails e and e.message == taken
+    go_by(bo, "{stem}b")
   })
 }
 
 test "an admin who's added from the settings takes the first free name" with scenarios {
   play(() => {
-    rename(joined("ann"), "admin2")
+    go_by(joined("ann"), "admin2")
     start(["ADMIN_EMAIL=second@example.com"])
     expect everyones_names() == ["Admin", "admin2", "Admin 3"]
-    rename(signed_in("admin"), "Olga")
+    go_by(signed_in("admin"), "Olga")
     start(["ADMIN_EMAIL=third@example.com"])
     expect everyones_names() == ["Olga", "admin2", "Admin 3", "Admin"]
   })

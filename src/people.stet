@@ -1,9 +1,10 @@
 // What hosts and admins do to other people's accounts. Each can change those of a lower rank, and
-// admins can also demote or disable each other. Nobody can change their own, so an admin is always
-// left.
+// admins can also demote or disable each other. Nobody can change their own role or disable
+// themselves, so an admin is always left. An admin can rename anyone.
 //
 // Nothing here sets a password or an address, since whoever can do that can sign in as anyone, and
 // read what's private to them. People choose their own passwords, by a link that's mailed to them.
+import calls { Edit }
 import server/backend { After, Staff, Tx }
 import server/members
 import server/password_reset
@@ -79,6 +80,20 @@ Invitation is backend.Change {
 export mutation withdraw(staff: Staff, edit db: State, edit tx: Tx, id: Text) {
   members.withdraw_invitation(edit tx, id, members.as_staff(staff), database)
   db.names.remove(id)
+}
+
+export mutation rename(staff: Staff, edit db: State, id: Text, change: Edit<UserName>) -> UserName {
+  claim if succeeds {
+    staff.role >= Role.admin.rank() and db.names.row(id) == result
+  }
+
+  roles.check_at_least(staff.role, :admin)
+  saved = db.names.get(id)
+    else fail calls.not_found("There's no such person. Their invitation may have been withdrawn.")
+  name = change.over(saved)
+  check_legible(name, "name")
+  names.give(edit db, id, name)
+  name
 }
 
 export mutation set_role(staff: Staff, edit _db: State, edit tx: Tx, id: Text, role: Role) {

@@ -1,10 +1,15 @@
-import test_tabs { open_tab }
+import calls { Edit }
+import test_tabs { css, open_tab }
 import server/scenarios { TestClient, anonymous, checkpoint }
-import ./account { mailed_code, signed_in }
+import ./account { joined, mailed_code, signed_in }
 import ./main { play }
+import ./names { everyones_names, taken }
 import ./people
+import ./puzzles { new_host, posted }
 import ./reset
 import ./roles { Role }
+import ./screens/credit { standings }
+import ./shapes { discover }
 
 // Returns someone whom the admin has invited, and their account's id.
 pub fn invited(name: Str, role: Role = :player) -> (TestClient, Text) {
@@ -56,5 +61,72 @@ test "an admin can disable another, even the first, but not themselves" with sce
     ann.send(Server.people.set_disabled(id_of(ann, "admin"), true))
     expect first.send(Server.people.list()) fails e and e.kind is :signed_out
     expect ann.send(Server.people.set_disabled(ann_id, true)) fails e and e.kind is :forbidden
+  })
+}
+
+test "a disabled player keeps their name until an admin renames them, and keeps their credit"
+    with scenarios, test_tabs {
+  play(() => {
+    (hana, _, bo, cy) = (new_host(), joined("Ann"), joined("Bo"), joined("Cy"))
+    (id, bo_id) = (posted(hana, "OOOOOOOOO"), id_of(hana, "Bo"))
+    _ = discover(bo, id, 0, "EEEEESWW")
+    hana.send(Server.people.set_disabled(bo_id, true))
+    expect cy.send(Server.account.rename(Edit.of("Cy", "Bo"))) fails e and e.message == taken
+    for other in [hana, cy] {
+      expect other.send(Server.people.rename(bo_id, Edit.of("Bo", "Player 7"))) fails e
+        and e.kind is :forbidden
+    }
+
+    expect hana.send(Server.people.invite("Player 7", "Bo@example.com", :player)) fails e
+      and e.code == "taken"
+    expect not hana.open_tab("/people").screen().contains("Rename")
+
+    office = signed_in("admin").open_tab("/people")
+    office.click("Rename Bo@example.com")
+    expect office.value("Their new name") == "Bo"
+    office.type("Their new name", "Ann")
+    office.click("Change name")
+    expect office.is_visible(taken)
+    office.type("Their new name", "Player 7")
+    office.click("Change name")
+    expect office.count(css("dialog")) == 0
+      and office.screen().contains("Player 7 (Bo@example.com)")
+
+    tab = cy.open_tab("/puzzles/{id}")
+    expect tab.count(css(".node[aria-label='Shape 1, 2 contacts, by Player 7']")) == 1
+    expect standings(tab) == ["1. Player 7 2 0 1 1"]
+    tab.click("Standings")
+    expect standings(tab) == ["1. Player 7 2 0 1 1"]
+  })
+}
+
+test "an admin can rename themselves, another admin and someone who's invited"
+    with scenarios, test_tabs {
+  play(() => {
+    (admin, _) = (signed_in("admin"), invited("ann", :admin))
+    admin.send(Server.people.invite("bo", "bo@example.com", :player))
+    office = admin.open_tab("/people")
+    for (user, name) in [("admin", "Olga"), ("ann", "ANN"), ("bo", "Admin")] {
+      office.click("Rename {user}@example.com")
+      office.type("Their new name", name)
+      office.click("Change name")
+    }
+
+    expect everyones_names() == ["Olga", "ANN", "Admin"]
+  })
+}
+
+test "an admin's renaming is refused if it's out of date, is for nobody, or can't be read"
+    with scenarios {
+  play(() => {
+    (admin, (ann, id)) = (signed_in("admin"), invited("ann"))
+    _ = ann.send(Server.account.rename(Edit.of("ann", "Annie")))
+    expect admin.send(Server.people.rename(id, Edit.of("ann", "Fox"))) fails e
+      and e.code == "changed_elsewhere"
+    expect admin.send(Server.people.rename("nobody", Edit.of("ann", "Fox"))) fails e
+      and e.kind is :not_found
+    expect admin.send(Server.people.rename(id, Edit.of("Annie", "\u{3164}"))) fails e
+      and e.kind is :invalid
+    expect everyones_names() == ["Admin", "Annie"]
   })
 }

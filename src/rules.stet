@@ -1,6 +1,6 @@
 // The rules that every change has to follow, whichever mutation, job or sign-up made it. If one is
-// broken, nothing is saved, and `stet prove` shows that no mutation can break one. state.tests
-// breaks each on purpose.
+// broken, nothing is saved, and `stet prove` shows that no mutation can break one that says
+// `keeps_rule`. state.tests breaks each on purpose.
 part of state
 
 pub State is saved_state.Stored {
@@ -14,6 +14,12 @@ pub State is saved_state.Stored {
       only_hosts_name_others(before, after, tx.user_id, tx.role),
     )
     proved require kept_names
+
+    // This one is only guarded, since a proof can't tell whom the library lets a host invite again.
+    tx.guard_rule(
+      "only an admin renames someone else who has joined",
+      only_admins_rename_members(before, after, tx),
+    )
 
     kept_own_names = tx.keeps_rule(
       "nobody takes a name that another account has",
@@ -104,6 +110,16 @@ pub State is saved_state.Stored {
 
 fn only_hosts_name_others(before: State, after: State, user_id: Str, role: Int) -> Bool {
   role >= Role.host.rank() or after.names.all_changes(before.names, (id, _, _) => id == user_id)
+}
+
+fn only_admins_rename_members(before: State, after: State, tx: saved_state.Tx) -> Bool {
+  tx.role >= Role.admin.rank()
+    or after.names.all_changes(before.names, (id, old_name, new_name) => {
+      old_name is none
+        or new_name is none
+        or id == tx.user_id
+        or tx.members.get(id)?.invited == true
+    })
 }
 
 // An account that respells its name isn't taking one.

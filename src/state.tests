@@ -22,9 +22,10 @@ const bos_shape = Shape { ..anns_shape, parent: 1, path: "ESWWN", contacts: 2, f
 const bos_tie = Shape { ..bos_shape, path: "ESWSS", contacts: 1, is_record: false }
 
 // Hana has posted the puzzle "pearl", which closes an hour after the epoch, and Ann has found a
-// shape with one contact.
+// shape with one contact. Cy has a name.
 fn after_anns_shape() -> State {
   var db = State {}
+  db.names.insert("cy", "Cy")
   db.puzzles.insert("pearl", pearl)
   force_shape(edit db, 1, anns_shape)
   db
@@ -61,6 +62,13 @@ test "only a host can set someone else's name" {
   expect broken_rule("ann", :player, db => db.names.put("ann", "Ann")) is none
   expect broken_rule("bo", :player, db => db.names.put("ann", "Ann")) is not none
   expect broken_rule("bo", :host, db => db.names.put("ann", "Ann")) is none
+}
+
+test "only an admin renames someone else who has joined" {
+  expect broken_rule("cy", :player, db => db.names.put("cy", "Fox")) is none
+  expect broken_rule("bo", :admin, db => db.names.put("cy", "Fox")) is none
+  expect broken_rule("bo", :host, db => db.names.put("cy", "Fox"))
+    == "only an admin renames someone else who has joined"
 }
 
 test "nobody takes a name that another account has, even an admin" {

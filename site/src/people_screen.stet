@@ -1,5 +1,8 @@
 // The hosts' list of accounts. For anyone else the query is refused, and they get the error page.
+import editing { Draft }
+import widgets/dialog
 import ../../src/account
+import ../../src/account { UserName }
 import ../../src/people { Person }
 import ../../src/roles { Role }
 import ./layout { Field, Shell }
@@ -47,6 +50,8 @@ view InviteForm(is_admin: Bool) {
 }
 
 view PersonRow(person: Person, is_admin: Bool) {
+  var is_renaming = false
+
   <li tabindex="-1">
     <div>
       "{person.name} ({person.email})"
@@ -55,6 +60,10 @@ view PersonRow(person: Person, is_admin: Bool) {
         if person.is_invited { ", invited" }
       </small>
     </div>
+    if is_admin {
+      <button aria-label="Rename {person.email}" on.click={@is_renaming = true}>"Rename"</button>
+      if @is_renaming { <RenameDialog person={person} on.close={@is_renaming = false}/> }
+    }
     if person.may_change {
       for role in Role.all.filter(it => is_admin and it != person.role) key role {
         <button
@@ -81,4 +90,27 @@ view PersonRow(person: Person, is_admin: Bool) {
       }
     }
   </li>
+}
+
+view RenameDialog(person: Person, on.close) {
+  var draft = Draft.of(UserName(person.name))
+
+  <dialog.Dialog aria-label="Rename someone" on.close={on.close()}>
+    <form
+      edits={edit @draft}
+      key={person.id}
+      on.submit={
+        await Server.people.rename(person.id, form)
+        await on.close()
+      }
+    >
+      <h2>"Rename {person.email}"</h2>
+      <Field label="Their new name" value={edit @draft} required autocomplete="off" autofocus/>
+      <p class="muted">"Their shapes and points stay with them."</p>
+      <footer>
+        <button type="button" on.click={on.close()}>"Cancel"</button>
+        <button class="primary">"Change name"</button>
+      </footer>
+    </form>
+  </dialog.Dialog>
 }
