@@ -123,6 +123,7 @@ def check(family, awarded):
     assert family["best"] == counts.index(max(counts))
     points = {row["name"]: row["points"] for row in family["standings"] if row["points"]}
     assert points == expected_points(shapes, family["best"])
+    assert sum(step["points"] for step in family["steps"] + family["off_road"]) == max(counts)
 
 
 def run(log):
@@ -139,6 +140,7 @@ def run(log):
     family = admin.call("families/of_puzzle", puzzle_id=puzzle_id)
     print(f"read {len(family['shapes'])} shapes in {time.monotonic() - began:.3f} s")
     check(family, awarded)
+    assert admin.call("standings/overall") == family["standings"]
 
 
 with tempfile.TemporaryDirectory() as folder:

@@ -1,0 +1,81 @@
+#!/usr/bin/env python3
+"""Starts the built server on first_release_data/, which was saved while points went by the line of
+parents and names could be shared. Its puzzle has these shapes:
+
+    start ┬─ 1 Ann (2 contacts)
+          └─ 2 Cy (1) ── 3 Cy (2) ── 4 Bo (3)
+
+Another player, other-ann@example.com, is named "ANN".
+"""
+import json
+import os
+import shutil
+import subprocess
+import tempfile
+import time
+import urllib.error
+import urllib.request
+from pathlib import Path
+
+SAVED = Path(__file__).parent / "first_release_data"
+
+
+class Client:
+    def __init__(self, user):
+        self.opener = urllib.request.build_opener(urllib.request.HTTPCookieProcessor())
+        self.call("account/sign_in", email=f"{user}@example.com", password="a-long-password")
+
+    def call(self, export, **arguments):
+        request = urllib.request.Request(
+            f"{os.environ['URL']}/_calls/{export}",
+            json.dumps(arguments).encode(),
+            {"content-type": "application/json"},
+        )
+        return json.load(self.opener.open(request, timeout=30))
+
+    def may_become(self, name):
+        try:
+            self.call("account/rename", change={"was": self.call("account/my_name"), "now": name})
+        except urllib.error.HTTPError as refusal:
+            assert "That name is taken" in json.load(refusal)["message"]
+            return False
+        return True
+
+
+def figures(standings):
+    return [(row["place"], row["name"], row["points"], row["stepping_stones"]) for row in standings]
+
+
+def run():
+    admin, ann, other_ann, bo = map(Client, ["admin", "ann", "other-ann", "bo"])
+    puzzle_id = ann.call("puzzles/list")[0]["id"]
+    family = ann.call("families/of_puzzle", puzzle_id=puzzle_id)
+    assert [(step["number"], step["points"]) for step in family["steps"]] == [(2, 0), (3, 0), (4, 1)]
+    assert [(step["number"], step["points"]) for step in family["off_road"]] == [(1, 2)]
+    for standings in [family["standings"], ann.call("standings/overall")]:
+        assert figures(standings) == [(1, "Ann", 2, 0), (2, "Bo", 1, 0), (3, "Cy", 0, 2)]
+
+    # Both Anns keep their name and play, and it's taken until both have given it up.
+    assert [player.call("account/my_name") for player in [ann, other_ann]] == ["Ann", "ANN"]
+    other_ann.call("shapes/publish", puzzle_id=puzzle_id, parent=4, path="EESSWWNE")
+    assert (2, "ANN", 1, 0) in figures(ann.call("standings/overall"))
+    assert ann.may_become("Ann") and other_ann.may_become("A N N") and not bo.may_become("Ann")
+    other_id = next(it["id"] for it in admin.call("people/list") if it["name"] == "A N N")
+    admin.call("people/rename", id=other_id, change={"was": "A N N", "now": "Di"})
+    assert not other_ann.may_become("ANN") and not bo.may_become("Ann")
+    assert ann.may_become("Annie") and bo.may_become("Ann")
+
+
+with tempfile.TemporaryDirectory() as folder:
+    log, data = Path(folder, "log"), shutil.copytree(SAVED, f"{folder}/data")
+    settings = {"DATA": data, "DATA_THERE": "1", "SMTP": "log"}
+    server = subprocess.Popen([os.environ["PROGRAM"]], env=os.environ | settings, stderr=log.open("w"))
+    try:
+        deadline = time.monotonic() + 30
+        while "listening on" not in log.read_text():
+            assert server.poll() is None and time.monotonic() < deadline, log.read_text()
+            time.sleep(0.05)
+        run()
+    finally:
+        server.terminate()
+        server.wait()
