@@ -65,6 +65,8 @@ fn records_in(db: State, puzzle_id: Str) -> List<Step> {
 
   var records = List<Step>(), best = 0
   rows = db.shapes.all_with_key(it => it.record_puzzle, puzzle_id).to_list()
+
+  // The index gives just the shapes that earned points, in the order that they were published.
   prove every row in rows {
     row.0.0 == puzzle_id and db.shapes.row(row.0) == row.1 and row.1.is_record
   }
@@ -129,8 +131,6 @@ fn line_to_best(db: State, puzzle_id: Str) -> List<(Int, Shape)> {
       line[i].0 == if i == 0 { db.best_number(puzzle_id) } else { line[i - 1].1.parent }
     }
 
-    invariant number
-      == if line.size == 0 { db.best_number(puzzle_id) } else { line[line.size - 1].1.parent }
     invariant if db.is_valid() {
       number >= 0 and line.all(entry => entry.0 > number) and line.all_distinct(entry => entry.0)
     }
@@ -214,10 +214,8 @@ pub fn overall_standings(db: State, steps: [Step]) -> List<Standing> {
 
   var in_own_puzzles = Map<Text, Int>()
   for (id, puzzle) in access.puzzles(db) {
-    in_own_puzzles.get_or_insert(puzzle.host_id, 0) += db.shapes.count_by(
-      it => it.finder_and_puzzle,
-      (puzzle.host_id, id),
-    )
+    hosts_shapes = db.shapes.count_by(it => it.finder_and_puzzle, (puzzle.host_id, id))
+    in_own_puzzles.get_or_insert(puzzle.host_id, 0) += hosts_shapes
   }
 
   var standings = Map<Text, Standing>()

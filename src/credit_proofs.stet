@@ -38,6 +38,7 @@ proof fn nothing_is_lost(db: State, id: Text, steps: [Step], player_id: Text) {
   prove points.best_after(db, id, count) == db.best_contacts(id)
 }
 
+// The same at each stage of the game, going one shape at a time.
 proof fn steps_add_up(db: State, id: Text, steps: [Step], player_id: Text, count: Int) {
   require account_for_every_point(db, id, steps), count >= 0
   claim steps.sum(step => points_by(step, count)) == points.best_after(db, id, count)

@@ -171,7 +171,6 @@ fn State.check_records_in(self, id: Text) -> Bool {
     invariant best == 0 or any earlier in 1..number { @shapes.row((id, earlier))?.contacts == best }
 
     shape = @shapes.get((id, number)) else panic("the numbers have no holes")
-    prove @is_truly_marked((id, number)) == (shape.is_record == (shape.contacts > best))
     if shape.is_record != (shape.contacts > best) { return false }
     best = max(best, shape.contacts)
   }

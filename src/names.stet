@@ -12,6 +12,7 @@ pub fn give(edit db: State, id: Text, name: UserName) {
     if was.row(other) is some(theirs) { key_of(theirs) != key_of(name) }
   }
 
+  // A name is refused just when it's someone else's alone, and nobody else's name changes.
   claim succeeds == (is_their_own or is_free)
   claim if succeeds { db.names.row(id) == name } else { identical(db.names, was) }
   claim db.names.differs_only_at(was, id)

@@ -74,6 +74,8 @@ export mutation publish(
   db.shapes.insert((puzzle_id, number), shape)
   db.discoveries.insert((puzzle_id, signature(puzzle.chain, fold.steps)), number)
   if is_record { db.leaders.put(puzzle_id, number) }
+
+  // To beat the best is to beat every earlier shape, and a later shape can't make a mark wrong.
   prove if was.is_valid() { db.is_truly_marked((puzzle_id, number)) } by {
     if was.is_valid() {
       prove every key: ShapeKey { was.is_sound(key) }

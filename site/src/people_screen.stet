@@ -62,7 +62,9 @@ view PersonRow(person: Person, is_admin: Bool) {
     </div>
     if is_admin {
       <button aria-label="Rename {person.email}" on.click={@is_renaming = true}>"Rename"</button>
-      if @is_renaming { <RenameDialog person={person} on.close={@is_renaming = false}/> }
+      if @is_renaming {
+        <RenameDialog person={person} on.close={@is_renaming = false}/>
+      }
     }
     if person.may_change {
       for role in Role.all.filter(it => is_admin and it != person.role) key role {
