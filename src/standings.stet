@@ -62,7 +62,7 @@ export query overall(_user: User, db: State) -> List<Standing> {
 
 // A host could have solved their chain before they posted it, so their own steps are left out.
 fn guests_steps(db: State, puzzle_id: Str, host_id: Str) -> List<Step> {
-  claim every step in result { step.finder_id != host_id }
+  claim result == credit.in_puzzle(db, puzzle_id).steps().filter(step => step.finder_id != host_id)
   claim every player_id: Text {
     if db.is_valid() {
       credit.points_of(result, player_id) == won_as_guest(db, puzzle_id, host_id, player_id)
