@@ -1,11 +1,11 @@
 # Notes
 
 ## Open questions
-- **May an account respell a name that it shares with another?** Only saved accounts can share one. Here it may, as from "ann lee" to "Ann Lee", since that's the name that it already has. So the two can come to look exactly alike, until an admin renames one. The alternative is to refuse them both any spelling of it.
+- **Should the server cut detours out of the moves that it's sent?** The board leaves them out, but someone who calls the server themselves can send moves that come back to an earlier fold. Here those are saved as they were sent, and all count toward the 300, since the ticket gives no such reason to refuse them. The alternative is to save the shorter list.
 
 ## Who may see and do what
-- A visitor may join, sign in and read how to play. They see no puzzles, shapes or names, and learn that a name is taken only once they've given the right mailed code. They can then choose another.
-- A player sees every puzzle, shape and name, and may publish shapes.
+- A visitor may join, sign in and read how to play. They see no puzzles, shapes, moves or names, and learn that a name is taken only once they've given the right mailed code. They can then choose another.
+- A player sees every puzzle, shape and name, and may publish shapes. They may replay any shape's moves, even once its puzzle has closed.
 - A host may also post puzzles, and edit, close, reopen or remove the ones that they posted. They may invite and disable players, and see email addresses. They can't rename someone who has joined.
 - An admin may do that to any puzzle, and gives out the roles, including a host's. They may rename anyone, disabled or not.
 
@@ -21,11 +21,14 @@
 9. Only a host posts a puzzle, and only that host or an admin changes it. Its chain never changes, and it can't be removed once anyone has published a shape.
 10. Nothing that a player publishes in a puzzle that they posted adds to their overall standing, whatever their role is now. Nobody else gets those points.
 11. Nobody takes a name that another account has, even a disabled or invited one, and even when two ask at once.
+12. A pull moves just the beads that the rules for pulling say, and one that's refused changes nothing.
+13. A shape's moves, played from its parent as that was saved, end at exactly that shape, and not at a turned or mirrored copy. They're never changed, added or removed once it's published.
+14. Any shape that can be published can be published with no moves. Moves don't affect points, copies or the limit of 200, and a fold that they pass through isn't a discovery.
 
 ## Other rules
 - A chain has 4 to 48 beads, and has to be able to make a contact.
 - A typed chain may have spaces, hyphens and commas. Any other mark that isn't a bead, such as the 2 in HP2H, gets it refused.
-- A chain that hasn't been posted yet is kept on its host's device. A fold is kept in the page's address.
+- A chain that hasn't been posted yet is kept on its host's device. A fold and its moves are kept in the page's address.
 - A chain can be posted only once, from either end, so that known shapes can't be discovered again.
 - If a chain reads the same from both ends, a shape that's folded from the other end looks the same, and counts as a copy.
 - A new shape may have fewer contacts than the one that it came from. Winning those back earns no points.
@@ -38,9 +41,16 @@
 - Names are the same if they differ only in case, spaces or characters that don't show. Look-alike letters count as different.
 - Anyone may change or respell their own name. One that's given up, or whose invitation is withdrawn, is free. Inviting an address again may keep its name or give it another.
 - An admin who's added from the settings takes the first free of "Admin", "Admin 2" and so on.
-- Saved accounts that share a name keep it until they're renamed.
+- Saved accounts that share a name keep it until they're renamed, and may respell it.
 - Credit goes by account, and stays if that's renamed or disabled.
 - A pivot moves the shorter arm. One that would put two beads in one place is refused.
+- Any bead, even an end, can be pulled to an empty cell that's diagonal to it and beside one of its neighbors. If it has another neighbor that isn't beside that cell, that one moves to the fourth corner of the square, which has to be empty. Each bead beyond then takes the cell left by the bead two places ahead of it, up to the first that's already beside the one ahead.
+- A refused pull says why, and names any bead that's in the way. A bead is faded only if it can neither pivot nor be pulled.
+- The held bead is pulled by dragging it, by a mark on the board, by a button, or by Q, E, Z or C. A mark never covers a swing's.
+- A shape's moves leave out those that were undone. If the chain comes back to lie as it did earlier, they leave out those in between. It has to face the same way, but may have crept across the grid.
+- The server refuses a shape that has over 300 moves, or one that can't be made. A flip that moves nothing can't be made.
+- The board publishes with no moves, and says so first, after over 300 or if its address has none that lead to its fold. It records again once the chain is back at its parent, or at a fold that the first 300 led to.
+- A shape's moves are only loaded when it's selected, and play at one a second. The road's Replay plays each shape's in turn, and goes straight to one that has none. It's paused from the selected shape's panel, and picking a shape ends it.
 - The tree draws about 120 of a large family's shapes, which are those with the most contacts, their ancestors and the one that's selected. A line of over 40 shapes may be cut down to its last 10 and those that added a contact, with dashes where it skips. The list has them all.
 - As the tree grows, its cards keep their size, and the view follows the selected shape.
 - A road to the best of over 40 steps opens with just those that earned points. A button shows the rest.
