@@ -51,6 +51,29 @@ pub fn Fold.of(steps: [Direction]) -> Fold? {
   Fold { steps, cells }
 }
 
+// The fold whose beads lie as these cells do, wherever on the grid those are.
+pub fn Fold.through(cells: [Cell]) -> Fold {
+  proved require is_whole(cells) and are_apart(cells)
+  claim result.cells.size == cells.size and every i, cell in cells {
+    (result.cells[i].x, result.cells[i].y) == (cell.x - cells[0].x, cell.y - cells[0].y)
+  }
+
+  Fold {
+    steps: List.filled_by(cells.size - 1, i => cells[i].step_to(cells[i + 1])),
+    cells: cells.map(cell => Cell { x: cell.x - cells[0].x, y: cell.y - cells[0].y }),
+  }
+}
+
+pub spec fn is_whole(cells: [Cell]) -> Bool {
+  cells.size > 0 and every i in 0..cells.size - 1 { cells[i].touches(cells[i + 1]) }
+}
+
+pub spec fn are_apart(cells: [Cell]) -> Bool {
+  every later in 0..cells.size {
+    every earlier in 0..later { cells[earlier] != cells[later] }
+  }
+}
+
 // Every puzzle starts from this.
 pub fn straight(chain: Str) -> Fold {
   claim result.cells.size == chain.size and every step in result.steps { step == :east }

@@ -21,6 +21,17 @@ pub fn Cell.touches(self, other: Cell) -> Bool {
   (@x - other.x).abs() + (@y - other.y).abs() == 1
 }
 
+pub fn Cell.step_to(self, other: Cell) -> Direction {
+  require @touches(other)
+  claim @moved(result) == other
+
+  if other.y == @y {
+    if other.x > @x { :east } else { :west }
+  } else {
+    if other.y > @y { :south } else { :north }
+  }
+}
+
 pub table Direction.clockwise(self) -> Direction {
   :east  => :south
   :south => :west
@@ -35,3 +46,13 @@ pub fn Direction.counterclockwise(self) -> Direction { @opposite().clockwise() }
 pub fn Direction.mirrored(self, axis: Direction) -> Direction {
   if self == axis or self == axis.opposite() { self } else { @opposite() }
 }
+
+// The way to a cell that meets this one only at a corner.
+pub table Diagonal | dx: Int | dy: Int {
+  northwest        | -1      | -1
+  northeast        | 1       | -1
+  southwest        | -1      | 1
+  southeast        | 1       | 1
+}
+
+pub fn Cell.across(self, way: Diagonal) -> Cell { Cell { x: @x + way.dx, y: @y + way.dy } }
