@@ -5,7 +5,7 @@ part of pivots
 pub proof fn each_arm_keeps_its_shape(
   fold: Fold,
   bead: Size,
-  move: Move,
+  move: Pivot,
   next: Fold,
   i: Int,
   j: Int,
@@ -22,7 +22,7 @@ pub proof fn each_arm_keeps_its_shape(
   prove offset(next.cells, bead, j) == target(fold, bead, move, j)
 }
 
-spec fn steps_reach_targets(fold: Fold, bead: Int, move: Move, steps: [Direction]) -> Bool {
+spec fn steps_reach_targets(fold: Fold, bead: Int, move: Pivot, steps: [Direction]) -> Bool {
   require 0 < bead < fold.steps.size
 
   steps.size == fold.steps.size and every i in 0..steps.size {
@@ -36,7 +36,7 @@ spec fn steps_reach_targets(fold: Fold, bead: Int, move: Move, steps: [Direction
 proof fn beads_follow_their_steps(
   fold: Fold,
   bead: Int,
-  move: Move,
+  move: Pivot,
   steps: [Direction],
   cells: [Cell],
 ) {
@@ -53,7 +53,7 @@ proof fn beads_follow_their_steps(
 proof fn bead_follows_its_steps(
   fold: Fold,
   bead: Int,
-  move: Move,
+  move: Pivot,
   steps: [Direction],
   cells: [Cell],
   at: Int,

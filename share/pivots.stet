@@ -6,7 +6,7 @@ import ./folds
 import ./folds { Fold, Pair }
 import ./grid { Cell, Direction }
 
-pub type Move = counterclockwise | clockwise | flip
+pub type Pivot = counterclockwise | clockwise | flip
 
 pub type Outcome = moved(Fold) | blocked(Pair) | no_change
 
@@ -16,7 +16,7 @@ pub fn can_pivot_at(fold: Fold, bead: Int) -> Bool { 0 < bead < fold.steps.size 
 // Whether the arm that moves is the one with the later beads.
 pub fn moves_tail(fold: Fold, bead: Int) -> Bool { bead >= fold.cells.size / 2 }
 
-pub fn pivot(fold: Fold, bead: Size, move: Move) -> Outcome {
+pub fn pivot(fold: Fold, bead: Size, move: Pivot) -> Outcome {
   require can_pivot_at(fold, bead)
   claim if result is :moved(next) { next.cells.size == fold.cells.size }
 
@@ -44,14 +44,14 @@ pub fn pivot(fold: Fold, bead: Size, move: Move) -> Outcome {
 pub fn loose_beads(fold: Fold) -> List<Size> {
   var loose = List<Size>()
   for bead in 1..fold.steps.size {
-    if Move.all.any(move => pivot(fold, bead, move) is :moved(_)) { loose.push(bead) }
+    if Pivot.all.any(move => pivot(fold, bead, move) is :moved(_)) { loose.push(bead) }
   }
 
   loose
 }
 
 // The steps after a pivot, whether or not there's room for it.
-fn pivoted_steps(fold: Fold, bead: Size, move: Move) -> List<Direction> {
+fn pivoted_steps(fold: Fold, bead: Size, move: Pivot) -> List<Direction> {
   require can_pivot_at(fold, bead)
   claim steps_reach_targets(fold, bead, move, result)
 
@@ -68,7 +68,7 @@ fn pivoted_steps(fold: Fold, bead: Size, move: Move) -> List<Direction> {
   })
 }
 
-fn moved(step: Direction, move: Move, held: Direction) -> Direction {
+fn moved(step: Direction, move: Pivot, held: Direction) -> Direction {
   match move {
     :counterclockwise => step.counterclockwise()
     :clockwise => step.clockwise()
@@ -87,7 +87,7 @@ pub spec fn offset(cells: [Cell], bead: Int, other: Int) -> (Int, Int) {
 }
 
 // Where a pivot sends bead `i`, as an offset from the bead that's held still.
-pub spec fn target(fold: Fold, bead: Int, move: Move, i: Int) -> (Int, Int) {
+pub spec fn target(fold: Fold, bead: Int, move: Pivot, i: Int) -> (Int, Int) {
   require 0 < bead < fold.steps.size, 0 <= i < fold.cells.size
 
   from = offset(fold.cells, bead, i)
@@ -101,7 +101,7 @@ spec fn outward(fold: Fold, bead: Int) -> Int {
 }
 
 // The same turn or mirror image is applied to the whole arm.
-spec fn swept(fold: Fold, bead: Int, move: Move, east: Int, south: Int) -> (Int, Int) {
+spec fn swept(fold: Fold, bead: Int, move: Pivot, east: Int, south: Int) -> (Int, Int) {
   require 0 < bead < fold.steps.size
 
   held = offset(fold.cells, bead, bead - outward(fold, bead))

@@ -2,7 +2,7 @@ import ./folds { all_folds, fold_of }
 import ./grid { Cell }
 import ./signatures { signature }
 
-fn after_pivot(path: Str, bead: Size, move: Move) -> Text {
+fn after_pivot(path: Str, bead: Size, move: Pivot) -> Text {
   match pivot(fold_of(path), bead, move) {
     :moved(fold) => fold.path()
     :blocked(pair) => "{pair.earlier} meets {pair.later}"
@@ -41,7 +41,7 @@ test "a bead isn't loose if every move there is blocked" {
 
 fn squared_distance(a: Cell, b: Cell) -> Int { (a.x - b.x).pow(2) + (a.y - b.y).pow(2) }
 
-test "both arms keep their shapes, whatever a player does" (tries: List<(u8, Move)>) {
+test "both arms keep their shapes, whatever a player does" (tries: List<(u8, Pivot)>) {
   var fold = fold_of("EESSWSEEE")
   for (pick, move) in tries {
     bead = 1 + Int(pick) % 8
@@ -64,7 +64,7 @@ test "pivots lead from the straight chain to every shape of 8 beads" {
   while waiting.pop() is some(fold) {
     if not reached.add(signature(chain, fold.steps)) { continue }
     for bead in 1..7 {
-      for move in Move.all {
+      for move in Pivot.all {
         if pivot(fold, bead, move) is :moved(next) { waiting.push(next) }
       }
     }

@@ -4,10 +4,10 @@ import widgets/shortcuts
 import ../../share/folds
 import ../../share/folds { Fold, Pair }
 import ../../share/pivots
-import ../../share/pivots { Move }
+import ../../share/pivots { Pivot }
 import ./pictures
 
-pub type Command = pivot(Move) | previous_bead | next_bead | undo | redo
+pub type Command = pivot(Pivot) | previous_bead | next_bead | undo | redo
 
 pub const commands: List<shortcuts.Command<Command>> = [
   shortcuts.Command { id: :previous_bead, label: "Previous bead", keys: "left" },
@@ -46,7 +46,7 @@ pub helper bench(chain: Text, start: Text, path: Text, on.change: Text) {
     @clash = none
   }
 
-  pub fn pivot(move: Move) {
+  pub fn pivot(move: Pivot) {
     match pivots.pivot(@fold, @bead, move) {
       :moved(next) => change_to(next.path())
       :blocked(pair) => @clash = pair

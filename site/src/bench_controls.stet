@@ -2,7 +2,7 @@
 import icons { Icon }
 import widgets/shortcuts
 import ../../share/pivots
-import ../../share/pivots { Move }
+import ../../share/pivots { Pivot }
 import ./bench { bench, commands }
 import ./board { Board }
 import ./pictures
@@ -14,15 +14,15 @@ pub view FoldingTable(chain: Str, bench: bench) {
     <div class="controls">
       <div class="row">
         <div class="row moves">
-          <MoveButton chain={chain} bench={bench} move={:counterclockwise} label="Swing left">
+          <PivotButton chain={chain} bench={bench} move={:counterclockwise} label="Swing left">
             <Icon name={icons.rotate_ccw}/>
-          </MoveButton>
-          <MoveButton chain={chain} bench={bench} move={:clockwise} label="Swing right">
+          </PivotButton>
+          <PivotButton chain={chain} bench={bench} move={:clockwise} label="Swing right">
             <Icon name={icons.rotate_cw}/>
-          </MoveButton>
-          <MoveButton chain={chain} bench={bench} move={:flip} label="Flip">
+          </PivotButton>
+          <PivotButton chain={chain} bench={bench} move={:flip} label="Flip">
             <Icon name={icons.flip_vertical_2}/>
-          </MoveButton>
+          </PivotButton>
         </div>
         <HistoryButtons bench={bench}/>
       </div>
@@ -60,7 +60,7 @@ view BeadStrip(chain: Str, bench: bench) {
 }
 
 // Says what the move would do to the count. A blocked one can still be pressed, to find out why.
-view MoveButton(chain: Str, bench: bench, move: Move, label: Str, children: view()) {
+view PivotButton(chain: Str, bench: bench, move: Pivot, label: Str, children: view()) {
   live outcome = pivots.pivot(bench.fold, bench.bead, move)
 
   <button

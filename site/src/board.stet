@@ -2,7 +2,7 @@
 // the keyboard and for screen readers.
 import ../../share/pivots
 import ../../share/folds { Fold }
-import ../../share/pivots { Move }
+import ../../share/pivots { Pivot }
 import ./bench { bench }
 import ./geometry
 import ./geometry { Point }
@@ -33,7 +33,7 @@ pub view Board(chain: Str, bench: bench) {
     for bead, point in @points key bead {
       <BeadTarget chain={chain} bench={bench} bead={bead} at={point}/>
     }
-    for move in [Move.counterclockwise, Move.clockwise] {
+    for move in [Pivot.counterclockwise, Pivot.clockwise] {
       if @motion.has_arrived and pivots.pivot(bench.fold, bench.bead, move) is :moved(next) {
         <SwingHandle
           chain={chain}
