@@ -47,10 +47,10 @@ pub fn Move.made_on(self, fold: Fold) -> Fold? {
 }
 
 // Gives `start` and then the fold after each move, up to the first that can't be made.
-pub fn play(start: Fold, moves: [Move]) -> List<Fold> {
+pub fn stages_of(start: Fold, moves: [Move]) -> List<Fold> {
   claim 1 <= result.size <= moves.size + 1
-  claim every i, fold in result { after(start, moves, i) == fold }
-  claim result.size > moves.size or after(start, moves, moves.size) is none
+  claim every i, fold in result { fold_after(start, moves, i) == fold }
+  claim result.size > moves.size or fold_after(start, moves, moves.size) is none
 
   var stages: List<Fold> = [start]
   for i, move in moves { stages.push(move.made_on(stages[i]) else break) }
@@ -58,7 +58,7 @@ pub fn play(start: Fold, moves: [Move]) -> List<Fold> {
 }
 
 // The fold after this many of the moves, if they can all be made.
-pub spec fn after(start: Fold, moves: [Move], count: Int) -> Fold? {
+pub spec fn fold_after(start: Fold, moves: [Move], count: Int) -> Fold? {
   if count <= 0 { return start }
-  (try moves.get(count - 1)).made_on(try after(start, moves, count - 1))
+  (try moves.get(count - 1)).made_on(try fold_after(start, moves, count - 1))
 }

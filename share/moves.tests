@@ -9,7 +9,7 @@ pub fn pull(bead: Size, way: Diagonal) -> Move { :pull(bead - 1, way) }
 pub fn anns_moves() -> List<Move> { [right(5), right(6), pull(6, :northeast)] }
 
 fn paths_after(moves: [Move]) -> List<Text> {
-  play(fold_of("EEEEEEEE"), moves)[1..].map(fold => fold.path())
+  stages_of(fold_of("EEEEEEEE"), moves)[1..].map(fold => fold.path())
 }
 
 test "pivots and pulls are played in turn" {

@@ -2,6 +2,7 @@ import calls { Edit }
 import server/access_test { Customer }
 import server/scenarios { anonymous }
 import server/two_worlds
+import ../share/moves { right }
 import ./account { joined, signed_in }
 import ./hosting
 import ./main { play }
@@ -45,7 +46,7 @@ test "only hosts can tell what a player's email address is" with scenarios {
 }
 
 // This tries every route, so it would also catch one that's opened to visitors later.
-test "a visitor can't tell anything about puzzles, shapes or names" with scenarios {
+test "a visitor can't tell anything about puzzles, shapes, moves or names" with scenarios {
   set_time_limit(5m)
   two_worlds.run(play, worlds => {
     (admin, (ann, _)) = (signed_in("admin"), invited("ann"))
@@ -53,6 +54,7 @@ test "a visitor can't tell anything about puzzles, shapes or names" with scenari
     _ = worlds.secretly(owner: ann, outsiders: [anonymous()], () => {
       _ = posted(admin, "OWOWWOOWOWWOWOOWWOWO", title: "Opal")
       _ = ann.send(Server.account.rename(Edit.of("ann", "Annie")))
+      _ = discover(ann, id, 0, "EEEES", moves: [right(5)])
       ann.post_call(Server.shapes.publish(id, 0, "ESWWW"))
     })
   })

@@ -4,6 +4,7 @@ import calls
 import server/backend { User }
 import ../share/family { Relative }
 import ../share/folds
+import ../share/moves { Move }
 import ./access
 import ./account
 import ./credit
@@ -118,6 +119,15 @@ export query shape(_user: User, db: State, puzzle_id: Text, number: Int) -> Rela
   }
 
   relative(db, puzzle_id, number)
+}
+
+// The moves that led to a shape from its parent. It's empty if none were recorded.
+export query moves(_user: User, db: State, puzzle_id: Text, number: Int) -> List<Move> {
+  claim succeeds == (db.puzzles.has(puzzle_id) and db.has_shape(puzzle_id, number))
+  claim if succeeds { result == (db.moves.get((puzzle_id, number)) else []) }
+
+  _ = relative(db, puzzle_id, number)
+  db.moves.get((puzzle_id, number)) else []
 }
 
 pub fn relative(db: State, puzzle_id: Str, number: Int) -> Relative {

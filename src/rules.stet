@@ -66,6 +66,16 @@ pub State is saved_state.Stored {
       tx.keeps_rule("a shape comes from an earlier one", parents_come_first(before, after))
     proved require kept_parents
 
+    kept_old_moves =
+      tx.keeps_rule("a shape's moves never change once it's published", moves_stay(before, after))
+    proved require kept_old_moves
+
+    kept_new_moves = tx.keeps_rule(
+      "a shape's moves lead to it from its parent",
+      moves_lead_to_shapes(before, after),
+    )
+    proved require kept_new_moves
+
     kept_deadlines = tx.keeps_rule(
       "nothing is published to a closed puzzle",
       puzzles_were_open(before, after, tx.now),
@@ -99,6 +109,7 @@ pub State is saved_state.Stored {
     // At a start, `before` is empty. Later changes are proved, so they needn't test every row.
     if before.shapes.size() == 0 {
       checks.guard_rule("every saved count is right", shapes_are_sound(before, after))
+      checks.guard_rule("all saved moves lead to their shapes", moves_lead_to_shapes(before, after))
       checks.guard_rule("the saved rows agree with one another", after.has_valid_rows())
     }
 
@@ -211,6 +222,24 @@ fn parents_come_first(before: State, after: State) -> Bool {
     (puzzle_id, number) = key
     parent = new_shape?.parent else return true
     parent < number and (parent == 0 or before.shapes.has((puzzle_id, parent)))
+  })
+}
+
+fn moves_stay(before: State, after: State) -> Bool {
+  after.moves.all_changes(
+    before.moves,
+    (key, old_moves, _) => old_moves is none and not before.shapes.has(key),
+  )
+}
+
+fn moves_lead_to_shapes(before: State, after: State) -> Bool {
+  after.moves.all_changes(before.moves, (key, _, new_moves) => {
+    (puzzle_id, number) = key
+    moves = new_moves else return true
+    parent = after.shapes.get(key)?.parent else return false
+    start = after.fold_of(puzzle_id, parent) else return false
+    fold = after.fold_of(puzzle_id, number) else return false
+    moves.size <= most_moves and stages_of(start, moves).get(moves.size) == fold
   })
 }
 

@@ -16,6 +16,18 @@ spec fn looks_like(db: State, key: ShapeKey, path: Str) -> Bool {
   db.shapes.row(key) is some(shape) and is_same_shape(chain, shape.path, path)
 }
 
+// Whether the moves end at exactly this fold, if they're played from the parent as it was saved.
+spec fn lead_to(db: State, parent: ShapeKey, moves: [Move], fold: Fold) -> Bool {
+  chain = db.puzzles.row(parent.0)?.chain else return false
+  start = if db.shapes.row(parent) is some(shape) {
+    folds.read(chain, shape.path)
+  } else {
+    some(folds.straight(chain))
+  }
+
+  start is some(first) and fold_after(first, moves, moves.size) == fold
+}
+
 proof fn signatures_find_likenesses(db: State, puzzle_id: Text, chain: Str, path: Str) {
   require puzzle_id.size <= Size.max_items()
   require db.puzzles.row(puzzle_id)?.chain == chain, folds.is_sound(chain, path)

@@ -6,6 +6,7 @@ import server/backend { Tx, User }
 import ../share/folds
 import ../share/folds { Fold }
 import ../share/likeness { is_same_shape }
+import ../share/moves { Move, fold_after, most_moves, stages_of }
 import ../share/signatures
 import ../share/signatures { signature, signature_of }
 import ./access
@@ -17,7 +18,7 @@ const most_shapes_each = 200
 
 pub data Published { number: Int, is_record: Bool }
 
-// The page sends only the path. Its contacts are counted here.
+// The page sends only the path and any moves. The contacts are counted, and the moves played, here.
 export mutation publish(
   user: User,
   edit db: State,
@@ -25,8 +26,9 @@ export mutation publish(
   puzzle_id: Text,
   parent: Int,
   path: Text,
+  moves: List<Move> = [],
 ) -> Published {
-  // A new, sound shape is accepted. The limit is written out, so that a slip in it is caught.
+  // A new, sound shape is accepted. The limits are written out, so that a slip in one is caught.
   spec was = old db
   claim if was.is_valid() {
     succeeds
@@ -35,6 +37,8 @@ export mutation publish(
         and 0 <= parent <= was.shapes.count_under(puzzle_id)
         and folds.read(puzzle.chain, path) is some(fold)
         and is_new(was, puzzle_id, path)
+        and (moves.is_empty()
+          or (moves.size <= 300 and lead_to(was, (puzzle_id, parent), moves, fold)))
         and (fold.contacts(puzzle.chain).size > was.best_contacts(puzzle_id)
           or was.shapes.rows_with(it => it.finder_and_puzzle, (old tx.user_id, puzzle_id)).size()
             < 200))
@@ -45,6 +49,8 @@ export mutation publish(
     db.shapes.get((puzzle_id, result.number)) is some(saved)
       and (saved.parent, saved.path, saved.is_record) == (parent, path, result.is_record)
   }
+
+  claim if succeeds and not moves.is_empty() { db.moves.get((puzzle_id, result.number)) == moves }
 
   puzzle = access.puzzle(db, puzzle_id)
   if not puzzle.is_open(tx.now) {
@@ -61,6 +67,10 @@ export mutation publish(
     fail calls.invalid(copy_notice(db, user, puzzle_id, original))
   }
 
+  if not moves.is_empty() {
+    check_moves(db.fold_of(puzzle_id, parent) else panic("a saved shape is a fold"), moves, fold)
+  }
+
   contacts = fold.contacts(puzzle.chain).size
   is_record = contacts > db.best_contacts(puzzle_id)
   if not is_record { check_room(db, tx.user_id, puzzle_id) }
@@ -72,6 +82,7 @@ export mutation publish(
   prove if db.is_valid() { not db.shapes.has((puzzle_id, number)) }
 
   db.shapes.insert((puzzle_id, number), shape)
+  if not moves.is_empty() { db.moves.insert((puzzle_id, number), moves) }
   db.discoveries.insert((puzzle_id, signature(puzzle.chain, fold.steps)), number)
   if is_record { db.leaders.put(puzzle_id, number) }
 
@@ -125,6 +136,18 @@ fn find_original(db: State, puzzle_id: Text, chain: Str, path: Str, fold: Fold) 
 fn read_fold(chain: Str, path: Str) -> Fold {
   folds.read(chain, path)
     else fail calls.invalid("That isn't a fold of this chain. Each bead needs a place of its own.")
+}
+
+fn check_moves(start: Fold, moves: [Move], fold: Fold) {
+  claim succeeds == (moves.size <= 300 and fold_after(start, moves, moves.size) == fold)
+
+  if moves.size > most_moves {
+    fail calls.invalid("A shape can't keep over {most_moves} moves. Publish it without them.")
+  }
+
+  stages = stages_of(start, moves)
+  end = stages.get(moves.size) else fail calls.invalid("Move {stages.size} can't be made.")
+  if end != fold { fail calls.invalid("Those moves don't end at this fold.") }
 }
 
 fn copy_notice(db: State, user: User, puzzle_id: Str, number: Int) -> Text {

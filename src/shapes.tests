@@ -1,7 +1,9 @@
 import tasks
 import server/scenarios { TestClient, anonymous, kill, start, wait }
 import ../share/folds { all_folds }
+import ../share/moves { anns_moves, left, pull, right }
 import ./account { joined, signed_in }
+import ./families
 import ./main { play }
 import ./people { invited }
 import ./puzzles { new_host, posted }
@@ -10,8 +12,14 @@ import ./standings
 with scenarios
 
 // Returns the new shape's number.
-pub fn discover(player: TestClient, puzzle_id: Str, parent: Int, path: Str) -> Int {
-  player.send(Server.shapes.publish(puzzle_id, parent, path)).number
+pub fn discover(
+  player: TestClient,
+  puzzle_id: Str,
+  parent: Int,
+  path: Str,
+  moves: [Move] = [],
+) -> Int {
+  player.send(Server.shapes.publish(puzzle_id, parent, path, moves)).number
 }
 
 test "a shape is a record only if it has more contacts than any before it" {
@@ -149,5 +157,88 @@ test "after 200 shapes, a player can only publish a record" {
 
     // The limit is for each puzzle.
     expect discover(ann, posted(hana, "OWWO"), 0, "EES") == 1
+  })
+}
+
+// ## Moves
+
+fn points_in(player: TestClient, id: Str) -> List<(Text, Int)> {
+  player.send(Server.families.of_puzzle(id)).standings.map(row => (copy row.name, row.points))
+}
+
+test "a shape keeps its moves, and a fold that they pass through is still there to be found" {
+  play(() => {
+    (ann, bo, id) = (joined("ann"), joined("bo"), posted(new_host(), "OOOOOOOOO"))
+    _ = discover(ann, id, 0, "EEEEESWW", moves: anns_moves())
+    kill()
+    start([])
+    _ = discover(bo, id, 0, "EEEESWWW")
+    expect points_in(bo, id) == [("ann", 2), ("bo", 1)]
+    expect [0, 1, 2].map(number => bo.send(Server.families.moves(id, number)))
+      == [[], anns_moves(), []]
+    expect bo.send(Server.families.moves(id, 3)) fails e and e.kind is :not_found
+    expect anonymous().send(Server.families.moves(id, 1)) fails e and e.kind is :signed_out
+  })
+}
+
+test "a shape is refused, and nothing is saved, unless its moves end at exactly that fold" {
+  play(() => {
+    (bo, id) = (joined("bo"), posted(new_host(), "OOOOOOOOO"))
+    hook = anns_moves()[..2]
+    expect discover(bo, id, 0, "EESSWWNE", moves: anns_moves()) fails e
+      and e.message == "Those moves don't end at this fold."
+    expect discover(bo, id, 0, "EEEENWWW", moves: hook) fails e
+      and e.message == "Those moves don't end at this fold."
+    for impossible in [pull(3, :southeast), pull(10, :northeast), right(9), :pivot(2, :flip)] {
+      expect discover(bo, id, 0, "EEEESWWW", moves: [right(5), right(6), impossible]) fails e
+        and e.message == "Move 3 can't be made."
+    }
+
+    expect bo.send(Server.puzzles.one(id)).shape_count == 0
+    expect discover(bo, id, 0, "EEEESWWW") == 1 and bo.send(Server.families.moves(id, 1)).is_empty()
+  })
+}
+
+test "a shape may have 300 moves, but not 301" {
+  play(() => {
+    (bo, id) = (joined("bo"), posted(new_host(), "OOOOOOOOO"))
+
+    // Three swings one way bring an arm back to where it was.
+    detour = List.filled(297, right(8))
+    expect discover(
+      bo,
+      id,
+      0,
+      "EEEEESWW",
+      moves: detour + [left(5), left(5)] + anns_moves()[1..],
+    ) fails e and e.message.contains("over 300 moves")
+    expect discover(bo, id, 0, "EEEEESWW", moves: detour + anns_moves()) == 1
+    expect bo.send(Server.families.moves(id, 1)).size == 300
+  })
+}
+
+test "moves are played from the parent as it was saved, whichever way that faces" {
+  play(() => {
+    (ann, id) = (joined("ann"), posted(new_host(), "OOOOOOOOO"))
+    _ = discover(ann, id, 0, "SSSSWWWW")
+    expect discover(ann, id, 1, "EEEESWWW", moves: [right(6)]) fails _
+    expect discover(ann, id, 0, "SSSSWNNN", moves: [right(6)]) fails _
+    expect discover(ann, id, 1, "SSSSWNNN", moves: [right(6)]) == 2
+  })
+}
+
+test "when two players publish one shape at once, it keeps the moves of the one who was first" {
+  play(() => {
+    (players, id) = ([joined("ann"), joined("bo")], posted(new_host(), "OOOOOOOOO"))
+    (paths, routes) = (["EEEESWWW", "EEEENWWW"], [[right(5), right(6)], [left(5), left(6)]])
+    simulate(only: [], () => {
+      replies = tasks.map_index(2, i => {
+        players[i].post_call(Server.shapes.publish(id, 0, paths[i], routes[i]))
+      })
+
+      first = replies.find_where(reply => reply.status() == 200) else never
+      expect replies[1 - first].contains("already found this")
+      expect players[0].send(Server.families.moves(id, 1)) == routes[first]
+    })
   })
 }

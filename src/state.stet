@@ -10,6 +10,7 @@ import ../share/chains
 import ../share/chains { Chain }
 import ../share/folds
 import ../share/folds { Fold }
+import ../share/moves { Move, most_moves, stages_of }
 import ../share/signatures
 import ../share/signatures { Signature, signature, signature_of }
 import ./legible { is_legible }
@@ -101,6 +102,10 @@ pub type State {
   pub puzzles: store.Table<Text, Puzzle, store.InMemory, PuzzleIndexes> = store.Table(),  // by id
   pub shapes: store.Table<ShapeKey, Shape, store.InMemory, ShapeIndexes> = store.Table(),
 
+  // The moves that led to a shape from its parent, if it has any. They're kept apart from the shape
+  // so that reading a family doesn't read them.
+  pub moves: store.Table<ShapeKey, List<Move>> = store.Table(),
+
   // Each shape's number, by its puzzle and its signature.
   pub discoveries: store.Table<(Text, Signature), Int> = store.Table(),
 
@@ -116,6 +121,13 @@ pub fn State.best_contacts(self, puzzle_id: Str) -> Int {
 
 pub fn State.has_shape(self, puzzle_id: Str, number: Int) -> Bool {
   number == 0 or @shapes.has((puzzle_id, number))
+}
+
+// A shape's fold, lying as it was saved.
+pub fn State.fold_of(self, puzzle_id: Str, number: Int) -> Fold? {
+  chain = try @puzzles.get(puzzle_id)?.chain
+  if number == 0 { return folds.straight(chain) }
+  folds.read(chain, try @shapes.get((puzzle_id, number))?.path)
 }
 
 pub State is store.Tables

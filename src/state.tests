@@ -1,6 +1,8 @@
 // These tests break each rule in `State.rules` on purpose. The mutations never do, so nothing else
 // would notice if a rule were weakened or removed.
 
+import ../share/moves { left, right }
+
 const pearl = Puzzle {
   host_id: "hana",
   chain: "OWWOWO",
@@ -140,6 +142,33 @@ test "a copy of a known shape is never published" {
 test "a shape comes from an earlier one" {
   expect broken_by_bo(Shape { ..bos_shape, parent: each(-1, 2, 3) })
     == "a shape comes from an earlier one"
+}
+
+test "a shape's moves never change once it's published, even if it had none" {
+  rule = "a shape's moves never change once it's published"
+  expect broken_rule("ann", :admin, db => db.moves.put(("pearl", 1), [left(2)])) == rule
+
+  var before = after_anns_shape()
+  before.moves.put(("pearl", 1), [left(2)])
+  var after = copy before
+  if each(true, false) { after.moves.clear() } else { after.moves.put(("pearl", 1), [right(2)]) }
+  expect not moves_stay(before, after)
+}
+
+fn broken_by_moves(number: Int, moves: List<Move>) -> Text? {
+  broken_rule("bo", :player, db => {
+    force_shape(edit db, 2, bos_shape)
+    db.moves.put(("pearl", number), moves)
+  })
+}
+
+test "a shape's moves lead to it from its parent" {
+  rule = "a shape's moves lead to it from its parent"
+  expect broken_by_moves(2, [right(5)]) is none
+  expect broken_by_moves(2, [left(5)]) == rule
+  expect broken_by_moves(2, [right(5), right(6)]) == rule
+  expect broken_by_moves(2, List.filled(301, right(5))) == rule
+  expect broken_by_moves(3, [right(5)]) == rule
 }
 
 test "nothing is published to a closed puzzle" {
