@@ -3,11 +3,13 @@ import extra/undo
 import widgets/shortcuts
 import ../../share/folds
 import ../../share/folds { Fold, Pair }
+import ../../share/grid { Diagonal }
 import ../../share/pivots
 import ../../share/pivots { Pivot }
+import ../../share/pulls
 import ./pictures
 
-pub type Command = pivot(Pivot) | previous_bead | next_bead | undo | redo
+pub type Command = pivot(Pivot) | pull(Diagonal) | previous_bead | next_bead | undo | redo
 
 pub const commands: List<shortcuts.Command<Command>> = [
   shortcuts.Command { id: :previous_bead, label: "Previous bead", keys: "left" },
@@ -15,9 +17,16 @@ pub const commands: List<shortcuts.Command<Command>> = [
   shortcuts.Command { id: :pivot(:counterclockwise), label: "Swing left", keys: "a" },
   shortcuts.Command { id: :pivot(:clockwise), label: "Swing right", keys: "d" },
   shortcuts.Command { id: :pivot(:flip), label: "Flip", keys: "f" },
+  shortcuts.Command { id: :pull(:northwest), label: "Pull northwest", keys: "q" },
+  shortcuts.Command { id: :pull(:northeast), label: "Pull northeast", keys: "e" },
+  shortcuts.Command { id: :pull(:southwest), label: "Pull southwest", keys: "z" },
+  shortcuts.Command { id: :pull(:southeast), label: "Pull southeast", keys: "c" },
   shortcuts.Command { id: :undo, label: "Undo", keys: "mod+z" },
   shortcuts.Command { id: :redo, label: "Redo", keys: "mod+shift+z" },
 ]
+
+// Why a move wasn't made. A pivot's has the two beads that would have met.
+pub type Refusal = pivot(Pair) | pull(pulls.Refusal)
 
 // The caller keeps `path`, which may come from the address. If that isn't a fold of the chain, the
 // bench shows `start`.
@@ -27,30 +36,48 @@ pub helper bench(chain: Text, start: Text, path: Text, on.change: Text) {
 
   pub live fold: Fold = folds.read(chain, path) else pictures.published_fold(chain, start)
   pub live contacts: List<Pair> = @fold.contacts(chain)
-  live loose_beads: List<Size> = pivots.loose_beads(@fold)
+  live hinges: List<Size> = pivots.loose_beads(@fold)
+  live are_loose: List<Bool> = List.filled_by(chain.size, i => @hinges.has(i) or pulls.can_pull(@fold, i))
   pub live is_at_start = @fold.path() == start
   pub live can_undo = @history.can_undo()
   pub live can_redo = @history.can_redo()
 
-  // The bead to pivot at, which is at first the loose one that's nearest the middle.
-  pub var bead: Size = @loose_beads.min_by(it => (it - chain.size / 2).abs()) else 1
+  // The bead that's held. At first, that's the one nearest the middle of those that can pivot.
+  pub var bead: Size = @hinges.min_by(it => (it - chain.size / 2).abs()) else 1
 
-  // The two beads that would have met, if the last pivot was refused.
-  pub var clash: Pair? = none
+  pub live has_arm = pivots.can_pivot_at(@fold, @bead)
+  pub live can_pivot = @hinges.has(@bead)
+  pub var refusal: Refusal? = none
 
-  pub fn is_loose(position: Int) -> Bool { @loose_beads.any(it => it == position) }
+  pub fn is_loose(position: Int) -> Bool { @are_loose[position] }
+
+  pub fn is_in_the_way(position: Int) -> Bool {
+    match @refusal else return false {
+      :pivot(pair) => pair.earlier == position or pair.later == position
+      :pull(:cell_taken(other) | :corner_taken(other)) => other == position
+      else => false
+    }
+  }
 
   pub fn choose(chosen: Int) {
-    if not pivots.can_pivot_at(@fold, chosen) { return }
+    if not 0 <= chosen < chain.size { return }
     @bead = chosen
-    @clash = none
+    @refusal = none
   }
 
   pub fn pivot(move: Pivot) {
+    if not @has_arm { return }
     match pivots.pivot(@fold, @bead, move) {
       :moved(next) => change_to(next.path())
-      :blocked(pair) => @clash = pair
-      :no_change => @clash = none
+      :blocked(pair) => @refusal = :pivot(pair)
+      :no_change => @refusal = none
+    }
+  }
+
+  pub fn pull(way: Diagonal) {
+    match pulls.pull(@fold, @bead, way) {
+      :moved(next) => change_to(next.fold.path())
+      :refused(reason) => @refusal = :pull(reason)
     }
   }
 
@@ -70,6 +97,7 @@ pub helper bench(chain: Text, start: Text, path: Text, on.change: Text) {
   pub fn press(event: KeyEvent) {
     match @listener.press(event, commands) else return {
       :pivot(move) => pivot(move)
+      :pull(way) => pull(way)
       :previous_bead => choose(@bead - 1)
       :next_bead => choose(@bead + 1)
       :undo => undo()
@@ -83,7 +111,7 @@ pub helper bench(chain: Text, start: Text, path: Text, on.change: Text) {
   }
 
   fn show(next: Text) {
-    @clash = none
+    @refusal = none
     on.change(next)
   }
 }

@@ -1,14 +1,16 @@
 .folding-table { position: relative; padding: 0; overflow: hidden }
 .tally { position: absolute; top: 0.6rem; inset-inline-start: 0.6rem; background: var(--card); color: var(--contact-text) }
 .controls { display: grid; gap: 0.75rem; padding: 1rem }
-.moves, .history { --gap: 0.5rem }
+.moves, .pulls, .history { --gap: 0.5rem }
 .stuck:not([aria-pressed=true]) { opacity: 0.45 }
-.move .badge { justify-content: center; min-width: 3.9rem }
+.move .badge, .pull .badge { justify-content: center; min-width: 3.9rem }
+.way { display: inline-flex; align-items: center; gap: 0.25rem }
 .hint { margin: 0; font-size: 0.875rem }
 .hint:not(.danger) { color: var(--muted-foreground) }
 
 @media (width < 40rem) {
   .moves { display: grid; grid-template-columns: repeat(3, 1fr); width: 100% }
-  .move { flex-direction: column; gap: 0.2rem; height: auto; padding: 0.5rem 0 }
+  .pulls { display: grid; grid-template-columns: repeat(4, minmax(0, 1fr)) }
+  .move, .pull { flex-direction: column; gap: 0.2rem; height: auto; padding: 0.5rem 0 }
   .hint { min-height: 2lh }
 }

@@ -1,8 +1,10 @@
 // The board, with the buttons that go under it.
 import icons { Icon }
 import widgets/shortcuts
+import ../../share/grid { Diagonal }
 import ../../share/pivots
 import ../../share/pivots { Pivot }
+import ../../share/pulls
 import ./bench { bench, commands }
 import ./board { Board }
 import ./pictures
@@ -26,23 +28,34 @@ pub view FoldingTable(chain: Str, bench: bench) {
         </div>
         <HistoryButtons bench={bench}/>
       </div>
-      <p role="status" class="hint" class.danger={bench.clash is not none}>
-        if bench.clash is some(pair) {
-          "There's no room: beads {pair.earlier + 1} and {pair.later + 1} would be in one place."
-        } else if not bench.is_loose(bench.bead) {
-          "Bead {bench.bead + 1} is boxed in. Try one that isn't faded below."
-        } else {
-          "Holding bead {bench.bead + 1}. The shaded arm is the one that moves."
-        }
+      <div class="row pulls" role="group" aria-label="Pull bead {bench.bead + 1}">
+        for way in Diagonal.all { <PullButton chain={chain} bench={bench} way={way}/> }
+      </div>
+      <p role="status" class="hint" class.danger={bench.refusal is not none}>
+        <Hint bench={bench}/>
       </p>
       <BeadStrip chain={chain} bench={bench}/>
     </div>
   </div>
 }
 
+view Hint(bench: bench) {
+  live held = bench.bead + 1
+
+  match bench.refusal {
+    some(:pivot(pair)) => "There's no room: beads {pair.earlier + 1} and {pair.later + 1} would be in one place."
+    some(:pull(:cell_taken(other))) => "There's no room: bead {other + 1} is in that cell."
+    some(:pull(:corner_taken(other))) => "There's no room for the chain to follow: bead {other + 1} is in the way."
+    some(:pull(:out_of_reach)) => "That's too far: the cell isn't beside a neighbor of bead {@held} on the chain."
+    none if not bench.is_loose(bench.bead) => "Bead {@held} is boxed in. Try one that isn't faded below."
+    none if not bench.can_pivot => "Holding bead {@held}. It can't pivot, but it can be pulled."
+    none => "Holding bead {@held}. The shaded arm is the one that swings."
+  }
+}
+
 // The chain in a row, which is easier to pick from with a finger or a keyboard than the board is.
 view BeadStrip(chain: Str, bench: bench) {
-  <div class="bead-strip" role="group" aria-label="The bead to pivot at">
+  <div class="bead-strip" role="group" aria-label="The bead to hold">
     for bead in 0..chain.size {
       kind = pictures.kind_of(chain, bead)
       <button
@@ -50,7 +63,6 @@ view BeadStrip(chain: Str, bench: bench) {
         class.stuck={not bench.is_loose(bead)}
         aria-label="Bead {bead + 1}, {kind}"
         aria-pressed={bead == bench.bead}
-        disabled={not pivots.can_pivot_at(bench.fold, bead)}
         on.click={bench.choose(bead)}
       >
         "{bead + 1}"
@@ -61,7 +73,7 @@ view BeadStrip(chain: Str, bench: bench) {
 
 // Says what the move would do to the count. A blocked one can still be pressed, to find out why.
 view PivotButton(chain: Str, bench: bench, move: Pivot, label: Str, children: view()) {
-  live outcome = pivots.pivot(bench.fold, bench.bead, move)
+  live outcome: pivots.Outcome = if bench.has_arm { pivots.pivot(bench.fold, bench.bead, move) } else { :no_change }
 
   <button
     class="move"
@@ -72,16 +84,44 @@ view PivotButton(chain: Str, bench: bench, move: Pivot, label: Str, children: vi
     children()
     {label}
     match @outcome {
-      :moved(next) => {
-        gain = next.contacts(chain).size - bench.contacts.size
-        <span class="badge" class.success={gain > 0} class.warning={gain < 0}>
-          {pictures.gain_text(gain)}
-        </span>
-      }
+      :moved(next) => <GainBadge gain={next.contacts(chain).size - bench.contacts.size}/>
       :blocked(_) => <span class="badge danger">"blocked"</span>
-      :no_change => <span class="badge">"in line"</span>
+      :no_change => <span class="badge">if bench.has_arm { "in line" } else { "no arm" }</span>
     }
   </button>
+}
+
+// A refused pull can still be pressed too.
+view PullButton(chain: Str, bench: bench, way: Diagonal) {
+  <button
+    class="pull"
+    aria-label="Pull {way.name}"
+    aria-describedby="pull-{way.name}"
+    on.click={bench.pull(way)}
+  >
+    <span class="way">
+      "Pull"
+      match way {
+        :northwest => <Icon name={icons.arrow_up_left}/>
+        :northeast => <Icon name={icons.arrow_up_right}/>
+        :southwest => <Icon name={icons.arrow_down_left}/>
+        :southeast => <Icon name={icons.arrow_down_right}/>
+      }
+    </span>
+    <span id="pull-{way.name}">
+      match pulls.pull(bench.fold, bench.bead, way) {
+        :moved(next) => <GainBadge gain={next.fold.contacts(chain).size - bench.contacts.size}/>
+        :refused(:out_of_reach) => <span class="badge">"too far"</span>
+        :refused(_) => <span class="badge danger">"blocked"</span>
+      }
+    </span>
+  </button>
+}
+
+view GainBadge(gain: Int) {
+  <span class="badge" class.success={gain > 0} class.warning={gain < 0}>
+    {pictures.gain_text(gain)}
+  </span>
 }
 
 view HistoryButtons(bench: bench) {

@@ -24,7 +24,7 @@ pub view Board(chain: Str, bench: bench) {
   >
     <GridDots/>
     <circle class="held" cx={@held.x} cy={@held.y} r="0.5"/>
-    <polyline class="arm" points={geometry.polyline(@arm)}/>
+    if bench.has_arm { <polyline class="arm" points={geometry.polyline(@arm)}/> }
     <ChainDrawing
       chain={chain}
       points={@points}
@@ -34,7 +34,7 @@ pub view Board(chain: Str, bench: bench) {
       <BeadTarget chain={chain} bench={bench} bead={bead} at={point}/>
     }
     for move in [Pivot.counterclockwise, Pivot.clockwise] {
-      if @motion.has_arrived and pivots.pivot(bench.fold, bench.bead, move) is :moved(next) {
+      if @motion.has_arrived and bench.has_arm and pivots.pivot(bench.fold, bench.bead, move) is :moved(next) {
         <SwingHandle
           chain={chain}
           bench={bench}
@@ -94,8 +94,7 @@ view BeadTarget(chain: Str, bench: bench, bead: Size, at: Point) {
   <g
     class="target"
     role="presentation"
-    class.can-pivot={pivots.can_pivot_at(bench.fold, bead)}
-    class.clashes={bench.clash is some(pair) and (pair.earlier == bead or pair.later == bead)}
+    class.clashes={bench.is_in_the_way(bead)}
     transform="translate({at.x} {at.y})"
     on.click={bench.choose(bead)}
   >

@@ -59,7 +59,7 @@ view PublishCard(puzzle: Summary, parent: Relative, work: bench) {
       if not puzzle.is_open {
         "This puzzle has closed. You can still fold, but you can't publish."
       } else if work.is_at_start {
-        "Pivot the chain to make a shape of your own."
+        "Pivot the chain, or pull a bead, to make a shape of your own."
       } else if @copy_notice is some(notice) {
         {notice}
       } else if @lookup is none {

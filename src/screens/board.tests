@@ -58,12 +58,18 @@ test "a move that would put two beads in one place is refused, and shows which" 
   })
 }
 
-test "a bead is picked on the board too, unless it's at an end" {
+test "a bead is picked on the board too, and an end has no arm to swing" {
   play(() => {
     tab = practice_tab()
-    for bead in ["3", "1", "10"] { tab.click(css(".target", text: bead)) }
-    expect tab.texts(css(".bead-button[aria-pressed=true]")) == ["3"]
-    expect tab.is_disabled("Bead 1, oily") and tab.is_disabled("Bead 10, oily")
+    for (bead, arms) in [("3", 1), ("1", 0), ("10", 0)] {
+      tab.click(css(".target", text: bead))
+      expect tab.texts(css(".bead-button[aria-pressed=true]")) == [bead]
+      expect tab.count(css(".arm")) == arms and tab.is_disabled("Swing left") == (arms == 0)
+    }
+
+    for key in ["a", "f", "right"] { tab.press(key) }
+    expect tab.is_visible("Holding bead 10. It can't pivot, but it can be pulled.")
+    expect board(tab) == straight_line
   })
 }
 
@@ -115,8 +121,8 @@ test "a practice fold lasts through a reload" {
 test "the practice chain can be solved with the keys alone" {
   play(() => {
     tab = practice_tab()
-    for key in "right right right right a left a left d left a".words() { tab.press(key) }
-    for key in "left left left left left d right d right a right d".words() { tab.press(key) }
+    for key in "right right right a left a left d left a".words() { tab.press(key) }
+    for key in "left left left left d right d right a right d".words() { tab.press(key) }
     expect score(tab) == "4" and tab.is_visible("Try a real puzzle.")
   })
 }
@@ -125,7 +131,7 @@ test "the board keeps ten beads in ten places through a flurry of keys" {
   set_time_limit(2m)
   play(() => {
     tab = practice_tab()
-    keys = ["left", "left", "right", "a", "d", "f", "ctrl+z"]
+    keys = ["left", "left", "right", "a", "d", "f", "q", "e", "z", "c", "ctrl+z"]
     var rng = random.new(1)
     for _ in 0..150 { tab.press(keys[rng.below(keys.size)]) }
     expect Set.of(board(tab).words().list()).size == 10

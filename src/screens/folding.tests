@@ -122,7 +122,7 @@ test "a tight fold fades the beads that can't move" {
     (ann, id) = (joined("ann"), posted(new_host(), "O".repeat(16)))
     _ = discover(ann, id, 0, "EEESSSWWWNNEESW")
     tab = ann.open_tab("/puzzles/{id}/fold/1")
-    expect tab.texts(css(".stuck")) == ["1", "13", "14", "15", "16"]
+    expect tab.texts(css(".stuck")) == ["13", "14", "15", "16"]
     tab.click("Bead 14, oily")
     expect tab.is_visible("Bead 14 is boxed in. Try one that isn't faded below.")
   })

@@ -1,0 +1,100 @@
+import test_tabs { BrowserTab, css, wait }
+import server/scenarios
+import ../account { joined }
+import ../main { play }
+import ../puzzles { new_host, posted }
+import ./board { score }
+
+with scenarios, test_tabs
+
+const first_twist = "OWOWWOOWOWWOWOOWWOWO"
+
+// On "First twist", this has 5 contacts, and every pivot loses some.
+const stalled = "WWNEEEEEEEEESWWWWWW"
+const improved = "WNNESEEEEEEESWWWWWW"
+
+fn board_with(path: Str, chain: Str = "OOOOOOOOO") -> BrowserTab {
+  joined("ann").open_tab("/puzzles/{posted(new_host(), chain)}/fold/0?path={path}")
+}
+
+fn hold(tab: BrowserTab, bead: Int) { tab.click(css(".bead-button", text: "{bead}")) }
+
+pub fn pull_at(tab: BrowserTab, bead: Int, way: Str) {
+  hold(tab, bead)
+  tab.click("Pull {way}")
+}
+
+// The fold that's in the address.
+fn path_of(tab: BrowserTab) -> Text {
+  wait(1s)
+  address = tab.address()
+  Text((address.cut_text("path=").1 else "").cut('&').0)
+}
+
+fn hint(tab: BrowserTab) -> Text { copy tab.texts(css(".hint"))[0] }
+
+test "a pull is made by its button, and is undone and redone" {
+  play(() => {
+    tab = board_with("EESENEEE")
+    pull_at(tab, 2, "northwest")
+    expect path_of(tab) == "NESEEEEE" and score(tab) == "1"
+    tab.click("Undo")
+    expect path_of(tab) == "EESENEEE"
+    tab.click("Redo")
+    expect path_of(tab) == "NESEEEEE"
+  })
+}
+
+test "an end is pulled too, and each button says what its pull would do" {
+  play(() => {
+    tab = board_with("EEEESWWW")
+    hold(tab, 9)
+    expect tab.texts(css(".pull .badge")) == ["blocked", "blocked", "too far", "−1"]
+    tab.click("Pull southeast")
+    expect path_of(tab) == "EEEESWWS" and score(tab) == "2"
+  })
+}
+
+test "a refused pull says why, marks any bead that's in the way, and changes nothing" {
+  play(() => {
+    tab = board_with("EEEESWWW")
+    pull_at(tab, 3, "southeast")
+    expect hint(tab) == "There's no room: bead 7 is in that cell."
+    expect tab.texts(css(".clashes")) == ["7"]
+    pull_at(tab, 2, "southwest")
+    expect hint(tab) == "There's no room for the chain to follow: bead 9 is in the way."
+    expect tab.texts(css(".clashes")) == ["9"]
+    pull_at(tab, 5, "northeast")
+    expect hint(tab) == "That's too far: the cell isn't beside a neighbor of bead 5 on the chain."
+    expect tab.count(css(".clashes")) == 0
+    expect path_of(tab) == "EEEESWWW" and tab.is_disabled("Undo")
+  })
+}
+
+test "a bead is faded only if it can neither pivot nor be pulled" {
+  play(() => { expect board_with("EESSWWNE").texts(css(".stuck")) == ["9"] })
+}
+
+test "the keyboard alone pulls a stalled fold to a better one" {
+  play(() => {
+    tab = board_with(stalled, chain: first_twist)
+    for _ in 0..20 { tab.press("left") }
+    for _ in 0..4 { tab.press("right") }
+    expect score(tab) == "5" and tab.texts(css("#pull-northeast")) == ["+1"]
+    tab.press("e")
+    expect path_of(tab) == improved and score(tab) == "6"
+  })
+}
+
+test "each pull has a key that lies that way from the middle of the left hand" {
+  play(() => {
+    tab = board_with("EEEEEEEE")
+    for (key, path) in [
+      ("q", "EEENESEE"), ("e", "EENESEEE"), ("z", "EEESENEE"), ("c", "EESENEEE"),
+    ] {
+      tab.press(key)
+      expect path_of(tab) == path
+      tab.press("ctrl+z")
+    }
+  })
+}
