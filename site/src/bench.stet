@@ -28,13 +28,18 @@ pub const commands: List<shortcuts.Command<Command>> = [
 // Why a move wasn't made. A pivot's has the two beads that would have met.
 pub type Refusal = pivot(Pair) | pull(pulls.Refusal)
 
+// A step of the history. `anchor` is that of the pull that led to it, if one did.
+data Stage { path: Text, anchor: Size? }
+
 // The caller keeps `path`, which may come from the address. If that isn't a fold of the chain, the
 // bench shows `start`.
 pub helper bench(chain: Text, start: Text, path: Text, on.change: Text) {
-  var history = undo.History<Text>.new()
+  var history = undo.History<Stage>.new()
+  var reached_by: Size? = none
   var listener = shortcuts.Listener()
 
   pub live fold: Fold = folds.read(chain, path) else pictures.published_fold(chain, start)
+  live stage = Stage { path: @fold.path(), anchor: @reached_by }
   pub live contacts: List<Pair> = @fold.contacts(chain)
   live hinges: List<Size> = pivots.loose_beads(@fold)
   live are_loose: List<Bool> = List.filled_by(chain.size, i => @hinges.has(i) or pulls.can_pull(@fold, i))
@@ -48,6 +53,9 @@ pub helper bench(chain: Text, start: Text, path: Text, on.change: Text) {
   pub live has_arm = pivots.can_pivot_at(@fold, @bead)
   pub live can_pivot = @hinges.has(@bead)
   pub var refusal: Refusal? = none
+
+  // The anchor of the pull that has just been made, undone or redone.
+  pub var anchor: Size? = none
 
   pub fn is_loose(position: Int) -> Bool { @are_loose[position] }
 
@@ -68,7 +76,7 @@ pub helper bench(chain: Text, start: Text, path: Text, on.change: Text) {
   pub fn pivot(move: Pivot) {
     if not @has_arm { return }
     match pivots.pivot(@fold, @bead, move) {
-      :moved(next) => change_to(next.path())
+      :moved(next) => change_to(Stage { path: next.path(), anchor: none })
       :blocked(pair) => @refusal = :pivot(pair)
       :no_change => @refusal = none
     }
@@ -76,21 +84,21 @@ pub helper bench(chain: Text, start: Text, path: Text, on.change: Text) {
 
   pub fn pull(way: Diagonal) {
     match pulls.pull(@fold, @bead, way) {
-      :moved(next) => change_to(next.fold.path())
+      :moved(next) => change_to(Stage { path: next.fold.path(), anchor: next.anchor })
       :refused(reason) => @refusal = :pull(reason)
     }
   }
 
-  pub fn start_over() { change_to(start) }
+  pub fn start_over() { change_to(Stage { path: start, anchor: none }) }
 
   pub fn undo() {
-    var earlier = @fold.path()
-    if @history.undo(edit earlier) { show(earlier) }
+    var earlier = copy @stage
+    if @history.undo(edit earlier) { show(earlier, @reached_by) }
   }
 
   pub fn redo() {
-    var later = @fold.path()
-    if @history.redo(edit later) { show(later) }
+    var later = copy @stage
+    if @history.redo(edit later) { show(later, later.anchor) }
   }
 
   // A screen calls this from its outermost element, so that the keys work wherever the focus is.
@@ -105,13 +113,15 @@ pub helper bench(chain: Text, start: Text, path: Text, on.change: Text) {
     }
   }
 
-  fn change_to(next: Text) {
-    @history.record(@fold.path())
-    show(next)
+  fn change_to(next: Stage) {
+    @history.record(@stage)
+    show(next, next.anchor)
   }
 
-  fn show(next: Text) {
+  fn show(next: Stage, still: Size?) {
     @refusal = none
-    on.change(next)
+    @anchor = still
+    @reached_by = next.anchor
+    on.change(next.path)
   }
 }

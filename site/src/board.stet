@@ -11,7 +11,7 @@ import ./pictures
 import ./pictures { ChainDrawing }
 
 pub view Board(chain: Str, bench: bench) {
-  live motion = gliding(bench.fold.steps)
+  live motion = gliding(bench.fold.steps, bench.anchor)
   live points = @motion.points
   live held = @points[bench.bead]
   live arm: List<Point> = arm_of(bench.fold, @points, bench.bead)

@@ -33,6 +33,20 @@ pub fn points_of(angles: [F64]) -> List<Point> {
   points.map(point => Point { x: rounded(point.x - middle.x), y: rounded(point.y - middle.y) })
 }
 
+// How far each bead is from where it's going, once both drawings have the anchor in one cell. The
+// grid looks the same after a shift by whole cells, so nothing is seen to jump.
+pub fn lags_of(from: [Point], to: [Point], anchor: Size) -> List<Point> {
+  (dx, dy) = ((to[anchor].x - from[anchor].x).round(), (to[anchor].y - from[anchor].y).round())
+  List.filled_by(from.size, i => Point { x: from[i].x + dx - to[i].x, y: from[i].y + dy - to[i].y })
+}
+
+pub fn lagging(points: [Point], lags: [Point]) -> List<Point> {
+  if lags.is_empty() { return points }
+  List.filled_by(points.size, i => {
+    Point { x: rounded(points[i].x + lags[i].x), y: rounded(points[i].y + lags[i].y) }
+  })
+}
+
 // Adding zero turns a negative zero into a plain one.
 fn rounded(length: F64) -> F64 { (length * 1000.0).round() / 1000.0 + 0.0 }
 

@@ -34,7 +34,7 @@ pub view ShapePicture(chain: Str, path: Str, ...svg) {
 // A picture that glides from one shape to the next.
 pub view GlidingPicture(chain: Str, path: Str) {
   live fold = published_fold(chain, path)
-  live motion = gliding(@fold.steps)
+  live motion = gliding(@fold.steps, none)
 
   <svg class="picture" viewBox={geometry.view_box(@motion.points, 0.7, 5.0)} aria-hidden="true">
     <ChainDrawing

@@ -4,6 +4,7 @@ import ../account { joined }
 import ../main { play }
 import ../puzzles { new_host, posted }
 import ./board { score }
+import ./browsing { drawn_links }
 
 with scenarios, test_tabs
 
@@ -96,5 +97,21 @@ test "each pull has a key that lies that way from the middle of the left hand" {
       expect path_of(tab) == path
       tab.press("ctrl+z")
     }
+  })
+}
+
+test "in a pull and its undoing, the beads that move glide, and the rest keep to the grid" {
+  play(() => {
+    tab = board_with("EESENEEE")
+    hold(tab, 2)
+    for button in ["Pull northwest", "Undo", "Redo"] {
+      tab.click(button)
+      wait(100ms)
+      expect drawn_links(tab, ".board").words().list().map(place => place.contains("."))
+        == [false, true, true, true, true, false, false, false, false]
+      wait(1s)
+    }
+
+    expect drawn_links(tab, ".board") == "-2,0 -2,-1 -1,-1 -1,0 0,0 1,0 2,0 3,0 4,0"
   })
 }
