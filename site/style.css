@@ -13,6 +13,7 @@
   --watery: light-dark(#ffffff, #1b3a48);
   --watery-edge: light-dark(#2f8fb8, #6cc3e6);
   --link: light-dark(#42555e, #a9bcc4);
+  --pull: light-dark(#6d28d9, #c4a8ff);
   --contact: light-dark(#e0356b, #ff6b9a);
   --contact-text: light-dark(#b81d50, #ff8fb3);
 }

@@ -42,7 +42,10 @@ pub helper bench(chain: Text, start: Text, path: Text, on.change: Text) {
   live stage = Stage { path: @fold.path(), anchor: @reached_by }
   pub live contacts: List<Pair> = @fold.contacts(chain)
   live hinges: List<Size> = pivots.loose_beads(@fold)
-  live are_loose: List<Bool> = List.filled_by(chain.size, i => @hinges.has(i) or pulls.can_pull(@fold, i))
+
+  live are_loose: List<Bool> =
+    List.filled_by(chain.size, i => @hinges.has(i) or pulls.can_pull(@fold, i))
+
   pub live is_at_start = @fold.path() == start
   pub live can_undo = @history.can_undo()
   pub live can_redo = @history.can_redo()
@@ -57,6 +60,11 @@ pub helper bench(chain: Text, start: Text, path: Text, on.change: Text) {
   // The anchor of the pull that has just been made, undone or redone.
   pub var anchor: Size? = none
 
+  // The pull that's being pointed at, whose result the board shows.
+  pub var previewed: Diagonal? = none
+
+  pub fn preview(way: Diagonal?) { @previewed = way }
+
   pub fn is_loose(position: Int) -> Bool { @are_loose[position] }
 
   pub fn is_in_the_way(position: Int) -> Bool {
@@ -70,6 +78,7 @@ pub helper bench(chain: Text, start: Text, path: Text, on.change: Text) {
   pub fn choose(chosen: Int) {
     if not 0 <= chosen < chain.size { return }
     @bead = chosen
+    @previewed = none
     @refusal = none
   }
 
@@ -120,6 +129,7 @@ pub helper bench(chain: Text, start: Text, path: Text, on.change: Text) {
 
   fn show(next: Stage, still: Size?) {
     @refusal = none
+    @previewed = none
     @anchor = still
     @reached_by = next.anchor
     on.change(next.path)

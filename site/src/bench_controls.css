@@ -1,5 +1,5 @@
 .folding-table { position: relative; padding: 0; overflow: hidden }
-.tally { position: absolute; top: 0.6rem; inset-inline-start: 0.6rem; background: var(--card); color: var(--contact-text) }
+.tally { position: absolute; top: 0.6rem; inset-inline-start: 0.6rem; background: var(--card); color: var(--contact-text); pointer-events: none }
 .controls { display: grid; gap: 0.75rem; padding: 1rem }
 .moves, .pulls, .history { --gap: 0.5rem }
 .stuck:not([aria-pressed=true]) { opacity: 0.45 }
@@ -10,7 +10,8 @@
 
 @media (width < 40rem) {
   .moves { display: grid; grid-template-columns: repeat(3, 1fr); width: 100% }
-  .pulls { display: grid; grid-template-columns: repeat(4, minmax(0, 1fr)) }
+  .pulls { display: grid; grid-template-columns: repeat(4, minmax(0, 1fr)); width: 100% }
   .move, .pull { flex-direction: column; gap: 0.2rem; height: auto; padding: 0.5rem 0 }
+  .pull .badge { min-width: 3.2rem }
   .hint { min-height: 2lh }
 }

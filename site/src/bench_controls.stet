@@ -14,22 +14,22 @@ pub view FoldingTable(chain: Str, bench: bench) {
     <Board chain={chain} bench={bench}/>
     <span class="badge narrow-only tally">{pictures.contacts_text(bench.contacts.size)}</span>
     <div class="controls">
+      <div class="row moves">
+        <PivotButton chain={chain} bench={bench} move={:counterclockwise} label="Swing left">
+          <Icon name={icons.rotate_ccw}/>
+        </PivotButton>
+        <PivotButton chain={chain} bench={bench} move={:clockwise} label="Swing right">
+          <Icon name={icons.rotate_cw}/>
+        </PivotButton>
+        <PivotButton chain={chain} bench={bench} move={:flip} label="Flip">
+          <Icon name={icons.flip_vertical_2}/>
+        </PivotButton>
+      </div>
       <div class="row">
-        <div class="row moves">
-          <PivotButton chain={chain} bench={bench} move={:counterclockwise} label="Swing left">
-            <Icon name={icons.rotate_ccw}/>
-          </PivotButton>
-          <PivotButton chain={chain} bench={bench} move={:clockwise} label="Swing right">
-            <Icon name={icons.rotate_cw}/>
-          </PivotButton>
-          <PivotButton chain={chain} bench={bench} move={:flip} label="Flip">
-            <Icon name={icons.flip_vertical_2}/>
-          </PivotButton>
+        <div class="row pulls" role="group" aria-label="Pull bead {bench.bead + 1}">
+          for way in Diagonal.all { <PullButton chain={chain} bench={bench} way={way}/> }
         </div>
         <HistoryButtons bench={bench}/>
-      </div>
-      <div class="row pulls" role="group" aria-label="Pull bead {bench.bead + 1}">
-        for way in Diagonal.all { <PullButton chain={chain} bench={bench} way={way}/> }
       </div>
       <p role="status" class="hint" class.danger={bench.refusal is not none}>
         <Hint bench={bench}/>
@@ -43,11 +43,20 @@ view Hint(bench: bench) {
   live held = bench.bead + 1
 
   match bench.refusal {
-    some(:pivot(pair)) => "There's no room: beads {pair.earlier + 1} and {pair.later + 1} would be in one place."
+    some(
+      :pivot(pair)
+    ) => "There's no room: beads {pair.earlier + 1} and {pair.later + 1} would be in one place."
     some(:pull(:cell_taken(other))) => "There's no room: bead {other + 1} is in that cell."
-    some(:pull(:corner_taken(other))) => "There's no room for the chain to follow: bead {other + 1} is in the way."
-    some(:pull(:out_of_reach)) => "That's too far: the cell isn't beside a neighbor of bead {@held} on the chain."
-    none if not bench.is_loose(bench.bead) => "Bead {@held} is boxed in. Try one that isn't faded below."
+    some(
+      :pull(:corner_taken(other))
+    ) => "There's no room for the chain to follow: bead {other + 1} is in the way."
+    some(
+      :pull(:out_of_reach)
+    ) => "That's too far: the cell isn't beside a neighbor of bead {@held} on the chain."
+    none
+      if not bench.is_loose(
+        bench.bead
+      ) => "Bead {@held} is boxed in. Try one that isn't faded below."
     none if not bench.can_pivot => "Holding bead {@held}. It can't pivot, but it can be pulled."
     none => "Holding bead {@held}. The shaded arm is the one that swings."
   }
@@ -73,7 +82,11 @@ view BeadStrip(chain: Str, bench: bench) {
 
 // Says what the move would do to the count. A blocked one can still be pressed, to find out why.
 view PivotButton(chain: Str, bench: bench, move: Pivot, label: Str, children: view()) {
-  live outcome: pivots.Outcome = if bench.has_arm { pivots.pivot(bench.fold, bench.bead, move) } else { :no_change }
+  live outcome: pivots.Outcome = if bench.has_arm {
+    pivots.pivot(bench.fold, bench.bead, move)
+  } else {
+    :no_change
+  }
 
   <button
     class="move"
@@ -86,7 +99,9 @@ view PivotButton(chain: Str, bench: bench, move: Pivot, label: Str, children: vi
     match @outcome {
       :moved(next) => <GainBadge gain={next.contacts(chain).size - bench.contacts.size}/>
       :blocked(_) => <span class="badge danger">"blocked"</span>
-      :no_change => <span class="badge">if bench.has_arm { "in line" } else { "no arm" }</span>
+      :no_change => <span class="badge">
+        if bench.has_arm { "in line" } else { "no arm" }
+      </span>
     }
   </button>
 }
@@ -98,6 +113,10 @@ view PullButton(chain: Str, bench: bench, way: Diagonal) {
     aria-label="Pull {way.name}"
     aria-describedby="pull-{way.name}"
     on.click={bench.pull(way)}
+    on.pointerenter={bench.preview(way)}
+    on.pointerleave={bench.preview(none)}
+    on.focus={bench.preview(way)}
+    on.blur={bench.preview(none)}
   >
     <span class="way">
       "Pull"

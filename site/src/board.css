@@ -13,12 +13,22 @@
 .handle.gains rect { fill: #15803d }
 .handle.gains text { fill: white }
 
+.mark { cursor: pointer }
+.mark circle { fill: transparent }
+.mark polygon { fill: var(--card); stroke: var(--pull); stroke-width: 0.07; stroke-linejoin: round }
+.mark text { fill: var(--pull); font-size: 0.25px }
+.mark.gains polygon { fill: #15803d }
+.mark.gains text { fill: white }
+.preview { pointer-events: none }
+.faded { opacity: 0.2 }
+
 .target circle { fill: transparent; stroke-width: 0.05 }
 .target { cursor: pointer }
 .target:hover circle { stroke: var(--primary-text) }
 .target.clashes circle { stroke: var(--destructive); stroke-width: 0.1; stroke-dasharray: 0.16 0.08 }
 
-text { font-size: 0.28px; font-weight: 600; text-anchor: middle; text-rendering: geometricPrecision }
+/* At this size, a browser may take a text's box to be a whole cell or more. */
+text { pointer-events: none; font-size: 0.28px; font-weight: 600; text-anchor: middle; text-rendering: geometricPrecision }
 text.oily { fill: #3d2500 }
 text.watery { fill: var(--foreground) }
 

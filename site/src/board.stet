@@ -2,7 +2,10 @@
 // the keyboard and for screen readers.
 import ../../share/pivots
 import ../../share/folds { Fold }
+import ../../share/grid { Diagonal }
 import ../../share/pivots { Pivot }
+import ../../share/pulls
+import ../../share/pulls { Pulled }
 import ./bench { bench }
 import ./geometry
 import ./geometry { Point }
@@ -15,6 +18,13 @@ pub view Board(chain: Str, bench: bench) {
   live points = @motion.points
   live held = @points[bench.bead]
   live arm: List<Point> = arm_of(bench.fold, @points, bench.bead)
+  live preview: Pulled? = if @motion.has_arrived
+      and bench.previewed is some(way)
+      and pulls.pull(bench.fold, bench.bead, way) is :moved(next) {
+    next
+  } else {
+    none
+  }
 
   <svg
     class="board"
@@ -23,18 +33,30 @@ pub view Board(chain: Str, bench: bench) {
     aria-label="The folded chain, with {pictures.contacts_text(bench.contacts.size)}"
   >
     <GridDots/>
-    <circle class="held" cx={@held.x} cy={@held.y} r="0.5"/>
-    if bench.has_arm { <polyline class="arm" points={geometry.polyline(@arm)}/> }
-    <ChainDrawing
-      chain={chain}
-      points={@points}
-      contacts={if @motion.has_arrived { bench.contacts } else { [] }}
-    />
-    for bead, point in @points key bead {
-      <BeadTarget chain={chain} bench={bench} bead={bead} at={point}/>
+    <g class.faded={@preview is not none}>
+      <circle class="held" cx={@held.x} cy={@held.y} r="0.5"/>
+      if bench.has_arm { <polyline class="arm" points={geometry.polyline(@arm)}/> }
+      <ChainDrawing
+        chain={chain}
+        points={@points}
+        contacts={if @motion.has_arrived { bench.contacts } else { [] }}
+      />
+      for bead, point in @points key bead {
+        <BeadTarget chain={chain} bench={bench} bead={bead} at={point}/>
+      }
+    </g>
+    if @preview is some(next) {
+      <PullPreview chain={chain} next={next} before={@points}/>
+    }
+    for way in Diagonal.all {
+      if @motion.has_arrived and pulls.pull(bench.fold, bench.bead, way) is :moved(next) {
+        <PullMark chain={chain} bench={bench} way={way} next={next.fold} from={@held}/>
+      }
     }
     for move in [Pivot.counterclockwise, Pivot.clockwise] {
-      if @motion.has_arrived and bench.has_arm and pivots.pivot(bench.fold, bench.bead, move) is :moved(next) {
+      if @motion.has_arrived
+          and bench.has_arm
+          and pivots.pivot(bench.fold, bench.bead, move) is :moved(next) {
         <SwingHandle
           chain={chain}
           bench={bench}
@@ -76,6 +98,40 @@ view SwingHandle(chain: Str, bench: bench, next: Fold, taken: [Point], on.pick) 
       <rect x="-0.27" y="-0.22" width="0.54" height="0.44" rx="0.16"/>
       <text y="0.09">{pictures.gain_text(@gain)}</text>
     </g>
+  </g>
+}
+
+// A diamond in the cell that the bead can be pulled to. That's diagonal to the bead, and a swing's
+// button is in line with it, so they never meet.
+view PullMark(chain: Str, bench: bench, way: Diagonal, next: Fold, from: Point) {
+  live gain = next.contacts(chain).size - bench.contacts.size
+
+  <g
+    class="mark {way.name}"
+    role="presentation"
+    class.gains={@gain > 0}
+    transform="translate({from.x + F64(way.dx)} {from.y + F64(way.dy)})"
+    on.click={bench.pull(way)}
+    on.pointermove={bench.preview(way)}
+    on.pointerleave={bench.preview(none)}
+  >
+    <circle r="0.46"/>
+    <polygon points="0,-0.36 0.36,0 0,0.36 -0.36,0"/>
+    <text y="0.09">{pictures.gain_text(@gain)}</text>
+  </g>
+}
+
+// The chain as a pull would leave it. Most beads that follow take another's cell, so it's drawn
+// whole.
+view PullPreview(chain: Str, next: Pulled, before: [Point]) {
+  live drawn = geometry.points_of(geometry.angles_of(next.fold.steps))
+  live points = geometry.pinned(@drawn, next.anchor, before[next.anchor])
+
+  <g class="preview">
+    <ChainDrawing chain={chain} points={@points} contacts={next.fold.contacts(chain)}/>
+    for bead, point in @points key bead {
+      <text x={point.x} y={point.y + 0.1} class={pictures.kind_of(chain, bead)}>"{bead + 1}"</text>
+    }
   </g>
 }
 

@@ -33,11 +33,17 @@ pub fn points_of(angles: [F64]) -> List<Point> {
   points.map(point => Point { x: rounded(point.x - middle.x), y: rounded(point.y - middle.y) })
 }
 
+// Moves a drawing by whole cells, so that this bead is at that place.
+pub fn pinned(points: [Point], bead: Size, at: Point) -> List<Point> {
+  (dx, dy) = ((at.x - points[bead].x).round(), (at.y - points[bead].y).round())
+  points.map(point => Point { x: point.x + dx, y: point.y + dy })
+}
+
 // How far each bead is from where it's going, once both drawings have the anchor in one cell. The
 // grid looks the same after a shift by whole cells, so nothing is seen to jump.
 pub fn lags_of(from: [Point], to: [Point], anchor: Size) -> List<Point> {
-  (dx, dy) = ((to[anchor].x - from[anchor].x).round(), (to[anchor].y - from[anchor].y).round())
-  List.filled_by(from.size, i => Point { x: from[i].x + dx - to[i].x, y: from[i].y + dy - to[i].y })
+  shifted = pinned(from, anchor, to[anchor])
+  List.filled_by(to.size, i => Point { x: shifted[i].x - to[i].x, y: shifted[i].y - to[i].y })
 }
 
 pub fn lagging(points: [Point], lags: [Point]) -> List<Point> {

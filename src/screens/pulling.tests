@@ -115,3 +115,48 @@ test "in a pull and its undoing, the beads that move glide, and the rest keep to
     expect drawn_links(tab, ".board") == "-2,0 -2,-1 -1,-1 -1,0 0,0 1,0 2,0 3,0 4,0"
   })
 }
+
+test "each possible pull is marked in its cell with its gain, and the mark makes it" {
+  play(() => {
+    tab = board_with(stalled, chain: first_twist)
+    hold(tab, 5)
+    expect tab.texts(css(".mark.gains")) == ["+1"] and tab.count(css(".mark")) == 2
+    expect tab.attribute(css(".held"), "cx") == "-6" and tab.attribute(css(".held"), "cy") == "0"
+    expect tab.attribute(css(".mark.northeast"), "transform") == "translate(-5 -1)"
+    tab.click(css(".mark.gains"))
+    expect path_of(tab) == improved and score(tab) == "6"
+  })
+}
+
+test "a pull's mark or button shows where the chain would go, until it's left" {
+  play(() => {
+    tab = board_with("EESENEEE")
+    hold(tab, 2)
+    match each("mark", "button", "focus") {
+      "mark" => tab.hover(css(".mark.northwest"))
+      "button" => tab.hover("Pull northwest")
+      else => tab.focus("Pull northwest")
+    }
+
+    expect drawn_links(tab, ".faded") == "-3,-1 -2,-1 -1,-1 -1,0 0,0 0,-1 1,-1 2,-1 3,-1"
+    expect drawn_links(tab, ".preview") == "-3,-1 -3,-2 -2,-2 -2,-1 -1,-1 0,-1 1,-1 2,-1 3,-1"
+    tab.hover(css("h1"))
+    tab.focus("Swing left")
+    expect tab.count(css(".preview")) == 0 and path_of(tab) == "EESENEEE"
+  })
+}
+
+test "no mark covers a swing, even on a phone" {
+  set_time_limit(2m)
+  play(() => {
+    tab = board_with(stalled, chain: first_twist)
+    tab.resize(360, 740)
+    for bead in [3, 4, 5, 13] {
+      hold(tab, bead)
+      swings = tab.bounding_boxes(css(".handle rect"))
+      for mark in tab.bounding_boxes(css(".mark circle, .mark polygon")) {
+        expect not swings.any(swing => swing.overlaps(mark))
+      }
+    }
+  })
+}
