@@ -26,7 +26,7 @@ pub const commands: List<shortcuts.Command<Command>> = [
 ]
 
 // Why a move wasn't made. A pivot's has the two beads that would have met.
-pub type Refusal = pivot(Pair) | pull(pulls.Refusal)
+pub type Refusal = pivot(Pair) | pull(pulls.Refusal) | not_diagonal
 
 // A step of the history. `anchor` is that of the pull that led to it, if one did.
 data Stage { path: Text, anchor: Size? }
@@ -97,6 +97,8 @@ pub helper bench(chain: Text, start: Text, path: Text, on.change: Text) {
       :refused(reason) => @refusal = :pull(reason)
     }
   }
+
+  pub fn refuse_drop() { @refusal = :not_diagonal }
 
   pub fn start_over() { change_to(Stage { path: start, anchor: none }) }
 

@@ -5,7 +5,7 @@ import ../../share/grid { Diagonal }
 import ../../share/pivots
 import ../../share/pivots { Pivot }
 import ../../share/pulls
-import ./bench { bench, commands }
+import ./bench { Refusal, bench, commands }
 import ./board { Board }
 import ./pictures
 
@@ -40,25 +40,27 @@ pub view FoldingTable(chain: Str, bench: bench) {
 }
 
 view Hint(bench: bench) {
-  live held = bench.bead + 1
+  if bench.refusal is some(refusal) {
+    {reason_for(refusal, bench.bead)}
+  } else if not bench.is_loose(bench.bead) {
+    "Bead {bench.bead + 1} is boxed in. Try one that isn't faded below."
+  } else if not bench.can_pivot {
+    "Holding bead {bench.bead + 1}. It can't pivot, but it can be pulled."
+  } else {
+    "Holding bead {bench.bead + 1}. The shaded arm is the one that swings."
+  }
+}
 
-  match bench.refusal {
-    some(
-      :pivot(pair)
-    ) => "There's no room: beads {pair.earlier + 1} and {pair.later + 1} would be in one place."
-    some(:pull(:cell_taken(other))) => "There's no room: bead {other + 1} is in that cell."
-    some(
-      :pull(:corner_taken(other))
-    ) => "There's no room for the chain to follow: bead {other + 1} is in the way."
-    some(
-      :pull(:out_of_reach)
-    ) => "That's too far: the cell isn't beside a neighbor of bead {@held} on the chain."
-    none
-      if not bench.is_loose(
-        bench.bead
-      ) => "Bead {@held} is boxed in. Try one that isn't faded below."
-    none if not bench.can_pivot => "Holding bead {@held}. It can't pivot, but it can be pulled."
-    none => "Holding bead {@held}. The shaded arm is the one that swings."
+fn reason_for(refusal: Refusal, held: Size) -> Text {
+  match refusal {
+    :pivot(pair) =>
+      "There's no room: beads {pair.earlier + 1} and {pair.later + 1} would be in one place."
+    :pull(:cell_taken(other)) => "There's no room: bead {other + 1} is in that cell."
+    :pull(:corner_taken(other)) =>
+      "There's no room for the chain to follow: bead {other + 1} is in the way."
+    :pull(:out_of_reach) =>
+      "That's too far: the cell isn't beside a neighbor of bead {held + 1} on the chain."
+    :not_diagonal => "A bead can only be pulled to a cell that's diagonal to it."
   }
 }
 

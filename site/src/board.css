@@ -19,11 +19,12 @@
 .mark text { fill: var(--pull); font-size: 0.25px }
 .mark.gains polygon { fill: #15803d }
 .mark.gains text { fill: white }
-.preview { pointer-events: none }
+.carried line { stroke: var(--pull); stroke-width: 0.06; stroke-dasharray: 0.12 0.1 }
+.preview, .carried { pointer-events: none }
 .faded { opacity: 0.2 }
 
 .target circle { fill: transparent; stroke-width: 0.05 }
-.target { cursor: pointer }
+.target { cursor: grab }
 .target:hover circle { stroke: var(--primary-text) }
 .target.clashes circle { stroke: var(--destructive); stroke-width: 0.1; stroke-dasharray: 0.16 0.08 }
 

@@ -7,6 +7,7 @@ import ../../share/pivots { Pivot }
 import ../../share/pulls
 import ../../share/pulls { Pulled }
 import ./bench { bench }
+import ./dragging { dragging }
 import ./geometry
 import ./geometry { Point }
 import ./gliding { gliding }
@@ -17,6 +18,8 @@ pub view Board(chain: Str, bench: bench) {
   live motion = gliding(bench.fold.steps, bench.anchor)
   live points = @motion.points
   live held = @points[bench.bead]
+  live frame = geometry.frame(@points, 1.5, 8.0)
+  live drag = dragging(bench, @frame, @held)
   live arm: List<Point> = arm_of(bench.fold, @points, bench.bead)
   live preview: Pulled? = if @motion.has_arrived
       and bench.previewed is some(way)
@@ -27,8 +30,9 @@ pub view Board(chain: Str, bench: bench) {
   }
 
   <svg
+    id="board"
     class="board"
-    viewBox={geometry.view_box(@points, 1.5, 8.0)}
+    viewBox={@frame.view_box()}
     role="img"
     aria-label="The folded chain, with {pictures.contacts_text(bench.contacts.size)}"
   >
@@ -42,11 +46,17 @@ pub view Board(chain: Str, bench: bench) {
         contacts={if @motion.has_arrived { bench.contacts } else { [] }}
       />
       for bead, point in @points key bead {
-        <BeadTarget chain={chain} bench={bench} bead={bead} at={point}/>
+        <BeadTarget chain={chain} bench={bench} drag={@drag} bead={bead} at={point}/>
       }
     </g>
     if @preview is some(next) {
       <PullPreview chain={chain} next={next} before={@points}/>
+    }
+    if @drag.at is some(at) {
+      <g class="carried">
+        <line x1={@held.x} y1={@held.y} x2={at.x} y2={at.y}/>
+        <circle class="bead {pictures.kind_of(chain, bench.bead)}" cx={at.x} cy={at.y} r="0.31"/>
+      </g>
     }
     for way in Diagonal.all {
       if @motion.has_arrived and pulls.pull(bench.fold, bench.bead, way) is :moved(next) {
@@ -145,14 +155,19 @@ view GridDots() {
   <rect x="-200" y="-200" width="400" height="400" fill="url(#dots)"/>
 }
 
-// A bead's number, and its whole cell as a place to click.
-view BeadTarget(chain: Str, bench: bench, bead: Size, at: Point) {
+// A bead's number, and its whole cell as a place to press. A finger that starts there drags the
+// bead, and anywhere else it scrolls the page. `touch-action` does nothing on a part of an <svg>.
+view BeadTarget(chain: Str, bench: bench, drag: dragging, bead: Size, at: Point) {
   <g
     class="target"
     role="presentation"
     class.clashes={bench.is_in_the_way(bead)}
     transform="translate({at.x} {at.y})"
-    on.click={bench.choose(bead)}
+    on.pointerdown={drag.press(bead, event)}
+    on.pointermove={drag.move(event)}
+    on.pointerup={drag.drop()}
+    on.pointercancel={drag.cancel()}
+    on.touchstart.prevent={}
   >
     <circle r="0.46"/>
     <text y="0.1" class={pictures.kind_of(chain, bead)}>"{bead + 1}"</text>

@@ -35,7 +35,7 @@ pub fn points_of(angles: [F64]) -> List<Point> {
 
 // Moves a drawing by whole cells, so that this bead is at that place.
 pub fn pinned(points: [Point], bead: Size, at: Point) -> List<Point> {
-  (dx, dy) = ((at.x - points[bead].x).round(), (at.y - points[bead].y).round())
+  (dx, dy) = cells_between(points[bead], at)
   points.map(point => Point { x: point.x + dx, y: point.y + dy })
 }
 
@@ -59,11 +59,34 @@ fn rounded(length: F64) -> F64 { (length * 1000.0).round() / 1000.0 + 0.0 }
 // The `points` of an SVG polyline.
 pub fn polyline(points: [Point]) -> Text { points.map(point => "{point.x},{point.y}").join(" ") }
 
-// The `viewBox` that has these points in its middle. A small chain isn't enlarged past `least`.
-pub fn view_box(points: [Point], margin: F64, least: F64) -> Text {
+// The part of the grid that a drawing shows.
+pub data Frame { left: F64, top: F64, width: F64, height: F64 }
+
+// The frame that has these points in its middle. A small chain isn't enlarged past `least`.
+pub fn frame(points: [Point], margin: F64, least: F64) -> Frame {
   (left, width) = span(points.map(point => point.x), margin, least)
   (top, height) = span(points.map(point => point.y), margin, least)
-  "{left} {top} {width} {height}"
+  Frame { left, top, width, height }
+}
+
+pub fn Frame.view_box(self) -> Text { "{@left} {@top} {@width} {@height}" }
+
+pub fn view_box(points: [Point], margin: F64, least: F64) -> Text {
+  frame(points, margin, least).view_box()
+}
+
+// What's drawn at this pixel of an <svg> of this size, which fits the frame into its middle.
+pub fn Frame.point_under(self, x: F64, y: F64, width: F64, height: F64) -> Point {
+  scale = min(width / @width, height / @height)
+  Point {
+    x: @left + @width / 2.0 + (x - width / 2.0) / scale,
+    y: @top + @height / 2.0 + (y - height / 2.0) / scale,
+  }
+}
+
+// How many cells east and south of one point another is, to the nearest cell.
+pub fn cells_between(from: Point, to: Point) -> (F64, F64) {
+  ((to.x - from.x).round(), (to.y - from.y).round())
 }
 
 fn span(positions: [F64], margin: F64, least: F64) -> (F64, F64) {

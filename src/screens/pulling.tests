@@ -160,3 +160,76 @@ test "no mark covers a swing, even on a phone" {
     }
   })
 }
+
+// ## Dragging
+// In the stalled fold, bead 5 is drawn at -6, 0.
+
+fn drag(tab: BrowserTab, from: (F64, F64), to: (F64, F64)) {
+  tab.point_at(css(".board"), from.0, from.1)
+  tab.pointer_down()
+  tab.point_at(css(".board"), to.0, to.1)
+}
+
+test "a bead is dragged with a mouse, which previews the pull until it's dropped" {
+  set_time_limit(2m)
+  play(() => {
+    tab = board_with(stalled, chain: first_twist)
+    drag(tab, (-6.0, 0.0), (-5.3, -0.7))
+    expect tab.count(css(".preview .contact")) == 6 and score(tab) == "5"
+    tab.pointer_up()
+    expect path_of(tab) == improved and score(tab) == "6"
+    expect tab.count(css(".preview, .carried")) == 0
+  })
+}
+
+test "a bead that's dropped anywhere else stays where it was, and the board says why" {
+  set_time_limit(2m)
+  play(() => {
+    tab = board_with(stalled, chain: first_twist)
+    not_diagonal = "A bead can only be pulled to a cell that's diagonal to it."
+    for (to, reason) in [
+      ((-6.0, -1.0), not_diagonal),
+      ((-4.0, -2.0), not_diagonal),
+      ((-5.0, 6.0), not_diagonal),
+      ((-5.0, 1.0), "There's no room: bead 1 is in that cell."),
+      ((-5.6, -0.4), "Holding bead 5. The shaded arm is the one that swings."),
+    ] {
+      drag(tab, (-6.0, 0.0), to)
+      tab.pointer_up()
+      expect hint(tab) == reason and path_of(tab) == stalled
+    }
+  })
+}
+
+test "on a phone, a finger drags a bead unless it's interrupted, and elsewhere it scrolls" {
+  set_time_limit(2m)
+  play(() => {
+    tab = board_with(stalled, chain: first_twist)
+    tab.resize(360, 740)
+    (board, top) = (css(".board"), tab.bounding_box(css(".board")).y)
+    for is_interrupted in [true, false] {
+      expect path_of(tab) == stalled
+      tab.finger_down(board, -6.0, 0.0)
+      tab.finger_move(board, -5.0, -1.0)
+      if is_interrupted { tab.cancel_touch() } else { tab.finger_up() }
+    }
+
+    expect path_of(tab) == improved and score(tab) == "6" and tab.bounding_box(board).y == top
+    tab.finger_down(board, 0.0, 3.0)
+    tab.finger_move(board, 0.0, -1.0)
+    tab.finger_up()
+    expect tab.bounding_box(board).y < top
+  })
+}
+
+test "on a phone, a tap holds a bead, and a tap on a mark pulls it" {
+  set_time_limit(2m)
+  play(() => {
+    tab = board_with(stalled, chain: first_twist)
+    tab.resize(360, 740)
+    tab.tap(css(".target", text: "5"))
+    wait(1s)
+    tab.tap(css(".mark.gains"))
+    expect path_of(tab) == improved and tab.count(css(".preview")) == 0
+  })
+}
