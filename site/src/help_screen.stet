@@ -25,7 +25,7 @@ view HelpScreen(edit path: Text = "") at "/how-to-play" in Shell {
             if @count == most_contacts {
               "That's as good as this chain gets. " <a href="/">"Try a real puzzle."</a>
             } else {
-              "This chain is for practice. Pick a bead, and swing until the oily ones meet."
+              "This chain is for practice. Pick a bead, and swing or pull until the oily ones meet."
             }
           </p>
           <Legend/>
@@ -35,6 +35,10 @@ view HelpScreen(edit path: Text = "") at "/how-to-play" in Shell {
             <strong>"Swing"</strong> " turns the shaded arm about the bead that you're holding."
           </li>
           <li><strong>"Flip"</strong> " mirrors that arm."</li>
+          <li>
+            <strong>"Pull"</strong>
+            " a bead by dragging it to a diamond, or by picking the diamond. It goes to an empty diagonal cell beside one of its neighbors, and the chain follows only as far as it has to. From the straight chain, pull bead 2 up and to the left to make a contact."
+          </li>
           <li><strong>"+1"</strong> " on a move means that it would gain a contact."</li>
         </ul>
         <KeyHelp/>

@@ -137,3 +137,13 @@ test "the board keeps ten beads in ten places through a flurry of keys" {
     expect Set.of(board(tab).words().list()).size == 10
   })
 }
+
+test "how to play teaches a pull that makes a contact on the practice chain" {
+  play(() => {
+    tab = practice_tab()
+    expect tab.has_text(css(".tips"), "pull bead 2 up and to the left to make a contact")
+    tab.click("Bead 2, watery")
+    tab.click("Pull northwest")
+    expect board(tab) == "-3,0 -3,-1 -2,-1 -2,0 -1,0 0,0 1,0 2,0 3,0 4,0" and score(tab) == "1"
+  })
+}
