@@ -1,3 +1,4 @@
+import random
 import ./folds { fold_of }
 
 // As on the page, these count beads from 1.
@@ -22,4 +23,19 @@ test "playing stops at a move that can't be made" {
     each(pull(3, :southeast), pull(10, :northeast), right(1), right(9), right(99), right(7))
   expect paths_after([right(5), right(6), impossible, left(2)]) == ["EEEESSSS", "EEEESWWW"]
   expect paths_after([:pivot(4, :flip), right(5)]).is_empty()
+}
+
+// Gives this many moves, in which the chain never lies the same way twice.
+pub fn wandering(start: Fold, count: Int) -> List<Move> {
+  var rng = random.new(1), moves = List<Move>(), stages: List<Fold> = [start]
+  while moves.size < count {
+    bead = rng.below(start.cells.size) + 1
+    move = [left(bead), right(bead), pull(bead, Diagonal.all[rng.below(4)])][rng.below(3)]
+    if move.made_on(stages[moves.size]) is some(next) and not stages.has(next) {
+      moves.push(move)
+      stages.push(next)
+    }
+  }
+
+  moves
 }
