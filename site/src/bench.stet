@@ -4,10 +4,12 @@ import widgets/shortcuts
 import ../../share/folds
 import ../../share/folds { Fold, Pair }
 import ../../share/grid { Diagonal }
+import ../../share/moves { Move }
 import ../../share/pivots
 import ../../share/pivots { Pivot }
 import ../../share/pulls
 import ./pictures
+import ./trails
 
 pub type Command = pivot(Pivot) | pull(Diagonal) | previous_bead | next_bead | undo | redo
 
@@ -28,18 +30,22 @@ pub const commands: List<shortcuts.Command<Command>> = [
 // Why a move wasn't made. A pivot's has the two beads that would have met.
 pub type Refusal = pivot(Pair) | pull(pulls.Refusal) | not_diagonal
 
-// A step of the history. `anchor` is that of the pull that led to it, if one did.
-data Stage { path: Text, anchor: Size? }
+// A step of the history. `moves` spells its trail, and `anchor` is that of the pull that led to it,
+// if one did.
+pub data Stage { path: Text, moves: Text, anchor: Size? }
 
-// The caller keeps `path`, which may come from the address. If that isn't a fold of the chain, the
-// bench shows `start`.
-pub helper bench(chain: Text, start: Text, path: Text, on.change: Text) {
+// The caller keeps `path` and `moves`, which may come from the address. If the path isn't a fold of
+// the chain, the bench shows `start`.
+pub helper bench(chain: Text, start: Text, path: Text, moves: Text, on.change: Stage) {
   var history = undo.History<Stage>.new()
   var reached_by: Size? = none
   var listener = shortcuts.Listener()
 
   pub live fold: Fold = folds.read(chain, path) else pictures.published_fold(chain, start)
-  live stage = Stage { path: @fold.path(), anchor: @reached_by }
+  live trail = trails.read(pictures.published_fold(chain, start), moves, @fold)
+  pub live recorded: List<Move>? = @trail.moves_to(@fold)
+  pub live is_trail_full = @trail.is_full()
+  live stage = Stage { path: @fold.path(), moves, anchor: @reached_by }
   pub live contacts: List<Pair> = @fold.contacts(chain)
   live hinges: List<Size> = pivots.loose_beads(@fold)
 
@@ -85,7 +91,7 @@ pub helper bench(chain: Text, start: Text, path: Text, on.change: Text) {
   pub fn pivot(move: Pivot) {
     if not @has_arm { return }
     match pivots.pivot(@fold, @bead, move) {
-      :moved(next) => change_to(Stage { path: next.path(), anchor: none })
+      :moved(next) => make(:pivot(@bead, move), next, none)
       :blocked(pair) => @refusal = :pivot(pair)
       :no_change => @refusal = none
     }
@@ -93,14 +99,14 @@ pub helper bench(chain: Text, start: Text, path: Text, on.change: Text) {
 
   pub fn pull(way: Diagonal) {
     match pulls.pull(@fold, @bead, way) {
-      :moved(next) => change_to(Stage { path: next.fold.path(), anchor: next.anchor })
+      :moved(next) => make(:pull(@bead, way), next.fold, next.anchor)
       :refused(reason) => @refusal = :pull(reason)
     }
   }
 
   pub fn refuse_drop() { @refusal = :not_diagonal }
 
-  pub fn start_over() { change_to(Stage { path: start, anchor: none }) }
+  pub fn start_over() { change_to(Stage { path: start, moves: "", anchor: none }) }
 
   pub fn undo() {
     var earlier = copy @stage
@@ -124,6 +130,12 @@ pub helper bench(chain: Text, start: Text, path: Text, on.change: Text) {
     }
   }
 
+  fn make(move: Move, next: Fold, still: Size?) {
+    var longer = copy @trail
+    longer.follow(@fold, move)
+    change_to(Stage { path: next.path(), moves: longer.spelled(), anchor: still })
+  }
+
   fn change_to(next: Stage) {
     @history.record(@stage)
     show(next, next.anchor)
@@ -134,6 +146,6 @@ pub helper bench(chain: Text, start: Text, path: Text, on.change: Text) {
     @previewed = none
     @anchor = still
     @reached_by = next.anchor
-    on.change(next.path)
+    on.change(next)
   }
 }

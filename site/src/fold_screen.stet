@@ -3,6 +3,7 @@ import icons { Icon }
 import router
 import widgets/toasts
 import ../../share/family { Relative }
+import ../../share/moves { Move, most_moves }
 import ../../src/families
 import ../../src/puzzles { Summary }
 import ../../src/shapes
@@ -12,15 +13,20 @@ import ./closing { ClosingBadge }
 import ./layout { Shell }
 import ./pictures { Legend, contacts_text }
 
-// The fold is kept in the address, so it lasts through a reload and can be bookmarked.
+// The fold and its moves are kept in the address, so they last through a reload and can be
+// bookmarked.
 view FoldScreen(
   id: Text,
   number: Int,
   edit path: Text = "",
+  edit moves: Text = "",
 ) at "/puzzles/{id}/fold/{number}" in Shell {
   live puzzle = await Server.puzzles.one(id)
   live parent = await Server.families.shape(id, number)
-  live work = bench(@puzzle.chain, @parent.path, @path, on.change: @path = value)
+  live work = bench(@puzzle.chain, @parent.path, @path, @moves, on.change: {
+    @path = value.path
+    @moves = value.moves
+  })
 
   <div class="stack" on.keydown={@work.press(event)}>
     <title>"Folding {@puzzle.details.title}"</title>
@@ -47,7 +53,10 @@ view PublishCard(puzzle: Summary, parent: Relative, work: bench) {
   live copy_notice: Text? = @lookup else none
   live is_pointless = not puzzle.is_open or work.is_at_start or @copy_notice is not none
 
-  <form class="card stack" on.submit={await publish(puzzle.id, parent.number, work.fold.path())}>
+  <form
+    class="card stack"
+    on.submit={await publish(puzzle.id, parent.number, work.fold.path(), work.recorded else [])}
+  >
     <p class="score">
       <strong>"{@count}"</strong> if @count == 1 { " contact" } else { " contacts" }
     </p>
@@ -70,6 +79,17 @@ view PublishCard(puzzle: Summary, parent: Relative, work: bench) {
         "Nobody has found this shape. It isn't the best, but it could lead there."
       }
     </p>
+    <p role="status" class="recording" class.warning={work.recorded is none}>
+      if puzzle.is_open and not work.is_at_start {
+        if work.recorded is some(moves) {
+          "Its {moves.size.with_noun("move", "moves")} will be recorded, for anyone to replay."
+        } else if work.is_trail_full {
+          "No moves will be recorded, since it took over {most_moves}. The shape counts just the same."
+        } else {
+          "No moves will be recorded, since this address has none that lead here. The shape counts just the same."
+        }
+      }
+    </p>
     <button class="primary" disabled={@is_pointless}>"Publish"</button>
   </form>
 }
@@ -86,8 +106,8 @@ view Benchmark(label: Str, shape: Relative) {
   </li>
 }
 
-fn publish(puzzle_id: Text, parent: Int, path: Text) {
-  published = await Server.shapes.publish(puzzle_id, parent, path)
+fn publish(puzzle_id: Text, parent: Int, path: Text, moves: List<Move>) {
+  published = await Server.shapes.publish(puzzle_id, parent, path, moves)
   news = if published.is_record { "and it's the new best!" } else { "for others to build on." }
   toasts.show("Shape {published.number} is yours, {news}", kind: :success)
   router.push("/puzzles/{puzzle_id}?shape={published.number}")

@@ -9,8 +9,13 @@ const practice_chain = "OWWOWWOWWO"
 const most_contacts = 4
 
 view HelpScreen(edit path: Text = "") at "/how-to-play" in Shell {
-  live practice =
-    bench(practice_chain, folds.straight(practice_chain).path(), @path, on.change: @path = value)
+  live practice = bench(
+    practice_chain,
+    folds.straight(practice_chain).path(),
+    @path,
+    "",
+    on.change: @path = value.path,
+  )
   live count = @practice.contacts.size
 
   <div class="stack" on.keydown={@practice.press(event)}>
