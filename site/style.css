@@ -28,6 +28,9 @@ line.contact { stroke: var(--contact); stroke-width: 0.3; opacity: 0.85 }
 .bead { stroke-width: 0.06 }
 .bead.oily { fill: var(--oily); stroke: var(--oily-edge) }
 .bead.watery { fill: var(--watery); stroke: var(--watery-edge) }
+.marked circle { fill: none; stroke: var(--primary-text); stroke-width: 0.12 }
+.marked text { fill: var(--foreground); font-size: 0.32px; font-weight: 600; text-anchor: middle; text-rendering: geometricPrecision }
+.marked.oily text { fill: #3d2500 }
 
 .legend { display: flex; justify-content: center; gap: 1rem; margin: 0; color: var(--muted-foreground); font-size: 0.85rem }
 .legend span { display: inline-flex; align-items: center; gap: 0.35rem }

@@ -31,10 +31,10 @@ pub view ShapePicture(chain: Str, path: Str, ...svg) {
   </svg>
 }
 
-// A picture that glides from one shape to the next.
-pub view GlidingPicture(chain: Str, path: Str) {
+// A picture that glides from one shape to the next. The `marked` bead has a ring and its number.
+pub view GlidingPicture(chain: Str, path: Str, anchor: Size? = none, marked: Size? = none) {
   live fold = published_fold(chain, path)
-  live motion = gliding(@fold.steps, none)
+  live motion = gliding(@fold.steps, anchor)
 
   <svg class="picture" viewBox={geometry.view_box(@motion.points, 0.7, 5.0)} aria-hidden="true">
     <ChainDrawing
@@ -42,6 +42,13 @@ pub view GlidingPicture(chain: Str, path: Str) {
       points={@motion.points}
       contacts={if @motion.has_arrived { @fold.contacts(chain) } else { [] }}
     />
+    if marked is some(bead) {
+      at = @motion.points[bead]
+      <g class="marked {kind_of(chain, bead)}" transform="translate({at.x} {at.y})">
+        <circle r="0.5"/>
+        <text y="0.11">"{bead + 1}"</text>
+      </g>
+    }
   </svg>
 }
 

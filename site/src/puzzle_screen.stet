@@ -6,6 +6,7 @@ import ./closing { ClosingBadge }
 import ./credit_section { CreditSection }
 import ./family_tree { FamilyTree }
 import ./layout { Shell }
+import ./replay { replay }
 import ./shape_list { ShapeList }
 import ./shape_panel { ShapePanel }
 
@@ -25,16 +26,18 @@ view PuzzleScreen(id: Text, edit shape: Size? = none) at "/puzzles/{id}" in Shel
     @family.best
   }
 
+  live playback = replay(id, @puzzle.chain, @family.shapes, @selected, on.select: @shape = value)
   var listing = Listing.tree
 
   // On a phone, the panel is under the tree.
   fn select(number: Size) {
-    replay.stop()
+    replay_road.stop()
+    @playback.stop()
     @shape = number
     Window.scroll_into_view("shape-panel")
   }
 
-  action replay() {
+  action replay_road() {
     restart if running
 
     @shape = 0
@@ -84,14 +87,20 @@ view PuzzleScreen(id: Text, edit shape: Size? = none) at "/puzzles/{id}" in Shel
         }
       </tabs.Panel>
     </div>
-    <ShapePanel puzzle={@puzzle} family={@family} number={@selected} on.select={select(value)}/>
+    <ShapePanel
+      puzzle={@puzzle}
+      family={@family}
+      number={@selected}
+      replay={@playback}
+      on.select={select(value)}
+    />
   </div>
   <CreditSection
     chain={@puzzle.chain}
     family={@family}
     selected={@selected}
     on.select={select(value)}
-    on.replay={replay()}
+    on.replay={replay_road()}
   />
 }
 

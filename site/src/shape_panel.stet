@@ -4,8 +4,16 @@ import ../../share/family { Relative }
 import ../../src/families { Family }
 import ../../src/puzzles { Summary }
 import ./pictures { Legend, GlidingPicture, contacts_text }
+import ./replay { replay }
+import ./replay_controls { ReplayControls }
 
-pub view ShapePanel(puzzle: Summary, family: Family, number: Size, on.select: Size) {
+pub view ShapePanel(
+  puzzle: Summary,
+  family: Family,
+  number: Size,
+  replay: replay,
+  on.select: Size,
+) {
   live shape = family.shapes[number]
 
   <aside id="shape-panel" class="card shape-panel" aria-label="The selected shape">
@@ -18,7 +26,15 @@ pub view ShapePanel(puzzle: Summary, family: Family, number: Size, on.select: Si
       }
       <strong class="end count">{contacts_text(@shape.contacts)}</strong>
     </div>
-    <div class="stage"><GlidingPicture chain={puzzle.chain} path={@shape.path}/></div>
+    <div class="stage">
+      <GlidingPicture
+        chain={puzzle.chain}
+        path={replay.path}
+        anchor={replay.anchor}
+        marked={replay.move?.bead()}
+      />
+    </div>
+    if number > 0 { <ReplayControls chain={puzzle.chain} replay={replay}/> }
     <Legend/>
     if @shape.parent is some(parent) {
       <Origin shape={@shape} parent={family.shapes[parent]} on.select={on.select(value)}/>

@@ -1,0 +1,96 @@
+// Plays back the moves that made the selected shape.
+import ../../share/family { Relative }
+import ../../share/folds { Fold }
+import ../../share/moves { Move, stages_of }
+import ../../share/pulls
+import ../../src/families
+import ./pictures
+
+// `made` counts the moves of shape `number` that are shown.
+data Cursor { number: Size, made: Size, is_playing: Bool = false, went_back: Bool = false }
+
+// Until a replay begins, the shape is shown whole. Only the selected shape's moves are loaded.
+pub helper replay(
+  puzzle_id: Text,
+  chain: Text,
+  shapes: List<Relative>,
+  selected: Size,
+  on.select: Size,
+) {
+  var last_cursor: Cursor? = none
+  live cursor: Cursor? = if @last_cursor?.number == selected { @last_cursor } else { none }
+  live reply = Server.families.moves(puzzle_id, selected)
+
+  pub live is_loaded = @reply is not none
+  pub live moves: List<Move> = @reply else []
+  pub live has_begun = @cursor is not none
+  pub live is_playing = @cursor?.is_playing == true
+  pub live made: Size = min(@cursor?.made else @moves.size, @moves.size)
+  pub live has_more = @made < @moves.size
+
+  // The move that led to what's shown.
+  pub live move: Move? = if @has_begun { @moves.get(@made - 1) } else { none }
+
+  live shape = shapes[selected]
+  live start = pictures.published_fold(chain, shapes[@shape.parent else 0].path)
+  live stages: List<Fold> = stages_of(@start, @moves)
+
+  pub live path: Text = if not @has_begun or (@is_loaded and @moves.is_empty()) {
+    @shape.path
+  } else {
+    @stages[@made].path()
+  }
+
+  // The anchor of the pull that has just been made or taken back.
+  pub live anchor: Size? =
+    anchor_of(@moves, @stages, if @cursor?.went_back == true { @made } else { @made - 1 })
+
+  task play_on {
+    run while @is_playing
+
+    loop {
+      await until @is_loaded
+      if not @has_more { return pause() }
+      await sleep(1s)
+      advance(true)
+    }
+  }
+
+  pub fn play() {
+    show(Cursor { number: selected, made: if @has_more { @made } else { 0 }, is_playing: true })
+  }
+
+  pub fn pause() {
+    if edit @last_cursor is some(at) { at.is_playing = false }
+  }
+
+  pub fn step_forward() {
+    if @has_begun { advance(false) } else { show(Cursor { number: selected, made: 1 }) }
+  }
+
+  pub fn step_back() {
+    if @made > 0 {
+      show(Cursor { number: selected, made: @made - 1, went_back: true })
+    }
+  }
+
+  pub fn stop() { @last_cursor = none }
+
+  fn advance(goes_on: Bool) {
+    if @has_more {
+      show(Cursor { number: selected, made: @made + 1, is_playing: goes_on })
+    }
+  }
+
+  // This also selects the shape, so that a new best doesn't take its place midway.
+  fn show(next: Cursor) {
+    @last_cursor = next
+    on.select(next.number)
+  }
+}
+
+fn anchor_of(moves: [Move], stages: [Fold], index: Int) -> Size? {
+  :pull(bead, way) = try moves.get(index) else return none
+  :moved(next) = pulls.pull(stages[index], bead, way) else return none
+  next.anchor
+}
