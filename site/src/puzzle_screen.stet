@@ -31,21 +31,16 @@ view PuzzleScreen(id: Text, edit shape: Size? = none) at "/puzzles/{id}" in Shel
 
   // On a phone, the panel is under the tree.
   fn select(number: Size) {
-    replay_road.stop()
     @playback.stop()
     @shape = number
     Window.scroll_into_view("shape-panel")
   }
 
-  action replay_road() {
-    restart if running
-
-    @shape = 0
+  // The panel has the button that pauses it.
+  fn replay_road() {
+    @playback.play_road(@family.steps.map(step => step.number))
     Window.scroll_into_view("shape-panel")
-    for number in @family.steps.map(step => step.number) {
-      await sleep(1s)
-      @shape = number
-    }
+    Window.focus("play")
   }
 
   <title>{@puzzle.details.title}</title>

@@ -1,4 +1,4 @@
-// Plays back the moves that made the selected shape.
+// Plays back the moves that made the selected shape, or each shape's along a road.
 import ../../share/family { Relative }
 import ../../share/folds { Fold }
 import ../../share/moves { Move, stages_of }
@@ -19,6 +19,9 @@ pub helper replay(
 ) {
   var last_cursor: Cursor? = none
   live cursor: Cursor? = if @last_cursor?.number == selected { @last_cursor } else { none }
+
+  // The shapes that are still to come after this one.
+  var road = List<Size>()
   live reply = Server.families.moves(puzzle_id, selected)
 
   pub live is_loaded = @reply is not none
@@ -26,7 +29,7 @@ pub helper replay(
   pub live has_begun = @cursor is not none
   pub live is_playing = @cursor?.is_playing == true
   pub live made: Size = min(@cursor?.made else @moves.size, @moves.size)
-  pub live has_more = @made < @moves.size
+  pub live has_more = @made < @moves.size or (@has_begun and not @road.is_empty())
 
   // The move that led to what's shown.
   pub live move: Move? = if @has_begun { @moves.get(@made - 1) } else { none }
@@ -46,18 +49,21 @@ pub helper replay(
     anchor_of(@moves, @stages, if @cursor?.went_back == true { @made } else { @made - 1 })
 
   task play_on {
-    run while @is_playing
+    run while @is_playing and @is_loaded
+    restart on @cursor
 
-    loop {
-      await until @is_loaded
-      if not @has_more { return pause() }
-      await sleep(1s)
-      advance(true)
-    }
+    if not @has_more { return pause() }
+    await sleep(1s)
+    advance(true)
   }
 
   pub fn play() {
     show(Cursor { number: selected, made: if @has_more { @made } else { 0 }, is_playing: true })
+  }
+
+  pub fn play_road(numbers: List<Size>) {
+    show(Cursor { number: 0, made: 0, is_playing: true })
+    @road = numbers
   }
 
   pub fn pause() {
@@ -77,13 +83,17 @@ pub helper replay(
   pub fn stop() { @last_cursor = none }
 
   fn advance(goes_on: Bool) {
-    if @has_more {
+    if @made < @moves.size {
       show(Cursor { number: selected, made: @made + 1, is_playing: goes_on })
+    } else if @is_loaded and @has_more {
+      // The next shape's moves start from what's shown, so the first of them is made at once.
+      show(Cursor { number: @road.remove(0), made: 1, is_playing: goes_on })
     }
   }
 
   // This also selects the shape, so that a new best doesn't take its place midway.
   fn show(next: Cursor) {
+    if not @has_begun { @road = [] }
     @last_cursor = next
     on.select(next.number)
   }

@@ -4,13 +4,15 @@ import ../../share/moves { Move }
 import ./pictures { contacts_text, published_fold }
 import ./replay { replay }
 
-pub view ReplayControls(chain: Str, replay: replay) {
+pub view ReplayControls(chain: Str, is_start: Bool, replay: replay) {
   live total = replay.moves.size
   live count = contacts_text(published_fold(chain, replay.path).contacts(chain).size)
 
   <div class="replay">
     <p role="status" class="narration">
-      if not replay.is_loaded {
+      if is_start {
+        "The road starts here."
+      } else if not replay.is_loaded {
         "Loading its moves…"
       } else if @total == 0 {
         "No moves recorded"
@@ -26,7 +28,7 @@ pub view ReplayControls(chain: Str, replay: replay) {
         <small>"Move 0 of {@total} · {@count}"</small>
       }
     </p>
-    if @total > 0 { <Buttons replay={replay}/> }
+    if @total > 0 or replay.has_begun { <Buttons replay={replay}/> }
   </div>
 }
 
@@ -44,6 +46,7 @@ view Buttons(replay: replay) {
       id="play"
       class="icon"
       aria-label={if replay.is_playing { "Pause" } else { "Play" }}
+      disabled={replay.is_loaded and replay.moves.is_empty() and not replay.has_more}
       on.click={if replay.is_playing { replay.pause() } else { replay.play() }}
     >
       if replay.is_playing { <Icon name={icons.pause}/> } else { <Icon name={icons.play}/> }

@@ -34,7 +34,9 @@ pub view ShapePanel(
         marked={replay.move?.bead()}
       />
     </div>
-    if number > 0 { <ReplayControls chain={puzzle.chain} replay={replay}/> }
+    if number > 0 or replay.has_begun {
+      <ReplayControls chain={puzzle.chain} is_start={number == 0} replay={replay}/>
+    }
     <Legend/>
     if @shape.parent is some(parent) {
       <Origin shape={@shape} parent={family.shapes[parent]} on.select={on.select(value)}/>

@@ -1,7 +1,8 @@
-import test_tabs { BrowserTab, css, wait }
+import test_tabs { BrowserTab, becomes_true, css, wait }
 import server/scenarios { TestClient, kill, start }
-import ../../share/moves { anns_moves, left, right }
+import ../../share/moves { anns_moves }
 import ../account { joined }
+import ../hosting { schedule }
 import ../main { play }
 import ../puzzles { new_host, posted }
 import ../shapes { discover }
@@ -89,5 +90,71 @@ test "only the selected shape's moves are loaded, and picking a shape ends a rep
     tab.click(css(".road li:first-child button"))
     wait(5s)
     expect caption(tab) == "Made in 3 moves"
+  })
+}
+
+fn shown(tab: BrowserTab) -> Text { "{tab.texts(css("aside h2"))[0]}: {caption(tab)}" }
+
+test "the road's replay plays each shape's moves, and goes straight to one that has none" {
+  set_time_limit(2m)
+  play(() => {
+    (hana, bo) = (new_host(), joined("bo"))
+    id = with_anns_shape(hana)
+    _ = discover(bo, id, 1, "EESSWWNE")
+    if each(false, true) { hana.send(Server.hosting.close(schedule(hana, id))) }
+    tab = bo.open_tab("/puzzles/{id}")
+    tab.click("Replay")
+    wait(500ms)
+    for expected in [
+      "The start: The road starts here.",
+      "Shape 1: {steps[1]}",
+      "Shape 1: {steps[2]}",
+      "Shape 1: {steps[3]}",
+      "Shape 2: No moves recorded",
+      "Shape 2: No moves recorded",
+    ] {
+      expect shown(tab) == expected
+      wait(1s)
+    }
+
+    expect tab.count(css("aside line.contact")) == 4 and tab.count(css(".marked")) == 0
+  })
+}
+
+test "the road's replay is paused by the button that it gives the focus to, and goes on from there" {
+  set_time_limit(2m)
+  play(() => {
+    (id, bo) = (posted(new_host(), "OOOOOOOOO"), joined("bo"))
+    _ = discover(bo, id, 0, "EEEESSSS")
+    _ = discover(bo, id, 1, "EEEEESWW", moves: anns_moves()[1..])
+    tab = bo.open_tab("/puzzles/{id}")
+    tab.click("Replay")
+    wait(1500ms)
+    expect tab.is_focused("Pause")
+    tab.press("enter")
+    wait(5s)
+    expect shown(tab) == "Shape 1: No moves recorded"
+    tab.click("Step forward")
+    wait(5s)
+    expect shown(tab) == "Shape 2: Swing right at bead 6 Move 1 of 2 · 3 contacts"
+    tab.click("Play")
+    wait(5s)
+    expect shown(tab) == "Shape 2: Pull bead 6 northeast Move 2 of 2 · 2 contacts"
+  })
+}
+
+test "the road's replay waits for a shape's moves, and skips none of them" {
+  set_time_limit(2m)
+  play(() => {
+    (id, bo) = (with_anns_shape(new_host()), joined("bo"))
+    _ = discover(bo, id, 1, "EESSWWNE")
+    tab = bo.open_tab("/puzzles/{id}")
+    tab.click("Replay")
+    wait(500ms)
+    tab.set_network(:offline)
+    wait(5s)
+    expect shown(tab) == "Shape 1: Loading its moves…" and tab.count(css("aside line.contact")) == 0
+    tab.set_network(:ok)
+    for step in 1..=3 { expect becomes_true(20s, () => caption(tab) == steps[step]) }
   })
 }
