@@ -4,6 +4,7 @@
 .moves, .pulls, .history { --gap: 0.5rem }
 .stuck:not([aria-pressed=true]) { opacity: 0.45 }
 .move .badge, .pull .badge { justify-content: center; min-width: 3.9rem }
+.pull { gap: 0.25rem; padding-inline: 0.5rem }
 .way { display: inline-flex; align-items: center; gap: 0.25rem }
 .hint { margin: 0; font-size: 0.875rem }
 .hint:not(.danger) { color: var(--muted-foreground) }

@@ -33,4 +33,4 @@ text { pointer-events: none; font-size: 0.28px; font-weight: 600; text-anchor: m
 text.oily { fill: #3d2500 }
 text.watery { fill: var(--foreground) }
 
-@media (width < 40rem) { .board { height: clamp(15rem, 100dvh - 33rem, 24rem) } }
+@media (width < 40rem) { .board { height: clamp(15rem, 100dvh - 29rem, 24rem) } }

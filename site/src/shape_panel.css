@@ -1,4 +1,4 @@
-.shape-panel { display: flex; flex-direction: column; gap: 0.75rem }
+.shape-panel { display: flex; flex-direction: column; gap: 0.75rem; scroll-margin-top: 4.5rem }
 h2, p { margin: 0 }
 .count { color: var(--contact-text) }
 .stage { flex: 1 0 15rem; min-height: 0; position: relative; border-radius: var(--radius); background: var(--water) }
