@@ -3,6 +3,9 @@
 import server/scenarios { TestClient, kill, start }
 import ../share/chains { Chain }
 import ../share/folds { all_folds, fold_of }
+import ../share/grid { Diagonal }
+import ../share/moves { Move }
+import ../share/pivots { Pivot }
 import ../share/signatures { plainest_picture }
 import ./account { joined }
 import ./credit { Standing }
@@ -22,16 +25,20 @@ type Contacts = Size where it <= 3
 // `back` counts from the newest shape to the parent.
 data Attempt { player: Player, back: u8, contacts: Contacts, pick: u8 }
 
+// Moves are made on one of 8 beads. Those that can't be made are passed over.
+type Try = pivot(u8, Pivot) | pull(u8, Diagonal)
+
 type Action =
   | publish(Attempt)
   | publish_lopsided(Attempt)
   | build_on_newest(Attempt)
+  | fold_and_publish(Attempt, List<Try>)
   | close_or_reopen
   | crash
 
 type Actions = List<Action> where it.size <= 24
 
-data Found { finder: Player, parent: Size, path: Text, contacts: Int }
+data Found { finder: Player, parent: Size, path: Text, contacts: Int, moves: List<Move> }
 
 // `paths` has every fold of the chain, by its contacts.
 data Game {
@@ -136,6 +143,10 @@ fn check_family(viewer: TestClient, game: Game) {
   family = viewer.send(Server.families.of_puzzle(game.id))
   expect family.shapes[1..].map(it => (copy it.finder, it.parent, copy it.path, it.contacts))
     == game.found.map(it => (Text(it.finder.name), some(it.parent), copy it.path, it.contacts))
+  for i, shape in game.found {
+    expect viewer.send(Server.families.moves(game.id, i + 1)) == shape.moves
+  }
+
   expect family.best == game.best()
   expect family.steps.map(step => copy family.shapes[step.number].path)
     == game.line(game.best()).map(it => copy it.path)
@@ -148,13 +159,35 @@ fn check_family(viewer: TestClient, game: Game) {
   for row in family.standings { expect row.is_host == (row.name == game.host.name) }
 }
 
-fn Game.try_shape(edit self, clients: [TestClient], attempt: Attempt) {
+fn folded(start: Str, tries: [Try]) -> (Text, List<Move>) {
+  var fold = fold_of(start), moves = List<Move>()
+  for attempt in tries {
+    move = match attempt {
+      :pivot(bead, kind) => Move.pivot(bead % 8, kind)
+      :pull(bead, way) => Move.pull(bead % 8, way)
+    }
+
+    fold = move.made_on(fold) else continue
+    moves.push(move)
+  }
+
+  (fold.path(), moves)
+}
+
+// With no `tries`, the attempt picks a fold, which is published without moves. Nothing that the
+// model expects depends on them.
+fn Game.try_shape(edit self, clients: [TestClient], attempt: Attempt, tries: [Try] = []) {
   (player, client) = (attempt.player, clients[Int(attempt.player)])
   choices = @paths[attempt.contacts]
-  path = choices[Int(attempt.pick) * 37 % choices.size]
   parent = Size(@found.size - Int(attempt.back) % (@found.size + 1))
+  (path, moves) = if tries.is_empty() {
+    (copy choices[Int(attempt.pick) * 37 % choices.size], List<Move>())
+  } else {
+    folded(@found.get(parent - 1)?.path else "EEEEEEE", tries)
+  }
+
   (expected, told) = (@copy_notice(player, path), client.send(Server.shapes.known_as(@id, path)))
-  publishing = Server.shapes.publish(@id, parent, path)
+  publishing = Server.shapes.publish(@id, parent, path, moves)
   expect (told is none) == (expected is none)
   if not @is_open {
     expect client.send(publishing) fails e and e.message.contains("has closed")
@@ -162,7 +195,7 @@ fn Game.try_shape(edit self, clients: [TestClient], attempt: Attempt) {
     expect client.send(publishing) fails e and e.message.starts_with(notice) and e.message == told
   } else {
     published = client.send(publishing)
-    @found.push(Found { finder: player, parent, path, contacts: attempt.contacts })
+    @found.push(Found { finder: player, parent, path, contacts: contacts_of(@chain, path), moves })
     expect (published.number, published.is_record) == (@found.size, @best() == @found.size)
   }
 }
@@ -177,6 +210,7 @@ test "the server agrees with plain lists of shapes" (actions: Actions) {
         :publish(attempt) => games[0].try_shape(clients, attempt)
         :build_on_newest(attempt) => games[0].try_shape(clients, Attempt { ..attempt, back: 0 })
         :publish_lopsided(attempt) => games[1].try_shape(clients, attempt)
+        :fold_and_publish(attempt, tries) => games[0].try_shape(clients, attempt, tries: tries)
         :close_or_reopen => {
           edit game = games[1]
           host = clients[Int(game.host)]

@@ -1,6 +1,7 @@
 #!/usr/bin/env python3
 """Runs the built server with the longest chain. Eight players publish at once, about as many shapes
 as they're allowed, and the family is then compared with a plain model that works from coordinates.
+That model also makes the pivots and pulls, up to 300 for a shape, which the server has to agree with.
 """
 import json
 import os
@@ -20,6 +21,8 @@ PLAYERS = [f"player{number}" for number in range(8)]
 SHAPES_EACH = 200
 PASSWORD = "a-long-password"
 COMPASS = "ESWN"
+SWINGS = {"clockwise": 1j, "counterclockwise": -1j}
+PULLS = {"northwest": -1 - 1j, "northeast": 1 - 1j, "southwest": -1 + 1j, "southeast": 1 + 1j}
 
 
 def cells_of(path):
@@ -44,12 +47,53 @@ def turned(path, turns):
     return "".join(COMPASS[(COMPASS.index(letter) + turns) % 4] for letter in path)
 
 
-def pivoted(path, rng):
-    while True:
-        bead = rng.randrange(1, len(path))
-        attempt = path[:bead] + turned(path[bead:], rng.choice([1, 3]))
-        if len(set(cells_of(attempt))) == len(CHAIN):
-            return attempt
+def path_of(cells):
+    return "".join(COMPASS[[1, 1j, -1, -1j].index(b - a)] for a, b in zip(cells, cells[1:]))
+
+
+def swung(cells, bead, way):
+    """Turns the shorter arm, past the other if it would lie along that. None if it can't be done."""
+    if not 0 < bead < len(cells) - 1:
+        return None
+    if bead < len(cells) // 2:
+        moved = swung(cells[::-1], len(cells) - 1 - bead, way)
+        return moved and moved[::-1]
+    hinge, turn = cells[bead], SWINGS[way]
+    if hinge + (cells[bead + 1] - hinge) * turn == cells[bead - 1]:
+        turn = -1
+    moved = cells[:bead] + [hinge + (cell - hinge) * turn for cell in cells[bead:]]
+    return moved if len(set(moved)) == len(moved) else None
+
+
+def pulled(cells, bead, way):
+    """Follows the words of NOTES.md. None if the pull is refused."""
+    goal, moved = cells[bead] + PULLS[way], list(cells)
+    neighbors = [i for i in (bead - 1, bead + 1) if 0 <= i < len(cells)]
+    beside = [i for i in neighbors if abs(cells[i] - goal) == 1]
+    if goal in cells or not beside:
+        return None
+    moved[bead] = goal
+    if beside == neighbors:
+        return moved
+    corner, onward = cells[bead] + goal - cells[beside[0]], bead - beside[0]
+    if corner in cells:
+        return None
+    moved[bead + onward], i = corner, bead + 2 * onward
+    while 0 <= i < len(cells) and abs(cells[i] - moved[i - onward]) != 1:
+        moved[i], i = cells[i - 2 * onward], i + onward
+    return moved
+
+
+def folded(path, count, rng):
+    """Makes this many moves at random, and returns the new path and the moves."""
+    cells, moves = cells_of(path), []
+    while len(moves) < count:
+        bead, way = rng.randrange(len(cells)), rng.choice([*SWINGS, *PULLS])
+        kind, make = ("pivot", swung) if way in SWINGS else ("pull", pulled)
+        if moved := make(cells, bead, way):
+            cells = moved
+            moves.append({kind: [bead, way]})
+    return path_of(cells), moves
 
 
 class Client:
@@ -64,10 +108,11 @@ class Client:
         )
         return json.load(self.opener.open(request, timeout=30))
 
-    def publish(self, puzzle_id, parent, path):
+    def publish(self, puzzle_id, parent, path, **moves):
         """Returns the new shape's number, or None if it's refused as a copy."""
         try:
-            return self.call("shapes/publish", puzzle_id=puzzle_id, parent=parent, path=path)["number"]
+            reply = self.call("shapes/publish", puzzle_id=puzzle_id, parent=parent, path=path, **moves)
+            return reply["number"]
         except urllib.error.HTTPError as refusal:
             message = json.load(refusal)["message"]
             assert "already found this" in message or "straight chain" in message, message
@@ -94,8 +139,10 @@ def play(player, seed, puzzle_id, known):
     rng, awarded = random.Random(seed), []
     while len(awarded) < SHAPES_EACH:
         _, parent, parent_path = max(rng.choices(known[-100:], k=4))
-        path = pivoted(parent_path, rng)
-        if number := player.publish(puzzle_id, parent, path):
+        path, moves = folded(parent_path, 300 if len(awarded) % 20 == 19 else rng.randint(1, 3), rng)
+        moves = [] if len(awarded) % 4 == 0 else moves
+        if number := player.publish(puzzle_id, parent, path, moves=moves):
+            assert player.call("families/moves", puzzle_id=puzzle_id, number=number) == moves
             known.append((contacts_of(path), number, path))
             awarded.append((number, parent, path))
             mirrored = path.translate(str.maketrans("NS", "SN"))

@@ -55,6 +55,13 @@ def run():
     for standings in [family["standings"], ann.call("standings/overall")]:
         assert figures(standings) == [(1, "Ann", 2, 0), (2, "Bo", 1, 0), (3, "Cy", 0, 2)]
 
+    # No saved shape has moves, and one that's folded from them keeps its own.
+    assert not any(ann.call("families/moves", puzzle_id=puzzle_id, number=n) for n in range(5))
+    assert family["shapes"][4]["path"] == "EEEESWWW"
+    moves = [{"pull": [8, "southeast"]}]
+    bo.call("shapes/publish", puzzle_id=puzzle_id, parent=4, path="EEEESWWS", moves=moves)
+    assert ann.call("families/moves", puzzle_id=puzzle_id, number=5) == moves
+
     # Both Anns keep their name and play, and it's taken until both have given it up.
     assert [player.call("account/my_name") for player in [ann, other_ann]] == ["Ann", "ANN"]
     other_ann.call("shapes/publish", puzzle_id=puzzle_id, parent=4, path="EESSWWNE")
