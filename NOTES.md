@@ -50,7 +50,7 @@
 - A shape's moves leave out those that were undone. If the chain comes back to lie as it did earlier, they leave out those in between. It has to face the same way, but may have crept across the grid.
 - The server refuses a shape that has over 300 moves, or one that can't be made. A flip that moves nothing can't be made.
 - The board publishes with no moves, and says so first, after over 300 or if its address has none that lead to its fold. It records again once the chain is back at its parent, or at a fold that the first 300 led to.
-- A shape's moves are only loaded when it's selected, and play at one a second. The road's Replay plays each shape's in turn, and goes straight to one that has none. It's paused from the selected shape's panel, and picking a shape ends it.
+- A shape's moves are only loaded when it's selected, and play at one a second. Stepping forward from the finished shape goes to its first move. The road's Replay plays each shape's in turn, and goes straight to one that has none. It's paused from the selected shape's panel, and picking a shape ends it.
 - The tree draws about 120 of a large family's shapes, which are those with the most contacts, their ancestors and the one that's selected. A line of over 40 shapes may be cut down to its last 10 and those that added a contact, with dashes where it skips. The list has them all.
 - As the tree grows, its cards keep their size, and the view follows the selected shape.
 - A road to the best of over 40 steps opens with just those that earned points. A button shows the rest.
