@@ -1,12 +1,12 @@
 # Notes
 
 ## Open questions
-- **Should the server cut detours out of the moves that it's sent?** The board leaves them out, but someone who calls the server themselves can send moves that come back to an earlier fold. Here those are saved as they were sent, and all count toward the 300, since the ticket gives no such reason to refuse them. The alternative is to save the shorter list.
+- **Should a host's shapes count overall in a puzzle that was handed to them?** The ticket on hand-overs doesn't mention credit. Here they do, and those of whoever posted it still don't, since rule 10 goes by who posted and rule 7 says that points never fall. The alternative is to leave out what a new host publishes from then on.
 
 ## Who may see and do what
 - A visitor may join, sign in and read how to play. They see no puzzles, shapes, moves or names, and learn that a name is taken only once they've given the right mailed code. They can then choose another.
 - A player sees every puzzle, shape and name, and may publish shapes. They may replay any shape's moves, even once its puzzle has closed.
-- A host may also post puzzles, and edit, close, reopen or remove the ones that they posted. They may invite and disable players, and see email addresses. They can't rename someone who has joined.
+- A host may also post puzzles, and edit, close, reopen, remove or hand over the ones that they host. Those are the ones that they posted or were handed, and haven't handed on. They may invite and disable players, and see email addresses. They can't rename someone who has joined.
 - An admin may do that to any puzzle, and gives out the roles, including a host's. They may rename anyone, disabled or not.
 
 ## Rules that always hold
@@ -18,12 +18,13 @@
 6. The best shape is the first to reach the highest count. A tie doesn't take its place.
 7. A shape earns its finder a point for each contact by which it beat the puzzle's best when it was published. So nobody's points ever fall, or depend on which parent anyone names, and a puzzle's points add up to its best count.
 8. Nothing is published to a closed puzzle.
-9. Only a host posts a puzzle, and only that host or an admin changes it. Its chain never changes, and it can't be removed once anyone has published a shape.
-10. Nothing that a player publishes in a puzzle that they posted adds to their overall standing, whatever their role is now. Nobody else gets those points.
+9. Only a host posts a puzzle, and only its present host or an admin changes it or hands it over. Its chain never changes, nor does who posted it, and it can't be removed once anyone has published a shape.
+10. Nothing that a player publishes in a puzzle that they posted adds to their overall standing, whatever their role is now, and whoever hosts it. Nobody else gets those points.
 11. Nobody takes a name that another account has, even a disabled or invited one, and even when two ask at once.
 12. A pull moves just the beads that the rules for pulling say, and one that's refused changes nothing.
 13. A shape's moves, played from its parent as that was saved, end at exactly that shape, and not at a turned or mirrored copy. They're never changed, added or removed once it's published.
 14. Any shape that can be published can be published with no moves. Moves don't affect points, copies or the limit of 200, and a fold that they pass through isn't a discovery.
+15. A puzzle is only handed to someone who is a host or an admin at that moment, has joined and isn't disabled. A hand-over changes nothing but its host, and one that's refused changes nothing.
 
 ## Other rules
 - A chain has 4 to 48 beads, and has to be able to make a contact.
@@ -36,7 +37,11 @@
 - A player may publish 200 shapes in a puzzle. After that, each has to beat the best.
 - Players are ranked by points alone, and those who tie share a place. A record is a shape that was the best when it was published.
 - A puzzle stays open for as long as its host chooses, and can be reopened. Its shapes can still be folded once it has closed.
-- Hosts may play their own puzzles. In that puzzle's credit they count as anyone does, and are marked as its host. Someone who has published nowhere else isn't listed in the overall standings.
+- A puzzle, open or closed, is handed over from its Manage screen, to anyone whom rule 15 allows but its present host. That takes effect at once, and the new host needn't accept.
+- A hand-over is refused, with the reason, if the puzzle has been handed over since the name was picked, even if it has come back to the same host. The name then has to be picked again.
+- The list and a puzzle's page say who hosts it now. Its straight chain still names whoever posted it.
+- Hosts may play their own puzzles. In that puzzle's credit they count as anyone does. Its present host is marked "Host", and whoever posted it is marked "First host" while someone else has it.
+- Someone who has only published in puzzles that they posted isn't listed in the overall standings.
 - A new name or title has to show as something, with no line breaks, control characters or marks that reverse the words after it.
 - Names are the same if they differ only in case, spaces or characters that don't show. Look-alike letters count as different.
 - Anyone may change or respell their own name. One that's given up, or whose invitation is withdrawn, is free. Inviting an address again may keep its name or give it another.
@@ -48,7 +53,7 @@
 - A refused pull says why, and names any bead that's in the way. A bead is faded only if it can neither pivot nor be pulled.
 - The held bead is pulled by dragging it, by a mark on the board, by a button, or by Q, E, Z or C. A mark never covers a swing's.
 - A shape's moves leave out those that were undone. If the chain comes back to lie as it did earlier, they leave out those in between. It has to face the same way, but may have crept across the grid.
-- The server refuses a shape that has over 300 moves, or one that can't be made. A flip that moves nothing can't be made.
+- The server refuses a shape that has over 300 moves, or one that can't be made. A flip that moves nothing can't be made. It saves moves as they were sent, detours and all.
 - The board publishes with no moves, and says so first, after over 300 or if its address has none that lead to its fold. It records again once the chain is back at its parent, or at a fold that the first 300 led to.
 - A shape's moves are only loaded when it's selected, and play at one a second. Stepping forward from the finished shape goes to its first move. The road's Replay plays each shape's in turn, and goes straight to one that has none. It's paused from the selected shape's panel, and picking a shape ends it.
 - The tree draws about 120 of a large family's shapes, which are those with the most contacts, their ancestors and the one that's selected. A line of over 40 shapes may be cut down to its last 10 and those that added a contact, with dashes where it skips. The list has them all.
