@@ -1,7 +1,8 @@
 import test_tabs { BrowserTab, becomes_true, css, wait }
 import server/scenarios { TestClient, kill, start }
-import ../../share/moves { anns_moves }
+import ../../share/moves { anns_moves, left, right }
 import ../account { joined }
+import ../families
 import ../hosting { schedule }
 import ../main { play }
 import ../puzzles { new_host, posted }
@@ -53,6 +54,16 @@ test "after a restart, another player steps through a shape's moves both ways" {
 
     expect drawn_links(tab, "aside") == "-4,0 -3,0 -2,0 -1,0 0,0 1,0 2,0 3,0 4,0"
     expect tab.is_disabled("Step back")
+  })
+}
+
+test "moves that are sent straight to the server keep their detours" {
+  play(() => {
+    (ann, id) = (joined("ann"), posted(new_host(), "OOOOOOOOO"))
+    moves = [right(5), left(8), right(8), right(6)]
+    expect discover(ann, id, 0, "EEEESWWW", moves: moves) == 1
+    expect ann.send(Server.families.moves(id, 1)) == moves
+    expect caption(ann.open_tab("/puzzles/{id}")) == "Made in 4 moves"
   })
 }
 
