@@ -24,7 +24,7 @@ pub fn puzzle(db: State, id: Str) -> Puzzle {
 }
 
 pub fn may_manage(user: User, saved: Puzzle) -> Bool {
-  is_admin(user) or (is_host(user) and saved.host_id == user.id)
+  is_admin(user) or (is_host(user) and saved.host_id() == user.id)
 }
 
 pub fn puzzle_to_manage(db: State, user: User, id: Str) -> Puzzle {

@@ -176,7 +176,7 @@ pub spec fn account_for_every_point(db: State, puzzle_id: Text, steps: [Step]) -
     }
 }
 
-// What one player has to their name, in a puzzle or in all of them. `is_host` marks whoever posted
+// What one player has to their name, in a puzzle or in all of them. `is_host` marks whoever hosts
 // that one puzzle.
 pub data Standing {
   key player_id: Text,
@@ -195,7 +195,7 @@ pub Standing is fields.Fields
 pub fn puzzle_standings(db: State, puzzle_id: Str, steps: [Step]) -> List<Standing> {
   claim share_out(result, steps)
 
-  host_id = db.puzzles.get(puzzle_id)?.host_id
+  host_id = db.puzzles.get(puzzle_id)?.host_id()
   var standings = Map<Text, Standing>()
   for row in db.shapes.all().under(puzzle_id) {
     shape = row.value()
@@ -214,8 +214,8 @@ pub fn overall_standings(db: State, steps: [Step]) -> List<Standing> {
 
   var in_own_puzzles = Map<Text, Int>()
   for (id, puzzle) in access.puzzles(db) {
-    hosts_shapes = db.shapes.count_by(it => it.finder_and_puzzle, (puzzle.host_id, id))
-    in_own_puzzles.get_or_insert(puzzle.host_id, 0) += hosts_shapes
+    posters_shapes = db.shapes.count_by(it => it.finder_and_puzzle, (puzzle.poster_id, id))
+    in_own_puzzles.get_or_insert(puzzle.poster_id, 0) += posters_shapes
   }
 
   var standings = Map<Text, Standing>()

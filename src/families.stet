@@ -144,7 +144,7 @@ fn start_of(db: State, puzzle: Puzzle) -> Relative {
     parent: none,
     path: folds.straight(puzzle.chain).path(),
     contacts: 0,
-    finder: account.name_of(db, puzzle.host_id),
+    finder: account.name_of(db, puzzle.poster_id),
     published_at: puzzle.posted_at,
   }
 }

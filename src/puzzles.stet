@@ -29,7 +29,7 @@ pub fn summarize(db: State, id: Str, puzzle: Puzzle, now: Moment) -> Summary {
     id,
     details: Details { title: puzzle.title, description: puzzle.description },
     chain: puzzle.chain,
-    host: account.name_of(db, puzzle.host_id),
+    host: account.name_of(db, puzzle.host_id()),
     closes_at: puzzle.closes_at,
     is_open: puzzle.is_open(now),
     best: families.relative(db, id, db.best_number(id)),
@@ -63,7 +63,7 @@ export mutation post(
   check_legible(title, "title")
   id = tx.new_id()
   puzzle = Puzzle {
-    host_id: tx.user_id,
+    poster_id: tx.user_id,
     chain,
     title,
     description,

@@ -31,13 +31,13 @@ pub State is saved_state.Stored {
     proved require kept_words
 
     kept_hosts = tx.keeps_rule(
-      "only a host posts a puzzle, and only they or an admin change it",
+      "only a host posts a puzzle, and only its present host or an admin changes it",
       only_hosts_manage(before, after, tx.user_id, tx.role),
     )
     proved require kept_hosts
 
     kept_chains = tx.keeps_rule(
-      "a puzzle keeps its chain, its host and its shapes",
+      "a puzzle keeps its chain, its poster and its shapes",
       puzzles_stay(before, after),
     )
     proved require kept_chains
@@ -154,8 +154,9 @@ fn words_are_legible(before: State, after: State) -> Bool {
 fn only_hosts_manage(before: State, after: State, user_id: Str, role: Int) -> Bool {
   is_host = role >= Role.host.rank()
   after.puzzles.all_changes(before.puzzles, (_, old_puzzle, new_puzzle) => {
-    previous = old_puzzle else return is_host and new_puzzle?.host_id == user_id
-    role >= Role.admin.rank() or (is_host and previous.host_id == user_id)
+    previous = old_puzzle
+      else return is_host and new_puzzle?.poster_id == user_id and new_puzzle?.host_id() == user_id
+    role >= Role.admin.rank() or (is_host and previous.host_id() == user_id)
   })
 }
 
@@ -163,7 +164,7 @@ fn puzzles_stay(before: State, after: State) -> Bool {
   after.puzzles.all_changes(before.puzzles, (id, old_puzzle, new_puzzle) => {
     previous = old_puzzle else return true
     next = new_puzzle else return after.shapes.count_under(id) == 0
-    next.chain == previous.chain and next.host_id == previous.host_id
+    next.chain == previous.chain and next.poster_id == previous.poster_id
   })
 }
 

@@ -33,14 +33,21 @@ pub type Title = Text
 
 pub type Description = Text where it.char_count() <= 300, "Keep this to 300 characters."
 
+// Credit goes by who posted a puzzle, and managing it by who hosts it now.
 pub data Puzzle {
-  host_id: Text,
+  poster_id: Text,
   chain: Chain,
   title: Title,
   description: Description = "",
   posted_at: Moment,
   closes_at: Moment? = none,
+  handed_to: Text? = none,  // whoever got it in the latest hand-over
+  hand_overs: Int = 0,
 }
+
+pub Puzzle is store.Row { poster_id as "host_id" }
+
+pub fn Puzzle.host_id(self) -> Text { @handed_to else @poster_id }
 
 pub fn Puzzle.is_open(self, now: Moment) -> Bool {
   claim result == (@closes_at is none or (@closes_at is some(end) and now < end))

@@ -4,7 +4,7 @@
 import ../share/moves { left, right }
 
 const pearl = Puzzle {
-  host_id: "hana",
+  poster_id: "hana",
   chain: "OWWOWO",
   title: "Pearl",
   posted_at: Moment.epoch(),
@@ -91,6 +91,8 @@ test "only a host posts a puzzle, and only in their own name" {
   expect broken_rule("hana", :host, db => db.puzzles.put("new", another)) is none
   expect broken_rule("hana", :player, db => db.puzzles.put("new", another)) is not none
   expect broken_rule("bo", :admin, db => db.puzzles.put("new", another)) is not none
+  for_bo = Puzzle { ..another, handed_to: "bo" }
+  expect broken_rule(each("hana", "bo"), :admin, db => db.puzzles.put("new", for_bo)) is not none
 }
 
 test "only its host or an admin changes a puzzle" {
@@ -101,9 +103,18 @@ test "only its host or an admin changes a puzzle" {
   expect broken_rule("hana", :player, db => db.puzzles.put("pearl", renamed)) is not none
 }
 
-test "a puzzle keeps its chain, its host and its shapes" {
-  rule = "a puzzle keeps its chain, its host and its shapes"
-  changed = each(Puzzle { ..pearl, chain: "OOOOOO" }, Puzzle { ..pearl, host_id: "bo" })
+test "once a puzzle is handed over, its new host may change it, and its poster may not" {
+  var before = after_anns_shape()
+  before.puzzles.put("pearl", Puzzle { ..pearl, handed_to: "ivo", hand_overs: 1 })
+  var after = copy before
+  _ = after.puzzles.update("pearl", puzzle => { puzzle.title = "Opal" })
+  expect only_hosts_manage(before, after, "ivo", Role.host.rank())
+  expect not only_hosts_manage(before, after, "hana", Role.host.rank())
+}
+
+test "a puzzle keeps its chain, its poster and its shapes" {
+  rule = "a puzzle keeps its chain, its poster and its shapes"
+  changed = each(Puzzle { ..pearl, chain: "OOOOOO" }, Puzzle { ..pearl, poster_id: "bo" })
   expect broken_rule("hana", :admin, db => db.puzzles.put("pearl", changed)) == rule
   expect broken_rule("hana", :admin, db => db.puzzles.remove("pearl")) == rule
 }

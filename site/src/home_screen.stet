@@ -59,7 +59,7 @@ view PuzzleCard(puzzle: Summary) {
       }
     </p>
     <small class="muted">
-      "{puzzle.chain.size} beads · {puzzle.shape_count.with_noun("shape", "shapes")} · posted by {puzzle.host}"
+      "{puzzle.chain.size} beads · {puzzle.shape_count.with_noun("shape", "shapes")} · hosted by {puzzle.host}"
     </small>
   </li>
 }

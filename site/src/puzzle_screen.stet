@@ -47,7 +47,7 @@ view PuzzleScreen(id: Text, edit shape: Size? = none) at "/puzzles/{id}" in Shel
   <header>
     <hgroup>
       <h1>{@puzzle.details.title} " " <ClosingBadge puzzle={@puzzle}/></h1>
-      <p>"{@puzzle.chain.size} beads, posted by {@puzzle.host}. {@puzzle.details.description}"</p>
+      <p>"{@puzzle.chain.size} beads, hosted by {@puzzle.host}. {@puzzle.details.description}"</p>
     </hgroup>
     <Figures family={@family}/>
     if @may_manage {

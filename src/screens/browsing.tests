@@ -20,7 +20,7 @@ test "the first screen shows each puzzle's best shape, and sets finished ones ap
     tab = ann.open_tab("/")
     expect tab.texts(css("#open h3")) == ["Seed", "Pearl"]
     expect tab.texts(css(".best")) == ["Nobody has made a contact yet", "4 contacts, by di"]
-    expect tab.is_visible("9 beads · 5 shapes · posted by hana")
+    expect tab.is_visible("9 beads · 5 shapes · hosted by hana")
     tab.close()
 
     wait(1h)
@@ -35,6 +35,7 @@ test "a puzzle opens at its best shape, from which a player can go back to the s
   play(() => {
     tab = story().ann.open_tab("/")
     tab.click("Pearl")
+    expect tab.is_visible("9 beads, hosted by hana.")
     expect tab.texts(css(".stats dd")) == ["4", "5", "4"]
     expect tab.texts(css("aside .row > *")) == ["Shape 4", "Best", "4 contacts"]
     expect tab.has_text(css(".origin"), "Found by di")
