@@ -3,6 +3,7 @@
 
 import calls
 import server/backend { User }
+import server/members { Member }
 import ./roles { Role }
 import ./state { Puzzle, State }
 
@@ -34,4 +35,13 @@ pub fn puzzle_to_manage(db: State, user: User, id: Str) -> Puzzle {
   }
 
   saved
+}
+
+// Says why a puzzle can't be handed to this member, or gives none if it can.
+pub fn bar_to_taking_over(member: Member, saved: Puzzle) -> Text? {
+  if member.id == saved.host_id() { return "already hosts this puzzle" }
+  if member.role < Role.host.rank() { return "isn't a host or an admin" }
+  if member.disabled { return "has been disabled" }
+  if member.invited { return "hasn't joined yet" }
+  none
 }

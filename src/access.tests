@@ -4,7 +4,7 @@ import server/scenarios { anonymous }
 import server/two_worlds
 import ../share/moves { right }
 import ./account { joined, signed_in }
-import ./hosting
+import ./hosting { hand }
 import ./main { play }
 import ./people { invited }
 import ./puzzles { posted }
@@ -77,6 +77,7 @@ fn set_up_users(name: Str) -> Customer {
   _ = discover(user, id, 0, "ESWWW")
   host.send(Server.hosting.remove(posted(host, "OWWO")))
   _ = posted(host, "{chain}W")
+  hand(admin, posted(admin, "{chain}WW"), "host-{name}")
   Customer {
     people: [user],
     staff: [copy admin, copy host],  // They may see every user's data.

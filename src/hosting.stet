@@ -3,10 +3,12 @@ import calls { Edit, Seen }
 import server/backend { Now, Tx, User }
 import ../share/runs { Run }
 import ./access
+import ./account
 import ./legible { check_legible }
+import ./names
 import ./puzzles
 import ./puzzles { Details, Summary }
-import ./state { Puzzle, State }
+import ./state { database, Puzzle, State }
 
 // What a host saw when they chose to change a puzzle's closing time. If someone else has changed it
 // since, their choice is refused.
@@ -54,4 +56,58 @@ export mutation remove(user: User, edit db: State, id: Text) {
   }
 
   db.puzzles.remove(id)
+}
+
+// ## Handing a puzzle over
+
+// What someone saw when they picked a new host. It counts the hand-overs, and doesn't name the
+// host, since a puzzle may have been handed on and back.
+pub data Tenure { id: Text, hand_overs: Int }
+
+// The address tells apart older accounts that share a name.
+pub data Candidate { key id: Text, name: Text, email: Text }
+
+pub data Succession { tenure: Tenure, host: Text, candidates: List<Candidate> }
+
+// A query that reads the members can't take the state as a parameter.
+export query succession(user: User, id: Text) -> Succession {
+  db = database.state()
+  saved = access.puzzle_to_manage(db, user, id)
+  candidates = database.members()
+    .list().items
+    .filter(member => access.bar_to_taking_over(member, saved) is none)
+    .map(member => Candidate {
+      id: member.id,
+      name: account.name_of(db, member.id),
+      email: member.name,
+    })
+
+  Succession {
+    tenure: Tenure { id, hand_overs: saved.hand_overs },
+    host: account.name_of(db, saved.host_id()),
+    candidates: candidates.sorted_by(candidate => names.key_of(candidate.name)),
+  }
+}
+
+export mutation hand_over(
+  user: User,
+  edit db: State,
+  edit tx: Tx,
+  seen: Seen<Tenure>,
+  new_host_id: Text,
+) {
+  id = seen.value.id
+  saved = access.puzzle_to_manage(db, user, id)
+  host = account.name_of(db, saved.host_id())
+  seen.check_unchanged(
+    Tenure { id, hand_overs: saved.hand_overs },
+    message: "This puzzle was handed to {host} after you picked. Pick again to hand it on.",
+  )
+
+  member = tx.members.get(new_host_id) else fail calls.invalid("There's no such person.")
+  if access.bar_to_taking_over(member, saved) is some(bar) {
+    fail calls.invalid("It can't be handed to {account.name_of(db, new_host_id)}, who {bar}.")
+  }
+
+  db.puzzles.put(id, Puzzle { ..saved, handed_to: new_host_id, hand_overs: saved.hand_overs + 1 })
 }

@@ -42,6 +42,18 @@ pub State is saved_state.Stored {
     )
     proved require kept_chains
 
+    kept_new_hosts = tx.keeps_rule(
+      "a puzzle is only handed to a host or an admin who has joined and isn't disabled",
+      new_hosts_can_host(before, after, tx.members),
+    )
+    proved require kept_new_hosts
+
+    kept_hand_overs = tx.keeps_rule(
+      "each hand-over is counted, and changes nothing else in its puzzle",
+      hand_overs_are_counted(before, after),
+    )
+    proved require kept_hand_overs
+
     kept_history =
       tx.keeps_rule("a discovery is never changed or removed", discoveries_stay(before, after))
     proved require kept_history
@@ -165,6 +177,28 @@ fn puzzles_stay(before: State, after: State) -> Bool {
     previous = old_puzzle else return true
     next = new_puzzle else return after.shapes.count_under(id) == 0
     next.chain == previous.chain and next.poster_id == previous.poster_id
+  })
+}
+
+fn new_hosts_can_host(before: State, after: State, everyone: members.Members) -> Bool {
+  after.puzzles.all_changes(before.puzzles, (_, old_puzzle, new_puzzle) => {
+    (some(previous), some(next)) = (old_puzzle, new_puzzle) else return true
+    next.host_id() == previous.host_id()
+      or (everyone.get(next.host_id()) is some(member) and can_host(member))
+  })
+}
+
+fn can_host(member: members.Member) -> Bool {
+  member.role >= Role.host.rank() and not member.invited and not member.disabled
+}
+
+// The count is how a choice that was made before a hand-over gets refused.
+fn hand_overs_are_counted(before: State, after: State) -> Bool {
+  after.puzzles.all_changes(before.puzzles, (_, old_puzzle, new_puzzle) => {
+    (some(previous), some(next)) = (old_puzzle, new_puzzle) else return true
+    if next.host_id() == previous.host_id() { return next.hand_overs == previous.hand_overs }
+    next.hand_overs > previous.hand_overs
+      and next == Puzzle { ..previous, handed_to: next.handed_to, hand_overs: next.hand_overs }
   })
 }
 

@@ -11,6 +11,8 @@ const pearl = Puzzle {
   closes_at: Moment.epoch() + 1h,
 }
 
+const ivos_pearl = Puzzle { ..pearl, handed_to: "ivo", hand_overs: 1 }
+
 const anns_shape = Shape {
   parent: 0,
   path: "ESWWW",
@@ -105,11 +107,40 @@ test "only its host or an admin changes a puzzle" {
 
 test "once a puzzle is handed over, its new host may change it, and its poster may not" {
   var before = after_anns_shape()
-  before.puzzles.put("pearl", Puzzle { ..pearl, handed_to: "ivo", hand_overs: 1 })
+  before.puzzles.put("pearl", ivos_pearl)
   var after = copy before
   _ = after.puzzles.update("pearl", puzzle => { puzzle.title = "Opal" })
   expect only_hosts_manage(before, after, "ivo", Role.host.rank())
   expect not only_hosts_manage(before, after, "hana", Role.host.rank())
+}
+
+// A fake change has no members, so the rest of the rule is tried on a member alone.
+test "a puzzle is only handed to a host or an admin who has joined and isn't disabled" {
+  expect broken_rule("hana", :admin, db => db.puzzles.put("pearl", ivos_pearl))
+    == "a puzzle is only handed to a host or an admin who has joined and isn't disabled"
+
+  ivo = members.Member { id: "ivo", name: "", role: each(Role.host, Role.admin).rank() }
+  expect can_host(ivo)
+  expect not can_host(members.Member { ..ivo, role: Role.player.rank() })
+  expect not can_host(members.Member { ..ivo, invited: true })
+  expect not can_host(members.Member { ..ivo, disabled: true })
+}
+
+fn is_counted(next: Puzzle) -> Bool {
+  var after = after_anns_shape()
+  after.puzzles.put("pearl", next)
+  hand_overs_are_counted(after_anns_shape(), after)
+}
+
+test "each hand-over is counted, and changes nothing else in its puzzle" {
+  expect broken_rule("hana", :host, db => db.puzzles.put("pearl", Puzzle {
+    ..pearl,
+    hand_overs: 1,
+  })) == "each hand-over is counted, and changes nothing else in its puzzle"
+
+  expect is_counted(ivos_pearl)
+  expect not is_counted(Puzzle { ..ivos_pearl, hand_overs: 0 })
+  expect not is_counted(Puzzle { ..ivos_pearl, closes_at: none })
 }
 
 test "a puzzle keeps its chain, its poster and its shapes" {
