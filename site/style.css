@@ -18,7 +18,7 @@
   --contact-text: light-dark(#b81d50, #ff8fb3);
 }
 
-h1 { overflow-wrap: anywhere }
+h1, dialog.confirm, .toast { overflow-wrap: anywhere }
 h1 .badge { letter-spacing: normal; vertical-align: middle }
 
 /* Drawings of chains. Their lengths are in cells of the grid. */

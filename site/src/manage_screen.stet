@@ -1,4 +1,4 @@
-// Where a host edits, closes, reopens or removes a puzzle.
+// Where a host edits, closes, reopens, hands over or removes a puzzle.
 import calls
 import editing { Draft }
 import icons { Icon }
@@ -9,10 +9,12 @@ import widgets/toasts
 import ../../src/hosting { Schedule }
 import ../../src/puzzles { Summary }
 import ./closing { RunField }
+import ./hand_over_form { HandOverForm }
 import ./layout { Field, Shell }
 
 view ManageScreen(id: Text) at "/puzzles/{id}/manage" in Shell {
   live puzzle = await Server.hosting.managed(id)
+  live succession = await Server.hosting.succession(id)
 
   <title>"Manage {@puzzle.details.title}"</title>
   <hgroup>
@@ -23,6 +25,7 @@ view ManageScreen(id: Text) at "/puzzles/{id}/manage" in Shell {
     <DetailsForm puzzle={@puzzle} key={id}/>
     <div class="stack">
       <ScheduleForm puzzle={@puzzle}/>
+      <HandOverForm title={@puzzle.details.title} succession={@succession}/>
       if @puzzle.shape_count == 0 { <RemoveCard puzzle={@puzzle}/> }
     </div>
   </div>
