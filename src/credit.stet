@@ -176,13 +176,14 @@ pub spec fn account_for_every_point(db: State, puzzle_id: Text, steps: [Step]) -
     }
 }
 
-// What one player has to their name, in a puzzle or in all of them. `is_host` marks whoever hosts
-// that one puzzle.
+// What one player has to their name, in a puzzle or in all of them. In one puzzle, `is_host` marks
+// whoever hosts it now, and `is_poster` whoever posted it.
 pub data Standing {
   key player_id: Text,
   place: Int = 0,
   name: Text,
   is_host: Bool = false,
+  is_poster: Bool = false,
   points: Int = 0,
   stepping_stones: Int = 0,
   records: Int = 0,
@@ -195,13 +196,15 @@ pub Standing is fields.Fields
 pub fn puzzle_standings(db: State, puzzle_id: Str, steps: [Step]) -> List<Standing> {
   claim share_out(result, steps)
 
-  host_id = db.puzzles.get(puzzle_id)?.host_id()
+  puzzle = db.puzzles.get(puzzle_id)
+  (host_id, poster_id) = (puzzle?.host_id(), puzzle?.poster_id)
   var standings = Map<Text, Standing>()
   for row in db.shapes.all().under(puzzle_id) {
     shape = row.value()
     edit standing = standings.get_or_insert(shape.finder_id, newcomer(db, shape.finder_id))
     standing.shapes += 1
     standing.is_host = shape.finder_id == host_id
+    standing.is_poster = shape.finder_id == poster_id
   }
 
   ranked(standings, steps)

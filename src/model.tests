@@ -9,8 +9,9 @@ import ../share/pivots { Pivot }
 import ../share/signatures { plainest_picture }
 import ./account { joined }
 import ./credit { Standing }
-import ./hosting { schedule }
+import ./hosting { host_of, schedule, tenure }
 import ./main { play }
+import ./people { id_of }
 import ./puzzles { new_host, posted }
 import ./families
 import ./shapes
@@ -34,6 +35,7 @@ type Action =
   | build_on_newest(Attempt)
   | fold_and_publish(Attempt, List<Try>)
   | close_or_reopen
+  | hand_over(is_lopsided: Bool, giver: Player, taker: Player)
   | crash
 
 type Actions = List<Action> where it.size <= 24
@@ -42,6 +44,7 @@ data Found { finder: Player, parent: Size, path: Text, contacts: Int, moves: Lis
 
 // `paths` has every fold of the chain, by its contacts.
 data Game {
+  poster: Player,
   host: Player,
   chain: Chain,
   id: Text,
@@ -52,6 +55,7 @@ data Game {
 
 fn new_game(clients: [TestClient], host: Player, chain: Chain) -> Game {
   Game {
+    poster: host,
     host,
     chain,
     id: posted(clients[Int(host)], chain),
@@ -122,7 +126,7 @@ fn Game.figures(self, player: Player) -> List<Int> {
 
 fn check_standings(standings: [Standing], games: [Game], is_overall: Bool) {
   totals = Player.all.map(player => {
-    counted = games.filter(game => not is_overall or game.host != player)
+    counted = games.filter(game => not is_overall or game.poster != player)
     List.filled_by(4, column => counted.sum(game => game.figures(player)[column]))
   })
 
@@ -156,7 +160,11 @@ fn check_family(viewer: TestClient, game: Game) {
       .sorted()
     == family.shapes.filter(it => it.is_record).map(it => Int(it.number))
   check_standings(family.standings, [copy game], false)
-  for row in family.standings { expect row.is_host == (row.name == game.host.name) }
+  expect host_of(viewer, game.id) == game.host.name and family.shapes[0].finder == game.poster.name
+  for row in family.standings {
+    expect row.is_host == (row.name == game.host.name)
+    expect row.is_poster == (row.name == game.poster.name)
+  }
 }
 
 fn folded(start: Str, tries: [Try]) -> (Text, List<Move>) {
@@ -200,6 +208,19 @@ fn Game.try_shape(edit self, clients: [TestClient], attempt: Attempt, tries: [Tr
   }
 }
 
+fn Game.try_hand_over(edit self, clients: [TestClient], giver: Player, taker: Player) {
+  host = clients[Int(@host)]
+  handing = Server.hosting.hand_over(tenure(host, @id), id_of(host, taker.name))
+  if giver != @host {
+    expect clients[Int(giver)].send(handing) fails e and e.kind is :forbidden
+  } else if taker == @host or taker is :ann {
+    expect host.send(handing) fails e and e.kind is :invalid
+  } else {
+    host.send(handing)
+    @host = taker
+  }
+}
+
 test "the server agrees with plain lists of shapes" (actions: Actions) {
   set_time_limit(2m)
   play(() => {
@@ -223,6 +244,8 @@ test "the server agrees with plain lists of shapes" (actions: Actions) {
 
           game.is_open = not game.is_open
         }
+        :hand_over(is_lopsided, giver, taker) =>
+          games[if is_lopsided { 1 } else { 0 }].try_hand_over(clients, giver, taker)
         :crash => {
           kill()
           start([])

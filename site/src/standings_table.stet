@@ -26,7 +26,11 @@ pub view StandingsTable(standings: List<Standing>) {
           <span class="place">"{row.place}"</span>
           <Avatar name={row.name} aria-hidden="true"/>
           <span class="name">{row.name}</span>
-          if row.is_host { <span class="badge">"Host"</span> }
+          if row.is_host {
+            <span class="badge">"Host"</span>
+          } else if row.is_poster {
+            <span class="badge">"First host"</span>
+          }
         </span>
       } else {
         <span class="figure" class.points={field == "points"}>{@table.cell_text(row, field)}</span>

@@ -3,6 +3,7 @@ import test_tabs { BrowserTab, css, open_tab, wait }
 import server/scenarios
 import ../account { joined, signed_in }
 import ../families { Story, story }
+import ../hosting { Hosts, hand, three_hosts }
 import ../main { play }
 import ../people { invited }
 import ../puzzles { new_host, posted }
@@ -140,6 +141,25 @@ test "a host's shapes count in their own puzzle, but overall only in other peopl
     tab = ann.open_tab("/standings")
     expect standings(tab).sorted() == ["1. ann 1 0 1 1", "1. hana 1 0 1 1"]
     expect tab.count(css(".standings .badge")) == 0
+  })
+}
+
+test "a hand-over moves nobody's credit, and the puzzle marks both its first host and its present one" {
+  set_time_limit(2m)
+  play(() => {
+    (Hosts { id, hana, ivo, .. }, ann) = (three_hosts(), joined("ann"))
+    _ = discover(hana, id, 0, "EESWWWWW")
+    _ = discover(ivo, id, 1, "EEESWWWW")
+    hand(hana, id, "ivo")
+    expect standings(ann.open_tab("/standings")) == ["1. ivo 1 0 1 1"]
+
+    _ = discover(ivo, id, 2, "EESSWWNE")
+    _ = discover(hana, id, 0, "ESWWWWWW")
+    tab = ann.open_tab("/puzzles/{id}")
+    expect standings(tab) == ["1. ivo 2 0 2 2", "1. hana 2 0 1 2"]
+    expect tab.texts(css(".standings .badge")) == ["Host", "First host"]
+    tab.click("Standings")
+    expect standings(tab) == ["1. ivo 2 0 2 2"] and tab.count(css(".standings .badge")) == 0
   })
 }
 
