@@ -32,6 +32,8 @@ pub view HandOverForm(title: Str, succession: Succession) {
     )
 
     if not is_sure { return }
+
+    // allow(unchecked-edit): a refresh can't change the tenure, which was copied at the pick
     await Server.hosting.hand_over(Seen.of(tenure), candidate.id) catch e {
       @pick = none
       fail e
