@@ -4,8 +4,9 @@ import tasks
 import server/scenarios
 import ./account { joined }
 import ./families
-import ./hosting { schedule }
+import ./hosting { Hosts, host_of, schedule, tenure, three_hosts }
 import ./main { play }
+import ./people { id_of }
 import ./puzzles { Details, new_host, posted }
 import ./shapes
 import ./standings
@@ -90,6 +91,66 @@ test "when two hosts post one chain from its two ends at once, it's posted once"
       expect replies.count(reply => reply.status() == 200) == 1
       expect replies.count(reply => reply.contains("has already been posted")) == 1
       expect hosts[0].send(Server.puzzles.list()).size == 1
+    })
+  })
+}
+
+test "when its host and an admin hand a puzzle over at once, only one of them does" {
+  play(() => {
+    Hosts { id, admin, hana, .. } = three_hosts()
+    (givers, takers) = ([copy hana, copy admin], ["ivo", "jo"])
+    handings = takers.map(name => Server.hosting.hand_over(tenure(hana, id), id_of(hana, name)))
+    simulate(only: [], () => {
+      replies = tasks.map_index(2, i => givers[i].post_call(handings[i]))
+      if replies[0].status() == 200 {
+        expect host_of(admin, id) == "ivo" and replies[1].contains("handed to ivo after you picked")
+      } else {
+        expect host_of(admin, id) == "jo" and replies[1].status() == 200
+        expect replies[0].contains("Only this puzzle's host")
+      }
+    })
+  })
+}
+
+test "a hand-over to someone who is being made a player is either in time, or refused" {
+  play(() => {
+    Hosts { id, admin, hana, ivo, .. } = three_hosts()
+    (seen, ivo_id) = (tenure(hana, id), id_of(hana, "ivo"))
+    simulate(only: [], () => {
+      replies = tasks.map_index(2, i => {
+        if i == 0 {
+          hana.post_call(Server.hosting.hand_over(seen, ivo_id))
+        } else {
+          admin.post_call(Server.people.set_role(ivo_id, :player))
+        }
+      })
+
+      expect not ivo.send(Server.puzzles.may_manage(id))
+      if replies[0].status() == 200 {
+        expect host_of(admin, id) == "ivo"
+      } else {
+        expect host_of(admin, id) == "hana" and replies[0].contains("isn't a host or an admin")
+      }
+    })
+  })
+}
+
+test "a puzzle that its host closes as it's handed over is either closed in time, or stays open" {
+  play(() => {
+    Hosts { id, admin, hana, .. } = three_hosts()
+    (seen, closing, ivo_id) = (tenure(admin, id), schedule(hana, id), id_of(admin, "ivo"))
+    simulate(only: [], () => {
+      replies = tasks.map_index(2, i => {
+        if i == 0 {
+          hana.post_call(Server.hosting.close(closing))
+        } else {
+          admin.post_call(Server.hosting.hand_over(seen, ivo_id))
+        }
+      })
+
+      puzzle = admin.send(Server.puzzles.one(id))
+      expect puzzle.host == "ivo" and puzzle.is_open == (replies[0].status() != 200)
+      expect puzzle.is_open == replies[0].contains("Only this puzzle's host")
     })
   })
 }

@@ -1,6 +1,6 @@
 #!/usr/bin/env python3
 """Starts the built server on first_release_data/, which was saved while points went by the line of
-parents and names could be shared. Its puzzle has these shapes:
+parents and names could be shared. Hana's puzzle has these shapes:
 
     start ┬─ 1 Ann (2 contacts)
           └─ 2 Cy (1) ── 3 Cy (2) ── 4 Bo (3)
@@ -47,7 +47,7 @@ def figures(standings):
 
 
 def run():
-    admin, ann, other_ann, bo = map(Client, ["admin", "ann", "other-ann", "bo"])
+    admin, hana, ann, other_ann, bo = map(Client, ["admin", "hana", "ann", "other-ann", "bo"])
     puzzle_id = ann.call("puzzles/list")[0]["id"]
     family = ann.call("families/of_puzzle", puzzle_id=puzzle_id)
     assert [(step["number"], step["points"]) for step in family["steps"]] == [(2, 0), (3, 0), (4, 1)]
@@ -61,6 +61,17 @@ def run():
     moves = [{"pull": [8, "southeast"]}]
     bo.call("shapes/publish", puzzle_id=puzzle_id, parent=4, path="EEEESWWS", moves=moves)
     assert ann.call("families/moves", puzzle_id=puzzle_id, number=5) == moves
+
+    # The puzzle is hosted by whoever posted it, and a hand-over changes just that.
+    puzzle, overall = ann.call("puzzles/one", id=puzzle_id), ann.call("standings/overall")
+    assert puzzle["host"] == family["shapes"][0]["finder"] == "Hana"
+    bo_id = next(it["id"] for it in admin.call("people/list") if it["name"] == "Bo")
+    admin.call("people/set_role", id=bo_id, role="host")
+    seen = hana.call("hosting/succession", id=puzzle_id)["tenure"]
+    hana.call("hosting/hand_over", seen=seen, new_host_id=bo_id)
+    assert bo.call("hosting/managed", id=puzzle_id) == puzzle | {"host": "Bo"}
+    assert not hana.call("puzzles/may_manage", id=puzzle_id)
+    assert ann.call("standings/overall") == overall
 
     # Both Anns keep their name and play, and it's taken until both have given it up.
     assert [player.call("account/my_name") for player in [ann, other_ann]] == ["Ann", "ANN"]
