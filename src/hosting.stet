@@ -96,6 +96,27 @@ export mutation hand_over(
   seen: Seen<Tenure>,
   new_host_id: Text,
 ) {
+  spec was = old db
+  spec puzzle_id = seen.value.id
+
+  // It's accepted just when these hold. The ranks are written out, so that a slip in one is caught.
+  claim succeeds
+    == (was.puzzles.row(puzzle_id) is some(puzzle)
+      and (user.role >= 5 or (user.role >= 1 and user.id == puzzle.host_id()))
+      and seen.value.hand_overs == puzzle.hand_overs
+      and (old tx.members).get(new_host_id) is some(taker)
+      and taker.role >= 1
+      and not taker.invited
+      and not taker.disabled
+      and new_host_id != puzzle.host_id())
+
+  claim if succeeds { db.puzzles.row(puzzle_id)?.host_id() == new_host_id }
+  claim if fails { identical(db, was) }
+
+  // No other puzzle changes, and nor does any shape, move or name.
+  claim db.puzzles.differs_only_at(was.puzzles, puzzle_id)
+  claim identical(db, State { ..was, puzzles: db.puzzles })
+
   id = seen.value.id
   saved = access.puzzle_to_manage(db, user, id)
   host = account.name_of(db, saved.host_id())
