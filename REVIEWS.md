@@ -25,3 +25,31 @@ The first three are gaps that README.md or NOTES.md names. I saw each of these h
 4. **One long name pushes everyone's figures out of sight.** In a window 1,280 pixels wide, a name of 41 characters pushes "Shapes found" off Standings. At 99 characters, even with spaces, no points show until the table is scrolled sideways. A puzzle's Credit table did the same with 100 W's. On a phone the name wraps.
 5. **Stacked accents draw over other people's rows.** "A" with 99 of U+0301 is accepted as a name, and draws a streak through the two or three rows above it on Standings and People.
 6. **The list doesn't find "#77",** which is how the tree and the road write a shape's number. It finds "77".
+
+## 2027-01-09, a second review, at a34bb78
+Two small bugs, both in how the family tree is drawn. I found no wrong count or credit, no lost data, no panic, and no way to see or change what isn't yours.
+
+### What I tried
+I looked where the review above didn't, on the built server with the page in Chromium. Closing times and lost replies ran in scenes.
+- **Managing and posting:** two people editing one puzzle, double clicks and taps, time running out on Manage, lost replies, removing a puzzle that others have open, and chains pasted with line breaks or odd dashes.
+- **Accounts and mail:** joining with a wrong code or a used or invited address, an invitation opened in someone else's browser, and a changed password. Also a mail relay that's down across a kill and restart, with a bad address and a withdrawn invitation among the good ones.
+- **The page:** jumping through history between two puzzles' boards, a held key, keys with Ctrl or Alt, folding and publishing while offline, nine tabs, stepping and leaving in a replay, sorting the list, the dark theme, a 320-pixel phone, and turning a phone or tablet.
+- **Size:** 60 players and 11,400 shapes of 48 beads, a tenth of them with 300 moves. Every count matched a model, and the page and a restart each took under a second.
+- **Saved data:** each of the store's files cut short or missing, two servers on one folder, and restarting once the first admin has been demoted.
+
+### Bugs
+**1. Turning a phone sideways empties the family tree.**
+- **Input.** In OOOOOOOOO, Ann publishes these ten, each from the one before: EEEEEEES, EEEEEESS, EEEEESSS, EEEESSSS, EEEEEESE, EEEEESSE, EEEEESEE, EEEEEESW, EEEEESWW and EEEESWWW. She opens the puzzle at 390 by 844 pixels, and sees shapes 8 to 10, with 10 selected. She then turns the phone, to 844 by 390.
+- **Right answer.** Shape 10 is still in sight, as it is when the page is opened sideways. README.md says that a tree "keeps its selected shape in sight", and turning a phone is the natural way to look at a wide tree.
+- **What it did.** The tree's frame was blank, with no card in it, and stayed so when Bo published another shape. "Show all" brought the cards back 18 pixels wide, where they had been 88. Turning back or reloading mends it. With 11,400 shapes, turning a tablet from 820 by 1,180 also lost the selected shape.
+
+**2. On a tree's card, an ordinary name is drawn over the shape's gain.**
+- **Input.** In a chain of 12 oily beads, "Mohammed Ali" publishes EEEEEEESWWW, and "HAMMERHEAD" publishes EEEEEEEESWW from that. Anyone opens the puzzle, 1,280 pixels wide.
+- **Right answer.** The cards say +3 and −1, clear of the names. SPEC.md has the tree show who contributed each improvement.
+- **What it did.** The dots that end "Mohammed …" lie under the +3, so it looks like ±3, and ± is the tree's sign for no change. The −1 and the "AD" of HAMMERHEAD are drawn on top of each other, and the −1 can't be read. "Emma Watson" and "Muhammad Khan" overlap their gains too. It only shows in a picture, and which names do it will vary with the font.
+
+### For the owner to decide
+I saw each of these happen.
+1. **A poster can score overall through a second account.** Hana posted a puzzle, joined again as "Hal" with hana+2@example.com, and beat its best. Hal got a point overall, which rule 10 denies to Hana. Anyone may join, and credit goes by account.
+2. **A host can let back in a player whom an admin disabled.** The admin disabled Ann, a host pressed Enable on People, and she signed in and published. NOTES.md says only that hosts may invite and disable players.
+3. **A classic's "best known" stays when its chain is changed.** A host pressed Use on First twist, switched beads 2, 4 and 5 to oily, and posted. Players are told that it's a classic whose best known shape has 9 contacts, which is another chain's figure. The host could have edited those words.
