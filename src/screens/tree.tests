@@ -58,7 +58,7 @@ test "the list has the most contacts first, and finds a player's shapes" {
   })
 }
 
-fn is_selected_in_sight(tab: BrowserTab) -> Bool {
+pub fn is_selected_in_sight(tab: BrowserTab) -> Bool {
   (card, frame) =
     (tab.bounding_box(css(".node[aria-pressed=true]")), tab.bounding_box(css(".tree-frame")))
   card.width > 80.0
