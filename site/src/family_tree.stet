@@ -23,7 +23,7 @@ const readable_size = 0.85
 fn left(place: Place) -> Int { margin + place.column * column_width }
 fn top(place: Place) -> Int { margin + place.row * row_height }
 
-data Drawing { selected: Size, places: Map<Size, Place>, shrinkage: F64 }
+data Drawing { selected: Size, places: Map<Size, Place>, shrinkage: F64, window_size: (Int, Int) }
 
 pub view FamilyTree(chain: Str, family: Family, selected: Size, on.select: Size) {
   live places = tree_layout.arrange(
@@ -40,14 +40,23 @@ pub view FamilyTree(chain: Str, family: Family, selected: Size, on.select: Size)
   var zoom = Zoom.new()
   var last_clicked: Size? = none
   var last_drawn: Drawing? = none
+  var window_size = Window.size()
 
-  // Moves to a shape that was picked from outside the tree. Otherwise the view follows the selected
-  // shape as the tree changes around it.
+  task follow_window {
+    loop {
+      await Window.wait_for(["resize"])
+      @window_size = Window.size()
+    }
+  }
+
+  // Moves to the selected shape if it was picked from outside the tree, or the window has changed
+  // size. Otherwise the view follows it as the tree changes around it.
   task show_selected {
-    restart on selected, @places
+    restart on selected, @places, @window_size
 
     was_clicked = @last_clicked.take() == selected
     if @last_drawn is some(before)
+        and before.window_size == @window_size
         and (was_clicked or before.selected == selected)
         and before.places.get(selected) is some(from) {
       @zoom = steadied(@zoom, from, before.shrinkage, @by_number[selected], @shrinkage, @frame)
@@ -57,7 +66,7 @@ pub view FamilyTree(chain: Str, family: Family, selected: Size, on.select: Size)
       @zoom = readable_zoom(@by_number[selected], @shrinkage, @frame)
     }
 
-    @last_drawn = Drawing { selected, places: @by_number, shrinkage: @shrinkage }
+    @last_drawn = Drawing { selected, places: @by_number, shrinkage: @shrinkage, window_size: @window_size }
   }
 
   <div class="tree-frame">
