@@ -1,0 +1,69 @@
+// However long a name is, the figures and words beside it can be read.
+import calls { Edit }
+import test_tabs { BoundingBox, BrowserTab, css, wait }
+import server/scenarios { TestClient }
+import ../account { UserName, joined }
+import ../main { play }
+import ../puzzles { new_host, posted }
+import ../shapes { discover }
+
+with scenarios, test_tabs
+
+// A player's address is made from `user`, so that the name can be anything.
+pub fn joined_as(user: Str, name: Str) -> TestClient {
+  player = joined(user)
+  _ = player.send(Server.account.rename(Edit.of(UserName(user), UserName(name))))
+  player
+}
+
+fn is_within(inner: BoundingBox, outer: BoundingBox) -> Bool {
+  outer.x <= inner.x <= outer.x + outer.width - inner.width
+    and outer.y <= inner.y <= outer.y + outer.height - inner.height
+}
+
+// Checks that each card has its name, a gap and then all of its gain.
+fn expect_clear_gains(tab: BrowserTab) {
+  wait(200ms)
+  card = ".node:has(.gain)"
+  (faces, names) =
+    (tab.bounding_boxes(css("{card} .face")), tab.bounding_boxes(css("{card} .finder")))
+  for i, gain in tab.bounding_boxes(css(".gain")) {
+    expect is_within(names[i], faces[i]) and is_within(gain, faces[i])
+    expect names[i].x + names[i].width + 2.0 < gain.x
+  }
+}
+
+// The 100 W's have gained 23 contacts, and Ann has lost them again. Gives her tab.
+fn after_the_widest_name() -> BrowserTab {
+  (ann, id) = (joined("Ann"), posted(new_host(), "O".repeat(48)))
+  _ = discover(joined_as("w", "W".repeat(100)), id, 0, "E".repeat(23) + "S" + "W".repeat(23))
+  _ = discover(ann, id, 1, "E".repeat(46) + "S")
+  ann.open_tab("/puzzles/{id}")
+}
+
+test "an ordinary name doesn't touch its card's gain" {
+  set_time_limit(2m)
+  play(() => {
+    (ali, id) = (joined_as("ali", "Mohammed Ali"), posted(new_host(), "O".repeat(12)))
+    _ = discover(ali, id, 0, "EEEEEEESWWW")
+    _ = discover(joined("HAMMERHEAD"), id, 1, "EEEEEEEESWW")
+    tab = ali.open_tab("/puzzles/{id}")
+    for width in [1280, 390] {
+      tab.resize(width, 844)
+      expect tab.texts(css(".gain")) == ["+3", "−1"]
+      expect_clear_gains(tab)
+    }
+  })
+}
+
+test "the widest name is cut short on its card, and is whole in its shape's panel" {
+  set_time_limit(2m)
+  play(() => {
+    tab = after_the_widest_name()
+    expect tab.texts(css(".gain")) == ["+23", "−23"]
+    expect_clear_gains(tab)
+    expect tab.texts(css(".origin strong")) == ["W".repeat(100)]
+    expect not tab.overflows_horizontally(css(".origin"))
+    expect not tab.overflows_horizontally(css(".finder", text: "Ann"))
+  })
+}
