@@ -1,6 +1,6 @@
 // However long a name is, the figures and words beside it can be read.
 import calls { Edit }
-import test_tabs { BoundingBox, BrowserTab, css, wait }
+import test_tabs { BoundingBox, BrowserTab, becomes_true, css, wait }
 import server/scenarios { TestClient }
 import ../account { UserName, joined }
 import ../main { play }
@@ -12,8 +12,13 @@ with scenarios, test_tabs
 // A player's address is made from `user`, so that the name can be anything.
 pub fn joined_as(user: Str, name: Str) -> TestClient {
   player = joined(user)
-  _ = player.send(Server.account.rename(Edit.of(UserName(user), UserName(name))))
+  rename(player, name)
   player
+}
+
+pub fn rename(player: TestClient, name: Str) {
+  was = player.send(Server.account.my_name())
+  _ = player.send(Server.account.rename(Edit.of(was, UserName(name))))
 }
 
 fn is_within(inner: BoundingBox, outer: BoundingBox) -> Bool {
@@ -65,5 +70,29 @@ test "the widest name is cut short on its card, and is whole in its shape's pane
     expect tab.texts(css(".origin strong")) == ["W".repeat(100)]
     expect not tab.overflows_horizontally(css(".origin"))
     expect not tab.overflows_horizontally(css(".finder", text: "Ann"))
+  })
+}
+
+// A letter can be of almost any width, so a count of them says little.
+const letters = ["i", "n", "W", "m ", "山", "🦊", "ש", "ﷺ", "Ǆ", "‱"]
+
+test "a name of any letters and any length stays in its card, clear of any gain" {
+  set_time_limit(3m)
+  play(() => {
+    (ann, id) = (joined("ann"), posted(new_host(), "O".repeat(48)))
+    _ = discover(ann, id, 0, "E".repeat(23) + "S" + "W".repeat(23))
+    _ = discover(ann, id, 1, "E".repeat(46) + "S")
+    _ = discover(ann, id, 2, "E".repeat(45) + "SS")
+    tab = ann.open_tab("/puzzles/{id}")
+    expect tab.texts(css(".gain")) == ["+23", "−23", "±0"]
+    for letter in letters {
+      for length in [1, 4, 7, 10, 100] {
+        name = letter.repeat(max(length / letter.char_count(), 1)).trim()
+        rename(ann, name)
+        expect becomes_true(5s, () => tab.texts(css(".origin strong")) == [name])
+        expect_clear_gains(tab)
+        expect length > 1 or not tab.overflows_horizontally(css(".finder"))
+      }
+    }
   })
 }
