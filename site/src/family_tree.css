@@ -15,8 +15,11 @@
 .node:focus-visible .face { stroke: var(--foreground); stroke-width: 4 }
 
 text { fill: var(--foreground); font-size: 13px }
-.shape-number, .gain, .more { fill: var(--muted-foreground) }
+.shape-number, .more { fill: var(--muted-foreground) }
 .contacts { fill: var(--contact-text); font-size: 17px; font-weight: 700; text-anchor: end }
-.gain { text-anchor: end }
-.gain.up { fill: light-dark(#15803d, #5fd68b); font-weight: 700 }
 .more { font-size: 10px; text-anchor: middle }
+
+.byline { display: flex; justify-content: space-between; gap: 5px; color: var(--foreground); font-size: 13px; line-height: 19px; white-space: nowrap }
+.finder { overflow: hidden; text-overflow: ellipsis }
+.gain { flex: none; color: var(--muted-foreground) }
+.gain.up { color: light-dark(#15803d, #5fd68b); font-weight: 700 }

@@ -1,6 +1,5 @@
 // The family tree of a puzzle's shapes.
 import page
-import unicode
 import extra/zoomable { Zoom, Zoomable }
 import ../../share/family { Relative }
 import ../../src/families { Family }
@@ -200,14 +199,23 @@ view ShapeCard(
     <rect class="face" width={card_width} height={card_height} rx="10"/>
     <text class="contacts" x="96" y="18">"{shape.contacts}"</text>
     <svg x="6" y="22" width="92" height="68"><ShapePicture chain={chain} path={shape.path}/></svg>
-    if gain is none { <text class="finder" x="8" y="104">"Start"</text> }
-    if gain is some(change) {
+    if gain is not none {
       <text class="shape-number" x="8" y="17">
         "{if is_best { "★ " } else { "" }}#{shape.number}"
       </text>
-      <text class="finder" x="8" y="104">{unicode.truncate(shape.finder, 10)}</text>
-      <text class="gain" class.up={change > 0} x="96" y="104">{gain_text(change)}</text>
     }
+
+    // This line is HTML, so that the browser fits the name into the room that the gain leaves.
+    <foreignObject x="8" y="90" width="88" height="19">
+      <div class="byline">
+        if gain is some(change) {
+          <span class="finder">{shape.finder}</span>
+          <span class="gain" class.up={change > 0}>{gain_text(change)}</span>
+        } else {
+          <span class="finder">"Start"</span>
+        }
+      </div>
+    </foreignObject>
     if place.hidden_children > 0 {
       <text class="more" x="52" y="122">"{place.hidden_children} more from this"</text>
     }
