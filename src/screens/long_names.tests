@@ -6,6 +6,7 @@ import ../account { UserName, joined }
 import ../main { play }
 import ../puzzles { new_host, posted }
 import ../shapes { discover }
+import ./credit { standings }
 
 with scenarios, test_tabs
 
@@ -94,5 +95,41 @@ test "a name of any letters and any length stays in its card, clear of any gain"
         expect length > 1 or not tab.overflows_horizontally(css(".finder"))
       }
     }
+  })
+}
+
+const club = "The Protein Folding Club of Saint Bartholomew Secondary School, Year Eleven, Tuesday Afternoon Set"
+
+fn shows_every_column(tab: BrowserTab, table: Literal) -> Bool {
+  frame = tab.bounding_box(css(table))
+  not tab.overflows_horizontally(css("html, {table}"))
+    and tab.bounding_boxes(css("{table} td")).all(cell => is_between_sides(cell, frame))
+}
+
+fn is_between_sides(inner: BoundingBox, outer: BoundingBox) -> Bool {
+  outer.x - 0.5 <= inner.x and inner.x + inner.width <= outer.x + outer.width + 0.5
+}
+
+test "the standings show every figure beside a long name, on a wide screen and on a phone" {
+  set_time_limit(2m)
+  play(() => {
+    (ann, id) = (joined("Ann"), posted(new_host(), "OOOOOOOOO"))
+    _ = discover(joined_as("club", club), id, 0, "EEEEESWW")
+    _ = discover(ann, id, 0, "EEEESWWW")
+    tab = ann.open_tab("/standings")
+    for width in [1280, 390] {
+      tab.resize(width, 844)
+      expect standings(tab) == ["1. {club} 2 0 1 1", "2. Ann 1 0 1 1"]
+      expect shows_every_column(tab, ".standings")
+    }
+  })
+}
+
+test "a puzzle's credit and its list of shapes show every column beside the widest name" {
+  set_time_limit(2m)
+  play(() => {
+    tab = after_the_widest_name()
+    tab.click("List")
+    expect shows_every_column(tab, each(".standings", ".shape-list"))
   })
 }
