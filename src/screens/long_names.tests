@@ -1,26 +1,14 @@
 // However long a name is, the figures and words beside it can be read.
-import calls { Edit }
 import test_tabs { BoundingBox, BrowserTab, becomes_true, css, wait }
-import server/scenarios { TestClient }
-import ../account { UserName, joined }
+import server/scenarios
+import ../account { joined }
 import ../main { play }
 import ../puzzles { new_host, posted }
 import ../shapes { discover }
 import ./credit { standings }
+import ./tour { joined_as, rename, tour }
 
 with scenarios, test_tabs
-
-// A player's address is made from `user`, so that the name can be anything.
-pub fn joined_as(user: Str, name: Str) -> TestClient {
-  player = joined(user)
-  rename(player, name)
-  player
-}
-
-pub fn rename(player: TestClient, name: Str) {
-  was = player.send(Server.account.my_name())
-  _ = player.send(Server.account.rename(Edit.of(was, UserName(name))))
-}
 
 fn is_within(inner: BoundingBox, outer: BoundingBox) -> Bool {
   outer.x <= inner.x <= outer.x + outer.width - inner.width
@@ -132,4 +120,22 @@ test "a puzzle's credit and its list of shapes show every column beside the wide
     tab.click("List")
     expect shows_every_column(tab, each(".standings", ".shape-list"))
   })
+}
+
+// These hold words that have to be read whole. Only the names on a shape's card may be cut short.
+const whole =
+  "html, .card, dialog, .toast, .standings, .shape-list, td, h1, h2, h3, p, small, li > div"
+
+test "no name or title pushes out or cuts off anything, on any screen, in any window" {
+  set_time_limit(4m)
+  play(() => tour(each("W".repeat(100), club), tab => {
+    // A phone, and the narrowest windows that have a table, a sidebar and the full width.
+    for width in [360, 770, 960, 1120, 1280] {
+      tab.resize(width, 800)
+      expect not tab.overflows_horizontally(css(whole))
+      if tab.is_visible(css("td .name")) {
+        expect tab.bounding_boxes(css("td .name")).all(name => name.width > 50.0)
+      }
+    }
+  }))
 }
