@@ -26,6 +26,7 @@
 14. Any shape that can be published can be published with no moves. Moves don't affect points, copies or the limit of 200, and a fold that they pass through isn't a discovery.
 15. A puzzle is only handed to someone who is a host or an admin at that moment, has joined and isn't disabled. A hand-over changes nothing but its host, and one that's refused changes nothing.
 16. After the window changes size, the tree's selected shape is in its frame.
+17. However long a name is, the figures and words beside it can be read.
 
 ## Other rules
 - A chain has 4 to 48 beads, and has to be able to make a contact.
@@ -58,7 +59,7 @@
 - The board publishes with no moves, and says so first, after over 300 or if its address has none that lead to its fold. It records again once the chain is back at its parent, or at a fold that the first 300 led to.
 - A shape's moves are only loaded when it's selected, and play at one a second. Stepping forward from the finished shape goes to its first move. The road's Replay plays each shape's in turn, and goes straight to one that has none. It's paused from the selected shape's panel, and picking a shape ends it.
 - The tree draws about 120 of a large family's shapes, which are those with the most contacts, their ancestors and the one that's selected. A line of over 40 shapes may be cut down to its last 10 and those that added a contact, with dashes where it skips. The list has them all.
-- On a tree's card, a name that doesn't fit beside the gain is cut short with an ellipsis. The shape's panel has all of it.
+- On a tree's card, a name that doesn't fit beside the gain is cut short with an ellipsis. The shape's panel has all of it. One on the road is cut short too. Anywhere else, a long name or title wraps, and a table never scrolls sideways.
 - As the tree grows, its cards keep their size, and the view follows the selected shape.
 - When the window changes size, the tree goes back to the selected shape at its opening size, even if the player had zoomed or dragged away. A replay goes on.
 - A road to the best of over 40 steps opens with just those that earned points. A button shows the rest.

@@ -18,7 +18,18 @@
   --contact-text: light-dark(#b81d50, #ff8fb3);
 }
 
-h1, dialog.confirm, .toast { overflow-wrap: anywhere }
+/* A name or a title can be one long word, and mustn't push out or cut off the words beside it. */
+h1, p, small, dialog.confirm, .toast, td .name { overflow-wrap: anywhere }
+.list small, td .name { white-space: normal }
+
+/* Beside a sidebar, a table only has room for its names if its other words wrap too. */
+@media (60rem <= width < 70rem) {
+  .with-sidebar :is(th, td):not(:first-child) { padding-inline-start: 0 }
+  .with-sidebar .standings th:first-child { min-width: 11rem }
+  .with-sidebar .standings th * { white-space: normal; line-height: 1.1; text-align: inherit }
+  .shape-list :is(time, button.pick) { white-space: normal }
+}
+
 h1 .badge { letter-spacing: normal; vertical-align: middle }
 
 /* Drawings of chains. Their lengths are in cells of the grid. */

@@ -56,6 +56,7 @@ pub view ShapeList(chain: Str, shapes: [Relative], selected: Size, on.select: Si
             {entry.title}
           </button>
           "gain" => "{gain_text(entry.gain)}"
+          "finder" => <span class="name">{entry.finder}</span>
           "published_at" => <RelativeTime at={entry.published_at} is_past={true}/>
           else => "{@table.cell_text(entry, field)}"
         }
