@@ -22,7 +22,7 @@ const readable_size = 0.85
 fn left(place: Place) -> Int { margin + place.column * column_width }
 fn top(place: Place) -> Int { margin + place.row * row_height }
 
-data Drawing { selected: Size, places: Map<Size, Place>, shrinkage: F64, window_size: (Int, Int) }
+data Drawing { selected: Size, places: Map<Size, Place>, shrinkage: F64, window_size: (Int, Int)? }
 
 pub view FamilyTree(chain: Str, family: Family, selected: Size, on.select: Size) {
   live places = tree_layout.arrange(
@@ -39,7 +39,9 @@ pub view FamilyTree(chain: Str, family: Family, selected: Size, on.select: Size)
   var zoom = Zoom.new()
   var last_clicked: Size? = none
   var last_drawn: Drawing? = none
-  var window_size = Window.size()
+
+  // This isn't read until it changes, since the server draws the first screen and can't know it.
+  var window_size: (Int, Int)? = none
 
   task follow_window {
     loop {
