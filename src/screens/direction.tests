@@ -1,11 +1,11 @@
 // A name or a title reads in its own direction, and leaves the words around it in their order.
-import test_tabs { BoundingBox, BrowserTab, css }
+import test_tabs { BoundingBox, BrowserTab, css, role }
 import server/scenarios { wait }
 import ../account { joined }
 import ../main { play }
 import ../puzzles { new_host, posted }
 import ../shapes { discover }
-import ./tour { joined_as }
+import ./tour { joined_as, tour }
 
 with scenarios, test_tabs
 
@@ -36,4 +36,47 @@ test "the time of a find is drawn in one piece, after a name that's written from
       tab.bounding_box(css(".origin time")),
     )
   })
+}
+
+// Takes out each stretch that Unicode's isolating marks set apart, and gives those and the rest.
+pub fn split_at_isolates(text: Str) -> (List<Text>, Text) {
+  var isolates = List<Text>(), rest = "", depth = 0
+  for character in text.chars {
+    if character is '\u{2066}'..='\u{2068}' {
+      if depth == 0 { isolates.push("") }
+      depth += 1
+    } else if character == '\u{2069}' and depth > 0 {
+      depth -= 1
+    } else if depth > 0 {
+      isolates[isolates.size - 1].push_char(character)
+    } else {
+      rest.push_char(character)
+    }
+  }
+
+  (isolates, rest)
+}
+
+const fields = ["Title", "Their name", "Their new name", "Your name, as other players see it"]
+
+// A browser lays out what's in a <bdi>, or between isolating marks, in its own direction. The line
+// around it then treats it as one neutral letter.
+test "each name and title is set apart from its line, on every screen and in every notice" {
+  set_time_limit(3m)
+  words = each("דנה!", "12 علي", "Bo\u{200f}")
+  play(() => tour(words, tab => {
+    (marked, rest) = split_at_isolates(tab.texts(css("body")).join(""))
+    elements = tab.texts(css("bdi, option[dir=auto]:checked"))
+    expect rest.split_text(words).count(_ => true) - 1 == elements.size
+
+    tooltip = tab.attribute("Your account", "title") else ""
+    (marked_elsewhere, rest_elsewhere) = split_at_isolates("{tab.title()} {tooltip}")
+    expect not rest_elsewhere.contains(words)
+
+    // Nothing is set apart with it but the tour's digit.
+    expect (marked + elements + marked_elsewhere).all(it => it[..it.size - 1] == words)
+    for label in fields {
+      if tab.is_visible(role(:field, label)) { expect tab.attribute(label, "dir") == "auto" }
+    }
+  }))
 }
