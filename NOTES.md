@@ -26,7 +26,7 @@
 14. Any shape that can be published can be published with no moves. Moves don't affect points, copies or the limit of 200, and a fold that they pass through isn't a discovery.
 15. A puzzle is only handed to someone who is a host or an admin at that moment, has joined and isn't disabled. A hand-over changes nothing but its host, and one that's refused changes nothing.
 16. After the window changes size, the tree's selected shape is in its frame.
-17. However long a name is, the figures and words beside it can be read.
+17. However long a name is, and whichever way it's written, the figures and words beside it can be read, in their order.
 
 ## Other rules
 - A chain has 4 to 48 beads, and has to be able to make a contact.
@@ -44,7 +44,8 @@
 - The list and a puzzle's page say who hosts it now. Its straight chain still names whoever posted it.
 - Hosts may play their own puzzles. In that puzzle's credit they count as anyone does. Its present host is marked "Host", and whoever posted it is marked "First host" while someone else has it.
 - Someone who has only published in puzzles that they posted isn't listed in the overall standings.
-- A new name or title has to show as something, with no line breaks, control characters or marks that reverse the words after it.
+- A new name or title has to show as something, with no line breaks, control characters or marks that set the direction of all that follows them.
+- A name or a title reads in the direction of its first letter, wherever it's shown. An older one's line breaks and control characters show as spaces.
 - Names are the same if they differ only in case, spaces or characters that don't show. Look-alike letters count as different.
 - Anyone may change or respell their own name. One that's given up, or whose invitation is withdrawn, is free. Inviting an address again may keep its name or give it another.
 - An admin who's added from the settings takes the first free of "Admin", "Admin 2" and so on.

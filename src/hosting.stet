@@ -1,6 +1,7 @@
 // What a puzzle's host does once it's posted.
 import calls { Edit, Seen }
 import server/backend { Now, Tx, User }
+import ../share/direction { isolated }
 import ../share/runs { Run }
 import ./access
 import ./account
@@ -122,12 +123,13 @@ export mutation hand_over(
   host = account.name_of(db, saved.host_id())
   seen.check_unchanged(
     Tenure { id, hand_overs: saved.hand_overs },
-    message: "This puzzle was handed to {host} after you picked. Pick again to hand it on.",
+    message: "This puzzle was handed to {isolated(host)} after you picked. Pick again to hand it on.",
   )
 
   member = tx.members.get(new_host_id) else fail calls.invalid("There's no such person.")
   if access.bar_to_taking_over(member, saved) is some(bar) {
-    fail calls.invalid("It can't be handed to {account.name_of(db, new_host_id)}, who {bar}.")
+    name = account.name_of(db, new_host_id)
+    fail calls.invalid("It can't be handed to {isolated(name)}, who {bar}.")
   }
 
   db.puzzles.put(id, Puzzle { ..saved, handed_to: new_host_id, hand_overs: saved.hand_overs + 1 })

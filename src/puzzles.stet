@@ -3,6 +3,7 @@ import calls
 import server/backend { Now, Staff, Tx, User }
 import ../share/chains
 import ../share/chains { Chain }
+import ../share/direction { isolated }
 import ../share/family { Relative }
 import ../share/runs { Run }
 import ./access
@@ -83,6 +84,6 @@ fn check_worth_posting(db: State, chain: Str) {
   }
 
   if db.puzzles.find(it => it.chain, state.chain_key(chain)) is some((_, earlier)) {
-    fail calls.invalid("This chain has already been posted, as “{earlier.title}”.")
+    fail calls.invalid("This chain has already been posted, as “{isolated(earlier.title)}”.")
   }
 }

@@ -3,6 +3,7 @@ part shape_claims
 
 import calls
 import server/backend { Tx, User }
+import ../share/direction { isolated }
 import ../share/folds
 import ../share/folds { Fold }
 import ../share/likeness { is_same_shape }
@@ -156,7 +157,7 @@ fn copy_notice(db: State, user: User, puzzle_id: Str, number: Int) -> Text {
   finder = if original.finder_id == user.id {
     "You"
   } else {
-    account.name_of(db, original.finder_id)
+    isolated(account.name_of(db, original.finder_id))
   }
 
   "{finder} already found this, as shape {number}. Turned and mirrored copies count as the same shape."

@@ -56,6 +56,7 @@ view NameForm(name: UserName) {
     <Field
       label="Your name, as other players see it"
       value={edit @draft}
+      dir="auto"
       required
       autocomplete="nickname"
     />

@@ -4,6 +4,7 @@ import ../../src/credit { Step }
 import ../../src/families { Family }
 import ./pictures { ShapePicture, contacts_text }
 import ./standings_table { StandingsTable }
+import ./words { Words }
 
 // A longer road opens with just the steps that earned points.
 const longest_whole_road = 40
@@ -85,7 +86,7 @@ view StepCard(chain: Str, family: Family, step: Step, is_selected: Bool, on.pick
   <li>
     <button class="plain" aria-pressed={is_selected} on.click={on.pick()}>
       <span class="thumbnail"><ShapePicture chain={chain} path={@shape.path}/></span>
-      <strong>{@shape.finder}</strong>
+      <strong><Words class="finder" text={@shape.finder}/></strong>
       <small>"#{@shape.number} · {contacts_text(@shape.contacts)}"</small>
       if step.points > 0 {
         <span class="badge success">{step.points.with_noun("point", "points")}</span>

@@ -6,6 +6,7 @@ import ../../src/families { Family }
 import ./pictures { ShapePicture, contacts_text, gain_text }
 import ./tree_layout
 import ./tree_layout { Place }
+import ./words { Words }
 
 const most_shapes_drawn = 120
 
@@ -67,7 +68,12 @@ pub view FamilyTree(chain: Str, family: Family, selected: Size, on.select: Size)
       @zoom = readable_zoom(@by_number[selected], @shrinkage, @frame)
     }
 
-    @last_drawn = Drawing { selected, places: @by_number, shrinkage: @shrinkage, window_size: @window_size }
+    @last_drawn = Drawing {
+      selected,
+      places: @by_number,
+      shrinkage: @shrinkage,
+      window_size: @window_size,
+    }
   }
 
   <div class="tree-frame">
@@ -211,7 +217,7 @@ view ShapeCard(
     <foreignObject x="8" y="90" width="88" height="19">
       <div class="byline">
         if gain is some(change) {
-          <span class="finder">{shape.finder}</span>
+          <Words class="finder" text={shape.finder}/>
           <span class="gain" class.up={change > 0}>{gain_text(change)}</span>
         } else {
           <span class="finder">"Start"</span>

@@ -2,6 +2,7 @@
 import icons { Icon }
 import router
 import widgets/toasts
+import ../../share/direction { isolated }
 import ../../share/family { Relative }
 import ../../share/moves { Move, most_moves }
 import ../../src/families
@@ -12,6 +13,7 @@ import ./bench_controls { FoldingTable, KeyHelp }
 import ./closing { ClosingBadge }
 import ./layout { Shell }
 import ./pictures { Legend, contacts_text }
+import ./words { Words }
 
 // The fold and its moves are kept in the address, so they last through a reload and can be
 // bookmarked.
@@ -29,12 +31,12 @@ view FoldScreen(
   })
 
   <div class="stack" on.keydown={@work.press(event)}>
-    <title>"Folding {@puzzle.details.title}"</title>
+    <title>"Folding {isolated(@puzzle.details.title)}"</title>
     <hgroup>
       <a class="back" href="/puzzles/{id}?shape={number}">
         <Icon name={icons.arrow_left}/>"Family tree"
       </a>
-      <h1>{@puzzle.details.title} " " <ClosingBadge puzzle={@puzzle}/></h1>
+      <h1><Words text={@puzzle.details.title}/> " " <ClosingBadge puzzle={@puzzle}/></h1>
     </hgroup>
     <div class="with-sidebar">
       <FoldingTable chain={@puzzle.chain} bench={@work}/>
@@ -99,7 +101,11 @@ view Benchmark(label: Str, shape: Relative) {
     <div>
       {label}
       <small>
-        if shape.number == 0 { "The straight chain" } else { "{shape.title()}, by {shape.finder}" }
+        if shape.number == 0 {
+          "The straight chain"
+        } else {
+          "{shape.title()}, by " <Words text={shape.finder}/>
+        }
       </small>
     </div>
     <strong aria-label={contacts_text(shape.contacts)}>"{shape.contacts}"</strong>

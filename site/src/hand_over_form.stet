@@ -3,7 +3,9 @@ import calls { Seen }
 import router
 import widgets/dialog
 import widgets/toasts
+import ../../share/direction { isolated }
 import ../../src/hosting { Candidate, Succession, Tenure }
+import ./words { Words }
 
 // The screen follows other people's changes, so a pick keeps what was shown when it was made.
 data Pick { candidate: Candidate, tenure: Tenure }
@@ -26,8 +28,8 @@ pub view HandOverForm(title: Str, succession: Succession) {
   fn confirm() {
     Pick { candidate, tenure } = copy (@pick else return)
     is_sure = await dialog.confirm(
-      "Hand {title} to {candidate.name}?",
-      detail: "{candidate.name} ({candidate.email}) becomes its host at once. Only they or an admin can then manage it.",
+      "Hand {isolated(title)} to {isolated(candidate.name)}?",
+      detail: "{isolated(candidate.name)} ({candidate.email}) becomes its host at once. Only they or an admin can then manage it.",
       accept: "Hand it over",
     )
 
@@ -40,13 +42,13 @@ pub view HandOverForm(title: Str, succession: Succession) {
     }
 
     router.push("/puzzles/{tenure.id}")
-    toasts.show("Handed over to {candidate.name}.", kind: :success)
+    toasts.show("Handed over to {isolated(candidate.name)}.", kind: :success)
   }
 
   // A pick that came back after a reload would seem newer than it is, so it isn't stored.
   <form class="card hand-over" data-never-store="" on.submit={await confirm()}>
     <h2>"Host"</h2>
-    <p role="status">"It's hosted by {succession.host}."</p>
+    <p role="status">"It's hosted by " <Words text={succession.host}/> "."</p>
     if @choices.is_empty() {
       <p class="muted">"There's no other host or admin to hand it to."</p>
     } else {
@@ -54,7 +56,9 @@ pub view HandOverForm(title: Str, succession: Succession) {
         "New host"
         <select required value={@pick?.candidate.id else ""} on.change={choose(value)}>
           <option value="">"Pick someone"</option>
-          for candidate in @choices { <option value={candidate.id}>{candidate.name}</option> }
+          for candidate in @choices {
+            <option value={candidate.id} dir="auto">{candidate.name}</option>
+          }
         </select>
       </label>
       <footer><button>"Hand over"</button></footer>

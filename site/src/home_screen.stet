@@ -4,6 +4,7 @@ import ../../src/puzzles { Summary }
 import ./closing { ClosingBadge }
 import ./layout { Shell }
 import ./pictures { ShapePicture, contacts_text }
+import ./words { Words }
 
 view HomeScreen() at "/" in Shell {
   live everything = await Server.puzzles.list()
@@ -50,16 +51,19 @@ view PuzzleCard(puzzle: Summary) {
       <ShapePicture chain={puzzle.chain} path={puzzle.best.path}/>
       <ClosingBadge puzzle={puzzle}/>
     </div>
-    <h3><a href="/puzzles/{puzzle.id}">{puzzle.details.title}</a></h3>
+    <h3><a href="/puzzles/{puzzle.id}"><Words text={puzzle.details.title}/></a></h3>
     <p class="best">
       if puzzle.best.number == 0 {
         "Nobody has made a contact yet"
       } else {
-        <strong>{contacts_text(puzzle.best.contacts)}</strong> ", by {puzzle.best.finder}"
+        <strong>{contacts_text(puzzle.best.contacts)}</strong>
+        ", by "
+        <Words text={puzzle.best.finder}/>
       }
     </p>
     <small class="muted">
-      "{puzzle.chain.size} beads · {puzzle.shape_count.with_noun("shape", "shapes")} · hosted by {puzzle.host}"
+      "{puzzle.chain.size} beads · {puzzle.shape_count.with_noun("shape", "shapes")} · hosted by "
+      <Words text={puzzle.host}/>
     </small>
   </li>
 }

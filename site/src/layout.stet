@@ -4,6 +4,7 @@ import icons { Icon }
 import router
 import widgets/dialog
 import widgets/toasts
+import ../../share/direction { isolated }
 import ../../src/account
 import ./sign_in { SignInAgain }
 
@@ -50,7 +51,9 @@ pub view Shell(children: view()) in Layout {
         }
       </nav>
       <div class="row">
-        <a href="/account" aria-label="Your account" title={@name}><Avatar name={@name}/></a>
+        <a href="/account" aria-label="Your account" title={isolated(@name)}>
+          <Avatar name={@name}/>
+        </a>
         <button class="ghost small" on.click={Server.sign_out("/")}>"Sign out"</button>
       </div>
     </header>

@@ -6,20 +6,22 @@ import locale
 import router
 import widgets/dialog
 import widgets/toasts
+import ../../share/direction { isolated }
 import ../../src/hosting { Schedule }
 import ../../src/puzzles { Summary }
 import ./closing { RunField }
 import ./hand_over_form { HandOverForm }
 import ./layout { Field, Shell }
+import ./words { Words }
 
 view ManageScreen(id: Text) at "/puzzles/{id}/manage" in Shell {
   live puzzle = await Server.hosting.managed(id)
   live succession = await Server.hosting.succession(id)
 
-  <title>"Manage {@puzzle.details.title}"</title>
+  <title>"Manage {isolated(@puzzle.details.title)}"</title>
   <hgroup>
     <a class="back" href="/puzzles/{id}"><Icon name={icons.arrow_left}/>"Family tree"</a>
-    <h1>"Manage {@puzzle.details.title}"</h1>
+    <h1>"Manage " <Words text={@puzzle.details.title}/></h1>
   </hgroup>
   <div class="with-sidebar">
     <DetailsForm puzzle={@puzzle} key={id}/>
@@ -44,7 +46,7 @@ view DetailsForm(puzzle: Summary) {
     }
   >
     <h2>"Details"</h2>
-    <Field label="Title" value={edit @draft.title} required/>
+    <Field label="Title" value={edit @draft.title} dir="auto" required/>
     <div>
       <label>"Description" <textarea rows="3" value={edit @draft.description}></textarea></label>
     </div>
@@ -89,7 +91,10 @@ view RemoveCard(puzzle: Summary) {
 }
 
 fn remove(id: Text, title: Text) {
-  if not await dialog.confirm("Remove {title}?", accept: "Remove", is_destructive: true) { return }
+  if not await dialog.confirm("Remove {isolated(title)}?", accept: "Remove", is_destructive: true) {
+    return
+  }
+
   await Server.hosting.remove(id)
   router.push("/")
 }

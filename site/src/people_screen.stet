@@ -6,6 +6,7 @@ import ../../src/account { UserName }
 import ../../src/people { Person }
 import ../../src/roles { Role }
 import ./layout { Field, Shell }
+import ./words { Words }
 
 view PeopleScreen() at "/people" in Shell {
   live everyone = await Server.people.list()
@@ -32,7 +33,7 @@ view InviteForm(is_admin: Bool) {
     }
   >
     <h2>"Invite someone"</h2>
-    <Field label="Their name" name="name" required autocomplete="off"/>
+    <Field label="Their name" name="name" dir="auto" required autocomplete="off"/>
     <Field label="Their email" name="email" type="email" required autocomplete="off"/>
     <label>
       "Their role"
@@ -54,7 +55,7 @@ view PersonRow(person: Person, is_admin: Bool) {
 
   <li tabindex="-1">
     <div>
-      "{person.name} ({person.email})"
+      <Words text={person.name}/> " ({person.email})"
       <small>
         {person.role.name}
         if person.is_invited { ", invited" }
@@ -107,7 +108,14 @@ view RenameDialog(person: Person, on.close) {
       }
     >
       <h2>"Rename {person.email}"</h2>
-      <Field label="Their new name" value={edit @draft} required autocomplete="off" autofocus/>
+      <Field
+        label="Their new name"
+        value={edit @draft}
+        dir="auto"
+        required
+        autocomplete="off"
+        autofocus
+      />
       <p class="muted">"Their shapes and points stay with them."</p>
       <footer>
         <button type="button" on.click={on.close()}>"Cancel"</button>

@@ -43,7 +43,7 @@ view PostScreen() at "/post" in Shell {
       }
     >
       <ChainField typed={edit @draft.typed_chain}/>
-      <Field label="Title" value={edit @draft.details.title} required/>
+      <Field label="Title" value={edit @draft.details.title} dir="auto" required/>
       <div>
         <label>
           "Description" <textarea rows="2" value={edit @draft.details.description}></textarea>

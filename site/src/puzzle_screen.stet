@@ -1,5 +1,6 @@
 // One puzzle: its shapes, and who has the credit for the best.
 import widgets/tabs
+import ../../share/direction { isolated }
 import ../../src/families { Family }
 import ../../src/puzzles { Summary }
 import ./closing { ClosingBadge }
@@ -9,6 +10,7 @@ import ./layout { Shell }
 import ./replay { replay }
 import ./shape_list { ShapeList }
 import ./shape_panel { ShapePanel }
+import ./words { Words }
 
 table Listing | label: Str {
   tree        | "Family tree"
@@ -43,11 +45,14 @@ view PuzzleScreen(id: Text, edit shape: Size? = none) at "/puzzles/{id}" in Shel
     Window.focus("play")
   }
 
-  <title>{@puzzle.details.title}</title>
+  <title>{isolated(@puzzle.details.title)}</title>
   <header>
     <hgroup>
-      <h1>{@puzzle.details.title} " " <ClosingBadge puzzle={@puzzle}/></h1>
-      <p>"{@puzzle.chain.size} beads, hosted by {@puzzle.host}. {@puzzle.details.description}"</p>
+      <h1><Words text={@puzzle.details.title}/> " " <ClosingBadge puzzle={@puzzle}/></h1>
+      <p>
+        "{@puzzle.chain.size} beads, hosted by " <Words text={@puzzle.host}/> ". "
+        <span class="description">{@puzzle.details.description}</span>
+      </p>
     </hgroup>
     <Figures family={@family}/>
     if @may_manage {

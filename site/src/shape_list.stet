@@ -4,6 +4,7 @@ import extra/data_table
 import widgets/relative_time { RelativeTime }
 import ../../share/family { Relative }
 import ./pictures { ShapePicture, gain_text }
+import ./words { Words }
 
 data Entry {
   number: Size,
@@ -56,7 +57,7 @@ pub view ShapeList(chain: Str, shapes: [Relative], selected: Size, on.select: Si
             {entry.title}
           </button>
           "gain" => "{gain_text(entry.gain)}"
-          "finder" => <span class="name">{entry.finder}</span>
+          "finder" => <Words class="name" text={entry.finder}/>
           "published_at" => <RelativeTime at={entry.published_at} is_past={true}/>
           else => "{@table.cell_text(entry, field)}"
         }

@@ -6,6 +6,7 @@ import ../../src/puzzles { Summary }
 import ./pictures { Legend, GlidingPicture, contacts_text }
 import ./replay { replay }
 import ./replay_controls { ReplayControls }
+import ./words { Words }
 
 pub view ShapePanel(
   puzzle: Summary,
@@ -41,7 +42,7 @@ pub view ShapePanel(
     if @shape.parent is some(parent) {
       <Origin shape={@shape} parent={family.shapes[parent]} on.select={on.select(value)}/>
     } else {
-      <p class="origin">"The straight chain, as {@shape.finder} posted it."</p>
+      <p class="origin">"The straight chain, as " <Words text={@shape.finder}/> " posted it."</p>
     }
     <a class="button" class.primary={puzzle.is_open} href="/puzzles/{puzzle.id}/fold/{number}">
       "Fold from {@shape.title().lower_ascii()}"
@@ -53,7 +54,7 @@ view Origin(shape: Relative, parent: Relative, on.select: Size) {
   live gain = shape.contacts - parent.contacts
 
   <p class="origin">
-    "Found by " <strong>{shape.finder}</strong> " "
+    "Found by " <strong><Words text={shape.finder}/></strong> " "
     <RelativeTime at={shape.published_at} is_past={true}/>
     if @gain > 0 {
       ". It has {@gain} more than "

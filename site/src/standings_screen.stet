@@ -4,6 +4,7 @@ import ../../src/standings { Record }
 import ./layout { Shell }
 import ./pictures { ShapePicture, contacts_text }
 import ./standings_table { StandingsTable }
+import ./words { Words }
 
 view StandingsScreen() at "/standings" in Shell {
   live everyone = await Server.standings.overall()
@@ -35,10 +36,11 @@ view RecordRow(record: Record) {
     <span class="thumbnail"><ShapePicture chain={record.chain} path={record.shape.path}/></span>
     <div>
       <a href="/puzzles/{record.puzzle_id}?shape={record.shape.number}">
-        "{contacts_text(record.shape.contacts)} in {record.title}"
+        "{contacts_text(record.shape.contacts)} in " <Words text={record.title}/>
       </a>
       <small>
-        "{record.shape.finder}, " <RelativeTime at={record.shape.published_at} is_past={true}/>
+        <Words text={record.shape.finder}/> ", "
+        <RelativeTime at={record.shape.published_at} is_past={true}/>
       </small>
     </div>
   </li>

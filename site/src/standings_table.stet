@@ -1,6 +1,7 @@
 import avatar { Avatar }
 import extra/data_table
 import ../../src/credit { Standing }
+import ./words { Words }
 
 const columns = [
   data_table.column("name", "Player"),
@@ -25,7 +26,7 @@ pub view StandingsTable(standings: List<Standing>) {
         <span class="player">
           <span class="place">"{row.place}"</span>
           <Avatar name={row.name} aria-hidden="true"/>
-          <span class="name">{row.name}</span>
+          <Words class="name" text={row.name}/>
           if row.is_host {
             <span class="badge">"Host"</span>
           } else if row.is_poster {

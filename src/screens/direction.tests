@@ -1,16 +1,17 @@
 // A name or a title reads in its own direction, and leaves the words around it in their order.
 import test_tabs { BoundingBox, BrowserTab, css, role }
 import server/scenarios { wait }
+import ../../share/direction { split_at_isolates }
 import ../account { joined }
 import ../main { play }
-import ../puzzles { new_host, posted }
+import ../puzzles { Details, new_host, posted }
 import ../shapes { discover }
-import ./tour { joined_as, tour }
+import ./tour { joined_as, rename, tour }
 
 with scenarios, test_tabs
 
 fn is_left_of(first: BoundingBox, second: BoundingBox) -> Bool {
-  first.x + first.width <= second.x + 0.5 and (first.y - second.y).abs() < 5.0
+  first.x + first.width <= second.x + 0.5 and (first.y - second.y).abs() < first.height / 2.0
 }
 
 test "the time of a find is drawn in one piece, after a name that's written from right to left" {
@@ -38,23 +39,19 @@ test "the time of a find is drawn in one piece, after a name that's written from
   })
 }
 
-// Takes out each stretch that Unicode's isolating marks set apart, and gives those and the rest.
-pub fn split_at_isolates(text: Str) -> (List<Text>, Text) {
-  var isolates = List<Text>(), rest = "", depth = 0
-  for character in text.chars {
-    if character is '\u{2066}'..='\u{2068}' {
-      if depth == 0 { isolates.push("") }
-      depth += 1
-    } else if character == '\u{2069}' and depth > 0 {
-      depth -= 1
-    } else if depth > 0 {
-      isolates[isolates.size - 1].push_char(character)
-    } else {
-      rest.push_char(character)
-    }
-  }
-
-  (isolates, rest)
+test "a right-to-left host's name comes before the full stop and the description" {
+  set_time_limit(2m)
+  play(() => {
+    dana = new_host()
+    rename(dana, "דנה")
+    details = Details { title: "חידה", description: "9 oily beads" }
+    tab = dana.open_tab("/puzzles/{dana.send(Server.puzzles.post("OOOOOOOOO", details, :week))}")
+    expect tab.is_visible("9 beads, hosted by דנה. 9 oily beads")
+    (name, description) =
+      (tab.bounding_box(css("hgroup p bdi")), tab.bounding_box(css(".description")))
+    expect is_left_of(name, description) and description.x - (name.x + name.width) > 5.0
+    expect is_left_of(tab.bounding_box(css("h1 bdi")), tab.bounding_box(css("h1 .badge")))
+  })
 }
 
 const fields = ["Title", "Their name", "Their new name", "Your name, as other players see it"]
