@@ -1,6 +1,6 @@
 import calls { Edit }
 import test_tabs { css, open_tab }
-import server/scenarios { TestClient, anonymous, checkpoint }
+import server/scenarios { TestClient, anonymous, checkpoint, kill, start }
 import ./account { joined, mailed_code, signed_in }
 import ./main { play }
 import ./names { everyones_names, taken }
@@ -128,5 +128,66 @@ test "an admin's renaming is refused if it's out of date, is for nobody, or can'
     expect admin.send(Server.people.rename(id, Edit.of("Annie", "\u{3164}"))) fails e
       and e.kind is :invalid
     expect everyones_names() == ["Admin", "Annie"]
+  })
+}
+
+fn can_sign_in(name: Str) -> Bool {
+  anonymous().post_call(Server.account.sign_in("{name}@example.com", "a-password")).status() < 300
+}
+
+test "only an admin enables an account, whoever disabled it" with scenarios, test_tabs {
+  play(() => {
+    (admin, hana, ann, bo) = (signed_in("admin"), new_host(), joined("Ann"), joined("Bo"))
+    id = posted(hana, "OOOOOOOOO")
+    _ = discover(ann, id, 0, "EEEEESWW")
+    _ = discover(bo, id, 1, "EEEESWWW")
+    admin.send(Server.people.set_disabled(id_of(admin, "Ann"), true))
+    tab = hana.open_tab("/people")
+    tab.click("Disable Bo@example.com")
+
+    for _ in 0..2 {
+      for name in ["Ann", "Bo"] {
+        expect hana.send(Server.people.set_disabled(id_of(hana, name), false)) fails e
+          and e.kind is :forbidden
+          and e.message == "It takes an admin to enable an account."
+        expect not can_sign_in(name)
+      }
+
+      tab.reload()
+      expect tab.texts(css(".list small"))
+        == ["admin", "host", "player, disabled", "player, disabled"]
+      expect tab.count(css(".list button")) == 0
+      kill()
+      start([])
+    }
+
+    office = admin.open_tab("/people")
+    for name in ["Ann", "Bo"] {
+      office.click("Enable {name}@example.com")
+      expect standings(signed_in(name).open_tab("/standings"))
+        == ["1. Ann 2 0 1 1", "2. Bo 1 0 1 1"]
+    }
+  })
+}
+
+test "only an admin deletes a disabled invitation, since that frees its address"
+    with scenarios, test_tabs {
+  play(() => {
+    (admin, hana) = (signed_in("admin"), new_host())
+    for name in ["ann", "bo"] {
+      hana.send(Server.people.invite(name, "{name}@example.com", :player))
+    }
+
+    admin.send(Server.people.set_disabled(id_of(admin, "ann"), true))
+    expect hana.send(Server.people.withdraw(id_of(hana, "ann"))) fails e
+      and e.kind is :forbidden
+      and e.message == "It takes an admin to delete a disabled invitation."
+
+    tab = hana.open_tab("/people")
+    expect tab.is_visible("player, invited, disabled")
+      and not tab.is_visible("Delete ann@example.com")
+    tab.click("Delete bo@example.com")
+    admin.open_tab("/people").click("Delete ann@example.com")
+    expect everyones_names() == ["Admin", "hana"]
   })
 }
