@@ -78,6 +78,11 @@ Invitation is backend.Change {
 
 // Removes someone who hasn't accepted, which ends their link and frees their address.
 export mutation withdraw(staff: Staff, edit db: State, edit tx: Tx, id: Text) {
+  // Whoever frees a disabled address lets its owner join again. An admin's rank is 5.
+  claim if succeeds {
+    staff.role >= 5 or (old tx.members).get(id)?.disabled != true
+  }
+
   members.withdraw_invitation(edit tx, id, members.as_staff(staff), database)
   db.names.remove(id)
 }
@@ -109,6 +114,8 @@ export mutation set_disabled(
   id: Text,
   is_disabled: Bool,
 ) {
+  claim before members.enable(_, _, _, _) { staff.role >= 5 }
+
   if is_disabled {
     members.disable(edit tx, id, members.as_staff(staff), database)
   } else {
