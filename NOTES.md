@@ -6,8 +6,8 @@
 ## Who may see and do what
 - A visitor may join, sign in and read how to play. They see no puzzles, shapes, moves or names, and learn that a name is taken only once they've given the right mailed code. They can then choose another.
 - A player sees every puzzle, shape and name, and may publish shapes. They may replay any shape's moves, even once its puzzle has closed.
-- A host may also post puzzles, and edit, close, reopen, remove or hand over the ones that they host. Those are the ones that they posted or were handed, and haven't handed on. They may invite and disable players, and see email addresses. They can't rename someone who has joined.
-- An admin may do that to any puzzle, and gives out the roles, including a host's. They may rename anyone, disabled or not.
+- A host may also post puzzles, and edit, close, reopen, remove or hand over the ones that they host. Those are the ones that they posted or were handed, and haven't handed on. They may invite and disable players, and see email addresses. They see who is disabled, but can't enable anyone, delete a disabled invitation, or rename someone who has joined.
+- An admin may do that to any puzzle, and gives out the roles, including a host's. They may rename anyone, disabled or not, and enable an account, whoever disabled it.
 
 ## Rules that always hold
 1. The chain never breaks, and never puts two beads in one place, either while it's being folded or once it's published.
@@ -27,6 +27,7 @@
 15. A puzzle is only handed to someone who is a host or an admin at that moment, has joined and isn't disabled. A hand-over changes nothing but its host, and one that's refused changes nothing.
 16. After the window changes size, the tree's selected shape is in its frame.
 17. However long a name is, and whichever way it's written, the figures and words beside it can be read, in their order.
+18. A disabled account stays disabled until an admin enables it.
 
 ## Other rules
 - A chain has 4 to 48 beads, and has to be able to make a contact.

@@ -2,13 +2,16 @@
 // user themselves.
 
 import calls
-import server/backend { User }
+import server/backend { Staff, User }
 import server/members { Member }
 import ./roles { Role }
 import ./state { Puzzle, State }
 
 pub fn is_host(user: User) -> Bool { user.role >= Role.host.rank() }
 pub fn is_admin(user: User) -> Bool { user.role >= Role.admin.rank() }
+
+// A host may disable a player, but only an admin may undo that, whoever did it.
+pub fn may_readmit(staff: Staff) -> Bool { staff.role >= Role.admin.rank() }
 
 // Everyone who is signed in sees every puzzle. The newest comes first.
 pub fn puzzles(db: State) -> List<(Text, Puzzle)> {

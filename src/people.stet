@@ -1,6 +1,7 @@
 // What hosts and admins do to other people's accounts. Each can change those of a lower rank, and
 // admins can also demote or disable each other. Nobody can change their own role or disable
-// themselves, so an admin is always left. An admin can rename anyone.
+// themselves, so an admin is always left. An admin can rename anyone, and only an admin can
+// change an account that's disabled.
 //
 // Nothing here sets a password or an address, since whoever can do that can sign in as anyone, and
 // read what's private to them. People choose their own passwords, by a link that's mailed to them.
@@ -8,6 +9,7 @@ import calls { Edit }
 import server/backend { After, Staff, Tx }
 import server/members
 import server/password_reset
+import ./access
 import ./account
 import ./account { UserName }
 import ./account_mail
@@ -51,8 +53,11 @@ export query list(staff: Staff) -> List<Person> {
     role: roles.with_rank(member.role),
     is_invited: member.invited,
     is_disabled: member.disabled,
-    may_change: member.role < staff.role
-      or (member.role == staff.role and staff.role >= Role.admin.rank() and member.id != staff.id),
+    may_change: (not member.disabled or access.may_readmit(staff))
+      and (member.role < staff.role
+        or (member.role == staff.role
+          and staff.role >= Role.admin.rank()
+          and member.id != staff.id)),
   })
 }
 
@@ -81,6 +86,10 @@ export mutation withdraw(staff: Staff, edit db: State, edit tx: Tx, id: Text) {
   // Whoever frees a disabled address lets its owner join again. An admin's rank is 5.
   claim if succeeds {
     staff.role >= 5 or (old tx.members).get(id)?.disabled != true
+  }
+
+  if tx.members.get(id)?.disabled == true and not access.may_readmit(staff) {
+    fail calls.forbidden("It takes an admin to delete a disabled invitation.")
   }
 
   members.withdraw_invitation(edit tx, id, members.as_staff(staff), database)
@@ -119,6 +128,10 @@ export mutation set_disabled(
   if is_disabled {
     members.disable(edit tx, id, members.as_staff(staff), database)
   } else {
+    if not access.may_readmit(staff) {
+      fail calls.forbidden("It takes an admin to enable an account.")
+    }
+
     members.enable(edit tx, id, members.as_staff(staff), database)
   }
 }
