@@ -1,6 +1,7 @@
 import calls { Edit }
+import tasks
 import test_tabs { css, open_tab }
-import server/scenarios { TestClient, anonymous, checkpoint, kill, start }
+import server/scenarios { TestClient, anonymous, checkpoint, kill, start, wait }
 import ./account { joined, mailed_code, signed_in }
 import ./main { play }
 import ./names { everyones_names, taken }
@@ -189,5 +190,63 @@ test "only an admin deletes a disabled invitation, since that frees its address"
     tab.click("Delete bo@example.com")
     admin.open_tab("/people").click("Delete ann@example.com")
     expect everyones_names() == ["Admin", "hana"]
+  })
+}
+
+test "a disabled account isn't let back in by a mailed link, an invitation or joining again"
+    with scenarios {
+  play(() => {
+    (admin, hana, since) = (signed_in("admin"), new_host(), checkpoint())
+    hana.send(Server.people.invite("ann", "ann@example.com", :player))
+    var code = mailed_code("ann", since)
+    has_joined = each(false, true)
+    if has_joined {
+      anonymous().send(Server.reset.set_password(code, "a-password"))
+      wait(15m)
+      asked = checkpoint()
+      anonymous().send(Server.reset.send_link("ann@example.com"))
+      code = mailed_code("ann", asked)
+    }
+
+    admin.send(Server.people.set_disabled(id_of(admin, "ann"), true))
+    expect anonymous().send(Server.reset.set_password(code, "a-password")) fails _
+    expect hana.send(Server.people.invite("ann", "ANN@example.com", :player)) fails e
+      and e.code == "taken"
+
+    asked_to_join = checkpoint()
+    anonymous().send(Server.account.join("Annie", "ann@example.com", "a-password", none))
+    joining = Server.account.join(
+      "Annie",
+      "ann@example.com",
+      "a-password",
+      mailed_code("ann", asked_to_join),
+    )
+    expect anonymous().send(joining) fails _
+    expect not can_sign_in("ann")
+  })
+}
+
+test "an invitation that's disabled as a host deletes it is either gone first, or stays disabled"
+    with scenarios {
+  play(() => {
+    (admin, hana) = (signed_in("admin"), new_host())
+    hana.send(Server.people.invite("ann", "ann@example.com", :player))
+    id = id_of(hana, "ann")
+    simulate(only: [], () => {
+      replies = tasks.map_index(2, i => {
+        if i == 0 {
+          admin.post_call(Server.people.set_disabled(id, true))
+        } else {
+          hana.post_call(Server.people.withdraw(id))
+        }
+      })
+
+      left = admin.send(Server.people.list()).filter(it => it.id == id).map(it => it.is_disabled)
+      if replies[0].status() < 300 {
+        expect replies[1].status() == 403 and left == [true]
+      } else {
+        expect replies[1].status() < 300 and left.is_empty()
+      }
+    })
   })
 }
