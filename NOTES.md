@@ -1,7 +1,7 @@
 # Notes
 
 ## Open questions
-- **Should a host's shapes count overall in a puzzle that was handed to them?** The ticket on hand-overs doesn't mention credit. Here they do, and those of whoever posted it still don't, since rule 10 goes by who posted and rule 7 says that points never fall. The alternative is to leave out what a new host publishes from then on.
+- **May a host delete an invitation that has been disabled?** The ticket on bans only speaks of enabling. Here it takes an admin, even if the host disabled it, since deleting frees the address to join again and would get around rule 18.
 
 ## Who may see and do what
 - A visitor may join, sign in and read how to play. They see no puzzles, shapes, moves or names, and learn that a name is taken only once they've given the right mailed code. They can then choose another.
@@ -44,6 +44,7 @@
 - A hand-over is refused, with the reason, if the puzzle has been handed over since the name was picked, even if it has come back to the same host. The name then has to be picked again.
 - The list and a puzzle's page say who hosts it now. Its straight chain still names whoever posted it.
 - Hosts may play their own puzzles. In that puzzle's credit they count as anyone does. Its present host is marked "Host", and whoever posted it is marked "First host" while someone else has it.
+- A host's shapes count overall in a puzzle that was handed to them, unless they posted it.
 - Someone who has only published in puzzles that they posted isn't listed in the overall standings.
 - A new name or title has to show as something, with no line breaks, control characters or marks that set the direction of all that follows them.
 - A name or a title reads in the direction of its first letter, wherever it's shown. An older one's line breaks and control characters show as spaces.
