@@ -39,6 +39,7 @@
 - The road to the best is its line of parents. A step on it that earned no points is a stepping stone. Records that are off the road are shown beside it, so the page accounts for every point.
 - A player may publish 200 shapes in a puzzle. After that, each has to beat the best.
 - Players are ranked by points alone, and those who tie share a place. A record is a shape that was the best when it was published.
+- Within a place, the player with more stepping stones is listed first, and then the one with more records. Those who are level on both may be listed in one order in a puzzle, and in another overall.
 - A puzzle stays open for as long as its host chooses, and can be reopened. Its shapes can still be folded once it has closed.
 - A puzzle, open or closed, is handed over from its Manage screen, to anyone whom rule 15 allows but its present host. That takes effect at once, and the new host needn't accept.
 - A hand-over is refused, with the reason, if the puzzle has been handed over since the name was picked, even if it has come back to the same host. The name then has to be picked again.

@@ -1,5 +1,6 @@
 import server/scenarios { TestClient, anonymous }
 import ./account { joined }
+import ./credit { Standing }
 import ./main { play }
 import ./puzzles { new_host, posted }
 import ./shapes { discover }
@@ -32,9 +33,11 @@ pub fn story() -> Story {
 }
 
 fn standings_seen_by(player: TestClient, id: Str) -> List<Text> {
-  player.send(Server.families.of_puzzle(id)).standings.map(row => {
-    "{row.place}. {row.name} {row.points} {row.stepping_stones} {row.records} {row.shapes}"
-  })
+  player.send(Server.families.of_puzzle(id)).standings.map(line_of)
+}
+
+fn line_of(row: Standing) -> Text {
+  "{row.place}. {row.name} {row.points} {row.stepping_stones} {row.records} {row.shapes}"
 }
 
 test "a new puzzle has just the straight chain, and nobody has credit" {
@@ -68,6 +71,18 @@ test "points and records stay when another branch takes the lead" {
     expect standings_seen_by(ann, id) == ["1. ann 1 0 1 1"]
     _ = discover(bo, id, 0, "ESWWN")
     expect standings_seen_by(ann, id) == ["1. ann 1 0 1 1", "1. bo 1 0 1 1"]
+  })
+}
+
+test "players who are level have the same rows in a puzzle and overall, whoever published first" {
+  play(() => {
+    (players, id) = ([joined("ann"), joined("bo")], posted(new_host(), "OWWOWO"))
+    (first, second) = each((0, 1), (1, 0))
+    _ = discover(players[first], id, 0, "ESWWW")
+    _ = discover(players[second], id, 0, "ESWWN")
+    expect standings_seen_by(players[0], id).sorted() == ["1. ann 1 0 1 1", "1. bo 1 0 1 1"]
+    expect players[0].send(Server.standings.overall()).map(line_of).sorted()
+      == ["1. ann 1 0 1 1", "1. bo 1 0 1 1"]
   })
 }
 

@@ -14,6 +14,7 @@ import urllib.error
 import urllib.request
 from collections import Counter
 from concurrent.futures import ThreadPoolExecutor
+from itertools import groupby
 from pathlib import Path
 
 CHAIN = "WWOWWOOWWOOWWWWWOOOOOOOOOOWWWWWWOOWWOOWWOWWOOOOO"
@@ -156,6 +157,12 @@ def expected_points(shapes, best):
     return Counter(next(s["finder"] for s in shapes if s["contacts"] >= level) for level in levels)
 
 
+def ranking(standings):
+    """The rows in order, apart from neighbors who are level, who may come in any order."""
+    levels = groupby(standings, lambda row: (row["points"], row["stepping_stones"], row["records"]))
+    return [sorted(rows, key=lambda row: row["player_id"]) for _, rows in levels]
+
+
 def check(family, awarded):
     shapes = family["shapes"]
     assert len(shapes) == 1 + len(PLAYERS) * SHAPES_EACH
@@ -187,7 +194,7 @@ def run(log):
     family = admin.call("families/of_puzzle", puzzle_id=puzzle_id)
     print(f"read {len(family['shapes'])} shapes in {time.monotonic() - began:.3f} s")
     check(family, awarded)
-    assert admin.call("standings/overall") == family["standings"]
+    assert ranking(admin.call("standings/overall")) == ranking(family["standings"])
 
 
 with tempfile.TemporaryDirectory() as folder:
