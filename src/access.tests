@@ -3,12 +3,13 @@ import server/access_test { Customer }
 import server/scenarios { anonymous }
 import server/two_worlds
 import ../share/moves { right }
-import ./account { joined, signed_in }
-import ./hosting { hand }
+import ./account
+import ./helpers/accounts { invited, joined, signed_in }
+import ./helpers/games { discover, hand, posted }
+import ./hosting
 import ./main { play }
-import ./people { invited }
-import ./puzzles { posted }
-import ./shapes { discover }
+import ./people
+import ./shapes
 
 // This fails if a user can see or change what's another's, or use what's only for staff. It finds
 // each export by itself. What all the players are meant to share is listed here.

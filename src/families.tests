@@ -1,36 +1,11 @@
 import server/scenarios { TestClient, anonymous }
-import ./account { joined }
 import ./credit { Standing }
+import ./helpers/accounts { joined, new_host }
+import ./helpers/games { Story, discover, posted, story }
 import ./main { play }
-import ./puzzles { new_host, posted }
-import ./shapes { discover }
 import ./standings
 
 with scenarios
-
-pub data Story {
-  id: Text,
-  hana: TestClient,
-  ann: TestClient,
-  bo: TestClient,
-  cy: TestClient,
-  di: TestClient,
-}
-
-// Many tests start from this tree. Each shape has its number, its finder and its contacts.
-//
-//     start ── 1 ann (2) ┬─ 3 cy (1) ── 4 di (4), the best
-//                        └─ 2 bo (3) ── 5 bo (4), a tie
-pub fn story() -> Story {
-  (hana, ann, bo, cy, di) = (new_host(), joined("ann"), joined("bo"), joined("cy"), joined("di"))
-  id = posted(hana, "OOOOOOOOO")
-  _ = discover(ann, id, 0, "EESWWWWW")
-  _ = discover(bo, id, 1, "EEESWWWW")
-  _ = discover(cy, id, 1, "ESWWWWWW")
-  _ = discover(di, id, 3, "EESWWSEE")
-  _ = discover(bo, id, 2, "EESSWWNE")
-  Story { id, hana, ann, bo, cy, di }
-}
 
 fn standings_seen_by(player: TestClient, id: Str) -> List<Text> {
   player.send(Server.families.of_puzzle(id)).standings.map(line_of)

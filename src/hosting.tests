@@ -1,18 +1,13 @@
 import test_tabs { css }
 import server/scenarios { TestClient, anonymous, kill, start, wait }
 import ../share/moves { right }
-import ./account { joined, signed_in }
 import ./families
+import ./helpers/accounts { id_of, invited, joined, new_host, signed_in }
+import ./helpers/games { Hosts, discover, hand, host_of, posted, schedule, tenure, three_hosts }
 import ./main { play }
-import ./people { id_of, invited }
-import ./puzzles { new_host, posted }
-import ./shapes { discover }
+import ./people
 
 with scenarios
-
-pub fn schedule(host: TestClient, id: Str) -> Seen<Schedule> {
-  Seen.of(Schedule { id, closes_at: host.send(Server.puzzles.one(id)).closes_at })
-}
 
 fn check_cannot_manage(outsider: TestClient, id: Str) {
   (seen, renaming) =
@@ -71,25 +66,7 @@ test "a puzzle isn't given a title that can't be seen" {
 
 // ## Handing a puzzle over
 
-pub data Hosts { id: Text, admin: TestClient, hana: TestClient, ivo: TestClient, jo: TestClient }
-
-// Hana has posted a puzzle for a week.
-pub fn three_hosts() -> Hosts {
-  (hana, jo, ivo) = (new_host(), new_host("jo"), new_host("ivo"))
-  Hosts { id: posted(hana, "OOOOOOOOO", run: :week), admin: signed_in("admin"), hana, ivo, jo }
-}
-
-pub fn tenure(manager: TestClient, id: Str) -> Seen<Tenure> {
-  Seen.of(manager.send(Server.hosting.succession(id)).tenure)
-}
-
-pub fn hand(manager: TestClient, id: Str, name: Str) {
-  manager.send(Server.hosting.hand_over(tenure(manager, id), id_of(manager, name)))
-}
-
-pub fn host_of(viewer: TestClient, id: Str) -> Text { viewer.send(Server.puzzles.one(id)).host }
-
-fn offered(manager: TestClient, id: Str) -> List<Text> {
+fn candidates_for(manager: TestClient, id: Str) -> List<Text> {
   manager.send(Server.hosting.succession(id)).candidates.map(candidate => copy candidate.name)
 }
 
@@ -122,7 +99,8 @@ test "a puzzle is only handed to another host or admin who has joined and isn't 
     (Hosts { id, admin, hana, .. }, _) = (three_hosts(), joined("ann"))
     admin.send(Server.people.set_disabled(invited("kim", :host).1, true))
     admin.send(Server.people.invite("lu", "lu@example.com", :host))
-    expect offered(hana, id) == ["Admin", "ivo", "jo"] and offered(admin, id) == offered(hana, id)
+    expect candidates_for(hana, id) == ["Admin", "ivo", "jo"]
+      and candidates_for(admin, id) == candidates_for(hana, id)
     seen = tenure(hana, id)
     for (name, bar) in [
       ("ann", "isn't a host or an admin"),
@@ -179,7 +157,7 @@ test "an admin takes a puzzle over, and can still manage it once they've handed 
   play(() => {
     Hosts { id, admin, .. } = three_hosts()
     hand(admin, id, "admin")
-    expect host_of(admin, id) == "Admin" and offered(admin, id) == ["hana", "ivo", "jo"]
+    expect host_of(admin, id) == "Admin" and candidates_for(admin, id) == ["hana", "ivo", "jo"]
     hand(admin, id, "jo")
     admin.send(Server.hosting.remove(id))
   })

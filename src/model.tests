@@ -7,13 +7,12 @@ import ../share/grid { Diagonal }
 import ../share/moves { Move }
 import ../share/pivots { Pivot }
 import ../share/signatures { plainest_picture }
-import ./account { joined }
 import ./credit { Standing }
-import ./hosting { host_of, schedule, tenure }
-import ./main { play }
-import ./people { id_of }
-import ./puzzles { new_host, posted }
 import ./families
+import ./helpers/accounts { id_of, joined, new_host }
+import ./helpers/games { host_of, posted, schedule, tenure }
+import ./hosting
+import ./main { play }
 import ./shapes
 import ./standings
 

@@ -1,21 +1,13 @@
 import calls { Edit }
 import tasks
 import test_tabs { open_tab }
-import server/scenarios { TestClient, anonymous, checkpoint, kill, start }
-import ./account { joined, mailed_code, signed_in }
+import server/scenarios { anonymous, checkpoint, kill, start }
+import ./account
+import ./helpers/accounts {
+  everyones_names, id_of, joined, mailed_code, new_host, rename, signed_in, taken,
+}
 import ./main { play }
-import ./people { id_of, invited }
-import ./puzzles { new_host }
-
-pub fn everyones_names() -> List<Text> {
-  signed_in("admin").send(Server.people.list()).map(person => copy person.name)
-}
-
-pub const taken = "That name is taken. Choose another."
-
-fn go_by(player: TestClient, name: UserName) {
-  _ = player.send(Server.account.rename(Edit.of(player.send(Server.account.my_name()), name)))
-}
+import ./people
 
 table Unseen         | text: Str {
   nothing            | ""
@@ -112,7 +104,7 @@ test "a player can respell their name, and nobody else can have it until it's gi
     with scenarios, test_tabs {
   play(() => {
     (ann, bo) = (joined("ann"), joined("bo"))
-    go_by(ann, "Ann Lee")
+    rename(ann, "Ann Lee")
     tab = bo.open_tab("/account")
     for name in ["ann lee", "AnnLee", "Ann Lee\u{200b}"] {
       tab.type("Your name, as other players see it", name)
@@ -120,10 +112,10 @@ test "a player can respell their name, and nobody else can have it until it's gi
       expect tab.is_visible(taken) and everyones_names() == ["Admin", "Ann Lee", "bo"]
     }
 
-    go_by(ann, "ANN LEE")
+    rename(ann, "ANN LEE")
     expect everyones_names() == ["Admin", "ANN LEE", "bo"]
-    go_by(ann, "Annie")
-    go_by(bo, "Ann Lee")
+    rename(ann, "Annie")
+    rename(bo, "Ann Lee")
     expect everyones_names() == ["Admin", "Annie", "Ann Lee"]
   })
 }
@@ -143,9 +135,9 @@ test "an invitation needs a free name, and holds it until it's withdrawn" with s
 
     expect hana.send(Server.people.invite("Bo", "di@example.com", :player)) fails e
       and e.message == taken
-    expect go_by(bo, "di") fails e and e.message == taken
+    expect rename(bo, "di") fails e and e.message == taken
     hana.send(Server.people.withdraw(id_of(hana, "di")))
-    go_by(bo, "di")
+    rename(bo, "di")
     expect everyones_names() == ["Admin", "hana", "di"]
   })
 }
@@ -153,20 +145,20 @@ test "an invitation needs a free name, and holds it until it's withdrawn" with s
 test "the longest name is compared whole, even after a restart" with scenarios {
   play(() => {
     (ann, bo, stem) = (joined("ann"), joined("bo"), each("\u{1d160}", "\u{1fb7}").repeat(99))
-    go_by(ann, "{stem}a")
+    rename(ann, "{stem}a")
     kill()
     start([])
-    expect go_by(bo, "{stem}A") fails e and e.message == taken
-    go_by(bo, "{stem}b")
+    expect rename(bo, "{stem}A") fails e and e.message == taken
+    rename(bo, "{stem}b")
   })
 }
 
 test "an admin who's added from the settings takes the first free name" with scenarios {
   play(() => {
-    go_by(joined("ann"), "admin2")
+    rename(joined("ann"), "admin2")
     start(["ADMIN_EMAIL=second@example.com"])
     expect everyones_names() == ["Admin", "admin2", "Admin 3"]
-    go_by(signed_in("admin"), "Olga")
+    rename(signed_in("admin"), "Olga")
     start(["ADMIN_EMAIL=third@example.com"])
     expect everyones_names() == ["Olga", "admin2", "Admin 3", "Admin"]
   })

@@ -1,22 +1,10 @@
 import test_tabs { css, open_tab }
-import server/scenarios { TestClient, anonymous }
-import ./account { join_by_form, joined }
+import server/scenarios { anonymous }
+import ./helpers/accounts { join_by_form, joined, new_host }
+import ./helpers/games { posted }
 import ./main { play }
-import ./people { invited }
 
 with scenarios
-
-pub fn new_host(name: Str = "hana") -> TestClient { invited(name, :host).0 }
-
-// Returns the puzzle's id.
-pub fn posted(
-  host: TestClient,
-  chain: Chain,
-  title: Title = "Pearl",
-  run: Run = :open_ended,
-) -> Text {
-  host.send(Server.puzzles.post(chain, Details { title }, run))
-}
 
 test "a host posts a chain, and a new player sees it" with test_tabs {
   play(() => {

@@ -2,15 +2,16 @@
 // has to agree with what's saved.
 import tasks
 import server/scenarios
-import ./account { joined }
+import ../share/chains { Chain }
 import ./families
-import ./hosting { Hosts, host_of, schedule, tenure, three_hosts }
+import ./helpers/accounts { id_of, joined, new_host }
+import ./helpers/games { Hosts, host_of, posted, schedule, tenure, three_hosts }
+import ./hosting
 import ./main { play }
-import ./people { id_of }
-import ./puzzles { Details, new_host, posted }
+import ./people
+import ./puzzles { Details }
 import ./shapes
 import ./standings
-import ../share/chains { Chain }
 
 with scenarios
 

@@ -1,26 +1,15 @@
 import tasks
 import server/scenarios { TestClient, anonymous, kill, start, wait }
-import ../share/folds { all_folds }
 import ../share/moves { anns_moves, left, pull, right }
-import ./account { joined, signed_in }
 import ./families
+import ./helpers/accounts { invited, joined, new_host, signed_in }
+import ./helpers/games { discover, loose_paths, posted }
 import ./main { play }
-import ./people { invited }
-import ./puzzles { new_host, posted }
+import ./people
+import ./puzzles
 import ./standings
 
 with scenarios
-
-// Returns the new shape's number.
-pub fn discover(
-  player: TestClient,
-  puzzle_id: Str,
-  parent: Int,
-  path: Str,
-  moves: [Move] = [],
-) -> Int {
-  player.send(Server.shapes.publish(puzzle_id, parent, path, moves)).number
-}
 
 test "a shape is a record only if it has more contacts than any before it" {
   play(() => {
@@ -135,13 +124,6 @@ test "a discovery is saved once, and kept, through crashes and a failing disk" {
     expect discover(bo, id, 0, "ENWWW") fails e and e.message.starts_with("ann already found this")
     expect discover(bo, id, 1, "ESWWN") == 2
   })
-}
-
-// Returns paths for this many different shapes, in each of which the chain's ends are apart.
-pub fn loose_paths(chain: Str, count: Int) -> List<Text> {
-  loose =
-    all_folds(chain.size - 1).filter(it => it.contacts(chain).is_empty() and not it.is_straight())
-  Map.of(loose, fold => (signature(chain, fold.steps), fold.path())).values()[..count]
 }
 
 test "after 200 shapes, a player can only publish a record" {

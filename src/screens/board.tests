@@ -1,9 +1,9 @@
 import random
 import test_tabs { BrowserTab, css }
 import server/scenarios { wait }
-import ../account { joined }
-import ./browsing { drawn_links }
+import ../helpers/accounts { joined }
 import ../main { play }
+import ./browsing { drawn_links }
 
 with scenarios, test_tabs
 

@@ -1,10 +1,8 @@
-import calls { Edit }
 import test_tabs { BrowserTab, css, open_tab }
 import server/scenarios { wait }
-import ../account { sign_in_by_form }
-import ../families { Story, story }
+import ../helpers/accounts { rename, sign_in_by_form }
+import ../helpers/games { Story, posted, story }
 import ../main { play }
-import ../puzzles { posted }
 
 with scenarios, test_tabs
 
@@ -79,7 +77,7 @@ test "no screen is wider than a phone" {
   set_time_limit(2m)
   play(() => {
     Story { id, hana, ann, .. } = story()
-    _ = ann.send(Server.account.rename(Edit.of("ann", "A".repeat(100))))
+    rename(ann, "A".repeat(100))
     tab = hana.open_tab("/")
     tab.resize(360, 740)
     for address in [

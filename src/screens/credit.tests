@@ -1,14 +1,10 @@
-import calls { Edit }
 import test_tabs { BrowserTab, css, open_tab, wait }
 import server/scenarios
-import ../account { joined, signed_in }
-import ../families { Story, story }
-import ../hosting { Hosts, hand, three_hosts }
+import ../helpers/accounts { invited, joined, new_host, rename, signed_in }
+import ../helpers/games { Hosts, Story, discover, hand, posted, story, three_hosts }
 import ../main { play }
-import ../people { invited }
-import ../puzzles { new_host, posted }
+import ../people
 import ../roles { Role }
-import ../shapes { discover }
 
 with scenarios, test_tabs
 
@@ -174,7 +170,7 @@ test "the standings say so while they're empty" {
 test "a player's credit follows their account, even if they take a name that another gave up" {
   play(() => {
     Story { cy, di, .. } = story()
-    _ = di.send(Server.account.rename(Edit.of("di", "Diana")))
+    rename(di, "Diana")
     tab = cy.open_tab("/account")
     tab.type("Your name, as other players see it", "di")
     tab.click("Change name")

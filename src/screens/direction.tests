@@ -1,12 +1,12 @@
 // A name or a title reads in its own direction, and leaves the words around it in their order.
-import test_tabs { BoundingBox, BrowserTab, css, role }
+import test_tabs { BoundingBox, css, role }
 import server/scenarios { wait }
 import ../../share/direction { split_at_isolates }
-import ../account { joined }
+import ../helpers/accounts { joined, joined_as, new_host, rename }
+import ../helpers/games { discover, posted }
 import ../main { play }
-import ../puzzles { Details, new_host, posted }
-import ../shapes { discover }
-import ./tour { joined_as, rename, tour }
+import ../puzzles { Details }
+import ./tour { tour }
 
 with scenarios, test_tabs
 

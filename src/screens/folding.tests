@@ -1,10 +1,9 @@
 import test_tabs { BrowserTab, css, wait }
 import server/scenarios { TestClient }
-import ../account { joined }
 import ../families
+import ../helpers/accounts { joined, new_host }
+import ../helpers/games { discover, posted }
 import ../main { play }
-import ../puzzles { new_host, posted }
-import ../shapes { discover }
 import ./board { pivot_at, score }
 
 with scenarios, test_tabs

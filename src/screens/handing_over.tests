@@ -1,11 +1,9 @@
-import calls { Edit }
 import test_tabs { BrowserTab, becomes_true, css, wait }
 import server/scenarios { TestClient }
-import ../account { joined, signed_in }
-import ../hosting { Hosts, hand, host_of, three_hosts }
+import ../helpers/accounts { id_of, joined, rename, signed_in }
+import ../helpers/games { Hosts, hand, host_of, posted, three_hosts }
 import ../main { play }
-import ../people { id_of }
-import ../puzzles { posted }
+import ../people
 
 with scenarios, test_tabs
 
@@ -125,7 +123,7 @@ test "a puzzle is handed over on a phone, even to someone with the longest name"
   set_time_limit(2m)
   play(() => {
     (Hosts { id, hana, ivo, .. }, name) = (three_hosts(), "I".repeat(100))
-    _ = ivo.send(Server.account.rename(Edit.of("ivo", name)))
+    rename(ivo, name)
     tab = manage(hana, id)
     tab.resize(360, 740)
     hand_over(tab, name, is_asking: true, () => {

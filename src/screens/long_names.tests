@@ -1,12 +1,11 @@
 // However long a name is, the figures and words beside it can be read.
 import test_tabs { BoundingBox, BrowserTab, becomes_true, css, wait }
 import server/scenarios
-import ../account { joined }
+import ../helpers/accounts { joined, joined_as, new_host, rename }
+import ../helpers/games { discover, posted }
 import ../main { play }
-import ../puzzles { new_host, posted }
-import ../shapes { discover }
 import ./credit { standings }
-import ./tour { joined_as, rename, tour }
+import ./tour { tour }
 
 with scenarios, test_tabs
 

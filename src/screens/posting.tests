@@ -1,8 +1,8 @@
 import test_tabs { BrowserTab, css, wait }
 import server/scenarios
-import ../account { joined }
+import ../helpers/accounts { joined, new_host }
 import ../main { play }
-import ../puzzles { Details, new_host }
+import ../puzzles { Details }
 
 with scenarios, test_tabs
 

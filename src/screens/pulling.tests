@@ -1,8 +1,8 @@
 import test_tabs { BrowserTab, css, wait }
 import server/scenarios
-import ../account { joined }
+import ../helpers/accounts { joined, new_host }
+import ../helpers/games { posted }
 import ../main { play }
-import ../puzzles { new_host, posted }
 import ./board { score }
 import ./browsing { drawn_links }
 

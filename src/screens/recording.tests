@@ -2,11 +2,11 @@ import test_tabs { BrowserTab, css, wait }
 import server/scenarios { TestClient }
 import ../../share/folds { fold_of }
 import ../../share/moves { Move, anns_moves, left, right, stages_of, wandering }
-import ../account { joined }
 import ../families
+import ../helpers/accounts { joined, new_host }
+import ../helpers/games { discover, posted }
 import ../main { play }
-import ../puzzles { new_host, posted }
-import ../shapes { discover }
+import ../puzzles
 import ./board { pivot_at, score }
 import ./pulling { pull_at }
 

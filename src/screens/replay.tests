@@ -1,12 +1,11 @@
 import test_tabs { BrowserTab, becomes_true, css, wait }
 import server/scenarios { TestClient, kill, start }
 import ../../share/moves { anns_moves, left, right }
-import ../account { joined }
 import ../families
-import ../hosting { schedule }
+import ../helpers/accounts { joined, new_host }
+import ../helpers/games { discover, posted, schedule }
+import ../hosting
 import ../main { play }
-import ../puzzles { new_host, posted }
-import ../shapes { discover }
 import ./browsing { drawn_links }
 
 with scenarios, test_tabs

@@ -1,10 +1,9 @@
 // The family tree, when a phone is turned or a window changes size.
 import test_tabs { BrowserTab, becomes_true, css, wait }
 import server/scenarios { TestClient }
-import ../account { joined }
+import ../helpers/accounts { joined, new_host }
+import ../helpers/games { discover, loose_paths, posted }
 import ../main { play }
-import ../puzzles { new_host, posted }
-import ../shapes { discover, loose_paths }
 import ./tree { is_selected_in_sight }
 
 with scenarios, test_tabs

@@ -1,25 +1,9 @@
 // A visit to every screen, dialog and notice that shows a name or a title. Add any new one here.
-import calls { Edit }
 import test_tabs { BrowserTab, becomes_true, css, wait }
-import server/scenarios { TestClient }
-import ../account { UserName, joined, signed_in }
-import ../hosting { hand }
-import ../people { id_of }
-import ../puzzles { new_host, posted }
-import ../shapes { discover }
+import ../helpers/accounts { id_of, joined, new_host, rename, signed_in }
+import ../helpers/games { discover, hand, posted }
+import ../people
 import ../state { Title }
-
-pub fn rename(player: TestClient, name: Str) {
-  was = player.send(Server.account.my_name())
-  _ = player.send(Server.account.rename(Edit.of(was, UserName(name))))
-}
-
-// A player's address is made from `user`, so that the name can be anything.
-pub fn joined_as(user: Str, name: Str) -> TestClient {
-  player = joined(user)
-  rename(player, name)
-  player
-}
 
 // Each name and title is `words`, cut to the longest that's allowed, with a digit to tell them
 // apart. `look` is given the admin's tab at each stop.

@@ -1,10 +1,8 @@
 import test_tabs { BrowserTab, becomes_true, css, wait }
 import server/scenarios
-import ../account { joined }
-import ../families { Story, story }
+import ../helpers/accounts { joined, new_host }
+import ../helpers/games { Story, discover, loose_paths, posted, story }
 import ../main { play }
-import ../puzzles { new_host, posted }
-import ../shapes { discover, loose_paths }
 
 with scenarios, test_tabs
 
