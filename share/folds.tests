@@ -13,7 +13,7 @@ pub fn all_folds(step_count: Int) -> List<Fold> {
   found
 }
 
-fn contacts_of(chain: Str, path: Str) -> List<(Int, Int)> {
+fn pairs_in(chain: Str, path: Str) -> List<(Int, Int)> {
   fold_of(path).contacts(chain).map(pair => (Int(pair.earlier), Int(pair.later)))
 }
 
@@ -34,17 +34,17 @@ test "each letter is a step toward its point of the compass" {
 }
 
 test "a contact is two oily beads that are side by side and not consecutive" {
-  expect contacts_of("OWWO", "ESW") == [(0, 3)]
-  expect contacts_of("OOOO", "ESW") == [(0, 3)]
-  expect contacts_of(each("OWWW", "WOOO", "WWWW"), "ESW").is_empty()
-  expect contacts_of("OOOO", each("EEE", "ESE", "ESS")).is_empty()
+  expect pairs_in("OWWO", "ESW") == [(0, 3)]
+  expect pairs_in("OOOO", "ESW") == [(0, 3)]
+  expect pairs_in(each("OWWW", "WOOO", "WWWW"), "ESW").is_empty()
+  expect pairs_in("OOOO", each("EEE", "ESE", "ESS")).is_empty()
 
   // The last bead of this spiral is in the middle, where it touches three others.
-  expect contacts_of("OOOOOOOOO", "EESSWWNE") == [(0, 7), (1, 8), (3, 8), (5, 8)]
+  expect pairs_in("OOOOOOOOO", "EESSWWNE") == [(0, 7), (1, 8), (3, 8), (5, 8)]
 }
 
 test "the best known fold of the classic chain of 20 has 9 contacts" {
-  expect contacts_of("OWOWWOOWOWWOWOOWWOWO", "ENNWSWNWWSESESWSEEN").size == 9
+  expect pairs_in("OWOWWOOWOWWOWOOWWOWO", "ENNWSWNWWSESESWSEEN").size == 9
 }
 
 expect straight("OWWO").path() == "EEE"

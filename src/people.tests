@@ -6,10 +6,10 @@ import ./helpers/accounts {
   everyones_names, id_of, invited, joined, mailed_code, new_host, signed_in, taken,
 }
 import ./helpers/games { discover, posted }
+import ./helpers/page { standings }
 import ./main { play }
 import ./people
 import ./reset
-import ./screens/credit { standings }
 
 test "an admin invites someone as a host, demotes them, and disables them"
     with scenarios, test_tabs {

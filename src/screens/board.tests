@@ -2,20 +2,13 @@ import random
 import test_tabs { BrowserTab, css }
 import server/scenarios { wait }
 import ../helpers/accounts { joined }
+import ../helpers/page { drawn_links, pivot_at, score }
 import ../main { play }
-import ./browsing { drawn_links }
 
 with scenarios, test_tabs
 
 // The practice chain is OWWOWWOWWO, and bead 6 is held at first.
 fn practice_tab() -> BrowserTab { joined("ann").open_tab("/how-to-play") }
-
-pub fn pivot_at(tab: BrowserTab, bead: Int, move: Str) {
-  tab.click(css(".bead-button", text: "{bead}"))
-  tab.click(move)
-}
-
-pub fn score(tab: BrowserTab) -> Text { copy tab.texts(css(".score strong"))[0] }
 
 fn board(tab: BrowserTab) -> Text {
   wait(1s)

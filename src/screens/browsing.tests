@@ -1,15 +1,11 @@
-import test_tabs { BrowserTab, css, open_tab }
+import test_tabs { css, open_tab }
 import server/scenarios { wait }
 import ../helpers/accounts { rename, sign_in_by_form }
 import ../helpers/games { Story, posted, story }
+import ../helpers/page { drawn_links }
 import ../main { play }
 
 with scenarios, test_tabs
-
-// Reads back where a drawing's links go, as in "0,0 1,0".
-pub fn drawn_links(tab: BrowserTab, within: Str) -> Text {
-  tab.attribute(css("{within} .links"), "points") else ""
-}
 
 test "the first screen shows each puzzle's best shape, and sets finished ones apart" {
   play(() => {

@@ -2,21 +2,15 @@ import test_tabs { BrowserTab, css, open_tab, wait }
 import server/scenarios
 import ../helpers/accounts { invited, joined, new_host, rename, signed_in }
 import ../helpers/games { Hosts, Story, discover, hand, posted, story, three_hosts }
+import ../helpers/page { standings }
 import ../main { play }
 import ../people
 import ../roles { Role }
 
 with scenarios, test_tabs
 
-// After each place and name come points, stepping stones, records and shapes.
-pub fn standings(tab: BrowserTab) -> List<Text> {
-  (places, names) = (tab.texts(css(".standings .place")), tab.texts(css(".standings .name")))
-  figures = tab.texts(css(".standings .figure"))
-  List.filled_by(names.size, i => "{places[i]}. {names[i]} {figures[4 * i..4 * i + 4].join(" ")}")
-}
-
 // Gives the finder, the shape and the points on each card.
-fn cards(tab: BrowserTab, list: Literal) -> List<Text> {
+fn step_cards(tab: BrowserTab, list: Literal) -> List<Text> {
   (finders, shapes) = (tab.texts(css("{list} strong")), tab.texts(css("{list} small")))
   points = tab.texts(css("{list} .badge"))
   List.filled_by(finders.size, i => "{finders[i]}, {shapes[i]}, {points[i]}")
@@ -32,11 +26,11 @@ test "a record is shown on the road or beside it, with the same points either wa
     tab = ann.open_tab("/puzzles/{id}")
     expect standings(tab) == ["1. ann 2 0 1 1", "1. bo 2 0 1 1"]
     if parent == 0 {
-      expect cards(tab, ".road") == [bos] and cards(tab, ".off-road") == [anns]
+      expect step_cards(tab, ".road") == [bos] and step_cards(tab, ".off-road") == [anns]
       tab.click(css(".off-road button"))
       expect tab.texts(css("aside h2")) == ["Shape 1"]
     } else {
-      expect cards(tab, ".road") == [anns, bos] and not tab.is_visible("Records off the road")
+      expect step_cards(tab, ".road") == [anns, bos] and not tab.is_visible("Records off the road")
     }
   })
 }
@@ -64,7 +58,7 @@ test "the road shows what each step earned, and the table adds that up" {
     expect tab.texts(css(".road strong")) == ["ann", "cy", "di"]
     expect tab.texts(css(".road small")) == ["#1 · 2 contacts", "#3 · 1 contact", "#4 · 4 contacts"]
     expect tab.texts(css(".road .badge")) == ["2 points", "Stepping stone", "1 point"]
-    expect cards(tab, ".off-road") == ["bo, #2 · 3 contacts, 1 point"]
+    expect step_cards(tab, ".off-road") == ["bo, #2 · 3 contacts, 1 point"]
     expect standings(tab) == ["1. ann 2 0 1 1", "2. bo 1 0 1 2", "2. di 1 0 1 1", "4. cy 0 1 0 1"]
   })
 }

@@ -4,9 +4,9 @@ import server/scenarios { wait }
 import ../../share/direction { split_at_isolates }
 import ../helpers/accounts { joined, joined_as, new_host, rename }
 import ../helpers/games { discover, posted }
+import ../helpers/tour { tour }
 import ../main { play }
 import ../puzzles { Details }
-import ./tour { tour }
 
 with scenarios, test_tabs
 

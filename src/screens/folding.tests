@@ -3,8 +3,8 @@ import server/scenarios { TestClient }
 import ../families
 import ../helpers/accounts { joined, new_host }
 import ../helpers/games { discover, posted }
+import ../helpers/page { pivot_at, score }
 import ../main { play }
-import ./board { pivot_at, score }
 
 with scenarios, test_tabs
 

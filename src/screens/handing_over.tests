@@ -9,10 +9,10 @@ with scenarios, test_tabs
 
 fn manage(manager: TestClient, id: Str) -> BrowserTab { manager.open_tab("/puzzles/{id}/manage") }
 
-fn offered(tab: BrowserTab) -> List<Text> { tab.texts(css(".hand-over option"))[1..] }
+fn names_to_pick(tab: BrowserTab) -> List<Text> { tab.texts(css(".hand-over option"))[1..] }
 
 // A race is tried both before the question is asked, and while it's open.
-fn hand_over(tab: BrowserTab, name: Str, is_asking: Bool = false, meanwhile: fn()) {
+fn pick_and_confirm(tab: BrowserTab, name: Str, is_asking: Bool = false, meanwhile: fn()) {
   tab.type("New host", name)
   if is_asking { tab.click("Hand over") }
   meanwhile()
@@ -26,8 +26,8 @@ test "a host picks a name and confirms, lands on the puzzle's page, and can't ma
   play(() => {
     (Hosts { id, hana, ivo, .. }, ann) = (three_hosts(), joined("ann"))
     (tab, list) = (manage(hana, id), ann.open_tab("/"))
-    expect tab.is_visible("It's hosted by hana.") and offered(tab) == ["Admin", "ivo", "jo"]
-    hand_over(tab, "ivo", () => tab.set_network(each(:ok, :lost_reply(3))))
+    expect tab.is_visible("It's hosted by hana.") and names_to_pick(tab) == ["Admin", "ivo", "jo"]
+    pick_and_confirm(tab, "ivo", () => tab.set_network(each(:ok, :lost_reply(3))))
     expect becomes_true(30s, () => tab.is_visible("Handed over to ivo."))
     expect tab.address() == "/puzzles/{id}" and tab.is_visible("9 beads, hosted by ivo.")
     expect not tab.is_visible("Manage") and ivo.open_tab("/puzzles/{id}").is_visible("Manage")
@@ -57,7 +57,7 @@ test "the screen says so while there's nobody to pick" {
     expect tab.is_visible("There's no other host or admin to hand it to.")
       and not tab.is_visible("Hand over")
     admin.send(Server.people.set_role(id_of(admin, "ann"), :host))
-    expect becomes_true(5s, () => tab.is_visible("Hand over")) and offered(tab) == ["ann"]
+    expect becomes_true(5s, () => tab.is_visible("Hand over")) and names_to_pick(tab) == ["ann"]
   })
 }
 
@@ -66,12 +66,12 @@ test "a hand-over to someone who has just been made a player is refused, and say
   play(() => {
     Hosts { id, admin, hana, .. } = three_hosts()
     tab = manage(hana, id)
-    hand_over(tab, "ivo", is_asking: is_asking, () => {
+    pick_and_confirm(tab, "ivo", is_asking: is_asking, () => {
       admin.send(Server.people.set_role(id_of(admin, "ivo"), :player))
     })
 
     expect tab.is_visible("It can't be handed to ivo, who isn't a host or an admin.")
-    expect host_of(hana, id) == "hana" and offered(tab) == ["Admin", "jo"]
+    expect host_of(hana, id) == "hana" and names_to_pick(tab) == ["Admin", "jo"]
   })
 }
 
@@ -81,13 +81,13 @@ test "a name that was picked before someone else's hand-over has to be picked ag
   play(() => {
     Hosts { id, admin, hana, jo, .. } = three_hosts()
     tab = manage(admin, id)
-    hand_over(tab, "jo", is_asking: is_asking, () => hand(hana, id, "ivo"))
+    pick_and_confirm(tab, "jo", is_asking: is_asking, () => hand(hana, id, "ivo"))
     expect tab.screen().contains("This puzzle was handed to ivo after you picked.")
     expect tab.is_visible("It's hosted by ivo.") and host_of(admin, id) == "ivo"
-    hand_over(tab, "jo", () => {})
+    pick_and_confirm(tab, "jo", () => {})
     expect tab.is_visible("9 beads, hosted by jo.") and tab.is_visible("Manage")
 
-    hand_over(manage(jo, id), "hana", () => {})
+    pick_and_confirm(manage(jo, id), "hana", () => {})
     back = manage(hana, id)
     back.click("Close now")
     expect back.is_visible("It's hosted by hana.") and back.is_visible("Reopen")
@@ -100,7 +100,7 @@ test "a name that's picked after someone else's hand-over has shown isn't refuse
     tab = manage(admin, id)
     hand(hana, id, "ivo")
     expect becomes_true(5s, () => tab.is_visible("It's hosted by ivo."))
-    hand_over(tab, "jo", () => {})
+    pick_and_confirm(tab, "jo", () => {})
     expect host_of(admin, id) == "jo"
   })
 }
@@ -126,7 +126,7 @@ test "a puzzle is handed over on a phone, even to someone with the longest name"
     rename(ivo, name)
     tab = manage(hana, id)
     tab.resize(360, 740)
-    hand_over(tab, name, is_asking: true, () => {
+    pick_and_confirm(tab, name, is_asking: true, () => {
       expect not tab.overflows_horizontally(css("html"))
       expect not tab.overflows_horizontally(css("dialog"))
     })

@@ -1,18 +1,13 @@
 // However long a name is, the figures and words beside it can be read.
-import test_tabs { BoundingBox, BrowserTab, becomes_true, css, wait }
+import test_tabs { BrowserTab, becomes_true, css, wait }
 import server/scenarios
 import ../helpers/accounts { joined, joined_as, new_host, rename }
 import ../helpers/games { discover, posted }
+import ../helpers/page { is_within, standings }
+import ../helpers/tour { tour }
 import ../main { play }
-import ./credit { standings }
-import ./tour { tour }
 
 with scenarios, test_tabs
-
-fn is_within(inner: BoundingBox, outer: BoundingBox) -> Bool {
-  outer.x <= inner.x <= outer.x + outer.width - inner.width
-    and outer.y <= inner.y <= outer.y + outer.height - inner.height
-}
 
 // Checks that each card has its name, a gap and then all of its gain.
 fn expect_clear_gains(tab: BrowserTab) {
@@ -90,11 +85,7 @@ const club = "The Protein Folding Club of Saint Bartholomew Secondary School, Ye
 fn shows_every_column(tab: BrowserTab, table: Literal) -> Bool {
   frame = tab.bounding_box(css(table))
   not tab.overflows_horizontally(css("html, {table}"))
-    and tab.bounding_boxes(css("{table} td")).all(cell => is_between_sides(cell, frame))
-}
-
-fn is_between_sides(inner: BoundingBox, outer: BoundingBox) -> Bool {
-  outer.x - 0.5 <= inner.x and inner.x + inner.width <= outer.x + outer.width + 0.5
+    and tab.bounding_boxes(css("{table} td")).all(cell => is_within(cell, frame, slack: 0.5))
 }
 
 test "the standings show every figure beside a long name, on a wide screen and on a phone" {

@@ -2,9 +2,8 @@ import test_tabs { BrowserTab, css, wait }
 import server/scenarios
 import ../helpers/accounts { joined, new_host }
 import ../helpers/games { posted }
+import ../helpers/page { drawn_links, hold, pull_at, score }
 import ../main { play }
-import ./board { score }
-import ./browsing { drawn_links }
 
 with scenarios, test_tabs
 
@@ -16,13 +15,6 @@ const improved = "WNNESEEEEEEESWWWWWW"
 
 fn board_with(path: Str, chain: Str = "OOOOOOOOO") -> BrowserTab {
   joined("ann").open_tab("/puzzles/{posted(new_host(), chain)}/fold/0?path={path}")
-}
-
-fn hold(tab: BrowserTab, bead: Int) { tab.click(css(".bead-button", text: "{bead}")) }
-
-pub fn pull_at(tab: BrowserTab, bead: Int, way: Str) {
-  hold(tab, bead)
-  tab.click("Pull {way}")
 }
 
 // The fold that's in the address.

@@ -5,10 +5,9 @@ import ../../share/moves { Move, anns_moves, left, right, stages_of, wandering }
 import ../families
 import ../helpers/accounts { joined, new_host }
 import ../helpers/games { discover, posted }
+import ../helpers/page { pivot_at, pull_at, score }
 import ../main { play }
 import ../puzzles
-import ./board { pivot_at, score }
-import ./pulling { pull_at }
 
 with scenarios, test_tabs
 

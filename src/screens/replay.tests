@@ -4,9 +4,9 @@ import ../../share/moves { anns_moves, left, right }
 import ../families
 import ../helpers/accounts { joined, new_host }
 import ../helpers/games { discover, posted, schedule }
+import ../helpers/page { drawn_links }
 import ../hosting
 import ../main { play }
-import ./browsing { drawn_links }
 
 with scenarios, test_tabs
 

@@ -3,8 +3,8 @@ import test_tabs { BrowserTab, becomes_true, css, wait }
 import server/scenarios { TestClient }
 import ../helpers/accounts { joined, new_host }
 import ../helpers/games { discover, loose_paths, posted }
+import ../helpers/page { is_selected_in_sight, opened_at }
 import ../main { play }
-import ./tree { is_selected_in_sight }
 
 with scenarios, test_tabs
 
@@ -20,13 +20,6 @@ fn with_line_of_ten(ann: TestClient) -> Text {
   }
 
   id
-}
-
-fn opened_at(player: TestClient, address: Str, width: Int, height: Int) -> BrowserTab {
-  tab = player.open_tab("/")
-  tab.resize(width, height)
-  tab.visit(address)
-  tab
 }
 
 // This waits first, since the view could be right for a moment and then move.

@@ -2,11 +2,13 @@ import test_tabs { BrowserTab, becomes_true, css, wait }
 import server/scenarios
 import ../helpers/accounts { joined, new_host }
 import ../helpers/games { Story, discover, loose_paths, posted, story }
+import ../helpers/page { is_selected_in_sight }
 import ../main { play }
 
 with scenarios, test_tabs
 
-fn cards(tab: BrowserTab, only: Str = "") -> List<Text> {
+// Gives the number, the finder, the contacts and the gain on each card but the start's.
+fn tree_cards(tab: BrowserTab, only: Str = "") -> List<Text> {
   (numbers, contacts) =
     (tab.texts(css(".node{only} .shape-number")), tab.texts(css(".node{only} .contacts"))[1..])
   (finders, gains) =
@@ -18,8 +20,9 @@ test "the tree shows each shape's finder, count and gain, and marks the line to 
   play(() => {
     Story { id, ann, .. } = story()
     tab = ann.open_tab("/puzzles/{id}")
-    expect cards(tab) == ["#1 ann 2 +2", "#3 cy 1 −1", "★ #4 di 4 +3", "#2 bo 3 +1", "#5 bo 4 +1"]
-    expect cards(tab, only: ".leads-to-best") == ["#1 ann 2 +2", "#3 cy 1 −1", "★ #4 di 4 +3"]
+    expect tree_cards(tab)
+      == ["#1 ann 2 +2", "#3 cy 1 −1", "★ #4 di 4 +3", "#2 bo 3 +1", "#5 bo 4 +1"]
+    expect tree_cards(tab, only: ".leads-to-best") == ["#1 ann 2 +2", "#3 cy 1 −1", "★ #4 di 4 +3"]
     expect tab.count(css(".branch")) == 5 and tab.count(css(".branch.leads-to-best")) == 3
 
     // Bo's first shape hangs from Ann's, which is in the second column of the top row.
@@ -36,7 +39,7 @@ test "a shape is picked from the tree, and stays picked when someone else takes 
     (picker, watcher) = (ann.open_tab("/puzzles/{id}"), hana.open_tab("/puzzles/{id}"))
     picker.click("The start")
     _ = discover(hana, id, 1, "ESWWN")
-    expect becomes_true(5s, () => cards(picker) == ["#1 ann 1 +1", "★ #2 hana 2 +1"])
+    expect becomes_true(5s, () => tree_cards(picker) == ["#1 ann 1 +1", "★ #2 hana 2 +1"])
     expect picker.texts(css("aside h2")) == ["The start"]
     expect becomes_true(5s, () => watcher.texts(css("aside h2")) == ["Shape 2"])
   })
@@ -54,14 +57,6 @@ test "the list has the most contacts first, and finds a player's shapes" {
     tab.click("Shape 2")
     expect tab.texts(css("aside .row > *")) == ["Shape 2", "Former record", "3 contacts"]
   })
-}
-
-pub fn is_selected_in_sight(tab: BrowserTab) -> Bool {
-  (card, frame) =
-    (tab.bounding_box(css(".node[aria-pressed=true]")), tab.bounding_box(css(".tree-frame")))
-  card.width > 80.0
-    and frame.x <= card.x <= frame.x + frame.width - card.width
-    and frame.y <= card.y <= frame.y + frame.height - card.height
 }
 
 test "a tall family is trimmed, and opens with its selected shape in sight" {

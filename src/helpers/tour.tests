@@ -1,9 +1,9 @@
 // A visit to every screen, dialog and notice that shows a name or a title. Add any new one here.
 import test_tabs { BrowserTab, becomes_true, css, wait }
-import ../helpers/accounts { id_of, joined, new_host, rename, signed_in }
-import ../helpers/games { discover, hand, posted }
 import ../people
 import ../state { Title }
+import ./accounts { id_of, joined, new_host, rename, signed_in }
+import ./games { discover, hand, posted }
 
 // Each name and title is `words`, cut to the longest that's allowed, with a digit to tell them
 // apart. `look` is given the admin's tab at each stop.
@@ -52,13 +52,13 @@ pub fn tour(words: Str, look: fn(BrowserTab)) {
   // A hand-over is refused because Ivo has been disabled, and another because the pick is stale.
   tab.type("New host", id_of(admin, "ivo"))
   admin.send(Server.people.set_disabled(id_of(admin, "ivo"), true))
-  hand_over(tab)
+  confirm_hand_over(tab)
   expect_notice(tab, "who has been disabled", look)
   admin.send(Server.people.set_disabled(id_of(admin, "ivo"), false))
   tab.reload()
   tab.type("New host", id_of(admin, "admin"))
   hand(hana, unplayed, "ivo")
-  hand_over(tab)
+  confirm_hand_over(tab)
   expect_notice(tab, "after you picked", look)
 
   tab.visit("/puzzles/{id}/manage")
@@ -86,7 +86,7 @@ fn numbered(words: Str, digit: Int, longest: Int) -> Text {
   "{kept}{digit}"
 }
 
-fn hand_over(tab: BrowserTab) {
+fn confirm_hand_over(tab: BrowserTab) {
   wait(1s)
   tab.click("Hand over")
   tab.click("Hand it over")
