@@ -1,11 +1,11 @@
 import calls { Edit }
-import tasks
 import test_tabs { open_tab }
 import server/scenarios { anonymous, checkpoint, kill, start }
 import ./account
 import ./helpers/accounts {
   everyones_names, id_of, joined, mailed_code, new_host, rename, signed_in, taken,
 }
+import ./helpers/racing { race }
 import ./main { play }
 import ./people
 
@@ -168,11 +168,11 @@ test "of two players who ask for one name at once, one gets it and the other kee
     with scenarios {
   play(() => {
     (players, old_names) = ([joined("bo"), joined("cy")], [UserName("bo"), UserName("cy")])
-    simulate(only: [], () => {
-      replies = tasks.map_index(
-        2,
-        i => players[i].post_call(Server.account.rename(Edit.of(old_names[i], "Fox"))),
-      )
+    requests = List.filled_by(
+      2,
+      i => players[i].new_call(Server.account.rename(Edit.of(old_names[i], "Fox"))),
+    )
+    race(requests, replies => {
       expect replies.count(reply => reply.contains(taken)) == 1
       expect players.map(player => Text(player.send(Server.account.my_name())))
         == if replies[0].status() == 200 { ["Fox", "cy"] } else { ["bo", "Fox"] }
@@ -192,8 +192,7 @@ test "when a name is asked for at once by joining, inviting and renaming, just o
       admin.new_call(Server.people.invite("fox", "di@example.com", :player)),
       bo.new_call(Server.account.rename(Edit.of("bo", "FOX"))),
     ]
-    simulate(only: [], () => {
-      replies = tasks.map_index(3, i => requests[i].send())
+    race(requests, replies => {
       expect replies.count(reply => reply.contains(taken)) == 2
       expect admin.send(Server.people.list()).count(it => it.name.lower_ascii() == "fox") == 1
     })

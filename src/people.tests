@@ -1,5 +1,4 @@
 import calls { Edit }
-import tasks
 import test_tabs { css, open_tab }
 import server/scenarios { anonymous, checkpoint, kill, start, wait }
 import ./helpers/accounts {
@@ -7,6 +6,7 @@ import ./helpers/accounts {
 }
 import ./helpers/games { discover, posted }
 import ./helpers/page { standings }
+import ./helpers/racing { race }
 import ./main { play }
 import ./people
 import ./reset
@@ -218,15 +218,11 @@ test "an invitation that's disabled as a host deletes it is either gone first, o
     (admin, hana) = (signed_in("admin"), new_host())
     hana.send(Server.people.invite("ann", "ann@example.com", :player))
     id = id_of(hana, "ann")
-    simulate(only: [], () => {
-      replies = tasks.map_index(2, i => {
-        if i == 0 {
-          admin.post_call(Server.people.set_disabled(id, true))
-        } else {
-          hana.post_call(Server.people.withdraw(id))
-        }
-      })
-
+    requests = [
+      admin.new_call(Server.people.set_disabled(id, true)),
+      hana.new_call(Server.people.withdraw(id)),
+    ]
+    race(requests, replies => {
       left = admin.send(Server.people.list()).filter(it => it.id == id).map(it => it.is_disabled)
       if replies[0].status() < 300 {
         expect replies[1].status() == 403 and left == [true]

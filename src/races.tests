@@ -1,11 +1,10 @@
 // Pairs of calls that touch one puzzle at the same time. Whichever goes first, each caller's answer
 // has to agree with what's saved.
-import tasks
 import server/scenarios
-import ../share/chains { Chain }
 import ./families
 import ./helpers/accounts { id_of, joined, new_host }
 import ./helpers/games { Hosts, host_of, posted, schedule, tenure, three_hosts }
+import ./helpers/racing { race }
 import ./hosting
 import ./main { play }
 import ./people
@@ -19,13 +18,14 @@ test "of two different shapes that tie for the best at once, the one that's numb
   play(() => {
     (players, id) = ([joined("ann"), joined("bo")], posted(new_host(), "OWWOWO"))
     paths = ["ESWWW", "ESWSS"]
-    simulate(only: [], () => {
-      replies = tasks.map_index(2, i => players[i].send(Server.shapes.publish(id, 0, paths[i])))
-      expect replies.map(it => (it.number, it.is_record)).sorted() == [(1, true), (2, false)]
+    requests = List.filled_by(2, i => players[i].new_call(Server.shapes.publish(id, 0, paths[i])))
+    race(requests, replies => {
+      published = replies.map(reply => (reply.int_at("number"), reply.bool_at("is_record")))
+      expect published.sorted() == [(1, true), (2, false)]
       family = players[0].send(Server.families.of_puzzle(id))
       expect family.best == 1
       expect family.standings.map(row => (copy row.name, row.points))
-        == if replies[0].is_record { [("ann", 1), ("bo", 0)] } else { [("bo", 1), ("ann", 0)] }
+        == if published[0].1 { [("ann", 1), ("bo", 0)] } else { [("bo", 1), ("ann", 0)] }
     })
   })
 }
@@ -34,15 +34,11 @@ test "a shape that's published as its puzzle is removed is either kept with it, 
   play(() => {
     (hana, ann) = (new_host(), joined("ann"))
     id = posted(hana, "OWWO")
-    simulate(only: [], () => {
-      replies = tasks.map_index(2, i => {
-        if i == 0 {
-          ann.post_call(Server.shapes.publish(id, 0, "ESW"))
-        } else {
-          hana.post_call(Server.hosting.remove(id))
-        }
-      })
-
+    requests = [
+      ann.new_call(Server.shapes.publish(id, 0, "ESW")),
+      hana.new_call(Server.hosting.remove(id)),
+    ]
+    race(requests, replies => {
       points = ann.send(Server.standings.overall()).map(row => row.points)
       if replies[0].status() == 200 {
         expect replies[1].contains("this puzzle stays") and points == [1]
@@ -59,15 +55,11 @@ test "a shape that's published as its puzzle is closed is either in time, or ref
     (hana, ann) = (new_host(), joined("ann"))
     id = posted(hana, "OWWO")
     seen = schedule(hana, id)
-    simulate(only: [], () => {
-      replies = tasks.map_index(2, i => {
-        if i == 0 {
-          ann.post_call(Server.shapes.publish(id, 0, "ESW"))
-        } else {
-          hana.post_call(Server.hosting.close(seen))
-        }
-      })
-
+    requests = [
+      ann.new_call(Server.shapes.publish(id, 0, "ESW")),
+      hana.new_call(Server.hosting.close(seen)),
+    ]
+    race(requests, replies => {
       puzzle = ann.send(Server.puzzles.one(id))
       expect not puzzle.is_open
       if replies[0].status() == 200 {
@@ -81,17 +73,15 @@ test "a shape that's published as its puzzle is closed is either in time, or ref
 
 test "when two hosts post one chain from its two ends at once, it's posted once" {
   play(() => {
-    (hosts, spellings) = ([new_host(), new_host("hugo")], [Chain("OWWOW"), Chain("WOWWO")])
-    simulate(only: [], () => {
-      replies = tasks.map_index(2, i => {
-        hosts[i].post_call(
-          Server.puzzles.post(spellings[i], Details { title: "Pearl" }, :open_ended)
-        )
-      })
-
+    (hana, hugo, details) = (new_host(), new_host("hugo"), Details { title: "Pearl" })
+    requests = [
+      hana.new_call(Server.puzzles.post("OWWOW", details, :open_ended)),
+      hugo.new_call(Server.puzzles.post("WOWWO", details, :open_ended)),
+    ]
+    race(requests, replies => {
       expect replies.count(reply => reply.status() == 200) == 1
       expect replies.count(reply => reply.contains("has already been posted")) == 1
-      expect hosts[0].send(Server.puzzles.list()).size == 1
+      expect hana.send(Server.puzzles.list()).size == 1
     })
   })
 }
@@ -99,10 +89,12 @@ test "when two hosts post one chain from its two ends at once, it's posted once"
 test "when its host and an admin hand a puzzle over at once, only one of them does" {
   play(() => {
     Hosts { id, admin, hana, .. } = three_hosts()
-    (givers, takers) = ([copy hana, copy admin], ["ivo", "jo"])
-    handings = takers.map(name => Server.hosting.hand_over(tenure(hana, id), id_of(hana, name)))
-    simulate(only: [], () => {
-      replies = tasks.map_index(2, i => givers[i].post_call(handings[i]))
+    seen = tenure(hana, id)
+    requests = [
+      hana.new_call(Server.hosting.hand_over(seen, id_of(hana, "ivo"))),
+      admin.new_call(Server.hosting.hand_over(seen, id_of(hana, "jo"))),
+    ]
+    race(requests, replies => {
       if replies[0].status() == 200 {
         expect host_of(admin, id) == "ivo" and replies[1].contains("handed to ivo after you picked")
       } else {
@@ -117,15 +109,11 @@ test "a hand-over to someone who is being made a player is either in time, or re
   play(() => {
     Hosts { id, admin, hana, ivo, .. } = three_hosts()
     (seen, ivo_id) = (tenure(hana, id), id_of(hana, "ivo"))
-    simulate(only: [], () => {
-      replies = tasks.map_index(2, i => {
-        if i == 0 {
-          hana.post_call(Server.hosting.hand_over(seen, ivo_id))
-        } else {
-          admin.post_call(Server.people.set_role(ivo_id, :player))
-        }
-      })
-
+    requests = [
+      hana.new_call(Server.hosting.hand_over(seen, ivo_id)),
+      admin.new_call(Server.people.set_role(ivo_id, :player)),
+    ]
+    race(requests, replies => {
       expect not ivo.send(Server.puzzles.may_manage(id))
       if replies[0].status() == 200 {
         expect host_of(admin, id) == "ivo"
@@ -140,15 +128,11 @@ test "a puzzle that its host closes as it's handed over is either closed in time
   play(() => {
     Hosts { id, admin, hana, .. } = three_hosts()
     (seen, closing, ivo_id) = (tenure(admin, id), schedule(hana, id), id_of(admin, "ivo"))
-    simulate(only: [], () => {
-      replies = tasks.map_index(2, i => {
-        if i == 0 {
-          hana.post_call(Server.hosting.close(closing))
-        } else {
-          admin.post_call(Server.hosting.hand_over(seen, ivo_id))
-        }
-      })
-
+    requests = [
+      hana.new_call(Server.hosting.close(closing)),
+      admin.new_call(Server.hosting.hand_over(seen, ivo_id)),
+    ]
+    race(requests, replies => {
       puzzle = admin.send(Server.puzzles.one(id))
       expect puzzle.host == "ivo" and puzzle.is_open == (replies[0].status() != 200)
       expect puzzle.is_open == replies[0].contains("Only this puzzle's host")

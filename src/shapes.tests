@@ -1,9 +1,9 @@
-import tasks
 import server/scenarios { TestClient, anonymous, kill, start, wait }
 import ../share/moves { anns_moves, left, pull, right }
 import ./families
 import ./helpers/accounts { invited, joined, new_host, signed_in }
 import ./helpers/games { discover, loose_paths, posted }
+import ./helpers/racing { race }
 import ./main { play }
 import ./people
 import ./puzzles
@@ -103,9 +103,8 @@ test "when four players publish copies of one shape at once, exactly one discove
     id = posted(new_host(), "OWWOWO")
     names = ["ann", "bo", "cy", "di"]
     (players, paths) = (names.map(name => joined(name)), ["ESWWW", "SWNNN", "ENWWW", "ESWWW"])
-    simulate(only: [], () => {
-      replies =
-        tasks.map_index(4, i => players[i].post_call(Server.shapes.publish(id, 0, paths[i])))
+    requests = List.filled_by(4, i => players[i].new_call(Server.shapes.publish(id, 0, paths[i])))
+    race(requests, replies => {
       expect replies.count(reply => reply.status() == 200) == 1
       first = names[replies.find_where(reply => reply.status() == 200) else never]
       expect replies.count(reply => reply.contains("{first} already found this")) == 3
@@ -213,11 +212,9 @@ test "when two players publish one shape at once, it keeps the moves of the one 
   play(() => {
     (players, id) = ([joined("ann"), joined("bo")], posted(new_host(), "OOOOOOOOO"))
     (paths, routes) = (["EEEESWWW", "EEEENWWW"], [[right(5), right(6)], [left(5), left(6)]])
-    simulate(only: [], () => {
-      replies = tasks.map_index(2, i => {
-        players[i].post_call(Server.shapes.publish(id, 0, paths[i], routes[i]))
-      })
-
+    requests =
+      List.filled_by(2, i => players[i].new_call(Server.shapes.publish(id, 0, paths[i], routes[i])))
+    race(requests, replies => {
       first = replies.find_where(reply => reply.status() == 200) else never
       expect replies[1 - first].contains("already found this")
       expect players[0].send(Server.families.moves(id, 1)) == routes[first]
