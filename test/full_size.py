@@ -4,23 +4,18 @@ as they're allowed, and the family is then compared with a plain model that work
 That model also makes the pivots and pulls, up to 300 for a shape, which the server has to agree with.
 """
 import json
-import os
 import random
-import re
-import subprocess
-import tempfile
 import time
 import urllib.error
-import urllib.request
 from collections import Counter
 from concurrent.futures import ThreadPoolExecutor
 from itertools import groupby
-from pathlib import Path
+
+from built_server import running, signed_in
 
 CHAIN = "WWOWWOOWWOOWWWWWOOOOOOOOOOWWWWWWOOWWOOWWOWWOOOOO"
 PLAYERS = [f"player{number}" for number in range(8)]
 SHAPES_EACH = 200
-PASSWORD = "a-long-password"
 COMPASS = "ESWN"
 SWINGS = {"clockwise": 1j, "counterclockwise": -1j}
 PULLS = {"northwest": -1 - 1j, "northeast": 1 - 1j, "southwest": -1 + 1j, "southeast": 1 + 1j}
@@ -97,42 +92,14 @@ def folded(path, count, rng):
     return path_of(cells), moves
 
 
-class Client:
-    def __init__(self):
-        self.opener = urllib.request.build_opener(urllib.request.HTTPCookieProcessor())
-
-    def call(self, export, **arguments):
-        request = urllib.request.Request(
-            f"{os.environ['URL']}/_calls/{export}",
-            json.dumps(arguments).encode(),
-            {"content-type": "application/json"},
-        )
-        return json.load(self.opener.open(request, timeout=30))
-
-    def publish(self, puzzle_id, parent, path, **moves):
-        """Returns the new shape's number, or None if it's refused as a copy."""
-        try:
-            reply = self.call("shapes/publish", puzzle_id=puzzle_id, parent=parent, path=path, **moves)
-            return reply["number"]
-        except urllib.error.HTTPError as refusal:
-            message = json.load(refusal)["message"]
-            assert "already found this" in message or "straight chain" in message, message
-
-
-def wait_for(pattern, log):
-    for _ in range(600):
-        if found := re.search(pattern, log.read_text()):
-            return found
-        time.sleep(0.05)
-    raise TimeoutError(f"the log never had {pattern}")
-
-
-def joined(name, log):
-    player, email = Client(), f"{name}@example.com"
-    player.call("account/join", name=name, email=email, password=PASSWORD)
-    code = wait_for(f'to "{email}".*\n.*mail: +(\\S+)', log)[1]
-    player.call("account/join", name=name, email=email, password=PASSWORD, code=code)
-    return player
+def publish(player, puzzle_id, parent, path, **moves):
+    """Returns the new shape's number, or None if it's refused as a copy."""
+    try:
+        reply = player.call("shapes/publish", puzzle_id=puzzle_id, parent=parent, path=path, **moves)
+        return reply["number"]
+    except urllib.error.HTTPError as refusal:
+        message = json.load(refusal)["message"]
+        assert "already found this" in message or "straight chain" in message, message
 
 
 def play(player, seed, puzzle_id, known):
@@ -142,12 +109,12 @@ def play(player, seed, puzzle_id, known):
         _, parent, parent_path = max(rng.choices(known[-100:], k=4))
         path, moves = folded(parent_path, 300 if len(awarded) % 20 == 19 else rng.randint(1, 3), rng)
         moves = [] if len(awarded) % 4 == 0 else moves
-        if number := player.publish(puzzle_id, parent, path, moves=moves):
+        if number := publish(player, puzzle_id, parent, path, moves=moves):
             assert player.call("families/moves", puzzle_id=puzzle_id, number=number) == moves
             known.append((contacts_of(path), number, path))
             awarded.append((number, parent, path))
             mirrored = path.translate(str.maketrans("NS", "SN"))
-            assert player.publish(puzzle_id, parent, turned(mirrored, rng.randrange(4))) is None
+            assert publish(player, puzzle_id, parent, turned(mirrored, rng.randrange(4))) is None
     return awarded
 
 
@@ -180,12 +147,10 @@ def check(family, awarded):
     assert sum(step["points"] for step in family["steps"] + family["off_road"]) == max(counts)
 
 
-def run(log):
-    wait_for("listening on", log)
-    admin = Client()
-    admin.call("account/sign_in", email="admin@example.com", password=PASSWORD)
+def run(server):
+    admin = signed_in("admin")
     puzzle_id = admin.call("puzzles/post", chain=CHAIN, details={"title": "Long"}, run="open_ended")
-    players = [joined(name, log) for name in PLAYERS]
+    players = [server.joined(name) for name in PLAYERS]
     known = [(0, 0, "E" * (len(CHAIN) - 1))]
     with ThreadPoolExecutor(len(players)) as pool:
         awarded = list(pool.map(lambda i: play(players[i], i, puzzle_id, known), range(len(players))))
@@ -197,17 +162,5 @@ def run(log):
     assert ranking(admin.call("standings/overall")) == ranking(family["standings"])
 
 
-with tempfile.TemporaryDirectory() as folder:
-    log = Path(folder, "log")
-    settings = {
-        "DATA": f"{folder}/data",
-        "SMTP": "log",
-        "ADMIN_EMAIL": "admin@example.com",
-        "ADMIN_PASSWORD": PASSWORD,
-    }
-    server = subprocess.Popen([os.environ["PROGRAM"]], env=os.environ | settings, stderr=log.open("w"))
-    try:
-        run(log)
-    finally:
-        server.terminate()
-        server.wait()
+with running() as server:
+    run(server)

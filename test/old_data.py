@@ -8,38 +8,21 @@ parents and names could be shared. Hana's puzzle has these shapes:
 Another player, other-ann@example.com, is named "ANN".
 """
 import json
-import os
-import shutil
-import subprocess
-import tempfile
-import time
 import urllib.error
-import urllib.request
 from pathlib import Path
+
+from built_server import running, signed_in
 
 SAVED = Path(__file__).parent / "first_release_data"
 
 
-class Client:
-    def __init__(self, user):
-        self.opener = urllib.request.build_opener(urllib.request.HTTPCookieProcessor())
-        self.call("account/sign_in", email=f"{user}@example.com", password="a-long-password")
-
-    def call(self, export, **arguments):
-        request = urllib.request.Request(
-            f"{os.environ['URL']}/_calls/{export}",
-            json.dumps(arguments).encode(),
-            {"content-type": "application/json"},
-        )
-        return json.load(self.opener.open(request, timeout=30))
-
-    def may_become(self, name):
-        try:
-            self.call("account/rename", change={"was": self.call("account/my_name"), "now": name})
-        except urllib.error.HTTPError as refusal:
-            assert "That name is taken" in json.load(refusal)["message"]
-            return False
-        return True
+def may_become(player, name):
+    try:
+        player.call("account/rename", change={"was": player.call("account/my_name"), "now": name})
+    except urllib.error.HTTPError as refusal:
+        assert "That name is taken" in json.load(refusal)["message"]
+        return False
+    return True
 
 
 def figures(standings):
@@ -47,7 +30,7 @@ def figures(standings):
 
 
 def run():
-    admin, hana, ann, other_ann, bo = map(Client, ["admin", "hana", "ann", "other-ann", "bo"])
+    admin, hana, ann, other_ann, bo = map(signed_in, ["admin", "hana", "ann", "other-ann", "bo"])
     puzzle_id = ann.call("puzzles/list")[0]["id"]
     family = ann.call("families/of_puzzle", puzzle_id=puzzle_id)
     assert [(step["number"], step["points"]) for step in family["steps"]] == [(2, 0), (3, 0), (4, 1)]
@@ -77,23 +60,12 @@ def run():
     assert [player.call("account/my_name") for player in [ann, other_ann]] == ["Ann", "ANN"]
     other_ann.call("shapes/publish", puzzle_id=puzzle_id, parent=4, path="EESSWWNE")
     assert (2, "ANN", 1, 0) in figures(ann.call("standings/overall"))
-    assert ann.may_become("Ann") and other_ann.may_become("A N N") and not bo.may_become("Ann")
+    assert may_become(ann, "Ann") and may_become(other_ann, "A N N") and not may_become(bo, "Ann")
     other_id = next(it["id"] for it in admin.call("people/list") if it["name"] == "A N N")
     admin.call("people/rename", id=other_id, change={"was": "A N N", "now": "Di"})
-    assert not other_ann.may_become("ANN") and not bo.may_become("Ann")
-    assert ann.may_become("Annie") and bo.may_become("Ann")
+    assert not may_become(other_ann, "ANN") and not may_become(bo, "Ann")
+    assert may_become(ann, "Annie") and may_become(bo, "Ann")
 
 
-with tempfile.TemporaryDirectory() as folder:
-    log, data = Path(folder, "log"), shutil.copytree(SAVED, f"{folder}/data")
-    settings = {"DATA": data, "DATA_THERE": "1", "SMTP": "log"}
-    server = subprocess.Popen([os.environ["PROGRAM"]], env=os.environ | settings, stderr=log.open("w"))
-    try:
-        deadline = time.monotonic() + 30
-        while "listening on" not in log.read_text():
-            assert server.poll() is None and time.monotonic() < deadline, log.read_text()
-            time.sleep(0.05)
-        run()
-    finally:
-        server.terminate()
-        server.wait()
+with running(SAVED):
+    run()
