@@ -49,15 +49,16 @@ test "points and records stay when another branch takes the lead" {
   })
 }
 
-test "players who are level have the same rows in a puzzle and overall, whoever published first" {
+test "players who are level go by their first shapes in a puzzle, and by their accounts' ids overall" {
   play(() => {
     (players, id) = ([joined("ann"), joined("bo")], posted(new_host(), "OWWOWO"))
+    rows: List<Text> = ["1. ann 1 0 1 1", "1. bo 1 0 1 1"]
     (first, second) = each((0, 1), (1, 0))
     _ = discover(players[first], id, 0, "ESWWW")
     _ = discover(players[second], id, 0, "ESWWN")
-    expect standings_seen_by(players[0], id).sorted() == ["1. ann 1 0 1 1", "1. bo 1 0 1 1"]
-    expect players[0].send(Server.standings.overall()).map(line_of).sorted()
-      == ["1. ann 1 0 1 1", "1. bo 1 0 1 1"]
+    expect standings_seen_by(players[0], id) == [rows[first], rows[second]]
+    overall = players[0].send(Server.standings.overall())
+    expect overall.map(line_of) == rows and overall[0].player_id < overall[1].player_id
   })
 }
 

@@ -9,7 +9,6 @@ import time
 import urllib.error
 from collections import Counter
 from concurrent.futures import ThreadPoolExecutor
-from itertools import groupby
 
 from built_server import running, signed_in
 
@@ -124,10 +123,11 @@ def expected_points(shapes, best):
     return Counter(next(s["finder"] for s in shapes if s["contacts"] >= level) for level in levels)
 
 
-def ranking(standings):
-    """The rows in order, apart from neighbors who are level, who may come in any order."""
-    levels = groupby(standings, lambda row: (row["points"], row["stepping_stones"], row["records"]))
-    return [sorted(rows, key=lambda row: row["player_id"]) for _, rows in levels]
+def ranked(standings, tie_break):
+    """The rows by points, stepping stones and records, and then by `tie_break`."""
+    return sorted(
+        standings, key=lambda row: (-row["points"], -row["stepping_stones"], -row["records"], tie_break(row))
+    )
 
 
 def check(family, awarded):
@@ -159,7 +159,11 @@ def run(server):
     family = admin.call("families/of_puzzle", puzzle_id=puzzle_id)
     print(f"read {len(family['shapes'])} shapes in {time.monotonic() - began:.3f} s")
     check(family, awarded)
-    assert ranking(admin.call("standings/overall")) == ranking(family["standings"])
+
+    # Players who are level go by their first shapes in a puzzle, and by their accounts' ids overall.
+    standings, finders = family["standings"], [shape["finder"] for shape in family["shapes"]]
+    assert standings == ranked(standings, lambda row: finders.index(row["name"]))
+    assert admin.call("standings/overall") == ranked(standings, lambda row: row["player_id"])
 
 
 with running() as server:
