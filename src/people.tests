@@ -1,6 +1,6 @@
 import calls { Edit }
 import test_tabs { css, open_tab }
-import server/scenarios { anonymous, checkpoint, kill, start, wait }
+import server/scenarios { TestClient, anonymous, checkpoint, kill, start, wait }
 import ./helpers/accounts {
   everyones_names, id_of, invited, joined, mailed_code, new_host, signed_in, taken,
 }
@@ -39,6 +39,33 @@ test "a host can't give a role, or change another host or an admin" with scenari
     for person in ann.send(Server.people.list()) {
       expect ann.send(Server.people.set_disabled(person.id, true)) fails e and e.kind is :forbidden
     }
+  })
+}
+
+// Gives the people whom this viewer's People screen offers to disable.
+fn offered_to_disable(viewer: TestClient, everyone: [Str]) -> List<Text> {
+  tab = viewer.open_tab("/people")
+  everyone.filter(name => tab.is_visible("Disable {name}@example.com")).map(name => Text(name))
+}
+
+test "a host may change only players, and an admin anyone else, even if they're only invited"
+    with scenarios, test_tabs {
+  play(() => {
+    (admin, hana, _) = (signed_in("admin"), new_host(), joined("ann"))
+    hana.send(Server.people.invite("lu", "lu@example.com", :player))
+    admin.send(Server.people.invite("kim", "kim@example.com", :host))
+    admin.send(Server.people.invite("olga", "olga@example.com", :admin))
+    everyone = ["admin", "hana", "ann", "lu", "kim", "olga"]
+    expect offered_to_disable(hana, everyone) == ["ann", "lu"]
+    expect offered_to_disable(admin, everyone) == ["hana", "ann", "lu", "kim", "olga"]
+
+    before = admin.send(Server.people.list())
+    expect hana.send(Server.people.withdraw(id_of(hana, "kim"))) fails e and e.kind is :forbidden
+    expect hana.send(Server.people.invite("kim", "kim@example.com", :player)) fails e
+      and e.kind is :forbidden
+    expect admin.send(Server.people.set_role(id_of(admin, "admin"), :host)) fails e
+      and e.kind is :forbidden
+    expect admin.send(Server.people.list()) == before
   })
 }
 

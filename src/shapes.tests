@@ -2,8 +2,9 @@ import server/scenarios { TestClient, anonymous, kill, start, wait }
 import ../share/moves { anns_moves, left, pull, right }
 import ./families
 import ./helpers/accounts { invited, joined, new_host, signed_in }
-import ./helpers/games { discover, loose_paths, posted }
+import ./helpers/games { discover, loose_paths, posted, schedule }
 import ./helpers/racing { race }
+import ./hosting
 import ./main { play }
 import ./people
 import ./puzzles
@@ -177,6 +178,27 @@ test "a shape is refused, and nothing is saved, unless its moves end at exactly 
 
     expect bo.send(Server.puzzles.one(id)).shape_count == 0
     expect discover(bo, id, 0, "EEEESWWW") == 1 and bo.send(Server.families.moves(id, 1)).is_empty()
+  })
+}
+
+test "a shape with several faults is refused for closing, then its parent, fold, copy and moves" {
+  play(() => {
+    (hana, ann, bo) = (new_host(), joined("ann"), joined("bo"))
+    (id, impossible) = (posted(hana, "OOOOOOOOO"), [pull(10, :northeast)])
+    _ = discover(ann, id, 0, "EEEESWWW")
+    for (parent, path, reason) in [
+      (9, "ESWNEEEE", "The shape that you started from isn't in this puzzle."),
+      (0, "ESWNEEEE", "That isn't a fold of this chain."),
+      (0, "EEEENWWW", "ann already found this, as shape 1."),
+      (0, "EEEEESWW", "Move 1 can't be made."),
+    ] {
+      expect discover(bo, id, parent, path, moves: impossible) fails e
+        and e.message.starts_with(reason)
+    }
+
+    hana.send(Server.hosting.close(schedule(hana, id)))
+    expect discover(bo, id, 9, "ESWNEEEE", moves: impossible) fails e
+      and e.message == "This puzzle has closed, so it takes no more shapes."
   })
 }
 

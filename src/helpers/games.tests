@@ -64,6 +64,20 @@ pub fn story() -> Story {
   Story { id, hana, ann, bo, cy, di }
 }
 
+// Each of the ten shapes comes from the one before, and the last is the best. Gives the puzzle's
+// id.
+pub fn with_line_of_ten(ann: TestClient) -> Text {
+  id = posted(new_host(), "OOOOOOOOO")
+  for parent, path in [
+    "EEEEEEES", "EEEEEESS", "EEEEESSS", "EEEESSSS", "EEEEEESE",
+    "EEEEESSE", "EEEEESEE", "EEEEEESW", "EEEEESWW", "EEEESWWW",
+  ] {
+    _ = discover(ann, id, parent, path)
+  }
+
+  id
+}
+
 pub fn schedule(host: TestClient, id: Str) -> Seen<Schedule> {
   Seen.of(Schedule { id, closes_at: host.send(Server.puzzles.one(id)).closes_at })
 }

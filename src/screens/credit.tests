@@ -63,6 +63,29 @@ test "the road shows what each step earned, and the table adds that up" {
   })
 }
 
+test "a road of 40 steps is shown whole, and a longer one opens without its stepping stones" {
+  set_time_limit(2m)
+  play(() => {
+    (ann, id) = (joined("ann"), posted(new_host(), "OWWO" + "W".repeat(44)))
+    stones = each(39, 40)
+    for n in 1..=stones {
+      _ = discover(ann, id, n - 1, "E".repeat(n) + "S".repeat(47 - n))
+    }
+
+    _ = discover(ann, id, stones, "ES" + "W".repeat(45))
+    tab = ann.open_tab("/puzzles/{id}")
+    if stones == 39 {
+      expect tab.count(css(".road li")) == 40 and not tab.screen().contains("stepping stones")
+    } else {
+      expect step_cards(tab, ".road") == ["ann, #41 · 1 contact, 1 point"]
+      tab.click("Show the 40 stepping stones too")
+      expect tab.count(css(".road li")) == 41
+      tab.click("Hide the stepping stones")
+      expect tab.count(css(".road li")) == 1
+    }
+  })
+}
+
 test "a replay goes from the start to the best, unless a shape is picked on the way" {
   play(() => {
     Story { id, ann, .. } = story()
@@ -107,6 +130,22 @@ test "the standings add up every puzzle, and list the latest records" {
     ]
     tab.click("3 contacts in Pearl")
     expect tab.texts(css("aside h2")) == ["Shape 2"]
+  })
+}
+
+test "the latest records are just the newest six, and include the poster's own" {
+  play(() => {
+    (hana, ann) = (new_host(), joined("ann"))
+    id = posted(hana, "O".repeat(16))
+    for contacts in 1..=6 {
+      _ = discover(ann, id, contacts - 1, "E".repeat(14 - contacts) + "S" + "W".repeat(contacts))
+    }
+
+    _ = discover(hana, id, 6, "EEEEEEESWWWWWWW")
+    tab = ann.open_tab("/standings")
+    expect tab.texts(css(".records a")) == [7, 6, 5, 4, 3, 2].map(it => "{it} contacts in Pearl")
+    expect tab.texts(css(".records small bdi")) == ["hana", "ann", "ann", "ann", "ann", "ann"]
+    expect standings(tab) == ["1. ann 6 0 6 6"]
   })
 }
 

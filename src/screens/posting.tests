@@ -74,6 +74,35 @@ test "a classic is offered until it has been posted" {
   })
 }
 
+fn classics_offered(tab: BrowserTab) -> List<Text> {
+  tab.visit("/post")
+  titles = ["First twist", "Even spacing", "Four anchors", "Oily heart", "The long one"]
+  titles.filter(title => tab.is_visible("Use {title}")).map(title => Text(title))
+}
+
+test "a classic that's typed from its other end isn't offered until it's removed" {
+  set_time_limit(2m)
+  play(() => {
+    tab = new_host().open_tab("/post")
+    tab.type("Chain", "OOWWWWOOWWWWOOWWWWOOWWOWW")
+    tab.type("Title", "Seed")
+    tab.type("Description", "d".repeat(301))
+    tab.click("Post")
+    expect tab.has_text(css("form"), "Keep this to 300 characters.") and tab.address() == "/post"
+    tab.type("Description", "d".repeat(300))
+    wait(1s)
+    tab.click("Post")
+    expect tab.texts(css(".description")) == ["d".repeat(300)]
+    puzzle = tab.address()
+    expect classics_offered(tab) == ["First twist", "Even spacing", "Oily heart", "The long one"]
+
+    tab.visit("{puzzle}/manage")
+    tab.click("Remove puzzle")
+    tab.click("Remove")
+    expect classics_offered(tab).size == 5
+  })
+}
+
 test "a player who opens the form is turned away" {
   play(() => {
     expect joined("ann").open_tab("/post").texts(css("h1"))

@@ -40,6 +40,30 @@ test "a fold's moves last through a reload or a bookmark, and are published with
   })
 }
 
+test "swings to the left and a flip are kept in the address, and are named in the replay" {
+  set_time_limit(2m)
+  play(() => {
+    (ann, id) = (joined("ann"), posted(new_host(), "OOOOOOOOO"))
+    tab = ann.open_tab("/puzzles/{id}/fold/0")
+    for (bead, move) in [(8, "Swing left"), (7, "Swing left"), (7, "Flip")] {
+      pivot_at(tab, bead, move)
+    }
+
+    wait(1s)
+    expect tab.address() == "/puzzles/{id}/fold/0?path=EEEEEESW&moves=8l.7l.7f"
+    tab.click("Publish")
+    for expected in [
+      "Swing left at bead 8 Move 1 of 3 · 0 contacts",
+      "Swing left at bead 7 Move 2 of 3 · 1 contact",
+      "Flip at bead 7 Move 3 of 3 · 1 contact",
+    ] {
+      tab.click("Step forward")
+      wait(1s)
+      expect tab.texts(css(".narration")) == [expected]
+    }
+  })
+}
+
 test "detours and undone moves are left out, and a copy doesn't replace a shape's moves" {
   set_time_limit(2m)
   play(() => {

@@ -1,26 +1,12 @@
 // The family tree, when a phone is turned or a window changes size.
 import test_tabs { BrowserTab, becomes_true, css, wait }
-import server/scenarios { TestClient }
+import server/scenarios
 import ../helpers/accounts { joined, new_host }
-import ../helpers/games { discover, loose_paths, posted }
+import ../helpers/games { discover, loose_paths, posted, with_line_of_ten }
 import ../helpers/page { is_selected_in_sight, opened_at }
 import ../main { play }
 
 with scenarios, test_tabs
-
-// Each of the ten shapes comes from the one before, and the last is the best. Gives the puzzle's
-// id.
-fn with_line_of_ten(ann: TestClient) -> Text {
-  id = posted(new_host(), "OOOOOOOOO")
-  for parent, path in [
-    "EEEEEEES", "EEEEEESS", "EEEEESSS", "EEEESSSS", "EEEEEESE",
-    "EEEEESSE", "EEEEESEE", "EEEEEESW", "EEEEESWW", "EEEESWWW",
-  ] {
-    _ = discover(ann, id, parent, path)
-  }
-
-  id
-}
 
 // This waits first, since the view could be right for a moment and then move.
 fn settles_on(tab: BrowserTab, title: Str) -> Bool {

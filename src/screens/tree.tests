@@ -1,8 +1,8 @@
-import test_tabs { BrowserTab, becomes_true, css, wait }
+import test_tabs { BoundingBox, BrowserTab, becomes_true, css, wait }
 import server/scenarios
 import ../helpers/accounts { joined, new_host }
-import ../helpers/games { Story, discover, loose_paths, posted, story }
-import ../helpers/page { is_selected_in_sight }
+import ../helpers/games { Story, discover, loose_paths, posted, story, with_line_of_ten }
+import ../helpers/page { is_selected_in_sight, is_within, opened_at }
 import ../main { play }
 
 with scenarios, test_tabs
@@ -162,5 +162,35 @@ test "the selected shape stays in sight, at one size, whatever is published or p
       expect is_selected_in_sight(tab)
       expect (tab.bounding_box(css(".node[aria-pressed=true]")).width - width).abs() < 1.0
     }
+  })
+}
+
+fn lie_together(one: BoundingBox, other: BoundingBox) -> Bool {
+  is_within(one, other, slack: 0.5) and is_within(other, one, slack: 0.5)
+}
+
+test "a card that's clicked holds still, and keeps the player's zoom as the tree grows" {
+  set_time_limit(2m)
+  play(() => {
+    ann = joined("ann")
+    id = with_line_of_ten(ann)
+    (tab, card) =
+      (opened_at(ann, "/puzzles/{id}", 1280, 800), css("[aria-label^='Shape 8,'] .face"))
+    wait(1s)
+    opened = tab.bounding_box(card)
+    tab.click("Shape 8, 1 contact, by ann")
+    wait(1s)
+    expect tab.texts(css("aside h2")) == ["Shape 8"]
+      and lie_together(tab.bounding_box(card), opened)
+
+    tab.press_in(css(".zoomable-frame"), "+")
+    wait(1s)
+    zoomed = tab.bounding_box(card)
+    expect (zoomed.width - 2.0 * opened.width).abs() < 0.5
+
+    _ = discover(joined("bo"), id, 10, "EEESEEEE")
+    expect becomes_true(5s, () => tab.count(css(".node")) == 12)
+    wait(1s)
+    expect lie_together(tab.bounding_box(card), zoomed)
   })
 }
