@@ -1,6 +1,6 @@
 // A puzzle's shapes, as the page gets them. A shape's number is its position in the list.
 
-// The straight chain comes first. It has no parent, and goes under the host's name.
+// The straight chain comes first. It has no parent, and its `finder` is whoever posted the puzzle.
 pub data Relative {
   key number: Size,
   parent: Size?,

@@ -1,10 +1,7 @@
-// A shape earns a point for each contact by which it beat its puzzle's best, and keeps those for
-// good.
+// Finds the shapes that have credit in a puzzle: the road to its best, and the records beside that.
+// A shape earns a point for each contact by which it beat the best, and keeps those for good.
 part credit_proofs
 
-import fields
-import ./access
-import ./account
 import ./points
 import ./state { Shape, State }
 
@@ -176,143 +173,6 @@ pub spec fn account_for_every_point(db: State, puzzle_id: Text, steps: [Step]) -
     }
 }
 
-// What one player has to their name, in a puzzle or in all of them. In one puzzle, `is_host` marks
-// whoever hosts it now, and `is_poster` whoever posted it.
-pub data Standing {
-  key player_id: Text,
-  place: Int = 0,
-  name: Text,
-  is_host: Bool = false,
-  is_poster: Bool = false,
-  points: Int = 0,
-  stepping_stones: Int = 0,
-  records: Int = 0,
-  shapes: Int = 0,
-}
-
-pub Standing is fields.Fields
-
-// Everyone who has published a shape in this puzzle, with the most points first.
-pub fn puzzle_standings(db: State, puzzle_id: Str, steps: [Step]) -> List<Standing> {
-  claim share_out(result, steps)
-
-  puzzle = db.puzzles.get(puzzle_id)
-  (host_id, poster_id) = (puzzle?.host_id(), puzzle?.poster_id)
-  var standings = Map<Text, Standing>()
-  for row in db.shapes.all().under(puzzle_id) {
-    shape = row.value()
-    edit standing = standings.get_or_insert(shape.finder_id, newcomer(db, shape.finder_id))
-    standing.shapes += 1
-    standing.is_host = shape.finder_id == host_id
-    standing.is_poster = shape.finder_id == poster_id
-  }
-
-  ranked(standings, steps)
-}
-
-// The same over all the puzzles, apart from the ones that each player posted. This counts by the
-// indexes, so that it needn't read every shape.
-pub fn overall_standings(db: State, steps: [Step]) -> List<Standing> {
-  claim share_out(result, steps)
-
-  var in_own_puzzles = Map<Text, Int>()
-  for (id, puzzle) in access.puzzles(db) {
-    posters_shapes = db.shapes.count_by(it => it.finder_and_puzzle, (puzzle.poster_id, id))
-    in_own_puzzles.get_or_insert(puzzle.poster_id, 0) += posters_shapes
-  }
-
-  var standings = Map<Text, Standing>()
-  for player_id in db.names.all().keys() {
-    shapes = db.shapes.count_by(it => it.finder, player_id) - (in_own_puzzles.get(player_id) else 0)
-    if shapes > 0 {
-      standings[player_id] = Standing { ..newcomer(db, player_id), shapes }
-    }
-  }
-
-  ranked(standings, steps)
-}
-
-fn newcomer(db: State, player_id: Str) -> Standing {
-  Standing { player_id, name: account.name_of(db, player_id) }
-}
-
-// Hands out the steps' credit. Players who have the same points share a place.
-fn ranked(take standings: Map<Text, Standing>, steps: [Step]) -> List<Standing> {
-  proved require have_no_credit(standings)
-  claim share_out(result, steps)
-
-  for done, step in steps {
-    invariant every id, row in standings {
-      row.player_id == id and has_own_credit(row, steps[..done])
-    }
-
-    invariant every i in 0..done { standings.has(steps[i].finder_id) }
-    invariant standings.values().sum(row => row.points) == steps[..done].sum(it => it.points)
-
-    edit standing = standings[step.finder_id]
-    standing.points += step.points
-    if step.points == 0 { standing.stepping_stones += 1 } else { standing.records += 1 }
-  }
-
-  var rows = standings.values()
-  rows.sort_by(row => (-row.points, -row.stepping_stones, -row.records))
-  prove are_credited(rows, steps)
-  give_places(edit rows)
-  rows
-}
-
-fn give_places(edit rows: List<Standing>) {
-  proved require every j in 0..rows.size {
-    every i in 0..j { rows[i].points >= rows[j].points }
-  }
-
-  claim rows.size == (old rows).size
-    and every i, row in rows { row == Standing { ..(old rows)[i], place: row.place } }
-  claim are_placed(rows)
-
-  for i in 0..rows.size {
-    is_tied = i > 0 and rows[i].points == rows[i - 1].points
-    rows[i].place = if is_tied { rows[i - 1].place } else { i + 1 }
-  }
-}
-
-// ## What the standings have to say
-
-pub spec fn share_out(rows: [Standing], steps: [Step]) -> Bool {
-  are_credited(rows, steps) and are_placed(rows)
-}
-
-// Each finder has one row, with just their own credit, and no point is lost or made up.
-spec fn are_credited(rows: [Standing], steps: [Step]) -> Bool {
-  rows.all_distinct(row => row.player_id)
-    and (every row in rows { has_own_credit(row, steps) })
-    and (every step in steps {
-      any row in rows { row.player_id == step.finder_id }
-    })
-    and rows.sum(row => row.points) == steps.sum(step => step.points)
-}
-
-spec fn has_own_credit(row: Standing, steps: [Step]) -> Bool {
-  row.points == points_of(steps, row.player_id)
-    and row.stepping_stones
-      == steps.count(step => step.finder_id == row.player_id and step.points == 0)
-    and row.records == steps.count(step => step.finder_id == row.player_id and step.points != 0)
-}
-
 pub spec fn points_of(steps: [Step], player_id: Text) -> Int {
   steps.sum(step => if step.finder_id == player_id { step.points } else { 0 })
-}
-
-// The rows that come before a player's place are just those that have more points.
-spec fn are_placed(rows: [Standing]) -> Bool {
-  every row in rows {
-    1 <= row.place <= rows.size
-      and every i, other in rows { (i + 1 < row.place) == (other.points > row.points) }
-  }
-}
-
-spec fn have_no_credit(standings: Map<Text, Standing>) -> Bool {
-  every id, row in standings {
-    row.player_id == id and row.points == 0 and row.stepping_stones == 0 and row.records == 0
-  }
 }

@@ -8,8 +8,10 @@ import ../share/moves { Move }
 import ./access
 import ./account
 import ./credit
-import ./credit { Standing, Step }
+import ./credit { Step }
 import ./points
+import ./ranking
+import ./ranking { Standing }
 import ./state { Puzzle, Shape, State }
 
 // `steps` lead to the best shape, whose number is `best`. `off_road` has the other records.
@@ -50,7 +52,7 @@ export query of_puzzle(_user: User, db: State, puzzle_id: Text) -> Family {
     credit.lead_to_the_best(db, puzzle_id, result.steps)
       and credit.account_for_every_point(db, puzzle_id, result.steps + result.off_road)
       and (every record in result.off_road { record.points > 0 })
-      and credit.share_out(result.standings, result.steps + result.off_road)
+      and ranking.share_out(result.standings, result.steps + result.off_road)
       and result.standings.sum(row => row.points) == result.shapes[result.best].contacts
   }
 
@@ -66,7 +68,7 @@ export query of_puzzle(_user: User, db: State, puzzle_id: Text) -> Family {
     best: db.best_number(puzzle_id),
     steps: earned.road,
     off_road: earned.off_road,
-    standings: credit.puzzle_standings(db, puzzle_id, earned.steps()),
+    standings: ranking.in_puzzle(db, puzzle_id, earned.steps()),
   }
 }
 

@@ -1,8 +1,8 @@
 import server/scenarios { TestClient, anonymous }
-import ./credit { Standing }
 import ./helpers/accounts { joined, new_host }
 import ./helpers/games { Story, discover, posted, story }
 import ./main { play }
+import ./ranking { Standing }
 import ./standings
 
 with scenarios

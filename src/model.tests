@@ -7,12 +7,12 @@ import ../share/grid { Diagonal }
 import ../share/moves { Move }
 import ../share/pivots { Pivot }
 import ../share/signatures { plainest_picture }
-import ./credit { Standing }
 import ./families
 import ./helpers/accounts { id_of, joined, new_host }
 import ./helpers/games { host_of, posted, schedule, tenure }
 import ./hosting
 import ./main { play }
+import ./ranking { Standing }
 import ./shapes
 import ./standings
 

@@ -1,12 +1,15 @@
-// Credit over all the puzzles.
+// Credit over all the puzzles. Whoever posted a chain could have solved it first, so their own
+// shapes in it don't count here, whoever hosts it now.
 import server/backend { User }
 import ../share/family { Relative }
 import ./access
 import ./credit
-import ./credit { Standing, Step }
+import ./credit { Step }
 import ./families
 import ./points
-import ./state { State }
+import ./ranking
+import ./ranking { Standing }
+import ./state { Puzzle, State }
 
 const records_listed = 6
 
@@ -17,9 +20,9 @@ export query overall(_user: User, db: State) -> List<Standing> {
 
   // Each player has the credit of their own steps, in the puzzles that others posted.
   claim if succeeds and db.is_valid() {
-    credit.share_out(
+    ranking.share_out(
       result,
-      access.puzzles(db).flat_map(((id, puzzle)) => guests_steps(db, id, puzzle.poster_id)),
+      access.puzzles(db).flat_map(((id, puzzle)) => steps_that_count(db, id, puzzle.poster_id)),
     )
   }
 
@@ -28,7 +31,7 @@ export query overall(_user: User, db: State) -> List<Standing> {
   claim if succeeds and db.is_valid() {
     every row in result {
       row.points == access.puzzles(db)
-        .sum(((id, puzzle)) => won_as_guest(db, id, puzzle.poster_id, row.player_id))
+        .sum(((id, puzzle)) => won_overall(db, id, puzzle.poster_id, row.player_id))
     }
   }
 
@@ -41,11 +44,11 @@ export query overall(_user: User, db: State) -> List<Standing> {
   var steps = List<Step>()
   puzzles = access.puzzles(db)
   for done, (id, puzzle) in puzzles {
-    invariant steps == puzzles[..done].flat_map(it => guests_steps(db, it.0, it.1.poster_id))
+    invariant steps == puzzles[..done].flat_map(it => steps_that_count(db, it.0, it.1.poster_id))
     invariant every player_id: Text {
       if db.is_valid() {
         credit.points_of(steps, player_id)
-          == puzzles[..done].sum(it => won_as_guest(db, it.0, it.1.poster_id, player_id))
+          == puzzles[..done].sum(it => won_overall(db, it.0, it.1.poster_id, player_id))
       }
     }
 
@@ -54,20 +57,43 @@ export query overall(_user: User, db: State) -> List<Standing> {
         == puzzles[..done].sum(it => db.best_contacts(it.0) - points.won(db, it.0, it.1.poster_id))
     }
 
-    steps.append(guests_steps(db, id, puzzle.poster_id))
+    steps.append(steps_that_count(db, id, puzzle.poster_id))
   }
 
-  credit.overall_standings(db, steps)
+  ranking.ranked(players_who_count(db, puzzles), steps)
 }
 
-// A host could have solved their chain before they posted it, so their own steps are left out,
-// whoever hosts it now.
-fn guests_steps(db: State, puzzle_id: Str, poster_id: Str) -> List<Step> {
+// ## Leaving out the poster
+
+// Everyone who has shapes in puzzles that others posted, with how many. This counts by the indexes,
+// so that it needn't read every shape.
+fn players_who_count(db: State, puzzles: [(Text, Puzzle)]) -> Map<Text, Standing> {
+  claim ranking.have_no_credit(result)
+
+  var in_own_puzzles = Map<Text, Int>()
+  for (id, puzzle) in puzzles {
+    posters_shapes = db.shapes.count_by(it => it.finder_and_puzzle, (puzzle.poster_id, id))
+    in_own_puzzles.get_or_insert(puzzle.poster_id, 0) += posters_shapes
+  }
+
+  var standings = Map<Text, Standing>()
+  for player_id in db.names.all().keys() {
+    shapes = db.shapes.count_by(it => it.finder, player_id) - (in_own_puzzles.get(player_id) else 0)
+    if shapes > 0 {
+      standings[player_id] = Standing { ..ranking.newcomer(db, player_id), shapes }
+    }
+  }
+
+  standings
+}
+
+// A puzzle's credit, without its poster's.
+fn steps_that_count(db: State, puzzle_id: Str, poster_id: Str) -> List<Step> {
   claim result
     == credit.in_puzzle(db, puzzle_id).steps().filter(step => step.finder_id != poster_id)
   claim every player_id: Text {
     if db.is_valid() {
-      credit.points_of(result, player_id) == won_as_guest(db, puzzle_id, poster_id, player_id)
+      credit.points_of(result, player_id) == won_overall(db, puzzle_id, poster_id, player_id)
     }
   }
 
@@ -92,13 +118,15 @@ fn guests_steps(db: State, puzzle_id: Str, poster_id: Str) -> List<Step> {
   kept
 }
 
-spec fn won_as_guest(db: State, puzzle_id: Text, poster_id: Text, player_id: Text) -> Int {
+spec fn won_overall(db: State, puzzle_id: Text, poster_id: Text, player_id: Text) -> Int {
   require puzzle_id.size <= Size.max_items()
 
   if player_id == poster_id { 0 } else { points.won(db, puzzle_id, player_id) }
 }
 
-// The newest comes first.
+// ## The latest records
+
+// The newest comes first. These include a poster's own.
 export query latest_records(_user: User, db: State) -> List<Record> {
   keys = db.shapes.all_by(it => it.record_time).reversed().limit(records_listed).keys()
   keys.map(((puzzle_id, number)) => {

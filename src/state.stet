@@ -45,8 +45,11 @@ pub data Puzzle {
   hand_overs: Int = 0,
 }
 
+// Until puzzles could be handed over, the poster was called the host, and saved rows still have
+// that name for the field. It isn't `host_id()`, which is someone else after a hand-over.
 pub Puzzle is store.Row { poster_id as "host_id" }
 
+// Whoever hosts it now.
 pub fn Puzzle.host_id(self) -> Text { @handed_to else @poster_id }
 
 pub fn Puzzle.is_open(self, now: Moment) -> Bool {

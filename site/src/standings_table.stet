@@ -1,6 +1,6 @@
 import avatar { Avatar }
 import extra/data_table
-import ../../src/credit { Standing }
+import ../../src/ranking { Standing }
 import ./words { Words }
 
 const columns = [
