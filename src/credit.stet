@@ -5,34 +5,35 @@ part credit_proofs
 import ./points
 import ./state { Shape, State }
 
-// A shape that has credit. One that earned no points is a stepping stone.
-pub data Step { key number: Size, finder_id: Text, points: Int }
+// The credit for one shape, which is a record or a step on the road. A step that earned no points
+// is a stepping stone.
+pub data Award { key number: Size, finder_id: Text, points: Int }
 
 // The road goes from the straight chain, which isn't one of its steps, to the best shape. The
 // records that it doesn't pass through are off it.
-pub data Credit { road: List<Step>, off_road: List<Step> }
+pub data Credit { road: List<Award>, off_road: List<Award> }
 
-pub fn Credit.steps(self) -> List<Step> { @road + @off_road }
+pub fn Credit.awards(self) -> List<Award> { @road + @off_road }
 
 pub fn in_puzzle(db: State, puzzle_id: Str) -> Credit {
   claim if db.is_valid() { lead_to_the_best(db, puzzle_id, result.road) }
-  claim if db.is_valid() { account_for_every_point(db, puzzle_id, result.steps()) }
+  claim if db.is_valid() { account_for_every_point(db, puzzle_id, result.awards()) }
   claim if db.is_valid() {
-    every step in result.off_road { step.points > 0 }
+    every award in result.off_road { award.points > 0 }
   }
 
   claim if db.is_valid() {
-    result.steps().sum(step => step.points) == db.best_contacts(puzzle_id)
+    result.awards().sum(award => award.points) == db.best_contacts(puzzle_id)
   }
 
   claim every player_id: Text {
     if db.is_valid() {
-      points_of(result.steps(), player_id) == points.won(db, puzzle_id, player_id)
+      points_of(result.awards(), player_id) == points.won(db, puzzle_id, player_id)
     }
   }
 
   records = records_in(db, puzzle_id)
-  road = line_to_best(db, puzzle_id).map(((number, shape)) => Step {
+  road = line_to_best(db, puzzle_id).map(((number, shape)) => Award {
     number,
     finder_id: shape.finder_id,
     points: records.first_where(record => record.number == number)?.points else 0,
@@ -40,27 +41,27 @@ pub fn in_puzzle(db: State, puzzle_id: Str) -> Credit {
 
   off_road = records.filter(record => not road.any(step => step.number == record.number))
   credit = Credit { road, off_road }
-  prove if db.is_valid() { account_for_every_point(db, puzzle_id, credit.steps()) }
+  prove if db.is_valid() { account_for_every_point(db, puzzle_id, credit.awards()) }
   prove every player_id: Text {
     if db.is_valid() {
-      points_of(credit.steps(), player_id) == points.won(db, puzzle_id, player_id)
+      points_of(credit.awards(), player_id) == points.won(db, puzzle_id, player_id)
     }
   } by {
-    if db.is_valid() { nothing_is_lost(db, puzzle_id, credit.steps(), player_id) }
+    if db.is_valid() { nothing_is_lost(db, puzzle_id, credit.awards(), player_id) }
   }
 
-  proof if db.is_valid() { nothing_is_lost(db, puzzle_id, credit.steps(), "") }
+  proof if db.is_valid() { nothing_is_lost(db, puzzle_id, credit.awards(), "") }
   credit
 }
 
 // The oldest comes first. This goes by an index, so that it needn't read every shape.
-fn records_in(db: State, puzzle_id: Str) -> List<Step> {
+fn records_in(db: State, puzzle_id: Str) -> List<Award> {
   claim if db.is_valid() { account_for_every_point(db, puzzle_id, result) }
   claim if db.is_valid() {
-    every step in result { step.points > 0 }
+    every award in result { award.points > 0 }
   }
 
-  var records = List<Step>(), best = 0
+  var records = List<Award>(), best = 0
   rows = db.shapes.all_with_key(it => it.record_puzzle, puzzle_id).to_list()
 
   // The index gives just the shapes that earned points, in the order that they were published.
@@ -98,7 +99,7 @@ fn records_in(db: State, puzzle_id: Str) -> List<Step> {
       the_best_waits_for_a_record(db, puzzle_id, records.last()?.number else 0, key.1 - 1)
     }
 
-    records.push(Step { number: key.1, finder_id: shape.finder_id, points: shape.contacts - best })
+    records.push(Award { number: key.1, finder_id: shape.finder_id, points: shape.contacts - best })
     best = shape.contacts
   }
 
@@ -149,7 +150,7 @@ fn line_to_best(db: State, puzzle_id: Str) -> List<(Int, Shape)> {
 
 // Whether each step comes from the one before, the first from the straight chain, and the last is
 // the best shape.
-pub spec fn lead_to_the_best(db: State, puzzle_id: Text, steps: [Step]) -> Bool {
+pub spec fn lead_to_the_best(db: State, puzzle_id: Text, steps: [Award]) -> Bool {
   require puzzle_id.size <= Size.max_items()
 
   (steps.last()?.number else 0) == db.best_number(puzzle_id) and every i, step in steps {
@@ -158,21 +159,21 @@ pub spec fn lead_to_the_best(db: State, puzzle_id: Text, steps: [Step]) -> Bool 
   }
 }
 
-// Whether each step has its shape's finder and points, and each shape that earned any is there
+// Whether each award has its shape's finder and points, and each shape that earned any is there
 // once.
-pub spec fn account_for_every_point(db: State, puzzle_id: Text, steps: [Step]) -> Bool {
-  steps.all_distinct(step => step.number)
-    and (every step in steps {
-      points.finder_of(db, puzzle_id, step.number) == step.finder_id
-        and step.points == points.earned_by(db, puzzle_id, step.number)
+pub spec fn account_for_every_point(db: State, puzzle_id: Text, awards: [Award]) -> Bool {
+  awards.all_distinct(award => award.number)
+    and (every award in awards {
+      points.finder_of(db, puzzle_id, award.number) == award.finder_id
+        and award.points == points.earned_by(db, puzzle_id, award.number)
     })
     and every number: Int {
       if points.earned_by(db, puzzle_id, number) > 0 {
-        any step in steps { step.number == number }
+        any award in awards { award.number == number }
       }
     }
 }
 
-pub spec fn points_of(steps: [Step], player_id: Text) -> Int {
-  steps.sum(step => if step.finder_id == player_id { step.points } else { 0 })
+pub spec fn points_of(awards: [Award], player_id: Text) -> Int {
+  awards.sum(award => if award.finder_id == player_id { award.points } else { 0 })
 }

@@ -19,14 +19,14 @@ proof fn the_best_waits_for_a_record(db: State, id: Text, from: Int, to: Int) {
   if from < to { the_best_waits_for_a_record(db, id, from, to - 1) }
 }
 
-// The steps give each player just what their shapes earned, which adds up to the best count.
-proof fn nothing_is_lost(db: State, id: Text, steps: [Step], player_id: Text) {
-  require db.is_valid(), id.size <= Size.max_items(), account_for_every_point(db, id, steps)
-  claim steps.sum(step => step.points) == db.best_contacts(id)
-  claim points_of(steps, player_id) == points.won(db, id, player_id)
+// The awards give each player just what their shapes earned, which adds up to the best count.
+proof fn nothing_is_lost(db: State, id: Text, awards: [Award], player_id: Text) {
+  require db.is_valid(), id.size <= Size.max_items(), account_for_every_point(db, id, awards)
+  claim awards.sum(award => award.points) == db.best_contacts(id)
+  claim points_of(awards, player_id) == points.won(db, id, player_id)
 
   count = db.shapes.count_in(:under(id))
-  steps_add_up(db, id, steps, player_id, count)
+  awards_add_up(db, id, awards, player_id, count)
   prove every number in 1..=count {
     points.contacts_of(db, id, number) <= db.best_contacts(id)
   } by {
@@ -34,23 +34,23 @@ proof fn nothing_is_lost(db: State, id: Text, steps: [Step], player_id: Text) {
   }
 
   prove points.contacts_of(db, id, db.best_number(id)) == db.best_contacts(id)
-  prove every step in steps { 1 <= step.number <= count }
+  prove every award in awards { 1 <= award.number <= count }
   prove points.best_after(db, id, count) == db.best_contacts(id)
 }
 
 // The same at each stage of the game, going one shape at a time.
-proof fn steps_add_up(db: State, id: Text, steps: [Step], player_id: Text, count: Int) {
-  require account_for_every_point(db, id, steps), count >= 0
-  claim steps.sum(step => points_by(step, count)) == points.best_after(db, id, count)
-  claim steps.sum(step => own_points_by(step, player_id, count))
+proof fn awards_add_up(db: State, id: Text, awards: [Award], player_id: Text, count: Int) {
+  require account_for_every_point(db, id, awards), count >= 0
+  claim awards.sum(award => points_by(award, count)) == points.best_after(db, id, count)
+  claim awards.sum(award => own_points_by(award, player_id, count))
     == points.won_after(db, id, player_id, count)
 
   if count == 0 { return }
-  steps_add_up(db, id, steps, player_id, count - 1)
-  if steps.find_where(step => step.number == count) is some(at) {
-    sum_differs_at(steps, at, it => points_by(it, count), it => points_by(it, count - 1))
+  awards_add_up(db, id, awards, player_id, count - 1)
+  if awards.find_where(award => award.number == count) is some(at) {
+    sum_differs_at(awards, at, it => points_by(it, count), it => points_by(it, count - 1))
     sum_differs_at(
-      steps,
+      awards,
       at,
       it => own_points_by(it, player_id, count),
       it => own_points_by(it, player_id, count - 1),
@@ -58,10 +58,10 @@ proof fn steps_add_up(db: State, id: Text, steps: [Step], player_id: Text, count
   }
 }
 
-spec fn points_by(step: Step, count: Int) -> Int {
-  if step.number <= count { step.points } else { 0 }
+spec fn points_by(award: Award, count: Int) -> Int {
+  if award.number <= count { award.points } else { 0 }
 }
 
-spec fn own_points_by(step: Step, player_id: Text, count: Int) -> Int {
-  if step.finder_id == player_id { points_by(step, count) } else { 0 }
+spec fn own_points_by(award: Award, player_id: Text, count: Int) -> Int {
+  if award.finder_id == player_id { points_by(award, count) } else { 0 }
 }

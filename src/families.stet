@@ -8,18 +8,18 @@ import ../share/moves { Move }
 import ./access
 import ./account
 import ./credit
-import ./credit { Step }
+import ./credit { Award }
 import ./points
 import ./ranking
 import ./ranking { Standing }
 import ./state { Puzzle, Shape, State }
 
-// `steps` lead to the best shape, whose number is `best`. `off_road` has the other records.
+// `steps` is the road to the best shape, whose number is `best`. `off_road` has the other records.
 pub data Family {
   shapes: List<Relative>,
   best: Size,
-  steps: List<Step>,
-  off_road: List<Step>,
+  steps: List<Award>,
+  off_road: List<Award>,
   standings: List<Standing>,
 }
 
@@ -68,7 +68,7 @@ export query of_puzzle(_user: User, db: State, puzzle_id: Text) -> Family {
     best: db.best_number(puzzle_id),
     steps: earned.road,
     off_road: earned.off_road,
-    standings: ranking.in_puzzle(db, puzzle_id, earned.steps()),
+    standings: ranking.in_puzzle(db, puzzle_id, earned.awards()),
   }
 }
 

@@ -1,7 +1,7 @@
 // Ranks players by the credit that their shapes have.
 import fields
 import ./account
-import ./credit { Step, points_of }
+import ./credit { Award, points_of }
 import ./state { State }
 
 // What one player has to their name, in a puzzle or in all of them. In one puzzle, `is_host` marks
@@ -21,8 +21,8 @@ pub data Standing {
 pub Standing is fields.Fields
 
 // Everyone who has published a shape in this puzzle, with the most points first.
-pub fn in_puzzle(db: State, puzzle_id: Str, steps: [Step]) -> List<Standing> {
-  claim share_out(result, steps)
+pub fn in_puzzle(db: State, puzzle_id: Str, awards: [Award]) -> List<Standing> {
+  claim share_out(result, awards)
 
   puzzle = db.puzzles.get(puzzle_id)
   (host_id, poster_id) = (puzzle?.host_id(), puzzle?.poster_id)
@@ -35,34 +35,34 @@ pub fn in_puzzle(db: State, puzzle_id: Str, steps: [Step]) -> List<Standing> {
     standing.is_poster = shape.finder_id == poster_id
   }
 
-  ranked(standings, steps)
+  ranked(standings, awards)
 }
 
 pub fn newcomer(db: State, player_id: Str) -> Standing {
   Standing { player_id, name: account.name_of(db, player_id) }
 }
 
-// Hands out the steps' credit. Players who have the same points share a place.
-pub fn ranked(take standings: Map<Text, Standing>, steps: [Step]) -> List<Standing> {
+// Hands out the awards' credit. Players who have the same points share a place.
+pub fn ranked(take standings: Map<Text, Standing>, awards: [Award]) -> List<Standing> {
   proved require have_no_credit(standings)
-  claim share_out(result, steps)
+  claim share_out(result, awards)
 
-  for done, step in steps {
+  for done, award in awards {
     invariant every id, row in standings {
-      row.player_id == id and has_own_credit(row, steps[..done])
+      row.player_id == id and has_own_credit(row, awards[..done])
     }
 
-    invariant every i in 0..done { standings.has(steps[i].finder_id) }
-    invariant standings.values().sum(row => row.points) == steps[..done].sum(it => it.points)
+    invariant every i in 0..done { standings.has(awards[i].finder_id) }
+    invariant standings.values().sum(row => row.points) == awards[..done].sum(it => it.points)
 
-    edit standing = standings[step.finder_id]
-    standing.points += step.points
-    if step.points == 0 { standing.stepping_stones += 1 } else { standing.records += 1 }
+    edit standing = standings[award.finder_id]
+    standing.points += award.points
+    if award.points == 0 { standing.stepping_stones += 1 } else { standing.records += 1 }
   }
 
   var rows = standings.values()
   rows.sort_by(row => (-row.points, -row.stepping_stones, -row.records))
-  prove are_credited(rows, steps)
+  prove are_credited(rows, awards)
   give_places(edit rows)
   rows
 }
@@ -84,25 +84,25 @@ fn give_places(edit rows: List<Standing>) {
 
 // ## What the standings have to say
 
-pub spec fn share_out(rows: [Standing], steps: [Step]) -> Bool {
-  are_credited(rows, steps) and are_placed(rows)
+pub spec fn share_out(rows: [Standing], awards: [Award]) -> Bool {
+  are_credited(rows, awards) and are_placed(rows)
 }
 
 // Each finder has one row, with just their own credit, and no point is lost or made up.
-spec fn are_credited(rows: [Standing], steps: [Step]) -> Bool {
+spec fn are_credited(rows: [Standing], awards: [Award]) -> Bool {
   rows.all_distinct(row => row.player_id)
-    and (every row in rows { has_own_credit(row, steps) })
-    and (every step in steps {
-      any row in rows { row.player_id == step.finder_id }
+    and (every row in rows { has_own_credit(row, awards) })
+    and (every award in awards {
+      any row in rows { row.player_id == award.finder_id }
     })
-    and rows.sum(row => row.points) == steps.sum(step => step.points)
+    and rows.sum(row => row.points) == awards.sum(award => award.points)
 }
 
-spec fn has_own_credit(row: Standing, steps: [Step]) -> Bool {
-  row.points == points_of(steps, row.player_id)
+spec fn has_own_credit(row: Standing, awards: [Award]) -> Bool {
+  row.points == points_of(awards, row.player_id)
     and row.stepping_stones
-      == steps.count(step => step.finder_id == row.player_id and step.points == 0)
-    and row.records == steps.count(step => step.finder_id == row.player_id and step.points != 0)
+      == awards.count(award => award.finder_id == row.player_id and award.points == 0)
+    and row.records == awards.count(award => award.finder_id == row.player_id and award.points != 0)
 }
 
 // The rows that come before a player's place are just those that have more points.

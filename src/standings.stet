@@ -4,7 +4,7 @@ import server/backend { User }
 import ../share/family { Relative }
 import ./access
 import ./credit
-import ./credit { Step }
+import ./credit { Award }
 import ./families
 import ./points
 import ./ranking
@@ -18,11 +18,11 @@ pub data Record { puzzle_id: Text, title: Text, chain: Text, shape: Relative }
 export query overall(_user: User, db: State) -> List<Standing> {
   claim succeeds
 
-  // Each player has the credit of their own steps, in the puzzles that others posted.
+  // Each player has the credit of their own awards, in the puzzles that others posted.
   claim if succeeds and db.is_valid() {
     ranking.share_out(
       result,
-      access.puzzles(db).flat_map(((id, puzzle)) => steps_that_count(db, id, puzzle.poster_id)),
+      access.puzzles(db).flat_map(((id, puzzle)) => awards_that_count(db, id, puzzle.poster_id)),
     )
   }
 
@@ -41,26 +41,26 @@ export query overall(_user: User, db: State) -> List<Standing> {
       .sum(((id, puzzle)) => db.best_contacts(id) - points.won(db, id, puzzle.poster_id))
   }
 
-  var steps = List<Step>()
+  var awards = List<Award>()
   puzzles = access.puzzles(db)
   for done, (id, puzzle) in puzzles {
-    invariant steps == puzzles[..done].flat_map(it => steps_that_count(db, it.0, it.1.poster_id))
+    invariant awards == puzzles[..done].flat_map(it => awards_that_count(db, it.0, it.1.poster_id))
     invariant every player_id: Text {
       if db.is_valid() {
-        credit.points_of(steps, player_id)
+        credit.points_of(awards, player_id)
           == puzzles[..done].sum(it => won_overall(db, it.0, it.1.poster_id, player_id))
       }
     }
 
     invariant if db.is_valid() {
-      steps.sum(step => step.points)
+      awards.sum(award => award.points)
         == puzzles[..done].sum(it => db.best_contacts(it.0) - points.won(db, it.0, it.1.poster_id))
     }
 
-    steps.append(steps_that_count(db, id, puzzle.poster_id))
+    awards.append(awards_that_count(db, id, puzzle.poster_id))
   }
 
-  ranking.ranked(players_who_count(db, puzzles), steps)
+  ranking.ranked(players_who_count(db, puzzles), awards)
 }
 
 // ## Leaving out the poster
@@ -88,9 +88,9 @@ fn players_who_count(db: State, puzzles: [(Text, Puzzle)]) -> Map<Text, Standing
 }
 
 // A puzzle's credit, without its poster's.
-fn steps_that_count(db: State, puzzle_id: Str, poster_id: Str) -> List<Step> {
+fn awards_that_count(db: State, puzzle_id: Str, poster_id: Str) -> List<Award> {
   claim result
-    == credit.in_puzzle(db, puzzle_id).steps().filter(step => step.finder_id != poster_id)
+    == credit.in_puzzle(db, puzzle_id).awards().filter(award => award.finder_id != poster_id)
   claim every player_id: Text {
     if db.is_valid() {
       credit.points_of(result, player_id) == won_overall(db, puzzle_id, poster_id, player_id)
@@ -98,21 +98,21 @@ fn steps_that_count(db: State, puzzle_id: Str, poster_id: Str) -> List<Step> {
   }
 
   claim if db.is_valid() {
-    result.sum(step => step.points)
+    result.sum(award => award.points)
       == db.best_contacts(puzzle_id) - points.won(db, puzzle_id, poster_id)
   }
 
-  var kept = List<Step>()
-  steps = credit.in_puzzle(db, puzzle_id).steps()
-  for done, step in steps {
+  var kept = List<Award>()
+  awards = credit.in_puzzle(db, puzzle_id).awards()
+  for done, award in awards {
     invariant kept.sum(it => it.points)
-      == steps[..done].sum(it => it.points) - credit.points_of(steps[..done], poster_id)
+      == awards[..done].sum(it => it.points) - credit.points_of(awards[..done], poster_id)
     invariant every player_id: Text {
       credit.points_of(kept, player_id)
-        == if player_id == poster_id { 0 } else { credit.points_of(steps[..done], player_id) }
+        == if player_id == poster_id { 0 } else { credit.points_of(awards[..done], player_id) }
     }
 
-    if step.finder_id != poster_id { kept.push(step) }
+    if award.finder_id != poster_id { kept.push(award) }
   }
 
   kept

@@ -1,6 +1,6 @@
 // The steps that led to a puzzle's best shape, the records off that road, and the credit for both.
 import icons { Icon }
-import ../../src/credit { Step }
+import ../../src/credit { Award }
 import ../../src/families { Family }
 import ./pictures { ShapePicture, contacts_text }
 import ./standings_table { StandingsTable }
@@ -32,10 +32,10 @@ pub view CreditSection(chain: Str, family: Family, selected: Size, on.select: Si
     }
     <ol class="road">
       for step in @steps {
-        <StepCard
+        <AwardCard
           chain={chain}
           family={family}
-          step={step}
+          award={step}
           is_selected={step.number == selected}
           on.pick={on.select(step.number)}
         />
@@ -61,10 +61,10 @@ pub view CreditSection(chain: Str, family: Family, selected: Size, on.select: Si
       </hgroup>
       <ul class="off-road">
         for record in family.off_road {
-          <StepCard
+          <AwardCard
             chain={chain}
             family={family}
-            step={record}
+            award={record}
             is_selected={record.number == selected}
             on.pick={on.select(record.number)}
           />
@@ -80,16 +80,16 @@ pub view CreditSection(chain: Str, family: Family, selected: Size, on.select: Si
   }
 }
 
-view StepCard(chain: Str, family: Family, step: Step, is_selected: Bool, on.pick) {
-  live shape = family.shapes[step.number]
+view AwardCard(chain: Str, family: Family, award: Award, is_selected: Bool, on.pick) {
+  live shape = family.shapes[award.number]
 
   <li>
     <button class="plain" aria-pressed={is_selected} on.click={on.pick()}>
       <span class="thumbnail"><ShapePicture chain={chain} path={@shape.path}/></span>
       <strong><Words class="finder" text={@shape.finder}/></strong>
       <small>"#{@shape.number} · {contacts_text(@shape.contacts)}"</small>
-      if step.points > 0 {
-        <span class="badge success">{step.points.with_noun("point", "points")}</span>
+      if award.points > 0 {
+        <span class="badge success">{award.points.with_noun("point", "points")}</span>
       } else {
         <span class="badge">"Stepping stone"</span>
       }

@@ -10,7 +10,7 @@ import ../roles { Role }
 with scenarios, test_tabs
 
 // Gives the finder, the shape and the points on each card.
-fn step_cards(tab: BrowserTab, list: Literal) -> List<Text> {
+fn award_cards(tab: BrowserTab, list: Literal) -> List<Text> {
   (finders, shapes) = (tab.texts(css("{list} strong")), tab.texts(css("{list} small")))
   points = tab.texts(css("{list} .badge"))
   List.filled_by(finders.size, i => "{finders[i]}, {shapes[i]}, {points[i]}")
@@ -26,11 +26,11 @@ test "a record is shown on the road or beside it, with the same points either wa
     tab = ann.open_tab("/puzzles/{id}")
     expect standings(tab) == ["1. ann 2 0 1 1", "1. bo 2 0 1 1"]
     if parent == 0 {
-      expect step_cards(tab, ".road") == [bos] and step_cards(tab, ".off-road") == [anns]
+      expect award_cards(tab, ".road") == [bos] and award_cards(tab, ".off-road") == [anns]
       tab.click(css(".off-road button"))
       expect tab.texts(css("aside h2")) == ["Shape 1"]
     } else {
-      expect step_cards(tab, ".road") == [anns, bos] and not tab.is_visible("Records off the road")
+      expect award_cards(tab, ".road") == [anns, bos] and not tab.is_visible("Records off the road")
     }
   })
 }
@@ -58,7 +58,7 @@ test "the road shows what each step earned, and the table adds that up" {
     expect tab.texts(css(".road strong")) == ["ann", "cy", "di"]
     expect tab.texts(css(".road small")) == ["#1 · 2 contacts", "#3 · 1 contact", "#4 · 4 contacts"]
     expect tab.texts(css(".road .badge")) == ["2 points", "Stepping stone", "1 point"]
-    expect step_cards(tab, ".off-road") == ["bo, #2 · 3 contacts, 1 point"]
+    expect award_cards(tab, ".off-road") == ["bo, #2 · 3 contacts, 1 point"]
     expect standings(tab) == ["1. ann 2 0 1 1", "2. bo 1 0 1 2", "2. di 1 0 1 1", "4. cy 0 1 0 1"]
   })
 }
@@ -77,7 +77,7 @@ test "a road of 40 steps is shown whole, and a longer one opens without its step
     if stones == 39 {
       expect tab.count(css(".road li")) == 40 and not tab.screen().contains("stepping stones")
     } else {
-      expect step_cards(tab, ".road") == ["ann, #41 · 1 contact, 1 point"]
+      expect award_cards(tab, ".road") == ["ann, #41 · 1 contact, 1 point"]
       tab.click("Show the 40 stepping stones too")
       expect tab.count(css(".road li")) == 41
       tab.click("Hide the stepping stones")
