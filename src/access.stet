@@ -1,5 +1,4 @@
-// Who may do what. Queries and mutations get their puzzles from these functions, and don't test the
-// user themselves.
+// Who may do what. Queries and mutations ask these functions, and don't test the user themselves.
 
 import calls
 import server/backend { Staff, User }
@@ -10,8 +9,40 @@ import ./state { Puzzle, State }
 pub fn is_host(user: User) -> Bool { user.role >= Role.host.rank() }
 pub fn is_admin(user: User) -> Bool { user.role >= Role.admin.rank() }
 
-// A host may disable a player, but only an admin may undo that, whoever did it.
-pub fn may_readmit(staff: Staff) -> Bool { staff.role >= Role.admin.rank() }
+// ## Accounts
+
+// A host may change a player's account until it's disabled, and an admin anyone's but their own, so
+// an admin is always left. This says what People offers. A change itself is made `as_staff`, so
+// Stet's accounts refuse it by rank, and the checks below add what only an admin may do.
+pub fn may_change(staff: Staff, member: Member) -> Bool {
+  if is_admin(User.of_staff(staff)) { return member.id != staff.id }
+  member.role < staff.role and not member.disabled
+}
+
+pub fn check_may_invite(staff: Staff, role: Role) {
+  if role is not :player { check_may_give_roles(staff) }
+}
+
+pub fn check_may_give_roles(staff: Staff) { check_is_admin(staff) }
+pub fn check_may_rename_others(staff: Staff) { check_is_admin(staff) }
+
+// It makes no difference who disabled the account.
+pub fn check_may_enable(staff: Staff) {
+  check_is_admin(staff, refusal: "It takes an admin to enable an account.")
+}
+
+// Whoever frees a disabled address lets its owner join again.
+pub fn check_may_withdraw(staff: Staff, invitee: Member?) {
+  if invitee?.disabled == true {
+    check_is_admin(staff, refusal: "It takes an admin to delete a disabled invitation.")
+  }
+}
+
+fn check_is_admin(staff: Staff, refusal: Str = "You aren't allowed to do that.") {
+  if not is_admin(User.of_staff(staff)) { fail calls.forbidden(refusal) }
+}
+
+// ## Puzzles
 
 // Everyone who is signed in sees every puzzle. The newest comes first.
 pub fn puzzles(db: State) -> List<(Text, Puzzle)> {

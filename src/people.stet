@@ -1,7 +1,4 @@
-// What hosts and admins do to other people's accounts. Each can change those of a lower rank, and
-// admins can also demote or disable each other. Nobody can change their own role or disable
-// themselves, so an admin is always left. An admin can rename anyone, and only an admin can
-// change an account that's disabled.
+// What hosts and admins do to other people's accounts. access.stet says who may do which.
 //
 // Nothing here sets a password or an address, since whoever can do that can sign in as anyone, and
 // read what's private to them. People choose their own passwords, by a link that's mailed to them.
@@ -53,11 +50,7 @@ export query list(staff: Staff) -> List<Person> {
     role: roles.with_rank(member.role),
     is_invited: member.invited,
     is_disabled: member.disabled,
-    may_change: (not member.disabled or access.may_readmit(staff))
-      and (member.role < staff.role
-        or (member.role == staff.role
-          and staff.role >= Role.admin.rank()
-          and member.id != staff.id)),
+    may_change: access.may_change(staff, member),
   })
 }
 
@@ -73,7 +66,7 @@ data Invitation { name: UserName, email: Text, role: Role }
 
 Invitation is backend.Change {
   fn save(self, staff: Staff, edit db: State, edit tx: Tx) {
-    if @role is not :player { roles.check_at_least(staff.role, :admin) }
+    access.check_may_invite(staff, @role)
     check_legible(@name, "name")
     member = password_reset.invite(edit tx, @email, members.as_staff(staff), database)
     members.set_role(edit tx, member.id, @role.rank(), members.as_staff(staff), database)
@@ -83,15 +76,12 @@ Invitation is backend.Change {
 
 // Removes someone who hasn't accepted, which ends their link and frees their address.
 export mutation withdraw(staff: Staff, edit db: State, edit tx: Tx, id: Text) {
-  // Whoever frees a disabled address lets its owner join again. An admin's rank is 5.
+  // An admin's rank is written out, so that a slip in it is caught.
   claim if succeeds {
     staff.role >= 5 or (old tx.members).get(id)?.disabled != true
   }
 
-  if tx.members.get(id)?.disabled == true and not access.may_readmit(staff) {
-    fail calls.forbidden("It takes an admin to delete a disabled invitation.")
-  }
-
+  access.check_may_withdraw(staff, tx.members.get(id))
   members.withdraw_invitation(edit tx, id, members.as_staff(staff), database)
   db.names.remove(id)
 }
@@ -101,7 +91,7 @@ export mutation rename(staff: Staff, edit db: State, id: Text, change: Edit<User
     staff.role >= Role.admin.rank() and db.names.row(id) == result
   }
 
-  roles.check_at_least(staff.role, :admin)
+  access.check_may_rename_others(staff)
   saved = db.names.get(id)
     else fail calls.not_found("There's no such person. Their invitation may have been withdrawn.")
   name = change.over(saved)
@@ -111,7 +101,7 @@ export mutation rename(staff: Staff, edit db: State, id: Text, change: Edit<User
 }
 
 export mutation set_role(staff: Staff, edit _db: State, edit tx: Tx, id: Text, role: Role) {
-  roles.check_at_least(staff.role, :admin)
+  access.check_may_give_roles(staff)
   members.set_role(edit tx, id, role.rank(), members.as_staff(staff), database)
 }
 
@@ -123,15 +113,13 @@ export mutation set_disabled(
   id: Text,
   is_disabled: Bool,
 ) {
+  // Only an admin enables an account. Their rank is written out, so that a slip in it is caught.
   claim before members.enable(_, _, _, _) { staff.role >= 5 }
 
   if is_disabled {
     members.disable(edit tx, id, members.as_staff(staff), database)
   } else {
-    if not access.may_readmit(staff) {
-      fail calls.forbidden("It takes an admin to enable an account.")
-    }
-
+    access.check_may_enable(staff)
     members.enable(edit tx, id, members.as_staff(staff), database)
   }
 }
