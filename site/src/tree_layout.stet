@@ -4,6 +4,13 @@ import ../../share/family { Relative }
 const longest_whole_line = 40
 const last_steps_kept = 10
 
+// These are in pixels, when the tree is at its natural size.
+pub const card_width = 104
+pub const card_height = 112
+pub const margin = 16
+const column_width = card_width + 24
+const row_height = card_height + 14
+
 // A shape hangs from its nearest ancestor that's drawn. `hidden_children` counts the children that
 // were left out.
 pub data Place {
@@ -13,6 +20,9 @@ pub data Place {
   row: Size,
   hidden_children: Int,
 }
+
+pub fn Place.left(self) -> Int { margin + @column * column_width }
+pub fn Place.top(self) -> Int { margin + @row * row_height }
 
 // A shape and its ancestors, back to the straight chain.
 pub fn line_from(shapes: [Relative], number: Size) -> List<Size> {
