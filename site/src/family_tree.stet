@@ -37,7 +37,7 @@ pub view FamilyTree(chain: Str, family: Family, selected: Size, on.select: Size)
           <ShapeCard
             chain={chain}
             shape={family.shapes[place.number]}
-            gain={family.shapes[place.number].gain(family.shapes)}
+            origin={origin_of(family, place.number)}
             place={place}
             leads_to_best={@best_line.has(place.number)}
             is_best={place.number == family.best and family.best > 0}
@@ -82,10 +82,25 @@ view Branch(from: Place, to: Place, skips: Bool, leads_to_best: Bool) {
   />
 }
 
+// ## A shape's card
+
+// From the top, a card has its number and count, its picture, and a line with its finder and gain.
+const text_inset = 8
+const picture_inset = 6
+const picture_top = 22
+const byline_top = card_height - 22
+
+// A shape that was found has this many more contacts than its parent.
+type Origin = straight_chain | found(gain: Int)
+
+fn origin_of(family: Family, number: Size) -> Origin {
+  :found(family.shapes[number].gain(family.shapes) else return :straight_chain)
+}
+
 view ShapeCard(
   chain: Str,
   shape: Relative,
-  gain: Int?,
+  origin: Origin,
   place: Place,
   leads_to_best: Bool,
   is_best: Bool,
@@ -93,7 +108,7 @@ view ShapeCard(
   on.pick,
   on.tab_to,
 ) {
-  live label = if gain is none {
+  live label = if origin is :straight_chain {
     shape.title()
   } else {
     "{shape.title()}, {contacts_text(shape.contacts)}, by {shape.finder}"
@@ -114,27 +129,36 @@ view ShapeCard(
     on.keydown.space.prevent={on.pick()}
   >
     <rect class="face" width={card_width} height={card_height} rx="10"/>
-    <text class="contacts" x="96" y="18">"{shape.contacts}"</text>
-    <svg x="6" y="22" width="92" height="68"><ShapePicture chain={chain} path={shape.path}/></svg>
-    if gain is not none {
-      <text class="shape-number" x="8" y="17">
+    <text class="contacts" x={card_width - text_inset} y="18">"{shape.contacts}"</text>
+    <svg
+      x={picture_inset}
+      y={picture_top}
+      width={card_width - 2 * picture_inset}
+      height={byline_top - picture_top}
+    >
+      <ShapePicture chain={chain} path={shape.path}/>
+    </svg>
+    if origin is :found(_) {
+      <text class="shape-number" x={text_inset} y="17">
         "{if is_best { "★ " } else { "" }}#{shape.number}"
       </text>
     }
 
     // This line is HTML, so that the browser fits the name into the room that the gain leaves.
-    <foreignObject x="8" y="90" width="88" height="19">
+    <foreignObject x={text_inset} y={byline_top} width={card_width - 2 * text_inset} height="19">
       <div class="byline">
-        if gain is some(change) {
+        if origin is :found(gain) {
           <Words class="finder" text={shape.finder}/>
-          <span class="gain" class.up={change > 0}>{gain_text(change)}</span>
+          <span class="gain" class.up={gain > 0}>{gain_text(gain)}</span>
         } else {
           <span class="finder">"Start"</span>
         }
       </div>
     </foreignObject>
     if place.hidden_children > 0 {
-      <text class="more" x="52" y="122">"{place.hidden_children} more from this"</text>
+      <text class="more" x={card_width / 2} y={card_height + 10}>
+        "{place.hidden_children} more from this"
+      </text>
     }
   </g>
 }
