@@ -30,22 +30,24 @@ pub const commands: List<shortcuts.Command<Command>> = [
 // Why a move wasn't made. A pivot's has the two beads that would have met.
 pub type Refusal = pivot(Pair) | pull(pulls.Refusal) | not_diagonal
 
-// A step of the history. `moves` spells its trail, and `anchor` is that of the pull that led to it,
-// if one did.
+// A step of the history. `moves` spells its trail. If a pull led to it, `anchor` is the bead which
+// that pull left in its cell.
 pub data Stage { path: Text, moves: Text, anchor: Size? }
 
 // The caller keeps `path` and `moves`, which may come from the address. If the path isn't a fold of
 // the chain, the bench shows `start`.
 pub helper bench(chain: Text, start: Text, path: Text, moves: Text, on.change: Stage) {
   var history = undo.History<Stage>.new()
-  var reached_by: Size? = none
   var listener = shortcuts.Listener()
+
+  // The one part of the present stage that the caller doesn't keep.
+  var stage_anchor: Size? = none
 
   pub live fold: Fold = folds.read(chain, path) else pictures.published_fold(chain, start)
   live trail = trails.read(pictures.published_fold(chain, start), moves, @fold)
   pub live recorded: List<Move>? = @trail.moves_to(@fold)
   pub live is_trail_full = @trail.is_full()
-  live stage = Stage { path: @fold.path(), moves, anchor: @reached_by }
+  live stage = Stage { path: @fold.path(), moves, anchor: @stage_anchor }
   pub live contacts: List<Pair> = @fold.contacts(chain)
   live hinges: List<Size> = pivots.loose_beads(@fold)
 
@@ -63,13 +65,16 @@ pub helper bench(chain: Text, start: Text, path: Text, moves: Text, on.change: S
   pub live can_pivot = @hinges.has(@bead)
   pub var refusal: Refusal? = none
 
-  // The anchor of the pull that has just been made, undone or redone.
-  pub var anchor: Size? = none
+  // The anchor for the board's glide to this fold, if a pull has just been made, undone or redone.
+  pub var glide_anchor: Size? = none
 
   // The pull that's being pointed at, whose result the board shows.
   pub var previewed: Diagonal? = none
 
   pub fn preview(way: Diagonal?) { @previewed = way }
+
+  // How many contacts a move to this fold would add.
+  pub fn gain_of(next: Fold) -> Int { next.contacts(chain).size - @contacts.size }
 
   pub fn is_loose(position: Int) -> Bool { @are_loose[position] }
 
@@ -110,12 +115,12 @@ pub helper bench(chain: Text, start: Text, path: Text, moves: Text, on.change: S
 
   pub fn undo() {
     var earlier = copy @stage
-    if @history.undo(edit earlier) { show(earlier, @reached_by) }
+    if @history.undo(edit earlier) { show(earlier, is_undoing: true) }
   }
 
   pub fn redo() {
     var later = copy @stage
-    if @history.redo(edit later) { show(later, later.anchor) }
+    if @history.redo(edit later) { show(later) }
   }
 
   // A screen calls this from its outermost element, so that the keys work wherever the focus is.
@@ -130,22 +135,25 @@ pub helper bench(chain: Text, start: Text, path: Text, moves: Text, on.change: S
     }
   }
 
-  fn make(move: Move, next: Fold, still: Size?) {
+  fn make(move: Move, next: Fold, anchor: Size?) {
     var longer = copy @trail
     longer.follow(@fold, move)
-    change_to(Stage { path: next.path(), moves: longer.spelled(), anchor: still })
+    change_to(Stage { path: next.path(), moves: longer.spelled(), anchor })
   }
 
   fn change_to(next: Stage) {
     @history.record(@stage)
-    show(next, next.anchor)
+    show(next)
   }
 
-  fn show(next: Stage, still: Size?) {
+  fn show(next: Stage, is_undoing: Bool = false) {
     @refusal = none
     @previewed = none
-    @anchor = still
-    @reached_by = next.anchor
+
+    // The move between two stages is the one that led to the later of them. An undo leaves that
+    // stage, and anything else arrives at it.
+    @glide_anchor = if is_undoing { @stage_anchor } else { next.anchor }
+    @stage_anchor = next.anchor
     on.change(next)
   }
 }

@@ -15,19 +15,19 @@ pub view FoldingTable(chain: Str, bench: bench) {
     <span class="badge narrow-only tally">{pictures.contacts_text(bench.contacts.size)}</span>
     <div class="controls">
       <div class="row moves">
-        <PivotButton chain={chain} bench={bench} move={:counterclockwise} label="Swing left">
+        <PivotButton bench={bench} move={:counterclockwise} label="Swing left">
           <Icon name={icons.rotate_ccw}/>
         </PivotButton>
-        <PivotButton chain={chain} bench={bench} move={:clockwise} label="Swing right">
+        <PivotButton bench={bench} move={:clockwise} label="Swing right">
           <Icon name={icons.rotate_cw}/>
         </PivotButton>
-        <PivotButton chain={chain} bench={bench} move={:flip} label="Flip">
+        <PivotButton bench={bench} move={:flip} label="Flip">
           <Icon name={icons.flip_vertical_2}/>
         </PivotButton>
       </div>
       <div class="row">
         <div class="row pulls" role="group" aria-label="Pull bead {bench.bead + 1}">
-          for way in Diagonal.all { <PullButton chain={chain} bench={bench} way={way}/> }
+          for way in Diagonal.all { <PullButton bench={bench} way={way}/> }
         </div>
         <HistoryButtons bench={bench}/>
       </div>
@@ -83,7 +83,7 @@ view BeadStrip(chain: Str, bench: bench) {
 }
 
 // Says what the move would do to the count. A blocked one can still be pressed, to find out why.
-view PivotButton(chain: Str, bench: bench, move: Pivot, label: Str, children: view()) {
+view PivotButton(bench: bench, move: Pivot, label: Str, children: view()) {
   live outcome: pivots.Outcome = if bench.has_arm {
     pivots.pivot(bench.fold, bench.bead, move)
   } else {
@@ -99,7 +99,7 @@ view PivotButton(chain: Str, bench: bench, move: Pivot, label: Str, children: vi
     children()
     {label}
     match @outcome {
-      :moved(next) => <GainBadge gain={next.contacts(chain).size - bench.contacts.size}/>
+      :moved(next) => <GainBadge gain={bench.gain_of(next)}/>
       :blocked(_) => <span class="badge danger">"blocked"</span>
       :no_change => <span class="badge">
         if bench.has_arm { "in line" } else { "no arm" }
@@ -109,7 +109,7 @@ view PivotButton(chain: Str, bench: bench, move: Pivot, label: Str, children: vi
 }
 
 // A refused pull can still be pressed too.
-view PullButton(chain: Str, bench: bench, way: Diagonal) {
+view PullButton(bench: bench, way: Diagonal) {
   <button
     class="pull"
     aria-label="Pull {way.name}"
@@ -131,7 +131,7 @@ view PullButton(chain: Str, bench: bench, way: Diagonal) {
     </span>
     <span id="pull-{way.name}">
       match pulls.pull(bench.fold, bench.bead, way) {
-        :moved(next) => <GainBadge gain={next.fold.contacts(chain).size - bench.contacts.size}/>
+        :moved(next) => <GainBadge gain={bench.gain_of(next.fold)}/>
         :refused(:out_of_reach) => <span class="badge">"too far"</span>
         :refused(_) => <span class="badge danger">"blocked"</span>
       }

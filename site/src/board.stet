@@ -15,7 +15,7 @@ import ./pictures
 import ./pictures { ChainDrawing }
 
 pub view Board(chain: Str, bench: bench) {
-  live motion = gliding(bench.fold.steps, bench.anchor)
+  live motion = gliding(bench.fold.steps, bench.glide_anchor)
   live points = @motion.points
   live held = @points[bench.bead]
   live frame = geometry.frame(@points, 1.5, 8.0)
@@ -60,20 +60,14 @@ pub view Board(chain: Str, bench: bench) {
     }
     for way in Diagonal.all {
       if @motion.has_arrived and pulls.pull(bench.fold, bench.bead, way) is :moved(next) {
-        <PullMark chain={chain} bench={bench} way={way} next={next.fold} from={@held}/>
+        <PullMark bench={bench} way={way} next={next.fold} from={@held}/>
       }
     }
     for move in [Pivot.counterclockwise, Pivot.clockwise] {
       if @motion.has_arrived
           and bench.has_arm
           and pivots.pivot(bench.fold, bench.bead, move) is :moved(next) {
-        <SwingHandle
-          chain={chain}
-          bench={bench}
-          next={next}
-          taken={@points}
-          on.pick={bench.pivot(move)}
-        />
+        <SwingHandle bench={bench} next={next} taken={@points} on.pick={bench.pivot(move)}/>
       }
     }
   </svg>
@@ -86,9 +80,9 @@ fn arm_of(fold: Fold, points: [Point], bead: Size) -> List<Point> {
 
 // A button on the side that the arm can swing to. Under the pointer, it shows where the arm would
 // go.
-view SwingHandle(chain: Str, bench: bench, next: Fold, taken: [Point], on.pick) {
+view SwingHandle(bench: bench, next: Fold, taken: [Point], on.pick) {
   live arm = arm_of(next, geometry.points_of(geometry.angles_of(next.steps)), bench.bead)
-  live gain = next.contacts(chain).size - bench.contacts.size
+  live gain = bench.gain_of(next)
 
   // If a bead is in that cell now, the button goes in the gap before it.
   live at = if taken.has(@arm[1]) { @arm[0].halfway_to(@arm[1]) } else { @arm[1] }
@@ -113,8 +107,8 @@ view SwingHandle(chain: Str, bench: bench, next: Fold, taken: [Point], on.pick) 
 
 // A diamond in the cell that the bead can be pulled to. That's diagonal to the bead, and a swing's
 // button is in line with it, so they never meet.
-view PullMark(chain: Str, bench: bench, way: Diagonal, next: Fold, from: Point) {
-  live gain = next.contacts(chain).size - bench.contacts.size
+view PullMark(bench: bench, way: Diagonal, next: Fold, from: Point) {
+  live gain = bench.gain_of(next)
 
   <g
     class="mark {way.name}"
