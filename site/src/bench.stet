@@ -1,6 +1,7 @@
 // The state of a chain that someone is folding.
 import extra/undo
 import widgets/shortcuts
+import ../../share/family { published_fold }
 import ../../share/folds
 import ../../share/folds { Fold, Pair }
 import ../../share/grid { Diagonal }
@@ -8,7 +9,6 @@ import ../../share/moves { Move }
 import ../../share/pivots
 import ../../share/pivots { Pivot }
 import ../../share/pulls
-import ./pictures
 import ./trails
 
 pub type Command = pivot(Pivot) | pull(Diagonal) | previous_bead | next_bead | undo | redo
@@ -43,8 +43,8 @@ pub helper bench(chain: Text, start: Text, path: Text, moves: Text, on.change: S
   // The one part of the present stage that the caller doesn't keep.
   var stage_anchor: Size? = none
 
-  pub live fold: Fold = folds.read(chain, path) else pictures.published_fold(chain, start)
-  live trail = trails.read(pictures.published_fold(chain, start), moves, @fold)
+  pub live fold: Fold = folds.read(chain, path) else published_fold(chain, start)
+  live trail = trails.read(published_fold(chain, start), moves, @fold)
   pub live recorded: List<Move>? = @trail.moves_to(@fold)
   pub live is_trail_full = @trail.is_full()
   live stage = Stage { path: @fold.path(), moves, anchor: @stage_anchor }

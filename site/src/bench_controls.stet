@@ -7,12 +7,13 @@ import ../../share/pivots { Pivot }
 import ../../share/pulls
 import ./bench { Refusal, bench, commands }
 import ./board { Board }
+import ./counts { contacts_text, gain_text }
 import ./pictures
 
 pub view FoldingTable(chain: Str, bench: bench) {
   <div class="card folding-table">
     <Board chain={chain} bench={bench}/>
-    <span class="badge narrow-only tally">{pictures.contacts_text(bench.contacts.size)}</span>
+    <span class="badge narrow-only tally">{contacts_text(bench.contacts.size)}</span>
     <div class="controls">
       <div class="row moves">
         <PivotButton bench={bench} move={:counterclockwise} label="Swing left">
@@ -140,9 +141,7 @@ view PullButton(bench: bench, way: Diagonal) {
 }
 
 view GainBadge(gain: Int) {
-  <span class="badge" class.success={gain > 0} class.warning={gain < 0}>
-    {pictures.gain_text(gain)}
-  </span>
+  <span class="badge" class.success={gain > 0} class.warning={gain < 0}>{gain_text(gain)}</span>
 }
 
 view HistoryButtons(bench: bench) {

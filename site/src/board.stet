@@ -7,6 +7,7 @@ import ../../share/pivots { Pivot }
 import ../../share/pulls
 import ../../share/pulls { Pulled }
 import ./bench { bench }
+import ./counts { contacts_text, gain_text }
 import ./dragging { dragging }
 import ./geometry
 import ./geometry { Point }
@@ -34,7 +35,7 @@ pub view Board(chain: Str, bench: bench) {
     class="board"
     viewBox={@frame.view_box()}
     role="img"
-    aria-label="The folded chain, with {pictures.contacts_text(bench.contacts.size)}"
+    aria-label="The folded chain, with {contacts_text(bench.contacts.size)}"
   >
     <GridDots/>
     <g class.faded={@preview is not none}>
@@ -100,7 +101,7 @@ view SwingHandle(bench: bench, next: Fold, taken: [Point], on.pick) {
       on.click={on.pick()}
     >
       <rect x="-0.27" y="-0.22" width="0.54" height="0.44" rx="0.16"/>
-      <text y="0.09">{pictures.gain_text(@gain)}</text>
+      <text y="0.09">{gain_text(@gain)}</text>
     </g>
   </g>
 }
@@ -121,7 +122,7 @@ view PullMark(bench: bench, way: Diagonal, next: Fold, from: Point) {
   >
     <circle r="0.46"/>
     <polygon points="0,-0.36 0.36,0 0,0.36 -0.36,0"/>
-    <text y="0.09">{pictures.gain_text(@gain)}</text>
+    <text y="0.09">{gain_text(@gain)}</text>
   </g>
 }
 

@@ -2,7 +2,8 @@
 import icons { Icon }
 import ../../src/credit { Award }
 import ../../src/families { Family }
-import ./pictures { ShapePicture, contacts_text }
+import ./counts { contacts_text }
+import ./pictures { ShapePicture }
 import ./standings_table { StandingsTable }
 import ./words { Words }
 

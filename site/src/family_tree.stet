@@ -2,7 +2,8 @@
 import extra/zoomable { Zoom, Zoomable }
 import ../../share/family { Relative }
 import ../../src/families { Family }
-import ./pictures { ShapePicture, contacts_text, gain_text }
+import ./counts { contacts_text, gain_text }
+import ./pictures { ShapePicture }
 import ./tree_camera { tree_camera }
 import ./tree_layout
 import ./tree_layout { Place, card_height, card_width }

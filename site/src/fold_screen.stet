@@ -11,8 +11,9 @@ import ../../src/shapes
 import ./bench { bench }
 import ./bench_controls { FoldingTable, KeyHelp }
 import ./closing { ClosingBadge }
+import ./counts { contacts_text }
 import ./layout { Shell }
-import ./pictures { Legend, contacts_text }
+import ./pictures { Legend }
 import ./words { Words }
 
 // The fold and its moves are kept in the address, so they last through a reload and can be

@@ -2,8 +2,9 @@
 import ../../src/account
 import ../../src/puzzles { Summary }
 import ./closing { ClosingBadge }
+import ./counts { contacts_text }
 import ./layout { Shell }
-import ./pictures { ShapePicture, contacts_text }
+import ./pictures { ShapePicture }
 import ./words { Words }
 
 view HomeScreen() at "/" in Shell {

@@ -1,21 +1,10 @@
 // Drawings of chains.
 import ../../share/chains
-import ../../share/folds
-import ../../share/folds { Fold, Pair }
+import ../../share/family { published_fold }
+import ../../share/folds { Pair }
 import ./geometry
 import ./geometry { Point }
 import ./gliding { gliding }
-
-// The server only sends paths that it has checked.
-pub fn published_fold(chain: Str, path: Str) -> Fold {
-  folds.read(chain, path) else panic("a published shape is a fold of its chain")
-}
-
-pub fn contacts_text(count: Int) -> Text { count.with_noun("contact", "contacts") }
-
-pub fn gain_text(gain: Int) -> Text {
-  if gain > 0 { "+{gain}" } else if gain < 0 { "−{-gain}" } else { "±0" }
-}
 
 pub fn kind_of(chain: Str, bead: Int) -> Literal {
   if chains.is_oily(chain, bead) { "oily" } else { "watery" }

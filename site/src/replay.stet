@@ -1,10 +1,9 @@
 // Plays back the moves that made the selected shape, or each shape's along a road.
-import ../../share/family { Relative }
+import ../../share/family { Relative, published_fold }
 import ../../share/folds { Fold }
 import ../../share/moves { Move, stages_of }
 import ../../share/pulls
 import ../../src/families
-import ./pictures
 
 // `made` counts the moves of shape `number` that are shown.
 data Cursor { number: Size, made: Size, is_playing: Bool = false, went_back: Bool = false }
@@ -35,7 +34,7 @@ pub helper replay(
   pub live move: Move? = if @has_begun { @moves.get(@made - 1) } else { none }
 
   live shape = shapes[selected]
-  live start = pictures.published_fold(chain, shapes[@shape.parent else 0].path)
+  live start = published_fold(chain, shapes[@shape.parent else 0].path)
   live stages: List<Fold> = stages_of(@start, @moves)
 
   pub live path: Text = if not @has_begun or (@is_loaded and @moves.is_empty()) {

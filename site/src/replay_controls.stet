@@ -1,7 +1,8 @@
 // Says what moves made the selected shape, and has the buttons that play them.
 import icons { Icon }
+import ../../share/family { published_fold }
 import ../../share/moves { Move }
-import ./pictures { contacts_text, published_fold }
+import ./counts { contacts_text }
 import ./replay { replay }
 
 pub view ReplayControls(chain: Str, is_start: Bool, replay: replay) {

@@ -3,7 +3,8 @@ import fields
 import extra/data_table
 import widgets/relative_time { RelativeTime }
 import ../../share/family { Relative }
-import ./pictures { ShapePicture, gain_text }
+import ./counts { gain_text }
+import ./pictures { ShapePicture }
 import ./words { Words }
 
 data Entry {

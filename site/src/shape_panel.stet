@@ -3,7 +3,8 @@ import widgets/relative_time { RelativeTime }
 import ../../share/family { Relative }
 import ../../src/families { Family }
 import ../../src/puzzles { Summary }
-import ./pictures { Legend, GlidingPicture, contacts_text }
+import ./counts { contacts_text }
+import ./pictures { Legend, GlidingPicture }
 import ./replay { replay }
 import ./replay_controls { ReplayControls }
 import ./words { Words }

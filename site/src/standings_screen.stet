@@ -1,8 +1,9 @@
 // Everyone's credit, over all the puzzles.
 import widgets/relative_time { RelativeTime }
 import ../../src/standings { Record }
+import ./counts { contacts_text }
 import ./layout { Shell }
-import ./pictures { ShapePicture, contacts_text }
+import ./pictures { ShapePicture }
 import ./standings_table { StandingsTable }
 import ./words { Words }
 

@@ -1,6 +1,8 @@
 // What a visitor sees in place of any screen that needs an account.
+import ../../share/family { published_fold }
+import ./counts { contacts_text }
 import ./help_screen { Rules }
-import ./pictures { GlidingPicture, Legend, contacts_text, published_fold }
+import ./pictures { GlidingPicture, Legend }
 import ./sign_in { SignInForm }
 
 const sample_chain = "OWWOWWOWWO"
