@@ -19,7 +19,7 @@
 }
 
 /* A name or a title can be one long word, and mustn't push out or cut off the words beside it. */
-h1, p, small, dialog.confirm, .toast, td .name { overflow-wrap: anywhere }
+h1, h3, p, small, dialog.confirm, .toast, td .name, .benchmarks, .records li { overflow-wrap: anywhere }
 .list small, td .name { white-space: normal }
 
 /* Beside a sidebar, a table only has room for its names if its other words wrap too. */

@@ -8,7 +8,7 @@
 
 .card { position: relative; display: grid; align-content: start; gap: 0.25rem; margin: 0; padding: 0 0 1rem; overflow: hidden }
 .card:hover, .card:focus-within { border-color: var(--primary) }
-.card > :not(.cover) { margin: 0 1rem; overflow-wrap: anywhere }
+.card > :not(.cover) { margin: 0 1rem }
 
 .cover { height: 13rem; margin-bottom: 0.75rem; padding: 2rem 1.25rem 1rem; background: var(--water) }
 .cover :global(.badge) { position: absolute; top: 0.6rem; inset-inline-end: 0.6rem }
