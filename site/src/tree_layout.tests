@@ -69,7 +69,7 @@ fn family_in(runs: [Run]) -> List<Relative> {
   family_of(descendants)
 }
 
-test "a tree of any depth is small, and has the leading shapes and the steps that earned points" (
+test "a tree of any depth is small, and has the leading shapes and the steps that added a contact to the best's line" (
   runs: Runs,
   pick: u16,
 ) {
