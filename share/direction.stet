@@ -13,16 +13,20 @@ pub fn isolated(words: Str) -> Text {
   line
 }
 
-// Older names and titles can hold any character, and these would break out of being set apart.
+// Older names and titles can hold any character, so this takes out the ones that would break out of
+// being set apart. Other marks of direction stay, since their effect ends with the words.
 pub fn contained(words: Str) -> Text {
   var kept = ""
   for character in words.chars {
-    match character {
-      '\u{2066}'..='\u{2069}' => {}  // the isolating marks themselves
-      '\u{0}'..='\u{1f}' | '\u{7f}'..='\u{9f}' | '\u{2028}' | '\u{2029}' => kept.push(' ')
-      else => kept.push_char(character)
-    }
+    if is_isolating_mark(character) { continue }
+    kept.push_char(if is_break_or_control(character) { ' ' } else { character })
   }
 
   kept
+}
+
+pub fn is_isolating_mark(character: Char) -> Bool { character is '\u{2066}'..='\u{2069}' }
+
+pub fn is_break_or_control(character: Char) -> Bool {
+  character is '\u{0}'..='\u{1f}' | '\u{7f}'..='\u{9f}' | '\u{2028}' | '\u{2029}'
 }

@@ -2,6 +2,7 @@
 // for this, so that rows which were saved without it still load.
 import calls
 import unicode
+import ../share/direction { is_break_or_control, is_isolating_mark }
 
 // `what` is "name" or "title".
 pub fn check_legible(text: Str, what: Str) {
@@ -23,10 +24,13 @@ pub fn is_legible(text: Str) -> Bool {
   shows
 }
 
-// These break a line, or set the direction of all that follows them.
+// A new name can't have anything that `contained` would take out of an older one. Nor can it have
+// the marks that embed or override a direction. Those can't reach past words that are set apart, so
+// `contained` leaves them, but they'd still disturb the line anywhere else.
 fn disturbs_its_line(character: Char) -> Bool {
-  unicode.category(character) is :control | :line_separator | :paragraph_separator
-    or character is '\u{202a}'..='\u{202e}' | '\u{2066}'..='\u{2069}'
+  is_break_or_control(character)
+    or is_isolating_mark(character)
+    or character is '\u{202a}'..='\u{202e}'
 }
 
 pub fn leaves_a_mark(character: Char) -> Bool {
