@@ -25,7 +25,7 @@
 **Accounts**
 
 14. A visitor may join, sign in and read how to play, and sees no puzzles, shapes, moves or names. A player sees all of those, even once a puzzle has closed, and may publish. Only hosts and admins see email addresses, and who is disabled.
-15. A host may invite and disable players, and delete their invitations. An admin may do that to anyone but themselves. Only an admin gives out roles, or renames someone else who has joined.
+15. A host may invite a player, disable one, or delete a player's invitation. An admin may do that to anyone else. Only an admin gives out roles, or renames someone else who has joined, and nobody changes their own role.
 16. A disabled account stays disabled until an admin enables it, whoever disabled it. Deleting a disabled invitation takes an admin too, since that frees its address to join again.
 17. Nobody takes a name that another account has, even a disabled or invited one, and even when two ask at once.
 
@@ -60,7 +60,7 @@
 
 **The tree and replays**
 - The tree draws about 120 of a large family's shapes, which are those with the most contacts, their ancestors and the one that's selected. A line of over 40 shapes may be cut down to its last 10 and those that added a contact, with dashes where it skips. The list has them all.
-- The view moves to a shape that's picked from outside the tree. When a card is clicked, or the tree grows, the selected card keeps its size and its place on the screen.
+- The view moves to a shape that's picked from outside the tree. When a card is clicked, or the tree grows, the selected card keeps its size, and its place on the screen as far as the tree's edges allow.
 - A shape's moves are only loaded when it's selected, and play at one a second. Stepping forward from the finished shape goes to its first move. The road's Replay plays each shape's in turn, and goes straight to one that has none. It's paused from the selected shape's panel, and picking a shape ends it.
 
 **Names**
